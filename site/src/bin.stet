@@ -1,0 +1,187 @@
+// The rules of the world: where every grain is, and how it may move. Other modules decide which
+// grain to move and when, but they can only do it through these methods, so the rules hold whatever
+// they decide.
+import ./lattice { Cell, Side, are_adjacent, cell_count, is_border, neighbor, row_count, row_of }
+
+pub const sack_size = 400
+
+// A grain is stagnant once it has lain still while this many others left by the outlet.
+pub const patience = 3 * sack_size
+
+// Grain can only leave from the lowest row that isn't border.
+pub const outlet_row = row_count - 2
+
+// Grains are numbered as they're poured, and deliveries as they arrive.
+pub type Serial = Size
+pub type Delivery = Size
+
+pub type Content = gap | wall | grain(Serial)
+
+// - `labels` has the delivery of each grain that was ever poured, by its serial number.
+// - `sacked` has the grains that have left, in order. Each `sack_size` of them make one sack.
+// - `still_since` says how many grains had left when each cell last changed.
+// - `history` is only for the proofs. It has a picture of the bin from each time that a grain left.
+pub type Bin {
+  pub readonly contents: List<Content>,
+  pub readonly labels: List<Delivery> = [],
+  pub readonly sacked: List<Serial> = [],
+  pub readonly is_open: Bool = false,
+  still_since: List<Size>,
+  history: ProofOnly<List<List<Content>>> = proof_only([]),
+} where contents.size == cell_count and still_since.size == cell_count
+  // Every grain that was poured is in one cell or in one place in a sack, and there are no others.
+  claim every serial: Serial {
+    @contents.count_of(:grain(serial)) + @sacked.count_of(serial) == Int(serial < @labels.size)
+  }
+  claim every cell in 0..cell_count {
+    if is_border(cell) { @contents[cell] == :wall }
+  }
+  // Each cell has looked as it does now in every picture since it last changed.
+  claim @history.size == @sacked.size and every picture in @history { picture.size == cell_count }
+  claim every cell in 0..cell_count {
+    @still_since[cell] <= @sacked.size
+      and every time in @still_since[cell]..@sacked.size { @history[time][cell] == @contents[cell] }
+  }
+  claim every method { keeps_records(old self, self) }
+  claim every method { moves_only_into_adjacent_gaps(old self, self) }
+
+// No label is ever changed, no grain comes out of its sack, and none leaves by a shut outlet.
+spec fn keeps_records(before: Bin, after: Bin) -> Bool {
+  after.labels.size >= before.labels.size
+    and after.labels[..before.labels.size] == before.labels
+    and after.sacked.size >= before.sacked.size
+    and after.sacked[..before.sacked.size] == before.sacked
+    and (before.is_open or after.sacked.size == before.sacked.size)
+}
+
+// A grain that's in the bin before and after has stayed put, or gone into a gap that it touched.
+spec fn moves_only_into_adjacent_gaps(before: Bin, after: Bin) -> Bool {
+  every from in 0..cell_count {
+    every to in 0..cell_count {
+      if before.contents[from] is :grain(_) and after.contents[to] == before.contents[from] {
+        from == to or (are_adjacent(from, to) and before.contents[to] == :gap)
+      }
+    }
+  }
+}
+
+// No two cells hold the same grain, since it would then be counted twice.
+proof fn grains_are_distinct(bin: Bin) {
+  claim every a in 0..cell_count {
+    every b in 0..cell_count {
+      if bin.contents[a] is :grain(_) and bin.contents[a] == bin.contents[b] { a == b }
+    }
+  }
+
+  prove every a in 0..cell_count {
+    every b in 0..cell_count {
+      if bin.contents[a] is :grain(_) and bin.contents[a] == bin.contents[b] { a == b }
+    }
+  } by {
+    count_of_with(bin.contents, a, :gap, bin.contents[a])
+    count_of_positive(bin.contents.with_item_at(a, :gap), bin.contents[a])
+  }
+}
+
+// An empty box, with the outlet shut.
+pub fn Bin.new() -> Bin {
+  Bin {
+    contents: List.filled_by(cell_count, cell => if is_border(cell) { Content.wall } else { :gap }),
+    still_since: List.filled(cell_count, 0),
+  }
+}
+
+pub fn Bin.has_grain(self, cell: Cell) -> Bool { @contents[cell] is :grain(_) }
+
+pub fn Bin.has_gap(self, cell: Cell) -> Bool { @contents[cell] is :gap }
+
+pub fn Bin.has_wall(self, cell: Cell) -> Bool { @contents[cell] is :wall }
+
+pub fn Bin.grain_count(self) -> Int { @labels.size - @sacked.size }
+
+// The sacks are numbered from 0, and this is the one that's being filled.
+pub fn Bin.open_sack(self) -> Size { @sacked.size / sack_size }
+
+pub fn Bin.sack(self, number: Size) -> [Serial] {
+  require number <= @open_sack()
+
+  @sacked[number * sack_size..min((number + 1) * sack_size, @sacked.size)]
+}
+
+pub fn Bin.is_stagnant(self, cell: Cell) -> Bool {
+  // The same grain lay in this cell each of the last `patience` times that the outlet let one out.
+  claim if result {
+    @has_grain(cell)
+      and @history.size >= patience
+      and every time in @history.size - patience..@history.size {
+        @history[time][cell] == @contents[cell]
+      }
+  }
+
+  @has_grain(cell) and @sacked.size - @still_since[cell] >= patience
+}
+
+pub fn Bin.set_open(edit self, is_open: Bool) { @is_open = is_open }
+
+// Puts a new grain in a gap. It returns false if there's no gap there.
+pub fn Bin.pour(edit self, cell: Cell, delivery: Delivery) -> Bool {
+  claim result == old @has_gap(cell)
+  claim if not result { identical(self, old self) }
+  claim if result {
+    @labels == old @labels + [delivery]
+      and @contents == (old @contents).with_item_at(cell, :grain(old @labels.size))
+  }
+
+  if not @has_gap(cell) { return false }
+  @contents[cell] = :grain(@labels.size)
+  @still_since[cell] = @sacked.size
+  @labels.push(delivery)
+  true
+}
+
+// Moves a grain to its neighbor on one side. It returns false unless there's a grain and a gap.
+pub fn Bin.slide(edit self, from: Cell, side: Side) -> Bool {
+  claim result == (old @has_grain(from) and old @has_gap(from + side.offset))
+  claim if not result { identical(self, old self) }
+  claim if result {
+    @has_gap(from) and @contents[from + side.offset] == (old @contents)[from]
+  }
+
+  claim if result { not @is_stagnant(from + side.offset) }
+
+  if not @has_grain(from) { return false }
+  to = neighbor(from, side)
+  if not @has_gap(to) { return false }
+  proof grains_are_distinct(self)
+  @contents.swap(from, to)
+  @still_since[from] = @sacked.size
+  @still_since[to] = @sacked.size
+  true
+}
+
+// Lets a grain out into the open sack. It returns false unless there's one over the open outlet.
+pub fn Bin.release(edit self, cell: Cell) -> Bool {
+  claim result == (old @is_open and row_of(cell) == outlet_row and old @has_grain(cell))
+  claim if not result { identical(self, old self) }
+  claim if result {
+    (old @contents)[cell] is :grain(serial) and @sacked == old @sacked + [serial]
+  }
+
+  if not @is_open or row_of(cell) != outlet_row { return false }
+  :grain(serial) = @contents[cell] else return false
+  proof grains_are_distinct(self)
+  @history = proof_only(@history + [@contents])
+  @sacked.push(serial)
+  @contents[cell] = :gap
+  @still_since[cell] = @sacked.size
+  true
+}
+
+// Builds a wall in a gap, or takes one down. It leaves grain and the border as they are.
+pub fn Bin.set_wall(edit self, cell: Cell, is_wall: Bool) {
+  claim if not old @has_grain(cell) and not is_border(cell) { @has_wall(cell) == is_wall }
+
+  if @has_grain(cell) or is_border(cell) { return }
+  @contents[cell] = if is_wall { :wall } else { :gap }
+  @still_since[cell] = @sacked.size
+}

@@ -1,0 +1,68 @@
+import ./lattice { row_start }
+
+const middle = row_start(90) + 50
+const over_outlet = row_start(outlet_row) + 50
+
+// Pours grains over the outlet and lets them out, one at a time.
+fn run_through(edit bin: Bin, count: Int) {
+  for _ in 0..count {
+    expect bin.pour(over_outlet, 7)
+    expect bin.release(over_outlet)
+  }
+}
+
+test "a grain slides into a gap on any side, and takes its label along" {
+  side = each(Side.all)
+  var bin = Bin()
+  expect bin.pour(middle, 3)
+  expect bin.slide(middle, side)
+  expect bin.has_gap(middle) and bin.contents[middle + side.offset] == :grain(0)
+  expect bin.labels == [3]
+}
+
+test "a grain can't slide into a wall or another grain, or be built over" {
+  var bin = Bin()
+  expect bin.pour(middle, 0)
+  expect bin.pour(middle + 1, 1)
+  bin.set_wall(middle - 1, true)
+  bin.set_wall(middle, true)
+  expect not bin.slide(middle, :left)
+  expect not bin.slide(middle, :right)
+  expect not bin.pour(middle, 2)
+  expect bin.contents[middle] == :grain(0) and bin.grain_count() == 2
+}
+
+test "grain leaves only from the bottom, and only while the outlet is open" {
+  var bin = Bin()
+  expect bin.pour(middle, 0)
+  expect bin.pour(over_outlet, 1)
+  expect not bin.release(over_outlet)
+  bin.set_open(true)
+  expect not bin.release(middle)
+  expect bin.release(over_outlet)
+  expect bin.sack(0) == [1] and bin.grain_count() == 1
+}
+
+test "a sack takes 400 grains, and the next one takes the rest" {
+  var bin = Bin()
+  bin.set_open(true)
+  run_through(edit bin, 402)
+  expect bin.open_sack() == 1
+  expect bin.sack(0) == List.filled_by(400, serial => serial) and bin.sack(1) == [400, 401]
+}
+
+test "a grain is stagnant after three sacks have filled without it moving, until it moves" {
+  var bin = Bin()
+  bin.set_open(true)
+  run_through(edit bin, 500)
+  expect bin.pour(middle, 0)
+  run_through(edit bin, 1199)
+  expect not bin.is_stagnant(middle)
+  run_through(edit bin, 1)
+  expect bin.is_stagnant(middle) and not bin.is_stagnant(middle + 1)
+
+  // Coming back to the same cell doesn't count as having stayed still.
+  expect bin.slide(middle, :left)
+  expect bin.slide(middle - 1, :right)
+  expect not bin.is_stagnant(middle)
+}
