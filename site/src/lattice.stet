@@ -3,6 +3,7 @@
 //
 // Cells are numbered from the top left. Rows have 104 and 103 cells by turns, which puts each
 // neighbor at the same offset from every cell.
+import shading { Vec2, vec2 }
 
 pub const row_count = 184
 pub const cell_count = 19_044
@@ -10,6 +11,9 @@ pub const cell_count = 19_044
 // Columns are half a cell wide, so a row has a cell in every second one.
 pub const column_count = 207
 pub const middle_column = 103
+
+// The world is measured in cell widths. Kernels lie flat, so rows are closer together than that.
+pub const row_height = 0.75
 
 pub type Cell = Int where 0 <= it < cell_count
 
@@ -28,6 +32,22 @@ pub fn column_of(cell: Cell) -> Int { 2 * cell % column_count }
 
 // The first cell of a row. That of the next row is one past its last.
 pub fn row_start(row: Int) -> Int { (row * column_count + 1) / 2 }
+
+// x runs right from the bin's center line, and y runs down from its top.
+pub fn center_of(cell: Cell) -> Vec2 {
+  vec2(F32(column_of(cell) - middle_column) / 2, F32(row_of(cell)) * row_height)
+}
+
+// The nearest cell to a point, or none if that's outside the lattice.
+pub fn cell_at(point: Vec2) -> Cell? {
+  row = try (point.y / row_height).round().to_int()
+  if not (0 <= row < row_count) or point.x.abs() > 51 { return none }
+  first = row_start(row)
+  Cell.of(first + try (point.x - center_of(first).x).round().to_int())
+}
+
+// To go straight up or down, bear left from these cells and right from the others.
+pub fn zigzags_left(cell: Cell) -> Bool { row_of(cell) % 2 == 1 }
 
 // The border is always solid, so anything that isn't has all six of its neighbors.
 pub fn is_border(cell: Cell) -> Bool {
@@ -50,3 +70,7 @@ pub fn neighbor(cell: Cell, side: Side) -> Cell {
 
 expect row_start(row_count) == cell_count
 expect (row_of(103), column_of(103), row_of(104), column_of(104)) == (0, 206, 1, 1)
+
+test "a cell is the nearest one to its own center" (cell: Cell) {
+  expect is_border(cell) or cell_at(center_of(cell) + vec2(0.3, -0.3)) == cell
+}

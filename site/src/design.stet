@@ -1,0 +1,118 @@
+// What the miller has drawn: the outline of the walls, how rough they are, and the cone inside.
+import math { pi }
+import shading { Vec2, clamp, mix, saturate, vec2 }
+import ./bin { outlet_row }
+import ./lattice { row_height }
+
+pub const outlet_y: F32 = F32(outlet_row) * row_height
+pub const outlet_half_width: F32 = 5.2
+pub const widest: F32 = 48.2
+
+// The outline passes through knots that are evenly spaced up from the outlet, and is the same on
+// both sides. The lowest ones make the spout, which can't be redrawn.
+pub const knot_count = 31
+pub const knot_spacing: F32 = 4.5
+const spout_knots = 2
+
+// A cone is this many times as tall as its radius, and always leaves a passage beside it.
+pub const cone_steepness: F32 = 1.7
+const cone_clearance: F32 = 6
+
+// `base` is the middle of its underside. With a radius of 0 there's no cone.
+pub data Cone { base: Vec2, radius: F32 }
+
+pub fn Cone.apex(self) -> Vec2 { @base - vec2(0, @radius * cone_steepness) }
+
+pub fn Cone.covers(self, point: Vec2) -> Bool {
+  point.y <= @base.y and (point.x - @base.x).abs() * cone_steepness < point.y - @apex().y
+}
+
+// `roughness` runs from 0 for polished steel to 1 for split logs. `cone` is the one that's asked
+// for, and `fitted_cone` says how much of it there's room for.
+pub type Design {
+  pub readonly half_widths: List<F32>,
+  pub roughness: F32,
+  pub readonly cone: Cone = Cone { base: vec2(0, outlet_y - 32), radius: 0 },
+} where half_widths.size == knot_count
+
+pub fn Design.new(slope: F32, roughness: F32) -> Design {
+  Design { half_widths: hopper(slope), roughness }
+}
+
+// Upright walls on a hopper whose sides rise at this many degrees.
+fn hopper(slope: F32) -> List<F32> {
+  run_per_knot = knot_spacing / (slope * F32(pi) / 180).tan()
+  List.filled_by(knot_count, knot => {
+    min(outlet_half_width + F32(max(knot + 1 - spout_knots, 0)) * run_per_knot, widest)
+  })
+}
+
+pub fn knot_y(knot: Int) -> F32 { outlet_y - F32(knot) * knot_spacing }
+
+fn knot_below(y: F32) -> Int {
+  ((outlet_y - y) / knot_spacing).floor().to_int_clamped(0, knot_count - 2)
+}
+
+pub fn Design.half_width_at(self, y: F32) -> F32 {
+  knot = knot_below(y)
+  mix(@half_widths[knot], @half_widths[knot + 1], saturate((knot_y(knot) - y) / knot_spacing))
+}
+
+// In degrees: 0 for a floor, 90 for an upright wall, and more for one that overhangs.
+pub fn Design.slope_at(self, y: F32) -> F32 {
+  knot = knot_below(y)
+  knot_spacing.atan2(@half_widths[knot + 1] - @half_widths[knot]) * 180 / F32(pi)
+}
+
+// The cone, shrunk if need be so that it can't plug the bin.
+pub fn Design.fitted_cone(self) -> Cone {
+  var room = @half_width_at(@cone.base.y)
+  for knot in knot_below(@cone.base.y) + 1..=knot_below(@cone.apex().y) + 1 {
+    room = min(room, @half_widths[knot])
+  }
+
+  Cone { ..@cone, radius: clamp(room - @cone.base.x.abs() - cone_clearance, 0, @cone.radius) }
+}
+
+// ## Changes
+
+pub fn Design.set_slope(edit self, slope: F32) { @half_widths = hopper(slope) }
+
+// Redraws the walls along a stroke of the pen, on whichever side that is.
+pub fn Design.draw_wall(edit self, from: Vec2, to: Vec2) {
+  (top, bottom) = (min(from.y, to.y), max(from.y, to.y))
+  for knot in spout_knots..knot_count {
+    y = knot_y(knot)
+    if top - knot_spacing / 2 <= y <= bottom + knot_spacing / 2 {
+      along = if bottom - top < 0.01 { 1 } else { saturate((y - from.y) / (to.y - from.y)) }
+      @half_widths[knot] = clamp(mix(from.x, to.x, along).abs(), outlet_half_width + 2, widest)
+    }
+  }
+}
+
+// Puts the cone as near as it can go, below the rim and above the spout.
+pub fn Design.set_cone(edit self, base: Vec2, radius: F32) {
+  y = clamp(base.y, 12 + radius * cone_steepness, outlet_y - 14)
+  reach = max(@half_width_at(y) - cone_clearance - radius, 0)
+  @cone = Cone { base: vec2(clamp(base.x, -reach, reach), y), radius }
+}
+
+// This design, with no part moved more than `step` toward another.
+pub fn Design.toward(self, goal: Design, step: F32) -> Design {
+  Design {
+    half_widths: List.filled_by(
+      knot_count,
+      k => approach(@half_widths[k], goal.half_widths[k], step),
+    ),
+    roughness: goal.roughness,
+    cone: Cone {
+      base: vec2(
+        approach(@cone.base.x, goal.cone.base.x, step),
+        approach(@cone.base.y, goal.cone.base.y, step),
+      ),
+      radius: approach(@cone.radius, goal.cone.radius, step / 2),
+    },
+  }
+}
+
+pub fn approach(from: F32, goal: F32, step: F32) -> F32 { clamp(goal, from - step, from + step) }

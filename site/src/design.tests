@@ -1,0 +1,45 @@
+fn is_near(a: F32, b: F32) -> Bool { (a - b).abs() < 0.01 }
+
+test "a hopper rises at its slope from the spout, and then the walls are upright" {
+  design = Design(45, 0)
+  expect is_near(design.half_width_at(outlet_y - 2), 5.2)
+  expect is_near(design.half_width_at(outlet_y - 24.5), 25.2)
+  expect is_near(design.half_width_at(10), 48.2)
+  expect is_near(design.slope_at(outlet_y - 20), 45) and is_near(design.slope_at(10), 90)
+}
+
+test "a stroke on either side redraws just the walls that it passes" {
+  side: F32 = each(-1.0, 1.0)
+  var design = Design(45, 0)
+  design.draw_wall(vec2(side * 40, 19.5), vec2(side * 22, 37.5))
+  expect is_near(design.half_width_at(28.5), 31)
+  expect is_near(design.half_width_at(10), 48.2) and is_near(design.half_width_at(46), 48.2)
+}
+
+test "no stroke closes the bin, leaves the lattice or moves the spout" (
+  x: i16,
+  from: i16,
+  to: i16,
+) {
+  var design = Design(45, 0)
+  design.draw_wall(vec2(F32(x), F32(from)), vec2(-F32(x), F32(to)))
+  expect design.half_widths.all(half_width => outlet_half_width <= half_width <= widest)
+  expect design.half_width_at(outlet_y - 2) == outlet_half_width
+}
+
+test "a cone shrinks to leave a passage, and keeps its size where there's room" {
+  var design = Design(45, 0)
+  design.set_cone(vec2(30, outlet_y - 24.5), 30)
+  expect design.cone.base.x == 0 and is_near(design.fitted_cone().radius, 19.2)
+  design.set_cone(vec2(30, 70), 20)
+  expect is_near(design.cone.base.x, 22.2) and is_near(design.fitted_cone().radius, 20)
+}
+
+test "a design gets to its goal by small steps" {
+  var goal = Design(70, 1)
+  goal.set_cone(vec2(3, 60), 10)
+  var design = Design(20, 0).toward(goal, 1)
+  expect is_near(design.half_width_at(70), 47.2)
+  for _ in 0..50 { design = design.toward(goal, 1) }
+  expect design == goal
+}
