@@ -1,15 +1,10 @@
 import shading { vec2 }
-import ./helpers { striped_bin }
+import ./helpers { delivery_at, striped_bin }
 import ./lattice { cell_at }
 
 fn follows(bin: Bin, design: Design) -> Bool {
   is_wall = blueprint(design)
   every cell in 0..cell_count { bin.has_wall(cell) == is_wall[cell] }
-}
-
-fn delivery_at(bin: Bin, x: F32, y: F32) -> Int? {
-  :grain(serial) = bin.contents[try cell_at(vec2(x, y))] else return none
-  bin.labels[serial]
 }
 
 test "steeper walls lift the grain that was in the corners, and leave the middle alone" {

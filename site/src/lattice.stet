@@ -26,6 +26,15 @@ pub table Side | offset: Int {
   down_right   | 104
 }
 
+// The sides just above and below `left` or `right`.
+pub fn Side.upper(self) -> Side {
+  if self == :left { :up_left } else { :up_right }
+}
+
+pub fn Side.lower(self) -> Side {
+  if self == :left { :down_left } else { :down_right }
+}
+
 pub fn row_of(cell: Cell) -> Int { 2 * cell / column_count }
 
 pub fn column_of(cell: Cell) -> Int { 2 * cell % column_count }

@@ -1,0 +1,181 @@
+// Decides which grains move at each tick. Deep in the bin, gaps wander up from the outlet, and each
+// one lets a line of grains down by one place. At the surface, loose grains fall and roll.
+import shading { fract, random }
+import ./bin { Bin, outlet_row }
+import ./design { Design }
+import ./lanes { Lanes }
+import ./lattice { Cell, Side, cell_count, neighbor, row_start, zigzags_left }
+
+// How often a grain over the open outlet drops through it, at each tick.
+const outlet_rate: F32 = 0.24
+
+// How far a gap strays from its lane, and how often one that's held up goes the other way.
+const wandering: F32 = 0.25
+const impatience: F32 = 0.25
+
+// How often a gap that's far from its lane steps sideways.
+const sidestepping: F32 = 0.4
+
+// A loose grain can roll this many cells in a tick.
+const rolling_speed = 3
+
+// Adding this to a lane again and again deals lanes out evenly, where chance would leave clumps.
+const golden_ratio: F32 = 0.618034
+
+// A cell's last change: when it was, and where its grain came from or went to.
+pub data Change { tick: Int, other: Cell }
+
+// `gap_lanes` has the lane of the gap in each cell, and `roughness` is that of the walls.
+pub type Flow {
+  pub readonly tick: Int = 0,
+  pub readonly changes: List<Change>,
+  lanes: Lanes,
+  gap_lanes: List<F32>,
+  next_lane: F32 = 0.5,
+  roughness: F32,
+} where changes.size == cell_count and gap_lanes.size == cell_count
+
+pub fn Flow.new(bin: Bin, design: Design) -> Flow {
+  Flow {
+    changes: List.filled_by(cell_count, cell => Change { tick: -1000, other: cell }),
+    lanes: Lanes(bin, design),
+    gap_lanes: List.filled_by(cell_count, cell => random(cell)),
+    roughness: design.roughness,
+  }
+}
+
+// Call this whenever the walls have changed.
+pub fn Flow.follow(edit self, bin: Bin, design: Design) {
+  (@lanes, @roughness) = (Lanes(bin, design), design.roughness)
+}
+
+pub fn Flow.step(edit self, edit bin: Bin) {
+  @tick += 1
+
+  // The order of each sweep stops what it moves from being met again.
+  for cell in 0..cell_count {
+    if bin.has_gap(cell) and not @has_moved(cell) { @raise_gap(edit bin, cell) }
+  }
+
+  for cell in reverse 0..row_start(outlet_row) {
+    if bin.has_grain(cell) and not @has_moved(cell) { @tumble(edit bin, cell) }
+  }
+}
+
+// Lets grain out, if the outlet is open, but stops when a sack is full.
+pub fn Flow.drain(edit self, edit bin: Bin) {
+  sack = bin.open_sack()
+  for cell in row_start(outlet_row)..row_start(outlet_row + 1) {
+    if bin.open_sack() == sack and @luck(cell, 0) < outlet_rate and bin.release(cell) {
+      @next_lane = fract(@next_lane + golden_ratio)
+      @gap_lanes[cell] = @next_lane
+      @changes[cell] = Change { tick: @tick, other: cell }
+    }
+  }
+}
+
+// A random number for this tick and cell. Each use has its own `purpose`, from 0 to 3.
+fn Flow.luck(self, cell: Cell, purpose: Int) -> F32 {
+  random((@tick % 20_011 * cell_count + cell) * 4 + purpose)
+}
+
+fn Flow.has_moved(self, cell: Cell) -> Bool { @changes[cell].tick == @tick }
+
+fn Flow.move(edit self, edit bin: Bin, from: Cell, side: Side) -> Bool {
+  if not bin.slide(from, side) { return false }
+  to = neighbor(from, side)
+  @gap_lanes[from] = @gap_lanes[to]
+  @changes[from] = Change { tick: @tick, other: to }
+  @changes[to] = Change { tick: @tick, other: from }
+  true
+}
+
+// One of the two grains above a gap drops into it.
+fn Flow.raise_gap(edit self, edit bin: Bin, gap: Cell) {
+  (left, right) = (neighbor(gap, :up_left), neighbor(gap, :up_right))
+  if not bin.has_grain(left) and not bin.has_grain(right) { return }
+  lane = @gap_lanes[gap]
+  aim = lane + (@luck(gap, 1) - 0.5) * wandering * lane * (1 - lane)
+  if @luck(gap, 2) < sidestepping and @sidestep(edit bin, gap, aim) { return }
+  (wanted, other) = if @lanes.is_left_of(right, aim) { (left, right) } else { (right, left) }
+  is_impatient = bin.has_wall(wanted) or @luck(gap, 3) < impatience
+  from = if is_impatient and not @can_drop(bin, wanted) { other } else { wanted }
+  if @can_drop(bin, from) {
+    _ = @move(edit bin, from, if from == left { :down_right } else { :down_left })
+  }
+}
+
+// Where a lane bends more sharply than a gap can climb, the grain beside the gap is squeezed in.
+fn Flow.sidestep(edit self, edit bin: Bin, gap: Cell, aim: F32) -> Bool {
+  (left, right) = (neighbor(gap, :left), neighbor(gap, :right))
+  if @lanes.is_left_of(left, aim) {
+    @can_drop(bin, left) and load_on(bin, left) > 0 and @move(edit bin, left, :right)
+  } else if @lanes.is_right_of(right, aim) {
+    @can_drop(bin, right) and load_on(bin, right) > 0 and @move(edit bin, right, :left)
+  } else {
+    false
+  }
+}
+
+// A grain that's in the air is left to `tumble`, so that a stream doesn't spread.
+fn Flow.can_drop(self, bin: Bin, grain: Cell) -> Bool {
+  bin.has_grain(grain) and not @has_moved(grain) and not is_falling(bin, grain)
+}
+
+fn is_falling(bin: Bin, grain: Cell) -> Bool {
+  bin.has_gap(neighbor(grain, :down_left)) and bin.has_gap(neighbor(grain, :down_right))
+}
+
+// How many grains rest on this one, from 0 to 2.
+fn load_on(bin: Bin, grain: Cell) -> Int {
+  Int(bin.has_grain(neighbor(grain, :up_left))) + Int(bin.has_grain(neighbor(grain, :up_right)))
+}
+
+// A grain with nothing under it falls straight down, and one on an open slope rolls downhill.
+fn Flow.tumble(edit self, edit bin: Bin, grain: Cell) {
+  if is_falling(bin, grain) {
+    _ = @move(edit bin, grain, if zigzags_left(grain) { :down_left } else { :down_right })
+    return
+  }
+
+  var here = grain
+  for _ in 0..rolling_speed {
+    if load_on(bin, here) == 2 or is_falling(bin, here) { return }
+    side = @way_downhill(bin, here) else return
+    _ = @move(edit bin, here, side)
+    here = neighbor(here, side)
+  }
+}
+
+fn Flow.way_downhill(self, bin: Bin, grain: Cell) -> Side? {
+  sides: [Side; 2] = if @luck(grain, 2) < 0.5 { [:left, :right] } else { [:right, :left] }
+  for side in sides {
+    if bin.has_grain(neighbor(grain, side.upper())) or bin.has_grain(neighbor(grain, side)) {
+      continue
+    }
+
+    if bin.has_gap(neighbor(grain, side.lower())) { return side.lower() }
+    if has_drop_within(bin, grain, side, @reach(bin, grain)) { return side }
+  }
+
+  none
+}
+
+// How far a grain will roll on the level to get to a drop. That sets the slope of a heap, and
+// decides whether a wall sheds its last grains or keeps a crust of them.
+fn Flow.reach(self, bin: Bin, grain: Cell) -> Int {
+  is_on_wall =
+    bin.has_wall(neighbor(grain, :down_left)) or bin.has_wall(neighbor(grain, :down_right))
+  if is_on_wall { ((1 - @roughness) * 3).round().to_int_clamped(0, 3) } else { 1 }
+}
+
+fn has_drop_within(bin: Bin, grain: Cell, side: Side, reach: Int) -> Bool {
+  var here = grain
+  for _ in 0..reach {
+    here = neighbor(here, side)
+    if not bin.has_gap(here) { return false }
+    if bin.has_gap(neighbor(here, side.lower())) { return true }
+  }
+
+  false
+}
