@@ -1,0 +1,42 @@
+import shading { vec2 }
+import test_tabs { css, open_tab, wait }
+import ./looking { brightness_at, color_at, colors_along, crop_at, open_mill, watch_for }
+
+with test_tabs
+
+test "the first screen has six layers of grain in a wooden bin, beside a window" {
+  set_time_limit(2m)
+  tab = open_mill()
+  expect [110, 98, 83, 67, 52, 37, 20].map(y => crop_at(tab, -24, F32(y)))
+    == [:red_wheat, :maize, :blue_corn, :green_spelt, :purple_rye, :oats, none]
+  for wall in [color_at(tab, -49.5, 15), color_at(tab, 49.5, 15), color_at(tab, 26, 119.5)] {
+    expect wall.r > 120 and wall.r > wall.b + 40
+  }
+
+  expect color_at(tab, 73, 66).r > 170
+}
+
+test "gaps rise from the outlet, a funnel forms, and the grain beside it is dulled" {
+  set_time_limit(2m)
+  tab = open_mill()
+  fresh = brightness_at(tab, -40, 67)
+  expect colors_along(tab, vec2(0, 40), vec2(0, 100), 90).all(color => color.length() > 50)
+  watch_for(tab, 12s)
+  expect colors_along(tab, vec2(0, 70), vec2(0, 125), 90).count(color => color.length() < 25) >= 2
+  expect crop_at(tab, 0, 70) == :oats and crop_at(tab, 0, 34) is none
+  expect crop_at(tab, -40, 67) == :green_spelt and brightness_at(tab, -40, 67) < fresh * 0.8
+}
+
+test "the mill is drawn again after the GPU is lost" {
+  set_time_limit(2m)
+  tab = open_mill()
+  tab.lose_gpu(1s)
+  watch_for(tab, 5s)
+  expect crop_at(tab, -40, 67) == :green_spelt
+}
+
+test "a browser that has no WebGPU is told so" {
+  tab = open_tab("/")
+  wait(100ms)
+  expect tab.is_visible("This page needs WebGPU.")
+}

@@ -1,0 +1,12 @@
+// The harvests that a delivery can be. They differ only in color.
+
+pub table Crop | label: Str    | color: u32 {
+  red_wheat    | "red wheat"   | 0xd9482f
+  maize        | "maize"       | 0xf7bd2e
+  blue_corn    | "blue corn"   | 0x4a8fdb
+  green_spelt  | "green spelt" | 0x86b840
+  purple_rye   | "purple rye"  | 0xa262c4
+  oats         | "oats"        | 0xf4ead0
+  pink_millet  | "pink millet" | 0xf287a8
+  teal_barley  | "teal barley" | 0x2fb9a8
+}

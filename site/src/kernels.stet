@@ -1,0 +1,105 @@
+// Draws each grain as a kernel, and lights up the gaps that are rising among them.
+import gpu
+import graphics { Fragment, RenderPass }
+import shading {
+  Quad, Rgb, Rgba, Vec2, black, fract, gray, mix, random, rgb, saturate, smoothstep, srgb, vec2,
+}
+import ./crops { Crop }
+import ./lattice { Cell, Side, cell_count, center_of, neighbor }
+import ./mill { Mill }
+import ./stage { Stage }
+
+// A grain takes this many ticks to glide to its new cell, and shines for this many.
+const gliding_ticks: F32 = 3
+const shining_ticks: F32 = 14
+
+const kernel_size: Vec2 = vec2(1.34, 0.92)
+const crop_colors: List<Rgb> = Crop.all.map(crop => srgb(crop.color))
+
+// `quirk` is a random number that a grain keeps for life, and sets its tilt and shade. `dust` is 1
+// for a grain that's marked stagnant.
+pub data Kernel { at: Vec2, color: Rgb, quirk: F32, dust: F32 }
+
+pub fn color_of(crop: Crop) -> Rgb { crop_colors[Int(crop)] }
+
+// `now` is the mill's tick, with a fraction for the time since.
+pub fn in_bin(mill: Mill, now: F64) -> List<Kernel> {
+  var kernels = List<Kernel>()
+  for cell in 0..cell_count {
+    :grain(serial) = mill.bin.contents[cell] else continue
+    change = mill.flow.changes[cell]
+    age = F32(now - F64(change.tick))
+    var at = center_of(cell), shine: F32 = 1
+    if age < shining_ticks {
+      at = center_of(change.other).mix(at, smoothstep(-1, gliding_ticks, age))
+      shine += 0.35 * (1 - age / shining_ticks)
+    }
+
+    color = color_of(mill.crops[mill.bin.labels[serial]]) * shine
+    kernels.push(Kernel {
+      at,
+      color,
+      quirk: random(serial),
+      dust: F32(Int(mill.bin.is_stagnant(cell))),
+    })
+  }
+
+  kernels
+}
+
+pub fn draw(edit pass: RenderPass, stage: Stage, kernels: gpu.Buffer<Kernel>) {
+  pass.draw_quads(
+    kernels,
+    :alpha,
+    kernel => {
+      nudge = vec2(fract(kernel.quirk * 37) - 0.5, fract(kernel.quirk * 91) - 0.5) * 0.22
+      Quad.rectangle(kernel.at + nudge, kernel_size, (kernel.quirk - 0.5) * 1.5)
+    },
+    (pixel, kernel) => kernel.color_at(stage, pixel),
+  )
+}
+
+fn Kernel.color_at(self, stage: Stage, pixel: Fragment) -> Rgba {
+  at = pixel.uv * 2 - 1
+
+  // A kernel is pointed at its ends, and has a crease along it that only shows up close.
+  from_middle = vec2(at.x, at.y * (1 + 0.2 * at.x * at.x)).length()
+  detail = smoothstep(0.3, 0.1, stage.pixel)
+  crease = smoothstep(0.16, 0, at.y.abs()) * smoothstep(0.85, 0.4, at.x.abs()) * detail
+  roundness = 1 - at.y * 0.22 - from_middle * from_middle * mix(0.25, 0.5, detail) - crease * 0.35
+  fresh = @color * (0.78 + 0.36 * fract(@quirk * 13)) * roundness
+
+  // Stagnant grain is dulled and hatched, but its color can still be told.
+  place = pixel.position_2d()
+  hatch = stage.coverage(((fract((place.x.abs() + place.y) / 5) - 0.5).abs() * 5 - 0.55) * 0.7)
+  stale = fresh.mix(gray(0.2), 0.2) * mix(0.56, 0.2, hatch)
+  fresh.mix(stale, @dust).with_alpha(stage.coverage((from_middle - 1) * 0.46))
+}
+
+// The gaps that are on their way up through the grain, as opposed to those in the open air.
+pub fn rising_gaps(mill: Mill, now: F64) -> List<Vec2> {
+  var gaps = List<Vec2>()
+  for cell in 0..cell_count {
+    change = mill.flow.changes[cell]
+    if mill.flow.tick - change.tick > 3 or not mill.bin.has_gap(cell) { continue }
+    if Side.all.count(side => mill.bin.has_grain(neighbor(cell, side))) >= 5 {
+      gaps.push(center_of(change.other).mix(center_of(cell), saturate(F32(now - F64(change.tick)))))
+    }
+  }
+
+  gaps
+}
+
+// A gap is a dark hole with a bright rim, so that it shows among kernels of any color.
+pub fn draw_gaps(edit pass: RenderPass, stage: Stage, gaps: gpu.Buffer<Vec2>) {
+  pass.draw_quads(
+    gaps,
+    :alpha,
+    at => Quad.square(at, 1.2),
+    (pixel, at) => {
+      distance = (pixel.position_2d() - at).length()
+      hole = stage.coverage(distance - 0.52)
+      rgb(1, 0.88, 0.6).mix(black, hole).with_alpha(max(hole, 0.2 * smoothstep(1.1, 0.5, distance)))
+    },
+  )
+}

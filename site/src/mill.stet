@@ -1,0 +1,81 @@
+// The whole working mill, with nothing in it about how it's drawn or controlled.
+import shading { noise, vec2 }
+import ./bin { Bin }
+import ./crops { Crop }
+import ./design { Design, outlet_y }
+import ./fitter
+import ./flow { Flow }
+import ./lattice { Cell, cell_count, center_of }
+
+// A new bin is stocked with this many deliveries, up to this height.
+const first_deliveries = 6
+const stocked_height: F32 = 110
+
+// How far a wall or the cone can move in a tick.
+const building_speed: F32 = 0.8
+
+// Walls won't close in on grain that would fill more than this share of the bin.
+const tightest_fit: F32 = 0.92
+
+// What the miller is asking for just now.
+pub data Settings { design: Design, is_open: Bool = true }
+
+// - `design` is the one that's built, which follows the one in the settings.
+// - `is_cramped` means that it can't follow until some grain has left.
+// - `crops` has the crop of each delivery.
+pub type Mill {
+  pub readonly bin: Bin,
+  pub readonly flow: Flow,
+  pub readonly design: Design,
+  pub readonly is_cramped: Bool = false,
+  pub readonly crops: List<Crop> = [],
+}
+
+pub fn Mill.empty(design: Design) -> Mill {
+  var bin = Bin()
+  _ = fitter.fit(edit bin, fitter.blueprint(design))
+  flow = Flow(bin, design)
+  Mill { bin, flow, design }
+}
+
+// A mill whose bin holds equal deliveries in layers, with the oldest at the bottom.
+pub fn Mill.stocked(design: Design) -> Mill {
+  var mill = Mill.empty(design), cells = List<Cell>()
+  for cell in 0..cell_count {
+    if mill.bin.has_gap(cell) and rippled_height(cell) < stocked_height { cells.push(cell) }
+  }
+
+  cells.sort_by(cell => (rippled_height(cell) * 100).to_int_clamped())
+  for k, cell in cells { _ = mill.bin.pour(cell, k * first_deliveries / cells.size) }
+  mill.crops.extend(Crop.all[..first_deliveries])
+  mill
+}
+
+// A cell's height above the outlet, give or take a little, since no layer is quite level.
+fn rippled_height(cell: Cell) -> F32 {
+  outlet_y - center_of(cell).y + noise(center_of(cell) * vec2(0.07, 0.05)) * 3
+}
+
+pub fn Mill.step(edit self, settings: Settings) {
+  @rebuild_toward(settings.design)
+  @bin.set_open(settings.is_open)
+  @flow.step(edit @bin)
+  @flow.drain(edit @bin)
+}
+
+fn Mill.rebuild_toward(edit self, goal: Design) {
+  @is_cramped = false
+  if @design == goal { return }
+  next = @design.toward(goal, building_speed)
+  blueprint = fitter.blueprint(next)
+  room = blueprint.count(is_wall => not is_wall)
+  is_tighter = room < @bin.contents.count(content => content is not :wall)
+  @is_cramped = is_tighter and F32(@bin.grain_count()) > F32(room) * tightest_fit
+  if @is_cramped { return }
+  if not fitter.fit(edit @bin, blueprint) {
+    panic("a bin has no sealed pockets, and this has room")
+  }
+
+  @design = next
+  @flow.follow(@bin, next)
+}

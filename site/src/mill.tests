@@ -1,0 +1,33 @@
+import ./helpers { delivery_at }
+
+fn run(edit mill: Mill, settings: Settings, ticks: Int) {
+  for _ in 0..ticks { mill.step(settings) }
+}
+
+test "a stocked bin has six equal layers, with the first delivery at the bottom" {
+  mill = Mill.stocked(Design(35, 0.5))
+  for delivery, y in [120, 98, 83, 67, 52, 37] {
+    expect delivery_at(mill.bin, 0, F32(y)) == delivery
+    expect (mill.bin.labels.count(label => label == delivery) - mill.bin.grain_count() / 6).abs()
+      <= 1
+  }
+
+  expect delivery_at(mill.bin, 0, 24) is none and mill.crops.size == 6
+}
+
+test "the walls follow a new design with the grain still in the bin" {
+  var mill = Mill.stocked(Design(35, 0.5))
+  grains = mill.bin.grain_count()
+  run(edit mill, Settings { design: Design(55, 0), is_open: false }, 60)
+  expect mill.design == Design(55, 0) and not mill.is_cramped
+  expect mill.bin.grain_count() == grains
+}
+
+test "walls that would crush the grain wait until enough of it has left" {
+  set_time_limit(60s)
+  var mill = Mill.stocked(Design(35, 0.5))
+  run(edit mill, Settings { design: Design(68, 0), is_open: false }, 80)
+  expect mill.is_cramped and mill.design != Design(68, 0)
+  run(edit mill, Settings { design: Design(68, 0) }, 1500)
+  expect not mill.is_cramped and mill.design == Design(68, 0)
+}
