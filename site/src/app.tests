@@ -27,6 +27,20 @@ test "gaps rise from the outlet, a funnel forms, and the grain beside it is dull
   expect crop_at(tab, -40, 67) == :green_spelt and brightness_at(tab, -40, 67) < fresh * 0.8
 }
 
+test "sacks fill under the spout, and go to the rack in order" {
+  set_time_limit(2m)
+  tab = open_mill()
+  expect crop_at(tab, 0, 164) is none and color_at(tab, -135, 120).r < 80
+  watch_for(tab, 700ms)
+  expect crop_at(tab, 0, 164) == :red_wheat and color_at(tab, -7, 154).r < 60
+  watch_for(tab, 18s)
+  expect crop_at(tab, -135, 131) == :red_wheat and crop_at(tab, -67.5, 131) != :red_wheat
+
+  // The first sack is of burlap, and has a 1 stenciled down its middle.
+  (cloth, ink) = (color_at(tab, -138, 120.7), color_at(tab, -135, 120.7))
+  expect cloth.r > 110 and cloth.r > cloth.b + 30 and ink.r < 60
+}
+
 test "the mill is drawn again after the GPU is lost" {
   set_time_limit(2m)
   tab = open_mill()

@@ -1,7 +1,7 @@
 // Decides which grains move at each tick. Deep in the bin, gaps wander up from the outlet, and each
 // one lets a line of grains down by one place. At the surface, loose grains fall and roll.
 import shading { fract, random }
-import ./bin { Bin, outlet_row }
+import ./bin { Bin, outlet_row, sack_size }
 import ./design { Design }
 import ./lanes { Lanes }
 import ./lattice { Cell, Side, cell_count, neighbor, row_start, zigzags_left }
@@ -25,10 +25,13 @@ const golden_ratio: F32 = 0.618034
 // A cell's last change: when it was, and where its grain came from or went to.
 pub data Change { tick: Int, other: Cell }
 
-// `gap_lanes` has the lane of the gap in each cell, and `roughness` is that of the walls.
+// - `departures` says when and from where the latest grain left for each place in a sack.
+// - `gap_lanes` has the lane of the gap in each cell.
+// - `roughness` is that of the walls.
 pub type Flow {
   pub readonly tick: Int = 0,
   pub readonly changes: List<Change>,
+  pub readonly departures: List<Change> = List.filled(sack_size, Change { tick: 0, other: 0 }),
   lanes: Lanes,
   gap_lanes: List<F32>,
   next_lane: F32 = 0.5,
@@ -70,6 +73,7 @@ pub fn Flow.drain(edit self, edit bin: Bin) {
       @next_lane = fract(@next_lane + golden_ratio)
       @gap_lanes[cell] = @next_lane
       @changes[cell] = Change { tick: @tick, other: cell }
+      @departures[(bin.sacked.size - 1) % sack_size] = @changes[cell]
     }
   }
 }

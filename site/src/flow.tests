@@ -1,5 +1,5 @@
 import shading { vec2 }
-import ./bin { sack_size }
+
 import ./fitter
 import ./helpers { delivery_at, striped_bin }
 import ./lattice { center_of }

@@ -4,6 +4,7 @@ import graphics { Fragment, RenderPass }
 import shading {
   Quad, Rgb, Rgba, Vec2, black, fract, gray, mix, random, rgb, saturate, smoothstep, srgb, vec2,
 }
+import ./bin { Serial }
 import ./crops { Crop }
 import ./lattice { Cell, Side, cell_count, center_of, neighbor }
 import ./mill { Mill }
@@ -14,11 +15,15 @@ const gliding_ticks: F32 = 3
 const shining_ticks: F32 = 14
 
 const kernel_size: Vec2 = vec2(1.34, 0.92)
-const crop_colors: List<Rgb> = Crop.all.map(crop => srgb(crop.color))
+const crop_colors: [Rgb] = Crop.all.map(crop => srgb(crop.color))
 
-// `quirk` is a random number that a grain keeps for life, and sets its tilt and shade. `dust` is 1
-// for a grain that's marked stagnant.
-pub data Kernel { at: Vec2, color: Rgb, quirk: F32, dust: F32 }
+// `quirk` is a random number that a grain keeps for life, and sets its tilt and shade. `shine` is
+// over 1 for a grain that has just moved, and `dust` is 1 for one that's marked stagnant.
+pub data Kernel { at: Vec2, crop: Crop, quirk: F32, shine: F32, dust: F32 }
+
+pub fn Kernel.of(mill: Mill, serial: Serial, at: Vec2, shine: F32 = 1, dust: F32 = 0) -> Kernel {
+  Kernel { at, crop: mill.crops[mill.bin.labels[serial]], quirk: random(serial), shine, dust }
+}
 
 pub fn color_of(crop: Crop) -> Rgb { crop_colors[Int(crop)] }
 
@@ -35,13 +40,8 @@ pub fn in_bin(mill: Mill, now: F64) -> List<Kernel> {
       shine += 0.35 * (1 - age / shining_ticks)
     }
 
-    color = color_of(mill.crops[mill.bin.labels[serial]]) * shine
-    kernels.push(Kernel {
-      at,
-      color,
-      quirk: random(serial),
-      dust: F32(Int(mill.bin.is_stagnant(cell))),
-    })
+    dust = F32(Int(mill.bin.is_stagnant(cell)))
+    kernels.push(Kernel.of(mill, serial, at, shine: shine, dust: dust))
   }
 
   kernels
@@ -67,7 +67,7 @@ fn Kernel.color_at(self, stage: Stage, pixel: Fragment) -> Rgba {
   detail = smoothstep(0.3, 0.1, stage.pixel)
   crease = smoothstep(0.16, 0, at.y.abs()) * smoothstep(0.85, 0.4, at.x.abs()) * detail
   roundness = 1 - at.y * 0.22 - from_middle * from_middle * mix(0.25, 0.5, detail) - crease * 0.35
-  fresh = @color * (0.78 + 0.36 * fract(@quirk * 13)) * roundness
+  fresh = color_of(@crop) * ((0.78 + 0.36 * fract(@quirk * 13)) * roundness * @shine)
 
   // Stagnant grain is dulled and hatched, but its color can still be told.
   place = pixel.position_2d()

@@ -1,8 +1,9 @@
 // The whole working mill, with nothing in it about how it's drawn or controlled.
 import shading { noise, vec2 }
+import ./belt { Belt, changing_ticks }
 import ./bin { Bin }
 import ./crops { Crop }
-import ./design { Design, outlet_y }
+import ./design { Design, approach, outlet_y }
 import ./fitter
 import ./flow { Flow }
 import ./lattice { Cell, cell_count, center_of }
@@ -11,8 +12,9 @@ import ./lattice { Cell, cell_count, center_of }
 const first_deliveries = 6
 const stocked_height: F32 = 110
 
-// How far a wall or the cone can move in a tick.
+// How far a wall or the cone can move in a tick, and how much of its way the gate can.
 const building_speed: F32 = 0.8
+const gate_speed: F32 = 0.09
 
 // Walls won't close in on grain that would fill more than this share of the bin.
 const tightest_fit: F32 = 0.92
@@ -23,12 +25,15 @@ pub data Settings { design: Design, is_open: Bool = true }
 // - `design` is the one that's built, which follows the one in the settings.
 // - `is_cramped` means that it can't follow until some grain has left.
 // - `crops` has the crop of each delivery.
+// - `gate` says how far the outlet's slide is drawn back, from 0 to 1.
 pub type Mill {
   pub readonly bin: Bin,
   pub readonly flow: Flow,
   pub readonly design: Design,
   pub readonly is_cramped: Bool = false,
   pub readonly crops: List<Crop> = [],
+  pub readonly gate: F32 = 0,
+  sack_filled_at: Int = -1000,
 }
 
 pub fn Mill.empty(design: Design) -> Mill {
@@ -58,9 +63,23 @@ fn rippled_height(cell: Cell) -> F32 {
 
 pub fn Mill.step(edit self, settings: Settings) {
   @rebuild_toward(settings.design)
-  @bin.set_open(settings.is_open)
   @flow.step(edit @bin)
+  @fill_sack(settings.is_open)
+}
+
+// `now` is the flow's tick, with a fraction for the time since.
+pub fn Mill.belt(self, now: F64) -> Belt {
+  Belt { open_sack: @bin.open_sack(), ticks_since_filled: F32(now - F64(@sack_filled_at)) }
+}
+
+// The gate shuts by itself while the sacks are changed.
+fn Mill.fill_sack(edit self, is_wanted: Bool) {
+  sack = @bin.open_sack()
+  is_running = is_wanted and @flow.tick - @sack_filled_at >= changing_ticks
+  @gate = approach(@gate, if is_running { 1 } else { 0 }, gate_speed)
+  @bin.set_open(is_running and @gate > 0.5)
   @flow.drain(edit @bin)
+  if @bin.open_sack() != sack { @sack_filled_at = @flow.tick }
 }
 
 fn Mill.rebuild_toward(edit self, goal: Design) {

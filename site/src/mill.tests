@@ -28,6 +28,19 @@ test "walls that would crush the grain wait until enough of it has left" {
   var mill = Mill.stocked(Design(35, 0.5))
   run(edit mill, Settings { design: Design(68, 0), is_open: false }, 80)
   expect mill.is_cramped and mill.design != Design(68, 0)
-  run(edit mill, Settings { design: Design(68, 0) }, 1500)
+  run(edit mill, Settings { design: Design(68, 0) }, 2200)
   expect not mill.is_cramped and mill.design == Design(68, 0)
+}
+
+test "no grain leaves while the belt is moving, so none misses its sack" {
+  var mill = Mill.stocked(Design(35, 0.5)), moving_ticks = 0
+  for _ in 0..600 {
+    sacked = mill.bin.sacked.size
+    was_moving = mill.belt(F64(mill.flow.tick + 1)).lag() > 0
+    mill.step(Settings { design: mill.design })
+    moving_ticks += Int(was_moving)
+    expect not was_moving or mill.bin.sacked.size == sacked
+  }
+
+  expect mill.bin.open_sack() == 2 and moving_ticks > 60
 }

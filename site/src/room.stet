@@ -1,14 +1,33 @@
-// The mill's back wall, floor and window, which are behind everything else.
+// The mill's back wall and window, and its floor and ceiling.
+import gpu
+import graphics { RenderPass }
 import math { pi }
-import shading { Rgb, Vec2, floor, fract, mix, noise, rgb, sin, smoothstep, vec2 }
+import shading { Quad, Rgb, Vec2, floor, fract, mix, noise, rgb, sin, smoothstep, vec2 }
 import ./stage { Stage, box_distance, ceiling_y, floor_y, window_at }
 
 const board_width: F32 = 13
 
-pub fn color_at(stage: Stage, at: Vec2) -> Rgb {
-  surface = if at.y > floor_y or at.y < ceiling_y { joists(at) } else { boards(at) }
-  haze = rgb(0.085, 0.055, 0.02) * stage.sunlight(at)
-  with_window(stage, at - window_at, surface * stage.light(at)) + haze
+pub fn draw_wall(edit pass: RenderPass, stage: Stage) {
+  pass.fill(pixel => {
+    at = pixel.position_2d()
+    haze = rgb(0.085, 0.055, 0.02) * stage.sunlight(at)
+    with_window(stage, at - window_at, boards(at) * stage.light(at)) + haze
+  })
+}
+
+// These are drawn last, since sacks and chains pass through them.
+pub fn draw_floor_and_ceiling(edit pass: RenderPass, stage: Stage) {
+  size = stage.camera.size * 2
+  slabs =
+    [ceiling_y - size.y / 2, floor_y + size.y / 2].map(y => Quad.rectangle(vec2(0, y), size, 0))
+  pass.draw_quads(
+    gpu.Buffer.of(slabs),
+    :alpha,
+    slab => slab,
+    (pixel, _) => {
+      (joists(pixel.position_2d()) * stage.light(pixel.position_2d())).opaque()
+    },
+  )
 }
 
 // Upright boards, stained blue so that the grain stands out against them.

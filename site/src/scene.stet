@@ -4,8 +4,11 @@ import gpu
 import graphics { Frame }
 import shading { black }
 import ./kernels
+import ./machinery
 import ./mill { Mill }
+import ./props
 import ./room
+import ./sacks
 import ./stage { Stage }
 import ./walls
 
@@ -13,14 +16,22 @@ import ./walls
 pub fn draw(canvas: HTMLCanvasElement, mill: Mill, now: F64, seconds: F32) {
   frame = Frame.new(canvas)
   stage = Stage(F32(frame.width), F32(frame.height), seconds)
-  grain = gpu.Buffer.of(kernels.in_bin(mill, now))
+  belt = mill.belt(now)
+  var grain = kernels.in_bin(mill, now)
+  sacks.add_kernels(edit grain, mill, belt, now)
   gaps = gpu.Buffer.of(kernels.rising_gaps(mill, now))
+  shown_sacks = gpu.Buffer.of(sacks.in_view(belt))
   frame.render_to_screen(black, (edit pass) => {
     pass.camera = stage.camera
-    pass.fill(pixel => room.color_at(stage, pixel.position_2d()))
+    room.draw_wall(edit pass, stage)
+    props.draw(edit pass, stage, machinery.frame(mill.design) + machinery.rack(belt))
     walls.draw_inside(edit pass, stage, mill.design)
-    kernels.draw(edit pass, stage, grain)
+    sacks.draw_insides(edit pass, stage, shown_sacks)
+    kernels.draw(edit pass, stage, gpu.Buffer.of(grain))
     kernels.draw_gaps(edit pass, stage, gaps)
+    sacks.draw_cloth(edit pass, stage, shown_sacks)
     walls.draw_walls(edit pass, stage, mill.design)
+    props.draw(edit pass, stage, machinery.conveyor(belt) + machinery.gate(mill.gate))
+    room.draw_floor_and_ceiling(edit pass, stage)
   })
 }

@@ -1,0 +1,47 @@
+// Where the sacks are. A belt carries each full one to the left, and whenever it has lined up a row
+// of them, a hoist raises all the rows. So the rack reads like a page, from oldest to newest.
+import shading { Vec2, smoothstep, vec2 }
+
+pub const belt_y: F32 = 168
+pub const sack_spacing: F32 = 22.5
+pub const shelf_spacing: F32 = 28.2
+pub const sacks_in_a_row = 4
+pub const shelf_count = 7
+
+// This many places on the belt are under the bin, between the spout and the rack.
+const places_in_transit = 2
+
+// After a sack fills, its last grains land, the belt moves on, and then the hoist may rise. These
+// are the ticks at which each of those ends.
+pub const landing_ticks = 14
+pub const changing_ticks = 44
+const hoisting_ticks = 110
+
+// `ticks_since_filled` is the time since the sack before `open_sack` was filled.
+pub data Belt { open_sack: Size, ticks_since_filled: F32 }
+
+// How many places the belt still has to move to bring the open sack under the spout.
+pub fn Belt.lag(self) -> F32 {
+  smoothstep(changing_ticks, landing_ticks, @ticks_since_filled)
+}
+
+fn rows_hoisted(open_sack: Int) -> Int { max(open_sack - places_in_transit, 0) / sacks_in_a_row }
+
+// How many shelves the hoist still has to rise.
+pub fn Belt.hoist_lag(self) -> F32 {
+  if rows_hoisted(@open_sack) == rows_hoisted(@open_sack - 1) { return 0 }
+  smoothstep(hoisting_ticks, changing_ticks, @ticks_since_filled)
+}
+
+// Earlier sacks have gone up through the ceiling.
+pub fn Belt.first_in_view(self) -> Size {
+  max(rows_hoisted(@open_sack) - shelf_count, 0) * sacks_in_a_row
+}
+
+// The middle of a sack's bottom.
+pub fn Belt.place_of(self, sack: Size) -> Vec2 {
+  last_place = places_in_transit + sacks_in_a_row - sack % sacks_in_a_row
+  along = min(F32(@open_sack - sack) - @lag(), F32(last_place))
+  up = max(F32(rows_hoisted(@open_sack) - sack / sacks_in_a_row) - @hoist_lag(), 0)
+  vec2(-along * sack_spacing, belt_y - up * shelf_spacing)
+}

@@ -1,0 +1,24 @@
+test "full sacks go left along the belt, and then up in rows of four" {
+  belt = Belt { open_sack: 7, ticks_since_filled: 200 }
+  expect [7, 6, 4].map(sack => belt.place_of(sack))
+    == [vec2(0, 168), vec2(-22.5, 168), vec2(-67.5, 168)]
+  expect [0, 3].map(sack => belt.place_of(sack)) == [vec2(-135, 139.8), vec2(-67.5, 139.8)]
+}
+
+test "no sack jumps when the next one fills" (open_sack: u8) {
+  before = Belt { open_sack, ticks_since_filled: 200 }
+  after = Belt { open_sack: before.open_sack + 1, ticks_since_filled: 0 }
+  for sack in before.first_in_view()..=before.open_sack {
+    expect before.place_of(sack) == after.place_of(sack)
+  }
+}
+
+test "no two sacks overlap" (open_sack: u8, ticks: u8) {
+  belt = Belt { open_sack, ticks_since_filled: F32(ticks) }
+  for later in belt.first_in_view()..=belt.open_sack {
+    for earlier in belt.first_in_view()..later {
+      apart = (belt.place_of(later) - belt.place_of(earlier)).abs()
+      expect apart.x > 22 or apart.y > 28
+    }
+  }
+}
