@@ -29,7 +29,7 @@ task find_gpu {
 
 // Nothing is kept on the GPU between frames, so the mill goes on if that's lost.
 task play {
-  settings = Settings { design: Design(35, 0.5) }
+  settings = Settings { design: Design(35, 0.5), wants_carts: true }
   var mill = Mill.stocked(settings.design)
   var last_frame = await Window.next_frame(), unspent = 0.0
   loop {

@@ -23,7 +23,7 @@ test "gaps rise from the outlet, a funnel forms, and the grain beside it is dull
   expect colors_along(tab, vec2(0, 40), vec2(0, 100), 90).all(color => color.length() > 50)
   watch_for(tab, 12s)
   expect colors_along(tab, vec2(0, 70), vec2(0, 125), 90).count(color => color.length() < 25) >= 2
-  expect crop_at(tab, 0, 70) == :oats and crop_at(tab, 0, 34) is none
+  expect crop_at(tab, 0, 85) == :oats
   expect crop_at(tab, -40, 67) == :green_spelt and brightness_at(tab, -40, 67) < fresh * 0.8
 }
 
@@ -39,6 +39,15 @@ test "sacks fill under the spout, and go to the rack in order" {
   // The first sack is of burlap, and has a 1 stenciled down its middle.
   (cloth, ink) = (color_at(tab, -138, 120.7), color_at(tab, -135, 120.7))
   expect cloth.r > 110 and cloth.r > cloth.b + 30 and ink.r < 60
+}
+
+test "a cart leaves its dock and spreads a new delivery over the old ones" {
+  set_time_limit(2m)
+  tab = open_mill()
+  expect color_at(tab, 75, -8).r > 100 and crop_at(tab, 42, 24) is none
+  watch_for(tab, 7s)
+  expect color_at(tab, 75, -8).r < 70 and crop_at(tab, 42, 24) == :durum
+  expect colors_along(tab, vec2(-48, -7), vec2(48, -7), 49).count(color => color.x > 100) > 6
 }
 
 test "the mill is drawn again after the GPU is lost" {

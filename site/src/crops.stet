@@ -7,6 +7,8 @@ pub table Crop | label: Str    | color: u32 {
   green_spelt  | "green spelt" | 0x86b840
   purple_rye   | "purple rye"  | 0xa262c4
   oats         | "oats"        | 0xf4ead0
-  pink_millet  | "pink millet" | 0xf287a8
-  teal_barley  | "teal barley" | 0x2fb9a8
+  durum        | "durum"       | 0xf5821f
+  teal_barley  | "teal barley" | 0x2aa89a
+  pink_millet  | "pink millet" | 0xee93ab
+  buckwheat    | "buckwheat"   | 0x96664a
 }

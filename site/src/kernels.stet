@@ -22,7 +22,7 @@ const crop_colors: [Rgb] = Crop.all.map(crop => srgb(crop.color))
 pub data Kernel { at: Vec2, crop: Crop, quirk: F32, shine: F32, dust: F32 }
 
 pub fn Kernel.of(mill: Mill, serial: Serial, at: Vec2, shine: F32 = 1, dust: F32 = 0) -> Kernel {
-  Kernel { at, crop: mill.crops[mill.bin.labels[serial]], quirk: random(serial), shine, dust }
+  Kernel { at, crop: mill.crop_of(serial), quirk: random(serial), shine, dust }
 }
 
 pub fn color_of(crop: Crop) -> Rgb { crop_colors[Int(crop)] }

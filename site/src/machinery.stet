@@ -1,13 +1,17 @@
 // The mill's timber and ironwork, as pieces to draw.
 import shading { rgb, vec2 }
 import ./belt { Belt, belt_y, sack_spacing, shelf_count, shelf_spacing }
+import ./cart { cartload, dock_x }
 import ./design { Design, outlet_y }
-import ./props { Piece, beam, brass, disc, iron, limb, matte, oak, pine, wheel }
+import ./kernels
+import ./mill { Mill }
+import ./props { Material, Piece, beam, brass, disc, iron, limb, matte, oak, pine, wheel }
 import ./stage { ceiling_y, floor_y }
 
 const post_x: F32 = 53.5
 const rack_left: F32 = -147
 const rack_right: F32 = -56.5
+const rail_y: F32 = -20.5
 const gate_y: F32 = outlet_y + 1.6
 
 // Two posts hold the bin up, by struts that reach to wherever its walls are.
@@ -62,6 +66,45 @@ pub fn conveyor(belt: Belt) -> List<Piece> {
   }
 
   pieces
+}
+
+// The cart hangs from a rail, and is loaded at a chute in the ceiling.
+pub fn rail() -> List<Piece> {
+  [
+    Piece { center: vec2(dock_x, ceiling_y + 2.5), size: vec2(8, 6), material: pine, taper: 0.3 },
+    beam(vec2(-post_x, rail_y), vec2(dock_x + 19, rail_y), 1.4, iron),
+    beam(vec2(dock_x + 18, rail_y), vec2(dock_x + 18, ceiling_y), 1.6, iron),
+  ]
+}
+
+// Its heap sinks as it pours, and a badge on its side has the color of the load.
+pub fn hanging_cart(mill: Mill) -> List<Piece> {
+  x = mill.cart.x
+  var pieces = List<Piece>(), badge = oak
+  for side in [F32(-1), 1] {
+    axle = vec2(x + side * 9, rail_y - 2.7)
+    pieces.extend(wheel(axle, 2.1, x / 2.1))
+    pieces.push(limb(axle, axle + vec2(0, 11), 0.9, brass))
+  }
+
+  if mill.cart.load is some(load) {
+    badge = Material { color: kernels.color_of(mill.crops[load.delivery]), finish: :grainy }
+    heap = vec2(x, -9.4 - 5 * F32(load.grains) / cartload)
+    pieces.push(Piece {
+      center: heap,
+      size: vec2(12.5, 6.5),
+      material: badge,
+      corner: 1.6,
+      taper: -0.65,
+    })
+  }
+
+  pieces + [
+    Piece { center: vec2(x, -1.5), size: vec2(6, 4), material: iron, taper: 0.12 },
+    Piece { center: vec2(x, -7.2), size: vec2(17, 9), material: pine, taper: 0.3 },
+    beam(vec2(x - 11.8, -11.8), vec2(x + 11.8, -11.8), 1.6, oak),
+    disc(vec2(x, -7), 2.6, badge),
+  ]
 }
 
 // `opening` runs from 0 when the gate is shut to 1 when it's drawn right back.

@@ -1,7 +1,8 @@
 // The whole working mill, with nothing in it about how it's drawn or controlled.
 import shading { noise, vec2 }
 import ./belt { Belt, changing_ticks }
-import ./bin { Bin }
+import ./bin { Bin, Delivery, Serial }
+import ./cart { Cart, Load, cartload }
 import ./crops { Crop }
 import ./design { Design, approach, outlet_y }
 import ./fitter
@@ -19,13 +20,22 @@ const gate_speed: F32 = 0.09
 // Walls won't close in on grain that would fill more than this share of the bin.
 const tightest_fit: F32 = 0.92
 
-// What the miller is asking for just now.
-pub data Settings { design: Design, is_open: Bool = true }
+// A cart is sent for when its load would leave the bin no fuller than this.
+const usual_fill: F32 = 0.82
+
+// What the miller is asking for just now. `hand` is where he's pouring, if he is.
+pub data Settings {
+  design: Design,
+  is_open: Bool = true,
+  wants_carts: Bool = false,
+  hand: F32? = none,
+}
 
 // - `design` is the one that's built, which follows the one in the settings.
 // - `is_cramped` means that it can't follow until some grain has left.
 // - `crops` has the crop of each delivery.
 // - `gate` says how far the outlet's slide is drawn back, from 0 to 1.
+// - `room` is how many grains would fill the bin.
 pub type Mill {
   pub readonly bin: Bin,
   pub readonly flow: Flow,
@@ -33,6 +43,8 @@ pub type Mill {
   pub readonly is_cramped: Bool = false,
   pub readonly crops: List<Crop> = [],
   pub readonly gate: F32 = 0,
+  pub readonly cart: Cart = Cart(),
+  room: Size,
   sack_filled_at: Int = -1000,
 }
 
@@ -40,7 +52,8 @@ pub fn Mill.empty(design: Design) -> Mill {
   var bin = Bin()
   _ = fitter.fit(edit bin, fitter.blueprint(design))
   flow = Flow(bin, design)
-  Mill { bin, flow, design }
+  room = bin.contents.count(content => content is :gap)
+  Mill { bin, flow, design, room }
 }
 
 // A mill whose bin holds equal deliveries in layers, with the oldest at the bottom.
@@ -65,7 +78,40 @@ pub fn Mill.step(edit self, settings: Settings) {
   @rebuild_toward(settings.design)
   @flow.step(edit @bin)
   @fill_sack(settings.is_open)
+  @load_cart(settings)
+  @cart.step(edit @bin, @design, settings.hand, @flow.tick)
 }
+
+// Sends a cartload of this crop at once, in place of whatever the cart was still carrying.
+pub fn Mill.order(edit self, crop: Crop) {
+  if not @cart.is_held() { @cart.take_load(Load { delivery: @new_delivery(crop) }) }
+}
+
+fn Mill.new_delivery(edit self, crop: Crop) -> Delivery {
+  @crops.push(crop)
+  @crops.size - 1
+}
+
+fn Mill.load_cart(edit self, settings: Settings) {
+  has_room = not @is_cramped and F32(@bin.grain_count() + cartload) <= F32(@room) * usual_fill
+  if settings.hand is not none and not @cart.is_held() {
+    @cart.take_load(Load { delivery: @new_delivery(@scarcest_crop()), is_by_hand: true })
+  } else if settings.wants_carts and has_room and @cart.is_docked() {
+    @order(@scarcest_crop())
+  }
+}
+
+// A new delivery is easiest to follow in the color that there's least of.
+fn Mill.scarcest_crop(self) -> Crop {
+  var counts = List.filled(Crop.all.size, 0)
+  for content in @bin.contents {
+    if content is :grain(serial) { counts[Int(@crop_of(serial))] += 1 }
+  }
+
+  Crop.all.min_by(crop => counts[Int(crop)]) else panic("there are crops")
+}
+
+pub fn Mill.crop_of(self, serial: Serial) -> Crop { @crops[@bin.labels[serial]] }
 
 // `now` is the flow's tick, with a fraction for the time since.
 pub fn Mill.belt(self, now: F64) -> Belt {
@@ -88,13 +134,12 @@ fn Mill.rebuild_toward(edit self, goal: Design) {
   next = @design.toward(goal, building_speed)
   blueprint = fitter.blueprint(next)
   room = blueprint.count(is_wall => not is_wall)
-  is_tighter = room < @bin.contents.count(content => content is not :wall)
-  @is_cramped = is_tighter and F32(@bin.grain_count()) > F32(room) * tightest_fit
+  @is_cramped = room < @room and F32(@bin.grain_count()) > F32(room) * tightest_fit
   if @is_cramped { return }
   if not fitter.fit(edit @bin, blueprint) {
     panic("a bin has no sealed pockets, and this has room")
   }
 
-  @design = next
+  (@design, @room) = (next, room)
   @flow.follow(@bin, next)
 }

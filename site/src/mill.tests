@@ -44,3 +44,46 @@ test "no grain leaves while the belt is moving, so none misses its sack" {
 
   expect mill.bin.open_sack() == 2 and moving_ticks > 60
 }
+
+fn grains_of(mill: Mill, delivery: Delivery) -> Int {
+  mill.bin.labels.count(label => label == delivery)
+}
+
+test "an order brings one cartload, and the cart goes home" {
+  var mill = Mill.empty(Design(35, 0.5))
+  mill.order(:teal_barley)
+  run(edit mill, Settings { design: mill.design, is_open: false }, 700)
+  expect mill.crops == [:teal_barley] and grains_of(mill, 0) == 1600
+  expect mill.bin.grain_count() == 1600 and mill.cart.is_docked()
+}
+
+test "each pour by hand is a new delivery of another crop, and falls under the hand" {
+  var mill = Mill.empty(Design(5, 0.5))
+  for x in [F32(-30), 30] {
+    run(edit mill, Settings { design: mill.design, is_open: false, hand: x }, 90)
+    run(edit mill, Settings { design: mill.design, is_open: false }, 220)
+  }
+
+  expect mill.crops == [:red_wheat, :maize]
+  expect delivery_at(mill.bin, -30, 127) == 0 and delivery_at(mill.bin, 30, 127) == 1
+}
+
+test "carts keep a running bin topped up with crops that aren't in it yet" {
+  set_time_limit(60s)
+  var mill = Mill.stocked(Design(35, 0.5))
+  grains = mill.bin.grain_count()
+  run(edit mill, Settings { design: mill.design, wants_carts: true }, 2000)
+  expect mill.crops[6..] == [:durum, :teal_barley]
+  expect (mill.bin.grain_count() - grains).abs() < cartload
+}
+
+test "a cart over a full bin waits with the rest of its load" {
+  set_time_limit(60s)
+  var design = Design(35, 0.5)
+  design.draw_wall(vec2(0, 0), vec2(0, 140))
+  var mill = Mill.stocked(design)
+  mill.order(:oats)
+  run(edit mill, Settings { design, is_open: false }, 600)
+  expect 100 < grains_of(mill, 6) < 1000
+  expect mill.cart.load?.grains == cartload - grains_of(mill, 6)
+}

@@ -4,7 +4,7 @@ import graphics { RenderPass }
 import shading { Quad, Rgb, Rgba, Vec2, direction, mix, noise, rgb, smoothstep, vec2 }
 import ./stage { Stage, box_distance }
 
-pub type Finish = wood | metal | matte
+pub type Finish = wood | metal | matte | grainy
 
 pub data Material { color: Rgb, finish: Finish }
 
@@ -77,6 +77,7 @@ fn Piece.color_at(self, stage: Stage, place: Vec2) -> Rgba {
   texture: F32 = match @material.finish {
     :wood => 0.7 + 0.6 * noise(at * vec2(0.07, 1.6) + @size)
     :metal => 0.8 + 1.1 * smoothstep(0.5, 0, (across + 0.4).abs())
+    :grainy => 0.5 + 0.8 * noise(at * vec2(1.2, 1.7))
     :matte => 0.95 + 0.1 * noise(at * 0.6)
   }
 

@@ -24,14 +24,22 @@ pub fn draw(canvas: HTMLCanvasElement, mill: Mill, now: F64, seconds: F32) {
   frame.render_to_screen(black, (edit pass) => {
     pass.camera = stage.camera
     room.draw_wall(edit pass, stage)
-    props.draw(edit pass, stage, machinery.frame(mill.design) + machinery.rack(belt))
+    props.draw(
+      edit pass,
+      stage,
+      machinery.frame(mill.design) + machinery.rack(belt) + machinery.rail(),
+    )
     walls.draw_inside(edit pass, stage, mill.design)
     sacks.draw_insides(edit pass, stage, shown_sacks)
     kernels.draw(edit pass, stage, gpu.Buffer.of(grain))
     kernels.draw_gaps(edit pass, stage, gaps)
     sacks.draw_cloth(edit pass, stage, shown_sacks)
     walls.draw_walls(edit pass, stage, mill.design)
-    props.draw(edit pass, stage, machinery.conveyor(belt) + machinery.gate(mill.gate))
+    props.draw(
+      edit pass,
+      stage,
+      machinery.conveyor(belt) + machinery.gate(mill.gate) + machinery.hanging_cart(mill),
+    )
     room.draw_floor_and_ceiling(edit pass, stage)
   })
 }
