@@ -2,11 +2,10 @@
 import browser
 import gpu
 import graphics
-import ./design { Design }
-import ./mill { Mill, Settings }
+import ./controls { Order }
+import ./mill { Mill }
+import ./panel { Panel }
 import ./scene
-
-const ticks_a_second = 90.0
 
 // A hidden tab gets no frames, so no more than this much time is made up in one.
 const longest_frame = 0.1
@@ -29,32 +28,49 @@ task find_gpu {
 
 // Nothing is kept on the GPU between frames, so the mill goes on if that's lost.
 task play {
-  settings = Settings { design: Design(35, 0.5), wants_carts: true }
-  var mill = Mill.stocked(settings.design)
+  var mill = Mill.stocked(controls.settings.design)
   var last_frame = await Window.next_frame(), unspent = 0.0
   loop {
     now = await Window.next_frame()
-    unspent += min((now - last_frame) / 1000.0, longest_frame) * ticks_a_second
+    unspent += min((now - last_frame) / 1000.0, longest_frame) * controls.speed.ticks_a_second
     last_frame = now
+    for order in controls.take_orders() { carry_out(edit mill, order) }
     while unspent >= 1.0 {
-      mill.step(settings)
+      mill.step(controls.settings)
       unspent -= 1.0
     }
 
     if @has_gpu == true and @screen is some(canvas) {
       graphics.resize_to_display(canvas)
-      scene.draw(canvas, mill, F64(mill.flow.tick) + unspent, F32(now / 1000.0))
+      scene.draw(
+        canvas,
+        mill,
+        F64(mill.flow.tick) + unspent,
+        F32(now / 1000.0),
+        controls.marks_stagnant,
+      )
     }
   }
 }
 
+fn carry_out(edit mill: Mill, order: Order) {
+  match order {
+    :deliver(crop) => mill.order(crop)
+    :start_stocked => mill = Mill.stocked(controls.settings.design)
+    :start_empty => mill = Mill.empty(controls.settings.design)
+  }
+}
+
 view Page() {
-  <main>
-    <canvas
-      role="img"
-      aria-label="A grain bin, cut open to show its layers of colored grain."
-      on.mount={@screen = element}
-    ></canvas>
-    if @has_gpu == false { <p>"This page needs WebGPU."</p> }
+  <main class="dark">
+    <div class="picture">
+      <canvas
+        role="img"
+        aria-label="A grain bin, cut open to show its layers of colored grain, and the sacks that it fills."
+        on.mount={@screen = element}
+      ></canvas>
+      if @has_gpu == false { <p class="alert">"This page needs WebGPU."</p> }
+    </div>
+    <Panel/>
   </main>
 }

@@ -28,7 +28,7 @@ pub fn Kernel.of(mill: Mill, serial: Serial, at: Vec2, shine: F32 = 1, dust: F32
 pub fn color_of(crop: Crop) -> Rgb { crop_colors[Int(crop)] }
 
 // `now` is the mill's tick, with a fraction for the time since.
-pub fn in_bin(mill: Mill, now: F64) -> List<Kernel> {
+pub fn in_bin(mill: Mill, now: F64, marks_stagnant: Bool) -> List<Kernel> {
   var kernels = List<Kernel>()
   for cell in 0..cell_count {
     :grain(serial) = mill.bin.contents[cell] else continue
@@ -40,7 +40,7 @@ pub fn in_bin(mill: Mill, now: F64) -> List<Kernel> {
       shine += 0.35 * (1 - age / shining_ticks)
     }
 
-    dust = F32(Int(mill.bin.is_stagnant(cell)))
+    dust = F32(Int(marks_stagnant and mill.bin.is_stagnant(cell)))
     kernels.push(Kernel.of(mill, serial, at, shine: shine, dust: dust))
   }
 

@@ -7,7 +7,7 @@ import ./stage { Stage }
 pub fn open_mill() -> BrowserTab {
   tab = open_blank_tab()
   tab.add_gpu()
-  tab.resize(1000, 640)
+  tab.resize(1130, 620)
   tab.set_frame_rate(10)
   tab.visit("/")
   wait(250ms)

@@ -13,11 +13,11 @@ import ./stage { Stage }
 import ./walls
 
 // `now` is the mill's tick, with a fraction for the time since.
-pub fn draw(canvas: HTMLCanvasElement, mill: Mill, now: F64, seconds: F32) {
+pub fn draw(canvas: HTMLCanvasElement, mill: Mill, now: F64, seconds: F32, marks_stagnant: Bool) {
   frame = Frame.new(canvas)
   stage = Stage(F32(frame.width), F32(frame.height), seconds)
   belt = mill.belt(now)
-  var grain = kernels.in_bin(mill, now)
+  var grain = kernels.in_bin(mill, now, marks_stagnant)
   sacks.add_kernels(edit grain, mill, belt, now)
   gaps = gpu.Buffer.of(kernels.rising_gaps(mill, now))
   shown_sacks = gpu.Buffer.of(sacks.in_view(belt))

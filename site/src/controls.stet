@@ -1,0 +1,62 @@
+// What the person has chosen. The mill reads this on each frame.
+import ./crops { Crop }
+import ./design { Design }
+import ./mill { Settings }
+
+const first_slope = 35
+
+pub table Speed | label: Str | ticks_a_second: F64 {
+  paused        | "Pause"    | 0.0
+  slow          | "Slow"     | 24.0
+  steady        | "Steady"   | 90.0
+  fast          | "Fast"     | 270.0
+}
+
+// Something for the mill to do once.
+pub type Order = deliver(Crop) | start_stocked | start_empty
+
+pub var settings = Settings { design: Design(first_slope, 0.5), wants_carts: true }
+pub var speed = Speed.steady
+pub var marks_stagnant = true
+
+// The hopper's slope in degrees, as it was last set.
+pub var slope = first_slope
+
+var orders: List<Order> = []
+
+pub live roughness_percent = (@settings.design.roughness * 100).round().to_int_clamped(0, 100)
+pub live cone_radius = @settings.design.cone.radius.round().to_int_clamped()
+
+pub fn set_speed(chosen: Speed) { @speed = chosen }
+
+pub fn set_marks_stagnant(is_on: Bool) { @marks_stagnant = is_on }
+
+pub fn toggle_outlet() { @settings.is_open = not @settings.is_open }
+
+pub fn set_wants_carts(is_on: Bool) { @settings.wants_carts = is_on }
+
+pub fn set_slope(degrees: Int) {
+  @slope = degrees
+  @settings.design.set_slope(F32(degrees))
+}
+
+pub fn set_roughness(percent: Int) { @settings.design.roughness = F32(percent) / 100 }
+
+pub fn set_cone_radius(radius: Int) {
+  base = copy @settings.design.cone.base
+  @settings.design.set_cone(base, F32(radius))
+}
+
+pub fn deliver(crop: Crop) { @orders.push(:deliver(crop)) }
+
+pub fn start_stocked() { @orders.push(:start_stocked) }
+
+// An empty bin is for filling by hand, so its outlet starts shut and no carts come.
+pub fn start_empty() {
+  @settings = Settings { design: @settings.design, is_open: false }
+  @orders.push(:start_empty)
+}
+
+pub fn take_orders() -> List<Order> {
+  if @orders.is_empty() { [] } else { replace(edit @orders, []) }
+}

@@ -1,0 +1,148 @@
+// The controls beside the picture.
+import icons { Icon }
+import widgets/tooltips { Tooltips }
+import ./controls { Speed }
+import ./crops { Crop }
+
+table wall_name(roughness_percent: Int) -> Str {
+  0..=19  => "steel"
+  20..=39 => "planed pine"
+  40..=69 => "sawn boards"
+  else    => "split logs"
+}
+
+pub view Panel() {
+  <aside>
+    <hgroup>
+      <h1>"First In, Last Out"</h1>
+      <p>"Why does old grain keep turning up in new flour?"</p>
+    </hgroup>
+    <Running/>
+    <Building/>
+    <Delivering/>
+    <Tooltips/>
+  </aside>
+}
+
+view Running() {
+  <section aria-label="Running the mill">
+    <div class="pair">
+      <button class="primary" on.click={controls.toggle_outlet()}>
+        if controls.settings.is_open { "Shut the outlet" } else { "Open the outlet" }
+      </button>
+      <button
+        aria-label="Start again, full"
+        data-tip="Start again, full"
+        on.click={controls.start_stocked()}
+      >
+        <Icon name={icons.rotate_ccw}/>"Full"
+      </button>
+      <button
+        aria-label="Start again, empty"
+        data-tip="Start again, empty"
+        on.click={controls.start_empty()}
+      >
+        <Icon name={icons.rotate_ccw}/>"Empty"
+      </button>
+    </div>
+    <div class="segmented" role="group" aria-label="Speed">
+      for speed in Speed.all {
+        <button aria-pressed={controls.speed == speed} on.click={controls.set_speed(speed)}>
+          {speed.label}
+        </button>
+      }
+    </div>
+  </section>
+}
+
+view Building() {
+  <section aria-label="The bin">
+    <Slider
+      label="Hopper"
+      reading="{controls.slope}°"
+      amount={controls.slope}
+      least={5}
+      most={70}
+      on.slide={controls.set_slope(value)}
+    />
+    <Slider
+      label="Roughness"
+      reading={wall_name(controls.roughness_percent)}
+      amount={controls.roughness_percent}
+      least={0}
+      most={100}
+      on.slide={controls.set_roughness(value)}
+    />
+    <Slider
+      label="Cone"
+      reading={
+        if controls.cone_radius == 0 { "none" } else { "{2 * controls.cone_radius} grains wide" }
+      }
+      amount={controls.cone_radius}
+      least={0}
+      most={30}
+      on.slide={controls.set_cone_radius(value)}
+    />
+  </section>
+}
+
+view Slider(label: Str, reading: Str, amount: Int, least: Int, most: Int, on.slide: Int) {
+  <label class="slider">
+    {label}
+    <input
+      type="range"
+      aria-label={label}
+      aria-valuetext={reading}
+      min={least}
+      max={most}
+      value={amount}
+      on.input={on.slide(value)}
+    />
+    <span class="muted">{reading}</span>
+  </label>
+}
+
+view Delivering() {
+  <section aria-label="Deliveries">
+    <div class="crops" role="group" aria-label="Order a delivery">
+      "Deliver"
+      for crop in Crop.all {
+        <button
+          class="plain"
+          aria-label="Deliver {crop.label}"
+          data-tip="Deliver {crop.label}"
+          on.click={controls.deliver(crop)}
+        >
+          <Swatch crop={crop}/>
+        </button>
+      }
+    </div>
+    <div class="switches">
+      <label>
+        <input
+          type="checkbox"
+          role="switch"
+          checked={controls.settings.wants_carts}
+          on.change={controls.set_wants_carts(checked)}
+        />
+        "Carts keep coming"
+      </label>
+      <label>
+        <input
+          type="checkbox"
+          role="switch"
+          checked={controls.marks_stagnant}
+          on.change={controls.set_marks_stagnant(checked)}
+        />
+        "Hatch stagnant"
+      </label>
+    </div>
+  </section>
+}
+
+pub view Swatch(crop: Crop) {
+  <span
+    class="swatch"
+    style.background-color="rgb({crop.color >> 16} {(crop.color >> 8) & 255} {crop.color & 255})"
+  ></span>
+}

@@ -1,0 +1,52 @@
+import test_tabs { css }
+import ./looking { brightness_at, color_at, crop_at, open_mill, watch_for }
+
+with test_tabs
+
+test "the sliders rebuild the bin in steel, and put a copper cone in it" {
+  set_time_limit(3m)
+  tab = open_mill()
+  expect tab.texts(css(".slider span")) == ["35°", "sawn boards", "none"]
+  tab.click("Shut the outlet")
+  tab.click("Start again, empty")
+  tab.type("Hopper", "60")
+  tab.type("Roughness", "0")
+  tab.type("Cone", "10")
+  watch_for(tab, 1s)
+  expect tab.texts(css(".slider span")) == ["60°", "steel", "20 grains wide"]
+  (wall, old_wall, cone) = (color_at(tab, 25, 100), color_at(tab, 37, 112), color_at(tab, -2, 99))
+  expect wall.b > 110 and wall.b >= wall.r and old_wall.r < 100
+  expect cone.r > 130 and cone.r > cone.b + 60 and color_at(tab, -2, 82).r < 60
+}
+
+test "an empty bin takes the delivery that's ordered, and keeps it until the outlet is opened" {
+  set_time_limit(3m)
+  tab = open_mill()
+  tab.click("Start again, empty")
+  tab.click("Deliver teal barley")
+  tab.click("Fast")
+  watch_for(tab, 3s)
+  expect crop_at(tab, 0, 120) == :teal_barley and crop_at(tab, 0, 80) is none
+  expect crop_at(tab, 0, 164) is none and color_at(tab, 0, 138).r > 120
+  tab.click("Open the outlet")
+  watch_for(tab, 200ms)
+  expect crop_at(tab, 0, 164) == :teal_barley
+  tab.click("Start again, full")
+  watch_for(tab, 0s)
+  expect crop_at(tab, -40, 67) == :green_spelt
+}
+
+test "the hatching can be turned off, and nothing moves while the mill is paused" {
+  set_time_limit(3m)
+  tab = open_mill()
+  tab.click("Carts keep coming")
+  tab.click("Fast")
+  watch_for(tab, 3s)
+  tab.click("Pause")
+  watch_for(tab, 0s)
+  (hatched, funnel) = (brightness_at(tab, -40, 67), brightness_at(tab, 0, 100))
+  tab.click("Hatch stagnant")
+  watch_for(tab, 1s)
+  expect brightness_at(tab, -40, 67) > hatched * 1.25 and brightness_at(tab, 0, 100) == funnel
+  expect crop_at(tab, 42, 24) is none
+}
