@@ -5,6 +5,7 @@
   --font-size: 14px;
   --font-heading: "Iowan Old Style", Palatino, Georgia, serif;
   --spacing: 3.5px;
+  --panel: #1c1713;
 }
 
 body { margin: 0; background: #15110e; }
@@ -16,7 +17,7 @@ canvas { position: absolute; inset: 0; width: 100%; height: 100%; touch-action: 
 .picture .alert { position: absolute; inset: 40% 1rem auto; width: fit-content; margin: auto; }
 
 /* The panel */
-aside { overflow-y: auto; padding: 1.1rem 1.25rem; background: #1c1713; border-left: 1px solid #3a2c1f; }
+aside { overflow-y: auto; padding: 1.1rem 1.25rem; background: var(--panel); border-left: 1px solid #3a2c1f; }
 aside h1 { margin: 0; font-size: 1.8rem; color: #f4dcae; }
 aside hgroup p { margin: 0.1rem 0 0; color: var(--muted-foreground); }
 aside section { display: grid; gap: 0.55rem; margin-top: 0.8rem; padding-top: 0.8rem; border-top: 1px solid #32281e; }
@@ -33,6 +34,21 @@ aside p { margin: 0; }
 
 /* A swatch has the shape of a kernel. */
 .swatch { display: inline-block; width: 0.9em; height: 0.9em; border-radius: 75% 15%; box-shadow: inset -1px -2px 3px #0005; }
+
+/* The ledger */
+.figures { display: flex; justify-content: space-between; gap: 0; margin: 0; }
+.figures div { display: block; }
+.figures dt { font-size: 0.8rem; color: var(--muted-foreground); }
+.figures dd { margin: 0; font: 1.35rem var(--font-heading); font-variant-numeric: tabular-nums; }
+.figures > * { flex: 1; }
+.figures .stagnant { flex: 0.7; text-align: right; color: var(--primary-text); }
+.blend { display: flex; gap: 1px; height: 0.8rem; overflow: hidden; border-radius: 3px; background: #0006; }
+.blend .swatch { flex-basis: 2px; width: auto; height: auto; border-radius: 0; box-shadow: none; }
+aside th, aside td { height: auto; padding: 0.2rem 0.4rem; white-space: nowrap; }
+aside th:first-child { text-align: left; }
+aside table { --background: var(--panel); }
+.follow { display: flex; align-items: center; gap: 0.45rem; }
+.follow[aria-pressed="true"] { color: var(--primary-text); font-weight: bold; }
 
 @media (max-width: 860px) and (orientation: portrait) {
   main { grid-template: min(82.7vw, 55dvh) minmax(0, 1fr) / minmax(0, 1fr); }

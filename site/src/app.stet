@@ -6,10 +6,16 @@ import ./controls { Order }
 import ./mill { Mill }
 import ./panel { Panel }
 import ./scene
+import ./stage { Look }
+import ./survey { Survey }
 
 // A hidden tab gets no frames, so no more than this much time is made up in one.
 const longest_frame = 0.1
 
+// The ledger is brought up to date this often, in milliseconds, which is slow enough to read.
+const survey_interval = 250.0
+
+var latest = Survey {}
 var screen: HTMLCanvasElement? = none
 var has_gpu: Bool? = none
 
@@ -29,7 +35,7 @@ task find_gpu {
 // Nothing is kept on the GPU between frames, so the mill goes on if that's lost.
 task play {
   var mill = Mill.stocked(controls.settings.design)
-  var last_frame = await Window.next_frame(), unspent = 0.0
+  var last_frame = await Window.next_frame(), unspent = 0.0, last_survey = -survey_interval
   loop {
     now = await Window.next_frame()
     unspent += min((now - last_frame) / 1000.0, longest_frame) * controls.speed.ticks_a_second
@@ -40,17 +46,30 @@ task play {
       unspent -= 1.0
     }
 
+    if now - last_survey >= survey_interval {
+      publish(Survey.of(mill))
+      last_survey = now
+    }
+
     if @has_gpu == true and @screen is some(canvas) {
       graphics.resize_to_display(canvas)
-      scene.draw(
-        canvas,
-        mill,
-        F64(mill.flow.tick) + unspent,
-        F32(now / 1000.0),
-        controls.marks_stagnant,
-      )
+      scene.draw(canvas, mill, Look {
+        tick: F64(mill.flow.tick) + unspent,
+        seconds: F32(now / 1000.0),
+        marks_stagnant: controls.marks_stagnant,
+        followed: controls.followed,
+      })
     }
   }
+}
+
+// A delivery that has all left loses its row, and with it the button that would put it back.
+fn publish(survey: Survey) {
+  if not survey.stocks.any(stock => controls.followed == stock.delivery) {
+    controls.stop_following()
+  }
+
+  @latest = survey
 }
 
 fn carry_out(edit mill: Mill, order: Order) {
@@ -71,6 +90,6 @@ view Page() {
       ></canvas>
       if @has_gpu == false { <p class="alert">"This page needs WebGPU."</p> }
     </div>
-    <Panel/>
+    <Panel survey={@latest}/>
   </main>
 }

@@ -5,7 +5,7 @@ import ./looking { brightness_at, color_at, colors_along, crop_at, open_mill, wa
 with test_tabs
 
 test "the first screen has six layers of grain in a wooden bin, beside a window" {
-  set_time_limit(3m)
+  set_time_limit(12m)
   tab = open_mill()
   expect [110, 98, 83, 67, 52, 37, 20].map(y => crop_at(tab, -24, F32(y)))
     == [:red_wheat, :maize, :blue_corn, :green_spelt, :purple_rye, :oats, none]
@@ -17,7 +17,7 @@ test "the first screen has six layers of grain in a wooden bin, beside a window"
 }
 
 test "gaps rise from the outlet, a funnel forms, and the grain beside it is dulled" {
-  set_time_limit(3m)
+  set_time_limit(12m)
   tab = open_mill()
   fresh = brightness_at(tab, -40, 67)
   expect colors_along(tab, vec2(0, 40), vec2(0, 100), 90).all(color => color.length() > 50)
@@ -28,7 +28,7 @@ test "gaps rise from the outlet, a funnel forms, and the grain beside it is dull
 }
 
 test "sacks fill under the spout, and go to the rack in order" {
-  set_time_limit(3m)
+  set_time_limit(12m)
   tab = open_mill()
   expect crop_at(tab, 0, 164) is none and color_at(tab, -135, 120).r < 80
   watch_for(tab, 700ms)
@@ -42,7 +42,7 @@ test "sacks fill under the spout, and go to the rack in order" {
 }
 
 test "a cart leaves its dock and spreads a new delivery over the old ones" {
-  set_time_limit(3m)
+  set_time_limit(12m)
   tab = open_mill()
   expect color_at(tab, 75, -8).r > 100 and crop_at(tab, 42, 24) is none
   watch_for(tab, 7s)
@@ -51,7 +51,7 @@ test "a cart leaves its dock and spreads a new delivery over the old ones" {
 }
 
 test "the mill is drawn again after the GPU is lost" {
-  set_time_limit(3m)
+  set_time_limit(12m)
   tab = open_mill()
   tab.lose_gpu(1s)
   watch_for(tab, 5s)

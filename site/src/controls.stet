@@ -1,4 +1,5 @@
 // What the person has chosen. The mill reads this on each frame.
+import ./bin { Delivery }
 import ./crops { Crop }
 import ./design { Design }
 import ./mill { Settings }
@@ -19,6 +20,9 @@ pub var settings = Settings { design: Design(first_slope, 0.5), wants_carts: tru
 pub var speed = Speed.steady
 pub var marks_stagnant = true
 
+// The delivery that's picked out in the picture, if any.
+pub var followed: Delivery? = none
+
 // The hopper's slope in degrees, as it was last set.
 pub var slope = first_slope
 
@@ -30,6 +34,12 @@ pub live cone_radius = @settings.design.cone.radius.round().to_int_clamped()
 pub fn set_speed(chosen: Speed) { @speed = chosen }
 
 pub fn set_marks_stagnant(is_on: Bool) { @marks_stagnant = is_on }
+
+pub fn toggle_following(delivery: Delivery) {
+  @followed = if @followed == delivery { none } else { delivery }
+}
+
+pub fn stop_following() { @followed = none }
 
 pub fn toggle_outlet() { @settings.is_open = not @settings.is_open }
 
@@ -49,11 +59,15 @@ pub fn set_cone_radius(radius: Int) {
 
 pub fn deliver(crop: Crop) { @orders.push(:deliver(crop)) }
 
-pub fn start_stocked() { @orders.push(:start_stocked) }
+pub fn start_stocked() {
+  @followed = none
+  @orders.push(:start_stocked)
+}
 
 // An empty bin is for filling by hand, so its outlet starts shut and no carts come.
 pub fn start_empty() {
   @settings = Settings { design: @settings.design, is_open: false }
+  @followed = none
   @orders.push(:start_empty)
 }
 

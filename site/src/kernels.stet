@@ -8,7 +8,7 @@ import ./bin { Serial }
 import ./crops { Crop }
 import ./lattice { Cell, Side, cell_count, center_of, neighbor }
 import ./mill { Mill }
-import ./stage { Stage }
+import ./stage { Look, Stage }
 
 // A grain takes this many ticks to glide to its new cell, and shines for this many.
 const gliding_ticks: F32 = 3
@@ -21,27 +21,40 @@ const crop_colors: [Rgb] = Crop.all.map(crop => srgb(crop.color))
 // over 1 for a grain that has just moved, and `dust` is 1 for one that's marked stagnant.
 pub data Kernel { at: Vec2, crop: Crop, quirk: F32, shine: F32, dust: F32 }
 
-pub fn Kernel.of(mill: Mill, serial: Serial, at: Vec2, shine: F32 = 1, dust: F32 = 0) -> Kernel {
-  Kernel { at, crop: mill.crop_of(serial), quirk: random(serial), shine, dust }
+pub fn Kernel.of(
+  mill: Mill,
+  look: Look,
+  serial: Serial,
+  at: Vec2,
+  shine: F32 = 1,
+  dust: F32 = 0,
+) -> Kernel {
+  is_dimmed = look.followed is some(delivery) and mill.bin.labels[serial] != delivery
+  Kernel {
+    at,
+    crop: mill.crop_of(serial),
+    quirk: random(serial),
+    shine: if is_dimmed { 0.08 } else { shine },
+    dust,
+  }
 }
 
 pub fn color_of(crop: Crop) -> Rgb { crop_colors[Int(crop)] }
 
-// `now` is the mill's tick, with a fraction for the time since.
-pub fn in_bin(mill: Mill, now: F64, marks_stagnant: Bool) -> List<Kernel> {
+pub fn in_bin(mill: Mill, look: Look) -> List<Kernel> {
   var kernels = List<Kernel>()
   for cell in 0..cell_count {
     :grain(serial) = mill.bin.contents[cell] else continue
     change = mill.flow.changes[cell]
-    age = F32(now - F64(change.tick))
+    age = F32(look.tick - F64(change.tick))
     var at = center_of(cell), shine: F32 = 1
     if age < shining_ticks {
       at = center_of(change.other).mix(at, smoothstep(-1, gliding_ticks, age))
       shine += 0.35 * (1 - age / shining_ticks)
     }
 
-    dust = F32(Int(marks_stagnant and mill.bin.is_stagnant(cell)))
-    kernels.push(Kernel.of(mill, serial, at, shine: shine, dust: dust))
+    dust = F32(Int(look.marks_stagnant and mill.bin.is_stagnant(cell)))
+    kernels.push(Kernel.of(mill, look, serial, at, shine: shine, dust: dust))
   }
 
   kernels

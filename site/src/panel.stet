@@ -3,6 +3,9 @@ import icons { Icon }
 import widgets/tooltips { Tooltips }
 import ./controls { Speed }
 import ./crops { Crop }
+import ./ledger { Ledger }
+import ./survey { Survey }
+import ./swatch { Swatch }
 
 table wall_name(roughness_percent: Int) -> Str {
   0..=19  => "steel"
@@ -11,7 +14,7 @@ table wall_name(roughness_percent: Int) -> Str {
   else    => "split logs"
 }
 
-pub view Panel() {
+pub view Panel(survey: Survey) {
   <aside>
     <hgroup>
       <h1>"First In, Last Out"</h1>
@@ -20,6 +23,7 @@ pub view Panel() {
     <Running/>
     <Building/>
     <Delivering/>
+    <Ledger survey={survey}/>
     <Tooltips/>
   </aside>
 }
@@ -138,11 +142,4 @@ view Delivering() {
       </label>
     </div>
   </section>
-}
-
-pub view Swatch(crop: Crop) {
-  <span
-    class="swatch"
-    style.background-color="rgb({crop.color >> 16} {(crop.color >> 8) & 255} {crop.color & 255})"
-  ></span>
 }

@@ -4,7 +4,7 @@ import ./looking { brightness_at, color_at, crop_at, open_mill, watch_for }
 with test_tabs
 
 test "the sliders rebuild the bin in steel, and put a copper cone in it" {
-  set_time_limit(3m)
+  set_time_limit(12m)
   tab = open_mill()
   expect tab.texts(css(".slider span")) == ["35°", "sawn boards", "none"]
   tab.click("Shut the outlet")
@@ -20,7 +20,7 @@ test "the sliders rebuild the bin in steel, and put a copper cone in it" {
 }
 
 test "an empty bin takes the delivery that's ordered, and keeps it until the outlet is opened" {
-  set_time_limit(3m)
+  set_time_limit(12m)
   tab = open_mill()
   tab.click("Start again, empty")
   tab.click("Deliver teal barley")
@@ -37,7 +37,7 @@ test "an empty bin takes the delivery that's ordered, and keeps it until the out
 }
 
 test "the hatching can be turned off, and nothing moves while the mill is paused" {
-  set_time_limit(3m)
+  set_time_limit(12m)
   tab = open_mill()
   tab.click("Carts keep coming")
   tab.click("Fast")

@@ -7,7 +7,7 @@ import ./bin { sack_size }
 import ./kernels { Kernel }
 import ./lattice { center_of }
 import ./mill { Mill }
-import ./stage { Stage, box_distance }
+import ./stage { Look, Stage, box_distance }
 import ./stencil
 
 const burlap: Rgb = rgb(0.5, 0.34, 0.16)
@@ -49,19 +49,19 @@ pub fn in_view(belt: Belt) -> List<Sack> {
 }
 
 // The grains in the sacks, and those that are falling into the open one.
-pub fn add_kernels(edit list: List<Kernel>, mill: Mill, belt: Belt, now: F64) {
+pub fn add_kernels(edit list: List<Kernel>, mill: Mill, belt: Belt, look: Look) {
   for sack in belt.first_in_view()..=belt.open_sack {
     base = belt.place_of(sack)
     for slot, serial in mill.bin.sack(sack) {
       var at = base + slots[slot]
       if mill.bin.sacked.size - (sack * sack_size + slot) <= sack_size {
         departure = mill.flow.departures[slot]
-        fall = saturate(F32(now - F64(departure.tick)) / landing_ticks)
+        fall = saturate(F32(look.tick - F64(departure.tick)) / landing_ticks)
         spout = center_of(departure.other)
         at = vec2(mix(spout.x, at.x, fall.powi(6)), mix(spout.y, at.y, fall * (0.5 + 0.5 * fall)))
       }
 
-      list.push(Kernel.of(mill, serial, at))
+      list.push(Kernel.of(mill, look, serial, at))
     }
   }
 }

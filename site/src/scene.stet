@@ -9,17 +9,16 @@ import ./mill { Mill }
 import ./props
 import ./room
 import ./sacks
-import ./stage { Stage }
+import ./stage { Look, Stage }
 import ./walls
 
-// `now` is the mill's tick, with a fraction for the time since.
-pub fn draw(canvas: HTMLCanvasElement, mill: Mill, now: F64, seconds: F32, marks_stagnant: Bool) {
+pub fn draw(canvas: HTMLCanvasElement, mill: Mill, look: Look) {
   frame = Frame.new(canvas)
-  stage = Stage(F32(frame.width), F32(frame.height), seconds)
-  belt = mill.belt(now)
-  var grain = kernels.in_bin(mill, now, marks_stagnant)
-  sacks.add_kernels(edit grain, mill, belt, now)
-  gaps = gpu.Buffer.of(kernels.rising_gaps(mill, now))
+  stage = Stage(F32(frame.width), F32(frame.height), look.seconds)
+  belt = mill.belt(look.tick)
+  var grain = kernels.in_bin(mill, look)
+  sacks.add_kernels(edit grain, mill, belt, look)
+  gaps = gpu.Buffer.of(kernels.rising_gaps(mill, look.tick))
   shown_sacks = gpu.Buffer.of(sacks.in_view(belt))
   frame.render_to_screen(black, (edit pass) => {
     pass.camera = stage.camera

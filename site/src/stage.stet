@@ -11,6 +11,12 @@ const scene: Camera2d = Camera2d { top_left: vec2(-152, -31), size: vec2(260, 21
 // Sunlight slants down from the window in this direction.
 const sunbeam: Vec2 = vec2(-0.8, 0.6)
 
+// How to show the mill in one frame.
+// - `tick` is the flow's tick, with a fraction for the time since.
+// - `seconds` is the time since the page opened.
+// - `followed` is a delivery to pick out, by dimming the others.
+pub data Look { tick: F64, seconds: F32, marks_stagnant: Bool, followed: Size? }
+
 // `pixel` is the width of a pixel in the world's units. `seconds` is the time since the page
 // opened.
 pub data Stage { camera: Camera2d, pixel: F32, seconds: F32 }

@@ -1,0 +1,76 @@
+// The miller's books: where every grain is, and what went into the latest sack.
+import extra/data_table
+import ./controls
+import ./survey { Blend, Survey }
+import ./swatch { Swatch }
+
+pub view Ledger(survey: Survey) {
+  <section aria-label="The ledger">
+    <dl class="figures">
+      <div><dt>"Poured"</dt><dd>{survey.poured.with_commas()}</dd></div>
+      <div><dt>"In the bin"</dt><dd>{survey.in_bin.with_commas()}</dd></div>
+      <div><dt>"In sacks"</dt><dd>{survey.sacked.with_commas()}</dd></div>
+      <div class="stagnant">
+        <dt>"Stagnant"</dt>
+        <dd>
+          if survey.stagnant_percent() is some(percent) { "{percent}%" } else { "–" }
+        </dd>
+      </div>
+    </dl>
+    if survey.last_blend is some(blend) {
+      <BlendBar survey={survey} blend={blend}/>
+    } else {
+      <div class="blend"></div>
+      <p class="muted">"No sack is full yet."</p>
+    }
+    <Stocks survey={survey}/>
+  </section>
+}
+
+view BlendBar(survey: Survey, blend: Blend) {
+  oldest = blend.shares.first() else return
+
+  <div class="blend" aria-hidden="true">
+    for share in blend.shares {
+      <Swatch crop={survey.crops[share.delivery]} share={share.grains}/>
+    }
+  </div>
+  <p class="oldest">
+    "Oldest in sack {blend.sack + 1}: {oldest.grains.with_noun("grain", "grains")} of {survey.name_of(oldest.delivery)}"
+  </p>
+}
+
+view Stocks(survey: Survey) {
+  live columns = [
+    data_table.column("delivery", "Delivery", sortable: false, width: 150),
+    data_table.column("in_bin", "In the bin", sortable: false, width: 70),
+    data_table.column("stagnant", "Stagnant", sortable: false, width: 70),
+    data_table.column("sacked", "Sacked", sortable: false, width: 62),
+  ]
+
+  live table =
+    data_table.table(survey.stocks, stock => "{stock.delivery}", @columns, is_paged: false)
+
+  <data_table.Table
+    table={@table}
+    label="Deliveries in the bin"
+    empty="The bin is empty."
+    cards={false}
+  >
+    view cell(stock, field) {
+      if field == "delivery" {
+        crop = survey.crops.get(stock.delivery) else return
+        <button
+          class="plain follow"
+          data-tip="Pick out this delivery"
+          aria-pressed={controls.followed == stock.delivery}
+          on.click={controls.toggle_following(stock.delivery)}
+        >
+          <Swatch crop={crop}/>{survey.name_of(stock.delivery)}
+        </button>
+      } else {
+        "{@table.cell_text(stock, field)}"
+      }
+    }
+  </data_table.Table>
+}

@@ -1,0 +1,64 @@
+import test_tabs { BrowserTab, css, open_blank_tab, wait }
+import ./looking { brightness_at, open_mill, watch_for }
+
+with test_tabs
+
+// The mill runs just the same without a GPU, and a test of it is much quicker.
+fn open_ledger() -> BrowserTab {
+  tab = open_blank_tab()
+  tab.set_frame_rate(10)
+  tab.visit("/")
+  tab
+}
+
+test "the ledger follows two deliveries from the cart into the sacks" {
+  set_time_limit(5m)
+  tab = open_ledger()
+  tab.click("Start again, empty")
+  tab.click("Fast")
+  wait(1s)
+  expect tab.texts(css(".figures dd")) == ["0", "0", "0", "–"]
+    and tab.is_visible("The bin is empty.")
+  for crop in ["oats", "maize"] {
+    tab.click("Deliver {crop}")
+    wait(3s)
+  }
+
+  expect tab.texts(css(".figures dd")) == ["3,200", "3,200", "0", "–"]
+  expect tab.texts(css("tbody td"))
+    == ["No. 1, oats", "1600", "0", "0", "No. 2, maize", "1600", "0", "0"]
+  expect tab.is_visible("No sack is full yet.")
+  tab.click("Open the outlet")
+  expect test_tabs.becomes_true(2s, () => not tab.is_visible("No sack is full yet."))
+
+  // The funnel has already drawn some maize into the first sack.
+  (oats, maize) = (tab.texts(css("tbody td"))[3], tab.texts(css("tbody td"))[7])
+  expect (oats.to_int() else 0) + (maize.to_int() else 0) == 400
+    and tab.count(css(".blend .swatch")) == 2
+  expect tab.texts(css(".oldest")) == ["Oldest in sack 1: {oats} grains of No. 1, oats"]
+  tab.type("Roughness", "0")
+  wait(9s)
+  expect tab.texts(css(".figures dd")) == ["3,200", "0", "3,200", "–"]
+}
+
+test "about half of the first bin turns out to be stagnant" {
+  set_time_limit(5m)
+  tab = open_ledger()
+  tab.click("Fast")
+  wait(4s)
+  percent =
+    tab.texts(css(".stagnant dd"))[0].strip_suffix("%")?.to_int() else panic("there's no figure")
+  expect 45 <= percent <= 60
+}
+
+test "picking out a delivery dims the others, until it's put back" {
+  set_time_limit(12m)
+  tab = open_mill()
+  (maize, spelt) = (brightness_at(tab, -40, 98), brightness_at(tab, -40, 67))
+  tab.click("No. 2, maize")
+  watch_for(tab, 0s)
+  expect brightness_at(tab, -40, 98) == maize and brightness_at(tab, -40, 67) < spelt / 2
+  tab.click("No. 2, maize")
+  watch_for(tab, 0s)
+  expect brightness_at(tab, -40, 67) == spelt
+}

@@ -1,0 +1,38 @@
+import ./design { Design }
+import ./mill { Settings }
+
+test "the survey agrees with a plain count of the bin and the sacks" {
+  set_time_limit(2m)
+  var mill = Mill.stocked(Design(35, 0.5))
+  expect Survey.of(mill).last_blend is none and Survey.of(mill).stagnant_percent() is none
+  for _ in 0..1300 {
+    mill.step(Settings { design: mill.design, wants_carts: true })
+  }
+
+  (survey, bin) = (Survey.of(mill), mill.bin)
+  expect survey.stocks.map(stock => stock.delivery) == [0, 1, 2, 3, 4, 5, 6]
+  expect survey.poured == survey.in_bin + survey.sacked
+  for stock in survey.stocks {
+    var cells = List<Int>()
+    for cell, content in bin.contents {
+      if content is :grain(serial) and bin.labels[serial] == stock.delivery { cells.push(cell) }
+    }
+
+    expect stock.in_bin == cells.size
+      and stock.stagnant == cells.count(cell => bin.is_stagnant(cell))
+    expect stock.sacked == bin.sacked.count(serial => bin.labels[serial] == stock.delivery)
+  }
+
+  blend = survey.last_blend else panic("five sacks have filled")
+  expect blend.sack == 4 and blend.shares.sum(share => share.grains) == 400
+  expect blend.shares.first()?.delivery == 0
+  for share in blend.shares {
+    expect share.grains
+      == bin.sacked[1600..2000].count(serial => bin.labels[serial] == share.delivery)
+  }
+}
+
+test "the stagnant share is rounded, and isn't given for an empty bin" {
+  expect Survey { in_bin: 3, stagnant: 2, sacked: 1200 }.stagnant_percent() == 67
+  expect Survey { in_bin: 0, sacked: 1200 }.stagnant_percent() is none
+}
