@@ -14,6 +14,7 @@ main { display: grid; grid-template-columns: minmax(0, 1fr) 25rem; height: 100dv
 /* The picture */
 .picture { position: relative; overflow: hidden; }
 canvas { position: absolute; inset: 0; width: 100%; height: 100%; touch-action: none; }
+.hint { position: absolute; inset: auto 0 0; margin: 0; padding: 0.2rem; text-align: center; color: #f4dcae; text-shadow: 0 1px 3px #000; pointer-events: none; }
 .picture .alert { position: absolute; inset: 40% 1rem auto; width: fit-content; margin: auto; }
 
 /* The panel */

@@ -5,6 +5,7 @@ import graphics
 import ./controls { Order }
 import ./mill { Mill }
 import ./panel { Panel }
+import ./pointer
 import ./scene
 import ./stage { Look }
 import ./survey { Survey }
@@ -53,7 +54,7 @@ task play {
 
     if @has_gpu == true and @screen is some(canvas) {
       graphics.resize_to_display(canvas)
-      scene.draw(canvas, mill, Look {
+      scene.draw(canvas, mill, controls.settings.design, Look {
         tick: F64(mill.flow.tick) + unspent,
         seconds: F32(now / 1000.0),
         marks_stagnant: controls.marks_stagnant,
@@ -86,8 +87,15 @@ view Page() {
       <canvas
         role="img"
         aria-label="A grain bin, cut open to show its layers of colored grain, and the sacks that it fills."
+        style.cursor={pointer.target.cursor}
         on.mount={@screen = element}
+        on.pointerdown={pointer.press(event)}
+        on.pointermove={pointer.move(event)}
+        on.pointerup={pointer.release()}
+        on.pointercancel={pointer.leave()}
+        on.pointerleave={pointer.leave()}
       ></canvas>
+      <p class="hint">{pointer.target.hint}</p>
       if @has_gpu == false { <p class="alert">"This page needs WebGPU."</p> }
     </div>
     <Panel survey={@latest}/>

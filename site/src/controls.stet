@@ -1,4 +1,5 @@
 // What the person has chosen. The mill reads this on each frame.
+import shading { Vec2 }
 import ./bin { Delivery }
 import ./crops { Crop }
 import ./design { Design }
@@ -28,6 +29,7 @@ pub var slope = first_slope
 
 var orders: List<Order> = []
 
+pub live is_hand_drawn = @settings.design.half_widths != Design(F32(@slope), 0).half_widths
 pub live roughness_percent = (@settings.design.roughness * 100).round().to_int_clamped(0, 100)
 pub live cone_radius = @settings.design.cone.radius.round().to_int_clamped()
 
@@ -56,6 +58,15 @@ pub fn set_cone_radius(radius: Int) {
   base = copy @settings.design.cone.base
   @settings.design.set_cone(base, F32(radius))
 }
+
+pub fn move_cone(base: Vec2) {
+  radius = @settings.design.cone.radius
+  @settings.design.set_cone(base, radius)
+}
+
+pub fn draw_wall(from: Vec2, to: Vec2) { @settings.design.draw_wall(from, to) }
+
+pub fn set_hand(x: F32?) { @settings.hand = x }
 
 pub fn deliver(crop: Crop) { @orders.push(:deliver(crop)) }
 

@@ -27,6 +27,18 @@ fn stage_of(tab: BrowserTab) -> Stage {
   Stage(F32(canvas.width), F32(canvas.height))
 }
 
+pub fn point_at(tab: BrowserTab, x: F32, y: F32) {
+  pixel = stage_of(tab).to_canvas(vec2(x, y))
+  tab.point_at(css("canvas"), pixel.x, pixel.y)
+}
+
+pub fn drag(tab: BrowserTab, from: Vec2, to: Vec2) {
+  point_at(tab, from.x, from.y)
+  tab.pointer_down()
+  point_at(tab, to.x, to.y)
+  tab.pointer_up()
+}
+
 pub fn color_at(tab: BrowserTab, x: F32, y: F32) -> TestColor {
   pixel = stage_of(tab).to_canvas(vec2(x, y))
   tab.color_at(css("canvas"), pixel.x, pixel.y)

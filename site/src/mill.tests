@@ -1,3 +1,4 @@
+import random
 import ./helpers { delivery_at }
 
 fn run(edit mill: Mill, settings: Settings, ticks: Int) {
@@ -86,4 +87,26 @@ test "a cart over a full bin waits with the rest of its load" {
   run(edit mill, Settings { design, is_open: false }, 600)
   expect 100 < grains_of(mill, 6) < 1000
   expect mill.cart.load?.grains == cartload - grains_of(mill, 6)
+}
+
+fn alter(edit design: Design, edit rng: random.Rng) {
+  from = vec2(F32(rng.between(-60, 60)), F32(rng.between(-10, 150)))
+  to = vec2(F32(rng.between(-60, 60)), F32(rng.between(-10, 150)))
+  match rng.below(3) {
+    0 => design.draw_wall(from, to)
+    1 => design.set_cone(from, F32(rng.between(0, 30)))
+    else => design.set_slope(F32(rng.between(5, 70)))
+  }
+}
+
+// A run is too slow to try hundreds of them, so the seeds are fixed.
+test "however the bin is altered as it runs, its walls match its design and hold all its grain" {
+  set_time_limit(2m)
+  var rng = random.new(each(0..16)), design = Design(35, 0.5), mill = Mill.stocked(design)
+  for _ in 0..8 {
+    alter(edit design, edit rng)
+    run(edit mill, Settings { design }, 25)
+    expect mill.bin.contents.map(content => content is :wall) == fitter.blueprint(mill.design)
+    expect mill.bin.contents.count(content => content is :grain(_)) == mill.bin.grain_count()
+  }
 }

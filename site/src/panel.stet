@@ -63,7 +63,7 @@ view Building() {
   <section aria-label="The bin">
     <Slider
       label="Hopper"
-      reading="{controls.slope}°"
+      reading={if controls.is_hand_drawn { "drawn by hand" } else { "{controls.slope}°" }}
       amount={controls.slope}
       least={5}
       most={70}

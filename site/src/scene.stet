@@ -3,6 +3,7 @@ import browser
 import gpu
 import graphics { Frame }
 import shading { black }
+import ./design { Design }
 import ./kernels
 import ./machinery
 import ./mill { Mill }
@@ -12,7 +13,8 @@ import ./sacks
 import ./stage { Look, Stage }
 import ./walls
 
-pub fn draw(canvas: HTMLCanvasElement, mill: Mill, look: Look) {
+// `wanted` is the design that the walls are on their way to.
+pub fn draw(canvas: HTMLCanvasElement, mill: Mill, wanted: Design, look: Look) {
   frame = Frame.new(canvas)
   stage = Stage(F32(frame.width), F32(frame.height), look.seconds)
   belt = mill.belt(look.tick)
@@ -39,6 +41,7 @@ pub fn draw(canvas: HTMLCanvasElement, mill: Mill, look: Look) {
       stage,
       machinery.conveyor(belt) + machinery.gate(mill.gate) + machinery.hanging_cart(mill),
     )
+    if wanted != mill.design { props.draw(edit pass, stage, walls.chalk_lines(wanted)) }
     room.draw_floor_and_ceiling(edit pass, stage)
   })
 }

@@ -3,6 +3,7 @@ import gpu
 import graphics { RenderPass }
 import shading { Quad, Rgb, Rgba, Vec2, black, fract, mix, noise, rgb, sin, smoothstep, vec2 }
 import ./design { Cone, Design, cone_steepness, knot_count, knot_spacing, knot_y, outlet_y }
+import ./props { Piece, limb, matte }
 import ./stage { Stage, segment_distance }
 
 const thickness: F32 = 3.2
@@ -52,6 +53,29 @@ pub fn draw_walls(edit pass: RenderPass, stage: Stage, design: Design) {
     cone => Quad.square(cone.base.mix(cone.apex(), 0.5), cone.radius * 1.1),
     (pixel, cone) => cone_color(stage, pixel.position_2d(), cone),
   )
+}
+
+// Dashes that show where the walls and the cone of a design will go.
+pub fn chalk_lines(design: Design) -> List<Piece> {
+  var dashes = List<Piece>()
+  cone = design.fitted_cone()
+  for side in [F32(-1), 1] {
+    corners = List.filled_by(knot_count, knot => vec2(side * design.half_widths[knot], knot_y(knot)))
+    for knot in 1..knot_count { add_dashes(edit dashes, corners[knot - 1], corners[knot]) }
+    rim = cone.base + vec2(side * cone.radius, 0)
+    add_dashes(edit dashes, cone.apex(), rim)
+    add_dashes(edit dashes, rim, cone.base)
+  }
+
+  dashes
+}
+
+fn add_dashes(edit dashes: List<Piece>, from: Vec2, to: Vec2) {
+  count = ((to - from).length() / knot_spacing).round().to_int_clamped(0, 100)
+  for dash in 0..count {
+    (start, end) = (F32(dash) / F32(count), (F32(dash) + 0.55) / F32(count))
+    dashes.push(limb(from.mix(to, start), from.mix(to, end), 0.8, matte(shading.gray(1.6))))
+  }
 }
 
 fn between_ends(stage: Stage, at: Vec2) -> F32 {

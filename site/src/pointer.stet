@@ -1,0 +1,57 @@
+// Turns presses and drags on the picture into changes to the controls.
+import shading { Vec2, vec2 }
+import ./controls
+import ./stage { Stage }
+import ./targets { Target, target_at }
+
+// Where the pointer is in the world, while it's over the picture.
+pub var at: Vec2? = none
+
+var held: Target? = none
+
+// From the pointer to the cone's base, as it was when the cone was picked up.
+var to_cone: Vec2 = Vec2.zero()
+
+pub live target: Target =
+  @held else (@at.map(place => target_at(controls.settings.design, place)) else :nothing)
+
+fn place_of(event: PointerEvent) -> Vec2 {
+  Stage(F32(event.width), F32(event.height)).to_world(vec2(F32(event.x), F32(event.y)))
+}
+
+pub fn press(event: PointerEvent) {
+  if event.button != 0 { return }
+  place = place_of(event)
+  pressed = target_at(controls.settings.design, place)
+  (@at, @held) = (place, pressed)
+  match pressed {
+    :cone => @to_cone = controls.settings.design.cone.base - place
+    :cart => controls.set_hand(place.x)
+    :gate => controls.toggle_outlet()
+    else => {}
+  }
+}
+
+pub fn move(event: PointerEvent) {
+  place = place_of(event)
+  if @held is some(dragged) {
+    match dragged {
+      :wall => controls.draw_wall(@at else place, place)
+      :cone => controls.move_cone(place + @to_cone)
+      :cart => controls.set_hand(place.x)
+      else => {}
+    }
+  }
+
+  @at = place
+}
+
+pub fn release() {
+  @held = none
+  controls.set_hand(none)
+}
+
+pub fn leave() {
+  release()
+  @at = none
+}

@@ -1,0 +1,50 @@
+import test_tabs { css }
+import ./looking { color_at, colors_along, crop_at, drag, open_mill, point_at, watch_for }
+
+with test_tabs
+
+test "a drag from a wall is chalked on both sides, and then built" {
+  set_time_limit(12m)
+  tab = open_mill()
+  tab.click("Start again, empty")
+  tab.click("Pause")
+  drag(tab, vec2(48, 15), vec2(20, 60))
+  expect tab.texts(css(".slider span"))[0] == "drawn by hand"
+  watch_for(tab, 0s)
+  expect colors_along(tab, vec2(-28.4, 46.5), vec2(-39.6, 28.5), 20).count(color => color.z > 200)
+    > 6
+  tab.click("Steady")
+  watch_for(tab, 1s)
+  expect color_at(tab, 36, 37.5).r > 120 and color_at(tab, -36, 37.5).r > 120
+  expect color_at(tab, 49.5, 37.5).r < 90 and color_at(tab, 49.5, 70).r > 120
+}
+
+test "the cone goes where it's dragged" {
+  set_time_limit(12m)
+  tab = open_mill()
+  tab.click("Start again, empty")
+  tab.type("Cone", "10")
+  point_at(tab, 0, 100)
+  expect tab.texts(css(".hint")) == ["Drag to move the cone."]
+  drag(tab, vec2(0, 100), vec2(-20, 60))
+  watch_for(tab, 1s)
+  expect color_at(tab, -20, 62).r > 130 and color_at(tab, -20, 67).r < 60
+  expect color_at(tab, 0, 100).r < 60
+}
+
+test "holding above the bin pours there until it's let go, and a click on the gate opens it" {
+  set_time_limit(12m)
+  tab = open_mill()
+  tab.type("Hopper", "5")
+  tab.click("Start again, empty")
+  point_at(tab, -30, -10)
+  tab.pointer_down()
+  watch_for(tab, 1500ms)
+  expect color_at(tab, -36, -8).r > 100
+  tab.pointer_up()
+  watch_for(tab, 3s)
+  expect crop_at(tab, -30, 124) == :red_wheat and crop_at(tab, 30, 124) is none
+  expect crop_at(tab, -30, 20) is none and color_at(tab, 75, -8).r > 100
+  drag(tab, vec2(0, 138), vec2(0, 138))
+  expect tab.is_visible("Shut the outlet")
+}
