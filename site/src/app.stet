@@ -3,6 +3,7 @@ import browser
 import gpu
 import graphics
 import ./controls { Order }
+import ./inspection
 import ./mill { Mill }
 import ./panel { Panel }
 import ./pointer
@@ -17,6 +18,7 @@ const longest_frame = 0.1
 const survey_interval = 250.0
 
 var latest = Survey {}
+var inspected: Text? = none
 var screen: HTMLCanvasElement? = none
 var has_gpu: Bool? = none
 
@@ -49,17 +51,25 @@ task play {
 
     if now - last_survey >= survey_interval {
       publish(Survey.of(mill))
+      @inspected = if pointer.lens is some(lens) {
+        inspection.describe(mill, lens.subject)
+      } else {
+        none
+      }
+
       last_survey = now
     }
 
     if @has_gpu == true and @screen is some(canvas) {
-      graphics.resize_to_display(canvas)
-      scene.draw(canvas, mill, controls.settings.design, Look {
+      look = Look {
         tick: F64(mill.flow.tick) + unspent,
         seconds: F32(now / 1000.0),
         marks_stagnant: controls.marks_stagnant,
         followed: controls.followed,
-      })
+      }
+
+      graphics.resize_to_display(canvas)
+      scene.draw(canvas, mill, controls.settings.design, look, pointer.lens)
     }
   }
 }
@@ -95,7 +105,7 @@ view Page() {
         on.pointercancel={pointer.leave()}
         on.pointerleave={pointer.leave()}
       ></canvas>
-      <p class="hint">{pointer.target.hint}</p>
+      <p class="hint">{@inspected else pointer.target.hint}</p>
       if @has_gpu == false { <p class="alert">"This page needs WebGPU."</p> }
     </div>
     <Panel survey={@latest}/>

@@ -1,7 +1,7 @@
 // The miller's books: where every grain is, and what went into the latest sack.
 import extra/data_table
 import ./controls
-import ./survey { Blend, Survey }
+import ./survey { Blend, Survey, name_of }
 import ./swatch { Swatch }
 
 pub view Ledger(survey: Survey) {
@@ -36,7 +36,7 @@ view BlendBar(survey: Survey, blend: Blend) {
     }
   </div>
   <p class="oldest">
-    "Oldest in sack {blend.sack + 1}: {oldest.grains.with_noun("grain", "grains")} of {survey.name_of(oldest.delivery)}"
+    "Oldest in sack {blend.sack + 1}: {oldest.grains.with_noun("grain", "grains")} of {name_of(survey.crops, oldest.delivery)}"
   </p>
 }
 
@@ -66,7 +66,7 @@ view Stocks(survey: Survey) {
           aria-pressed={controls.followed == stock.delivery}
           on.click={controls.toggle_following(stock.delivery)}
         >
-          <Swatch crop={crop}/>{survey.name_of(stock.delivery)}
+          <Swatch crop={crop}/>{name_of(survey.crops, stock.delivery)}
         </button>
       } else {
         "{@table.cell_text(stock, field)}"

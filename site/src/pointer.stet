@@ -1,12 +1,14 @@
 // Turns presses and drags on the picture into changes to the controls.
 import shading { Vec2, vec2 }
 import ./controls
+import ./lens { Lens }
 import ./stage { Stage }
 import ./targets { Target, target_at }
 
 // Where the pointer is in the world, while it's over the picture.
 pub var at: Vec2? = none
 
+var is_finger = false
 var held: Target? = none
 
 // From the pointer to the cone's base, as it was when the cone was picked up.
@@ -14,6 +16,12 @@ var to_cone: Vec2 = Vec2.zero()
 
 pub live target: Target =
   @held else (@at.map(place => target_at(controls.settings.design, place)) else :nothing)
+
+pub live lens: Lens? = if @target == :grain {
+  @at.map(place => Lens.over(place, @is_finger))
+} else {
+  none
+}
 
 fn place_of(event: PointerEvent) -> Vec2 {
   Stage(F32(event.width), F32(event.height)).to_world(vec2(F32(event.x), F32(event.y)))
@@ -23,7 +31,7 @@ pub fn press(event: PointerEvent) {
   if event.button != 0 { return }
   place = place_of(event)
   pressed = target_at(controls.settings.design, place)
-  (@at, @held) = (place, pressed)
+  (@at, @held, @is_finger) = (place, pressed, event.touch)
   match pressed {
     :cone => @to_cone = controls.settings.design.cone.base - place
     :cart => controls.set_hand(place.x)
@@ -43,7 +51,7 @@ pub fn move(event: PointerEvent) {
     }
   }
 
-  @at = place
+  (@at, @is_finger) = (place, event.touch)
 }
 
 pub fn release() {

@@ -48,3 +48,16 @@ test "holding above the bin pours there until it's let go, and a click on the ga
   drag(tab, vec2(0, 138), vec2(0, 138))
   expect tab.is_visible("Shut the outlet")
 }
+
+test "the lens enlarges what's under it, and the grain there is named" {
+  set_time_limit(12m)
+  tab = open_mill()
+  expect crop_at(tab, -26, 55) == :purple_rye and crop_at(tab, -26, 81) == :blue_corn
+  point_at(tab, -26, 67)
+  watch_for(tab, 200ms)
+  expect crop_at(tab, -26, 55) == :green_spelt and crop_at(tab, -26, 81) == :green_spelt
+  expect tab.has_text(css(".hint"), "came in delivery No. 4, green spelt.")
+  point_at(tab, 90, 100)
+  watch_for(tab, 200ms)
+  expect crop_at(tab, -26, 55) == :purple_rye and tab.has_text(css(".hint"), "Drag a wall")
+}

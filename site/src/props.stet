@@ -56,9 +56,9 @@ pub fn wheel(center: Vec2, radius: F32, angle: F32) -> [Piece; 4] {
   ]
 }
 
-pub fn draw(edit pass: RenderPass, stage: Stage, pieces: List<Piece>) {
+pub fn draw(edit pass: RenderPass, stage: Stage, pieces: gpu.Buffer<Piece>) {
   pass.draw_quads(
-    gpu.Buffer.of(pieces),
+    pieces,
     :alpha,
     piece => Quad.rectangle(
       piece.center,

@@ -1,47 +1,76 @@
 // Draws a frame, from back to front.
 import browser
 import gpu
-import graphics { Frame }
-import shading { black }
+import graphics { Frame, RenderPass }
+import shading { Vec2, black, transparent }
 import ./design { Design }
-import ./kernels
+import ./kernels { Kernel }
+import ./lens { Lens }
 import ./machinery
 import ./mill { Mill }
-import ./props
+import ./props { Piece }
 import ./room
-import ./sacks
+import ./sacks { Sack }
 import ./stage { Look, Stage }
 import ./walls
 
+// All that's in one frame. It's gathered once, though the lens has it drawn twice.
+data Scene {
+  design: Design,
+  grain: gpu.Buffer<Kernel>,
+  gaps: gpu.Buffer<Vec2>,
+  sacks: gpu.Buffer<Sack>,
+  behind: gpu.Buffer<Piece>,
+  in_front: gpu.Buffer<Piece>,
+}
+
 // `wanted` is the design that the walls are on their way to.
-pub fn draw(canvas: HTMLCanvasElement, mill: Mill, wanted: Design, look: Look) {
-  frame = Frame.new(canvas)
+pub fn draw(canvas: HTMLCanvasElement, mill: Mill, wanted: Design, look: Look, held_lens: Lens?) {
+  var frame = Frame.new(canvas)
   stage = Stage(F32(frame.width), F32(frame.height), look.seconds)
+  scene = Scene.of(mill, wanted, look)
+  glass = held_lens else {
+    frame.render_to_screen(black, (edit pass) => scene.draw(edit pass, stage))
+    return
+  }
+
+  width = lens.width_on(stage)
+  close_up = frame.render_to_texture(width, width, transparent, (edit pass) => {
+    scene.draw(edit pass, glass.magnify(stage))
+  })
+
+  frame.render_to_screen(black, (edit pass) => {
+    scene.draw(edit pass, stage)
+    glass.draw(edit pass, stage, close_up)
+  })
+}
+
+fn Scene.of(mill: Mill, wanted: Design, look: Look) -> Scene {
   belt = mill.belt(look.tick)
   var grain = kernels.in_bin(mill, look)
   sacks.add_kernels(edit grain, mill, belt, look)
-  gaps = gpu.Buffer.of(kernels.rising_gaps(mill, look.tick))
-  shown_sacks = gpu.Buffer.of(sacks.in_view(belt))
-  frame.render_to_screen(black, (edit pass) => {
-    pass.camera = stage.camera
-    room.draw_wall(edit pass, stage)
-    props.draw(
-      edit pass,
-      stage,
-      machinery.frame(mill.design) + machinery.rack(belt) + machinery.rail(),
-    )
-    walls.draw_inside(edit pass, stage, mill.design)
-    sacks.draw_insides(edit pass, stage, shown_sacks)
-    kernels.draw(edit pass, stage, gpu.Buffer.of(grain))
-    kernels.draw_gaps(edit pass, stage, gaps)
-    sacks.draw_cloth(edit pass, stage, shown_sacks)
-    walls.draw_walls(edit pass, stage, mill.design)
-    props.draw(
-      edit pass,
-      stage,
-      machinery.conveyor(belt) + machinery.gate(mill.gate) + machinery.hanging_cart(mill),
-    )
-    if wanted != mill.design { props.draw(edit pass, stage, walls.chalk_lines(wanted)) }
-    room.draw_floor_and_ceiling(edit pass, stage)
-  })
+  var in_front = machinery.conveyor(belt) + machinery.gate(mill.gate) + machinery.hanging_cart(mill)
+  if wanted != mill.design { in_front.append(walls.chalk_lines(wanted)) }
+  Scene {
+    design: mill.design,
+    grain: gpu.Buffer.of(grain),
+    gaps: gpu.Buffer.of(kernels.rising_gaps(mill, look.tick)),
+    sacks: gpu.Buffer.of(sacks.in_view(belt)),
+    behind: gpu.Buffer.of(machinery.frame(mill.design) + machinery.rack(belt) + machinery.rail()),
+    in_front: gpu.Buffer.of(in_front),
+  }
+}
+
+fn Scene.draw(self, edit pass: RenderPass, stage: Stage) {
+  pass.camera = stage.camera
+  room.draw_wall(edit pass, stage)
+  props.draw(edit pass, stage, @behind)
+  walls.draw_inside(edit pass, stage, @design)
+  sacks.draw_insides(edit pass, stage, @sacks)
+  kernels.draw(edit pass, stage, @grain)
+  kernels.draw_gaps(edit pass, stage, @gaps)
+  sacks.draw_cloth(edit pass, stage, @sacks)
+  walls.draw_walls(edit pass, stage, @design)
+  props.draw(edit pass, stage, @in_front)
+  room.draw_floor_and_ceiling(edit pass, stage)
 }

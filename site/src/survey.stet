@@ -49,8 +49,8 @@ pub fn Survey.stagnant_percent(self) -> Int? {
 }
 
 // People count deliveries from 1.
-pub fn Survey.name_of(self, delivery: Delivery) -> Text {
-  "No. {delivery + 1}, {@crops[delivery].label}"
+pub fn name_of(crops: [Crop], delivery: Delivery) -> Text {
+  "No. {delivery + 1}, {crops[delivery].label}"
 }
 
 fn stocks_of(mill: Mill) -> List<Stock> {

@@ -4,13 +4,13 @@ import ./belt { belt_y }
 import ./design { Design, outlet_y, widest }
 import ./stage { ceiling_y }
 
-pub table Target | hint: Str                            | cursor: Literal {
+pub table Target | hint: Str                                       | cursor: Literal {
   nothing        | "Drag a wall to redraw the bin. Hold above it to pour. Point at grain to look closely." | "default"
-  wall           | "Drag up or down to draw new walls." | "crosshair"
-  cone           | "Drag to move the cone."             | "grab"
-  cart           | "Hold to pour a new delivery here."  | "pointer"
-  gate           | "Click to open or shut the outlet."  | "pointer"
-  grain          | "These are single grains."           | "zoom-in"
+  wall           | "Drag up or down to draw new walls."            | "crosshair"
+  cone           | "Drag to move the cone."                        | "grab"
+  cart           | "Hold to pour a new delivery here."             | "pointer"
+  gate           | "Click to open or shut the outlet."             | "pointer"
+  grain          | "Point at a grain or a sack to read its label." | "zoom-in"
 }
 
 // A wall can be caught from this far inside it, or from anywhere out to the posts.

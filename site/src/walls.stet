@@ -60,7 +60,8 @@ pub fn chalk_lines(design: Design) -> List<Piece> {
   var dashes = List<Piece>()
   cone = design.fitted_cone()
   for side in [F32(-1), 1] {
-    corners = List.filled_by(knot_count, knot => vec2(side * design.half_widths[knot], knot_y(knot)))
+    corners =
+      List.filled_by(knot_count, knot => vec2(side * design.half_widths[knot], knot_y(knot)))
     for knot in 1..knot_count { add_dashes(edit dashes, corners[knot - 1], corners[knot]) }
     rim = cone.base + vec2(side * cone.radius, 0)
     add_dashes(edit dashes, cone.apex(), rim)

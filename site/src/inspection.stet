@@ -1,0 +1,34 @@
+// Says in words what's under the magnifying glass.
+import shading { Vec2 }
+import ./belt { sack_spacing, shelf_spacing }
+import ./bin { Delivery }
+import ./lattice { cell_at }
+import ./mill { Mill }
+import ./survey { Blend, blend_of }
+
+// It's none where there's neither a grain nor a sack.
+pub fn describe(mill: Mill, at: Vec2) -> Text? {
+  if sack_at(mill, at) is some(sack) { return describe_blend(mill, blend_of(mill, sack)) }
+  cell = try cell_at(at)
+  :grain(serial) = mill.bin.contents[cell] else return none
+  state = if mill.bin.is_stagnant(cell) { " It's stagnant." } else { "" }
+  "Grain {(serial + 1).with_commas()} came in delivery {name_of(mill, mill.bin.labels[serial])}.{state}"
+}
+
+fn name_of(mill: Mill, delivery: Delivery) -> Text { survey.name_of(mill.crops, delivery) }
+
+fn sack_at(mill: Mill, at: Vec2) -> Size? {
+  belt = mill.belt(F64(mill.flow.tick))
+  for sack in belt.first_in_view()..=belt.open_sack {
+    offset = at - belt.place_of(sack)
+    if offset.x.abs() < sack_spacing / 2 and -shelf_spacing < offset.y <= 0 { return sack }
+  }
+
+  none
+}
+
+fn describe_blend(mill: Mill, blend: Blend) -> Text {
+  largest = blend.shares.max_by(share => share.grains) else return "Sack {blend.sack + 1} is empty."
+  grains = blend.shares.sum(share => share.grains)
+  "Sack {blend.sack + 1} has {grains.with_noun("grain", "grains")} from {blend.shares.size.with_noun("delivery", "deliveries")}, with {largest.grains} of {name_of(mill, largest.delivery)}."
+}

@@ -1,0 +1,16 @@
+import shading { vec2 }
+import ./design { Design }
+import ./mill { Settings }
+
+test "a grain and a sack are described by their deliveries" {
+  set_time_limit(2m)
+  var mill = Mill.stocked(Design(35, 0.5))
+  expect describe(mill, vec2(0, 160)) == "Sack 1 is empty." and describe(mill, vec2(0, 10)) is none
+  expect describe(mill, vec2(-40, 67))?.ends_with(" came in delivery No. 4, green spelt.") == true
+  for _ in 0..900 { mill.step(Settings { design: mill.design }) }
+  expect describe(mill, vec2(-40, 67))?.ends_with("No. 4, green spelt. It's stagnant.") == true
+  red = mill.bin.sack(0).count(serial => mill.bin.labels[serial] == 0)
+  expect describe(mill, vec2(-67, 160))
+    == "Sack 1 has 400 grains from 2 deliveries, with {red} of No. 1, red wheat."
+  expect describe(mill, vec2(-90, 160)) is none
+}
