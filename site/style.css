@@ -12,9 +12,11 @@ body { margin: 0; background: #15110e; }
 main { display: grid; grid-template-columns: minmax(0, 1fr) 25rem; height: 100dvh; }
 
 /* The picture */
-.picture { position: relative; overflow: hidden; }
+.picture { position: relative; overflow: hidden; container-type: size; }
 canvas { position: absolute; inset: 0; width: 100%; height: 100%; touch-action: none; }
 .hint { position: absolute; inset: auto 0 0; margin: 0; padding: 0.2rem; text-align: center; color: #f4dcae; text-shadow: 0 1px 3px #000; pointer-events: none; }
+.remark { position: absolute; box-sizing: border-box; margin: 0; padding: 0.55em 0.7em; border-radius: 0.8em; font: italic max(12px, min(1.5cqw, 1.8cqh))/1.25 var(--font-heading); text-align: center; color: #2b1c0e; background: #f4e6c6; box-shadow: 0 2px 8px #0007; pointer-events: none; }
+.remark::after { content: ""; position: absolute; top: 99%; left: 38%; border: 0.55em solid transparent; border-top-color: #f4e6c6; }
 .picture .alert { position: absolute; inset: 40% 1rem auto; width: fit-content; margin: auto; }
 
 /* The panel */
@@ -48,10 +50,18 @@ aside p { margin: 0; }
 aside th, aside td { height: auto; padding: 0.2rem 0.4rem; white-space: nowrap; }
 aside th:first-child { text-align: left; }
 aside table { --background: var(--panel); }
-.follow { display: flex; align-items: center; gap: 0.45rem; }
+.follow { display: flex; align-items: center; gap: 0.45rem; white-space: nowrap; }
+.follow .swatch { flex: none; }
 .follow[aria-pressed="true"] { color: var(--primary-text); font-weight: bold; }
 
+/* A small picture has no room for a bubble, so the miller's words go along the bottom. */
+@container (max-width: 620px) or (max-height: 480px) {
+  .remark { inset: auto 0.5rem 0.3rem !important; width: auto !important; padding: 0.3em; }
+  .remark::after { display: none; }
+  .hint { inset: 0 0 auto; font-size: 12px; line-height: 1.25; }
+}
+
 @media (max-width: 860px) and (orientation: portrait) {
-  main { grid-template: min(82.7vw, 55dvh) minmax(0, 1fr) / minmax(0, 1fr); }
+  main { grid-template: min(82.7vw + 4.5rem, 60dvh) minmax(0, 1fr) / minmax(0, 1fr); }
   aside { border-left: 0; }
 }

@@ -5,10 +5,12 @@ import graphics
 import ./controls { Order }
 import ./inspection
 import ./mill { Mill }
+import ./miller { Pose }
+import ./opinion { Opinion }
 import ./panel { Panel }
 import ./pointer
-import ./scene
-import ./stage { Look }
+import ./scene { Scene }
+import ./stage { Look, Stage }
 import ./survey { Survey }
 
 // A hidden tab gets no frames, so no more than this much time is made up in one.
@@ -19,8 +21,11 @@ const survey_interval = 250.0
 
 var latest = Survey {}
 var inspected: Text? = none
+var camera = Stage(1, 1).camera
 var screen: HTMLCanvasElement? = none
 var has_gpu: Bool? = none
+
+live verdict = Opinion.of(@latest, controls.settings)
 
 // A browser may take its GPU away, as after a long sleep, and then have none for a while.
 task find_gpu {
@@ -37,50 +42,56 @@ task find_gpu {
 
 // Nothing is kept on the GPU between frames, so the mill goes on if that's lost.
 task play {
-  var mill = Mill.stocked(controls.settings.design)
-  var last_frame = await Window.next_frame(), unspent = 0.0, last_survey = -survey_interval
+  var mill = Mill.stocked(controls.settings.design), pose = Pose {}
+  var last_frame = await Window.next_frame(), last_survey = -survey_interval, unspent = 0.0
   loop {
     now = await Window.next_frame()
-    unspent += min((now - last_frame) / 1000.0, longest_frame) * controls.speed.ticks_a_second
+    seconds = min((now - last_frame) / 1000.0, longest_frame)
     last_frame = now
     for order in controls.take_orders() { carry_out(edit mill, order) }
+    unspent += seconds * controls.speed.ticks_a_second
     while unspent >= 1.0 {
       mill.step(controls.settings)
       unspent -= 1.0
     }
 
     if now - last_survey >= survey_interval {
-      publish(Survey.of(mill))
-      @inspected = if pointer.lens is some(lens) {
-        inspection.describe(mill, lens.subject)
-      } else {
-        none
-      }
-
+      take_stock(mill)
       last_survey = now
     }
 
-    if @has_gpu == true and @screen is some(canvas) {
-      look = Look {
-        tick: F64(mill.flow.tick) + unspent,
-        seconds: F32(now / 1000.0),
-        marks_stagnant: controls.marks_stagnant,
-        followed: controls.followed,
-      }
-
-      graphics.resize_to_display(canvas)
-      scene.draw(canvas, mill, controls.settings.design, look, pointer.lens)
-    }
+    pose.ease_toward(@verdict.mood, F32(seconds))
+    draw(mill, pose, F64(mill.flow.tick) + unspent, F32(now / 1000.0))
   }
 }
 
-// A delivery that has all left loses its row, and with it the button that would put it back.
-fn publish(survey: Survey) {
-  if not survey.stocks.any(stock => controls.followed == stock.delivery) {
-    controls.stop_following()
+fn draw(mill: Mill, pose: Pose, tick: F64, seconds: F32) {
+  canvas = @screen else return
+  graphics.resize_to_display(canvas)
+  @camera = Stage(F32(canvas.width), F32(canvas.height)).camera
+  if @has_gpu != true { return }
+  look = Look {
+    tick,
+    seconds,
+    marks_stagnant: controls.marks_stagnant,
+    followed: controls.followed,
   }
 
-  @latest = survey
+  Scene.of(mill, controls.settings.design, pose, look).show(canvas, seconds, pointer.lens)
+}
+
+fn take_stock(mill: Mill) {
+  @latest = Survey.of(mill)
+  @inspected = if pointer.lens is some(lens) {
+    inspection.describe(mill, lens.subject)
+  } else {
+    none
+  }
+
+  // A delivery that has all left loses its row, and with it the button that would put it back.
+  if not @latest.stocks.any(stock => controls.followed == stock.delivery) {
+    controls.stop_following()
+  }
 }
 
 fn carry_out(edit mill: Mill, order: Order) {
@@ -105,9 +116,24 @@ view Page() {
         on.pointercancel={pointer.leave()}
         on.pointerleave={pointer.leave()}
       ></canvas>
+      <Remark/>
       <p class="hint">{@inspected else pointer.target.hint}</p>
       if @has_gpu == false { <p class="alert">"This page needs WebGPU."</p> }
     </div>
     <Panel survey={@latest}/>
   </main>
+}
+
+// The miller's words, in a bubble over his head.
+view Remark() {
+  corner = (miller.bubble_corner - @camera.top_left) / @camera.size * 100
+
+  <p
+    class="remark"
+    style.left="{corner.x}%"
+    style.bottom="{100 - corner.y}%"
+    style.width="{miller.bubble_width / @camera.size.x * 100}%"
+  >
+    {@verdict.words}
+  </p>
 }

@@ -1,5 +1,5 @@
 // The mill's timber and ironwork, as pieces to draw.
-import shading { rgb, vec2 }
+import shading { Vec2, rgb, vec2 }
 import ./belt { Belt, belt_y, sack_spacing, shelf_count, shelf_spacing }
 import ./cart { cartload, dock_x }
 import ./design { Design, outlet_y }
@@ -12,6 +12,8 @@ const post_x: F32 = 53.5
 const rack_left: F32 = -147
 const rack_right: F32 = -56.5
 const rail_y: F32 = -20.5
+const lever_pivot: Vec2 = vec2(63, floor_y - 1)
+const gate_travel: F32 = 13
 const gate_y: F32 = outlet_y + 1.6
 
 // Two posts hold the bin up, by struts that reach to wherever its walls are.
@@ -77,7 +79,7 @@ pub fn rail() -> List<Piece> {
   ]
 }
 
-// Its heap sinks as it pours, and a badge on its side has the color of the load.
+// Its heap shrinks as it pours, and a badge on its side has the color of the load.
 pub fn hanging_cart(mill: Mill) -> List<Piece> {
   x = mill.cart.x
   var pieces = List<Piece>(), badge = oak
@@ -89,12 +91,13 @@ pub fn hanging_cart(mill: Mill) -> List<Piece> {
 
   if mill.cart.load is some(load) {
     badge = Material { color: kernels.color_of(mill.crops[load.delivery]), finish: :grainy }
-    heap = vec2(x, -9.4 - 5 * F32(load.grains) / cartload)
+    left = F32(load.grains) / cartload
+    heap = vec2(6 + 7 * left, 1 + 5 * left)
     pieces.push(Piece {
-      center: heap,
-      size: vec2(12.5, 6.5),
+      center: vec2(x, -11.5 - heap.y / 2),
+      size: heap,
       material: badge,
-      corner: 1.6,
+      corner: heap.y / 4,
       taper: -0.65,
     })
   }
@@ -107,12 +110,21 @@ pub fn hanging_cart(mill: Mill) -> List<Piece> {
   ]
 }
 
-// `opening` runs from 0 when the gate is shut to 1 when it's drawn right back.
+// A rod joins the gate to the top of a lever. `opening` runs from 0 when the gate is shut to 1 when
+// it's drawn right back.
 pub fn gate(opening: F32) -> List<Piece> {
-  x = opening * 13
+  (x, top) = (opening * gate_travel, lever_top(opening))
   [
     beam(vec2(6, gate_y), vec2(22, gate_y), 3, iron),
+    beam(vec2(x, gate_y), top, 0.8, brass),
     beam(vec2(x - 7.5, gate_y), vec2(x + 7.5, gate_y), 1.7, brass),
     beam(vec2(-10, gate_y), vec2(-6, gate_y), 3, iron),
+    limb(lever_pivot, top, 1.7, pine),
+    disc(top, 1.4, brass),
+    disc(lever_pivot, 3, iron),
   ]
 }
+
+fn lever_top(opening: F32) -> Vec2 { vec2(lever_pivot.x + (opening - 0.5) * gate_travel, gate_y) }
+
+pub fn lever_handle(opening: F32) -> Vec2 { lever_top(opening).mix(lever_pivot, 0.25) }

@@ -1,7 +1,7 @@
 // The whole working mill, with nothing in it about how it's drawn or controlled.
 import shading { noise, vec2 }
 import ./belt { Belt, changing_ticks }
-import ./bin { Bin, Delivery, Serial }
+import ./bin { Bin, Delivery, Serial, patience }
 import ./cart { Cart, Load, cartload }
 import ./crops { Crop }
 import ./design { Design, approach, outlet_y }
@@ -18,7 +18,7 @@ const building_speed: F32 = 0.8
 const gate_speed: F32 = 0.09
 
 // Walls won't close in on grain that would fill more than this share of the bin.
-const tightest_fit: F32 = 0.92
+const tightest_fit: F32 = 0.88
 
 // A cart is sent for when its load would leave the bin no fuller than this.
 const usual_fill: F32 = 0.82
@@ -45,6 +45,7 @@ pub type Mill {
   pub readonly gate: F32 = 0,
   pub readonly cart: Cart = Cart(),
   room: Size,
+  sacked_when_built: Size = 0,
   sack_filled_at: Int = -1000,
 }
 
@@ -113,6 +114,9 @@ fn Mill.scarcest_crop(self) -> Crop {
 
 pub fn Mill.crop_of(self, serial: Serial) -> Crop { @crops[@bin.labels[serial]] }
 
+// Rebuilding stirs the grain, so a design can't be judged until the outlet has run for a while.
+pub fn Mill.has_run_enough(self) -> Bool { @bin.sacked.size - @sacked_when_built >= patience }
+
 // `now` is the flow's tick, with a fraction for the time since.
 pub fn Mill.belt(self, now: F64) -> Belt {
   Belt { open_sack: @bin.open_sack(), ticks_since_filled: F32(now - F64(@sack_filled_at)) }
@@ -140,6 +144,6 @@ fn Mill.rebuild_toward(edit self, goal: Design) {
     panic("a bin has no sealed pockets, and this has room")
   }
 
-  (@design, @room) = (next, room)
+  (@design, @room, @sacked_when_built) = (next, room, @bin.sacked.size)
   @flow.follow(@bin, next)
 }

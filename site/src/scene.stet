@@ -8,6 +8,7 @@ import ./kernels { Kernel }
 import ./lens { Lens }
 import ./machinery
 import ./mill { Mill }
+import ./miller { Pose }
 import ./props { Piece }
 import ./room
 import ./sacks { Sack }
@@ -15,7 +16,7 @@ import ./stage { Look, Stage }
 import ./walls
 
 // All that's in one frame. It's gathered once, though the lens has it drawn twice.
-data Scene {
+pub type Scene {
   design: Design,
   grain: gpu.Buffer<Kernel>,
   gaps: gpu.Buffer<Vec2>,
@@ -24,32 +25,32 @@ data Scene {
   in_front: gpu.Buffer<Piece>,
 }
 
-// `wanted` is the design that the walls are on their way to.
-pub fn draw(canvas: HTMLCanvasElement, mill: Mill, wanted: Design, look: Look, held_lens: Lens?) {
+pub fn Scene.show(self, canvas: HTMLCanvasElement, seconds: F32, held_lens: Lens?) {
   var frame = Frame.new(canvas)
-  stage = Stage(F32(frame.width), F32(frame.height), look.seconds)
-  scene = Scene.of(mill, wanted, look)
+  stage = Stage(F32(frame.width), F32(frame.height), seconds)
   glass = held_lens else {
-    frame.render_to_screen(black, (edit pass) => scene.draw(edit pass, stage))
+    frame.render_to_screen(black, (edit pass) => @draw(edit pass, stage))
     return
   }
 
   width = lens.width_on(stage)
   close_up = frame.render_to_texture(width, width, transparent, (edit pass) => {
-    scene.draw(edit pass, glass.magnify(stage))
+    @draw(edit pass, glass.magnify(stage))
   })
 
   frame.render_to_screen(black, (edit pass) => {
-    scene.draw(edit pass, stage)
+    @draw(edit pass, stage)
     glass.draw(edit pass, stage, close_up)
   })
 }
 
-fn Scene.of(mill: Mill, wanted: Design, look: Look) -> Scene {
+// `wanted` is the design that the walls are on their way to.
+pub fn Scene.of(mill: Mill, wanted: Design, pose: Pose, look: Look) -> Scene {
   belt = mill.belt(look.tick)
   var grain = kernels.in_bin(mill, look)
   sacks.add_kernels(edit grain, mill, belt, look)
   var in_front = machinery.conveyor(belt) + machinery.gate(mill.gate) + machinery.hanging_cart(mill)
+  in_front.append(miller.pieces(pose, mill.gate, look.seconds))
   if wanted != mill.design { in_front.append(walls.chalk_lines(wanted)) }
   Scene {
     design: mill.design,

@@ -1,6 +1,6 @@
 // Counts what's where, for the ledger and for the miller.
 import fields
-import ./bin { Delivery, patience }
+import ./bin { Delivery }
 import ./crops { Crop }
 import ./lattice { cell_count }
 import ./mill { Mill }
@@ -23,6 +23,8 @@ pub data Survey {
   stagnant: Int = 0,
   sacked: Int = 0,
   last_blend: Blend? = none,
+  has_run_enough: Bool = false,
+  is_cramped: Bool = false,
 }
 
 pub fn Survey.of(mill: Mill) -> Survey {
@@ -33,6 +35,8 @@ pub fn Survey.of(mill: Mill) -> Survey {
     in_bin: stocks.sum(stock => stock.in_bin),
     stagnant: stocks.sum(stock => stock.stagnant),
     sacked: mill.bin.sacked.size,
+    has_run_enough: mill.has_run_enough(),
+    is_cramped: mill.is_cramped,
     last_blend: if mill.bin.open_sack() > 0 {
       blend_of(mill, mill.bin.open_sack() - 1)
     } else {
@@ -44,7 +48,7 @@ pub fn Survey.of(mill: Mill) -> Survey {
 
 // It's none until the outlet has run for long enough to tell.
 pub fn Survey.stagnant_percent(self) -> Int? {
-  if @sacked < patience or @in_bin == 0 { return none }
+  if not @has_run_enough or @in_bin == 0 { return none }
   (200 * @stagnant + @in_bin) / (2 * @in_bin)
 }
 

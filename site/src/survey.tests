@@ -30,9 +30,14 @@ test "the survey agrees with a plain count of the bin and the sacks" {
     expect share.grains
       == bin.sacked[1600..2000].count(serial => bin.labels[serial] == share.delivery)
   }
+
+  // A new design hasn't been tried yet.
+  expect survey.stagnant_percent() is not none
+  mill.step(Settings { design: Design(40, 0.5) })
+  expect Survey.of(mill).stagnant_percent() is none
 }
 
 test "the stagnant share is rounded, and isn't given for an empty bin" {
-  expect Survey { in_bin: 3, stagnant: 2, sacked: 1200 }.stagnant_percent() == 67
-  expect Survey { in_bin: 0, sacked: 1200 }.stagnant_percent() is none
+  expect Survey { in_bin: 3, stagnant: 2, has_run_enough: true }.stagnant_percent() == 67
+  expect Survey { in_bin: 0, has_run_enough: true }.stagnant_percent() is none
 }

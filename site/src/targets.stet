@@ -21,6 +21,7 @@ pub fn target_at(design: Design, at: Vec2) -> Target {
   if at.y < ceiling_y or at.y > belt_y { return :nothing }
   if at.x < -posts_x { return :grain }
   if at.y < 6 { return :cart }
+  if at.x > posts_x and at.y > outlet_y - 12 { return :gate }
   if at.y > outlet_y + 7 {
     return if at.x < 11 { :grain } else { :nothing }
   }
@@ -39,7 +40,8 @@ test "each part of the picture has its target" {
   design.set_cone(vec2(0, 100), 10)
   places = [
     (0, -10), (0, 50), (47, 50), (-40, 120), (0, 95), (10, 138), (0, 160), (-100, 60), (90, 60),
+    (80, 150),
   ]
   expect places.map(((x, y)) => target_at(design, vec2(F32(x), F32(y))))
-    == [:cart, :grain, :wall, :wall, :cone, :gate, :grain, :grain, :nothing]
+    == [:cart, :grain, :wall, :wall, :cone, :gate, :grain, :grain, :nothing, :gate]
 }

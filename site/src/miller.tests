@@ -1,0 +1,32 @@
+import test_tabs { css }
+import ./looking { color_at, open_mill, watch_for }
+
+with test_tabs
+
+test "the miller scratches his head at stagnant grain, and cheers when it all moves" {
+  set_time_limit(12m)
+  tab = open_mill()
+  apron = color_at(tab, 79, 162)
+  expect apron.r > 170 and apron.b > 130 and color_at(tab, 95, 137).r < 80
+  expect tab.texts(css(".remark")) == ["Now, let's see which grain comes out first."]
+  tab.click("Fast")
+  watch_for(tab, 4s)
+  expect tab.texts(css(".remark"))
+    == ["There's red wheat from No. 1 stuck in there! Would steeper walls shift it, or a cone?"]
+  expect color_at(tab, 94, 140).r > 120 and color_at(tab, 94.5, 127).r < 80
+  tab.type("Hopper", "58")
+  tab.type("Roughness", "0")
+  watch_for(tab, 6s)
+  expect tab.texts(css(".remark")) == ["It's all on the move. No more stale corners!"]
+  expect looking.colors_along(tab, vec2(88, 128), vec2(98, 128), 11).any(color => color.x > 150)
+}
+
+test "the lever and the gate go forward when the outlet is shut" {
+  set_time_limit(12m)
+  tab = open_mill()
+  expect color_at(tab, 69.5, 138).r > 120 and color_at(tab, 17, 137.8).r > 120
+  tab.click("Shut the outlet")
+  watch_for(tab, 500ms)
+  expect color_at(tab, 69.5, 138).r < 80 and color_at(tab, -3, 137.8).r > 120
+  expect tab.texts(css(".remark")) == ["Nothing will move until I open the outlet."]
+}

@@ -1,0 +1,50 @@
+// What the miller makes of it all.
+import ./design { Design }
+import ./mill { Settings }
+import ./survey { Survey }
+
+pub type Mood = watching | puzzled | pleased
+
+pub data Opinion { mood: Mood, words: Text }
+
+pub fn Opinion.of(survey: Survey, settings: Settings) -> Opinion {
+  if survey.in_bin == 0 {
+    return watching("An empty bin. Hold above it to pour, or order a delivery.")
+  }
+
+  if survey.is_cramped {
+    return watching("It's too full for those walls. They'll follow as it drains.")
+  }
+
+  if not settings.is_open {
+    return watching("Nothing will move until I open the outlet.")
+  }
+
+  percent =
+    survey.stagnant_percent() else return watching("Now, let's see which grain comes out first.")
+  if percent <= 2 {
+    return Opinion { mood: :pleased, words: "It's all on the move. No more stale corners!" }
+  }
+
+  if percent <= 20 {
+    return watching("Most of it's moving, but {percent}% still clings on.")
+  }
+
+  stuck =
+    survey.stocks.first_where(stock => stock.stagnant > 0) else panic("some grain is stagnant")
+  Opinion {
+    mood: :puzzled,
+    words: "There's {survey.crops[stuck.delivery].label} from No. {stuck.delivery + 1} stuck in there! {idea(settings.design)}",
+  }
+}
+
+fn watching(words: Str) -> Opinion { Opinion { mood: :watching, words } }
+
+fn idea(design: Design) -> Str {
+  if design.roughness > 0.55 { return "Are my walls too rough?" }
+  if design.cone.radius == 0 {
+    "Would steeper walls shift it, or a cone?"
+  } else {
+    "A wider cone, or steeper walls?"
+  }
+}
