@@ -7,9 +7,8 @@ import ./lattice { cell_at, row_height }
 pub const cartload = 1600
 pub const dock_x: F32 = 81
 
-// These are distances for each tick.
+// How far the cart can go in a tick.
 const running_speed: F32 = 1.5
-const spreading_speed: F32 = 0.42
 
 // The stream reaches this many cells to each side, and has a grain in this share of its cells.
 const stream_reach = 2
@@ -18,8 +17,7 @@ const stream_density: F32 = 0.8
 // A load that's poured by hand doesn't run out, and ends when the hand lets go.
 pub data Load { delivery: Delivery, grains: Size = cartload, is_by_hand: Bool = false }
 
-// `heading` is 1 or -1, for the way that the cart is going as it spreads its load.
-pub type Cart { pub readonly x: F32 = dock_x, pub readonly load: Load? = none, heading: F32 = -1 }
+pub type Cart { pub readonly x: F32 = dock_x, pub readonly load: Load? = none }
 
 pub fn Cart.new() -> Cart { Cart {} }
 
@@ -32,20 +30,17 @@ pub fn Cart.take_load(edit self, load: Load) { @load = load }
 // `hand` is where the miller is holding the cart, if he is.
 pub fn Cart.step(edit self, edit bin: Bin, design: Design, hand: F32?, tick: Int) {
   if @load?.grains == 0 or (@is_held() and hand is none) { @load = none }
-  reach = design.half_width_at(row_height) - stream_reach - 1
-  if @load is none {
+  load = @load else {
     @x = approach(@x, dock_x, running_speed)
-  } else if hand is some(x) {
-    goal = clamp(x, -reach, reach)
-    @x = approach(@x, goal, running_speed * 2)
-    if (@x - goal).abs() < 8 and @x.abs() <= reach { @pour(edit bin, tick) }
-  } else if @x.abs() > reach {
-    @x = approach(@x, 0, running_speed)
-  } else {
-    if (@x + @heading * spreading_speed).abs() > reach { @heading = -@heading }
-    @x += @heading * spreading_speed
-    @pour(edit bin, tick)
+    return
   }
+
+  // A whole load takes the cart across the bin and back, so that it lies evenly.
+  reach = design.half_width_at(row_height) - stream_reach - 1
+  spreading_x = ((4 * F32(load.grains) / cartload - 2).abs() - 1) * reach
+  goal = clamp(hand else spreading_x, -reach, reach)
+  @x = approach(@x, goal, if load.is_by_hand { running_speed * 2 } else { running_speed })
+  if (@x - goal).abs() < 8 and @x.abs() <= reach { @pour(edit bin, tick) }
 }
 
 // Only gaps take grain, so a cart over a full bin keeps its load until there's room.

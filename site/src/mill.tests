@@ -110,3 +110,15 @@ test "however the bin is altered as it runs, its walls match its design and hold
     expect mill.bin.contents.count(content => content is :grain(_)) == mill.bin.grain_count()
   }
 }
+
+test "a cartload is spread as thickly on the left as on the right" {
+  var mill = Mill.empty(Design(5, 0.5))
+  mill.order(:oats)
+  run(edit mill, Settings { design: mill.design, is_open: false }, 800)
+  var left = 0
+  for cell in 0..cell_count {
+    left += Int(mill.bin.has_grain(cell) and center_of(cell).x < 0)
+  }
+
+  expect mill.bin.grain_count() == 1600 and 760 < left < 840
+}
