@@ -22,25 +22,30 @@ const rolling_speed = 3
 // Adding this to a lane again and again deals lanes out evenly, where chance would leave clumps.
 const golden_ratio: F32 = 0.618034
 
-// A cell's last change: when it was, and where its grain came from or went to.
-pub data Change { tick: Int, other: Cell }
+// When a grain left the bin, and from where.
+pub data Departure { tick: Int = 0, cell: Cell = 0 }
 
-// - `departures` says when and from where the latest grain left for each place in a sack.
+// - `changed_at` has the tick at which each cell last changed, and `partners` the cell that it
+//   traded with then.
+// - `departures` has the latest grain's for each place in a sack.
 // - `gap_lanes` has the lane of the gap in each cell.
 // - `roughness` is that of the walls.
 pub type Flow {
   pub readonly tick: Int = 0,
-  pub readonly changes: List<Change>,
-  pub readonly departures: List<Change> = List.filled(sack_size, Change { tick: 0, other: 0 }),
+  pub readonly changed_at: List<Int> = List.filled(cell_count, -1000),
+  pub readonly partners: List<Cell> = List.filled(cell_count, 0),
+  pub readonly departures: List<Departure> = List.filled(sack_size, Departure {}),
   lanes: Lanes,
   gap_lanes: List<F32>,
   next_lane: F32 = 0.5,
   roughness: F32,
-} where changes.size == cell_count and gap_lanes.size == cell_count
+}
+  where changed_at.size == cell_count
+    and partners.size == cell_count
+    and gap_lanes.size == cell_count
 
 pub fn Flow.new(bin: Bin, design: Design) -> Flow {
   Flow {
-    changes: List.filled_by(cell_count, cell => Change { tick: -1000, other: cell }),
     lanes: Lanes(bin, design),
     gap_lanes: List.filled_by(cell_count, cell => random(cell)),
     roughness: design.roughness,
@@ -72,8 +77,8 @@ pub fn Flow.drain(edit self, edit bin: Bin) {
     if bin.open_sack() == sack and @luck(cell, 0) < outlet_rate and bin.release(cell) {
       @next_lane = fract(@next_lane + golden_ratio)
       @gap_lanes[cell] = @next_lane
-      @changes[cell] = Change { tick: @tick, other: cell }
-      @departures[(bin.sacked.size - 1) % sack_size] = @changes[cell]
+      @note_change(cell, cell)
+      @departures[(bin.sacked.size - 1) % sack_size] = Departure { tick: @tick, cell }
     }
   }
 }
@@ -83,14 +88,19 @@ fn Flow.luck(self, cell: Cell, purpose: Int) -> F32 {
   random((@tick % 20_011 * cell_count + cell) * 4 + purpose)
 }
 
-fn Flow.has_moved(self, cell: Cell) -> Bool { @changes[cell].tick == @tick }
+fn Flow.has_moved(self, cell: Cell) -> Bool { @changed_at[cell] == @tick }
+
+fn Flow.note_change(edit self, cell: Cell, partner: Cell) {
+  @changed_at[cell] = @tick
+  @partners[cell] = partner
+}
 
 fn Flow.move(edit self, edit bin: Bin, from: Cell, side: Side) -> Bool {
   if not bin.slide(from, side) { return false }
   to = neighbor(from, side)
   @gap_lanes[from] = @gap_lanes[to]
-  @changes[from] = Change { tick: @tick, other: to }
-  @changes[to] = Change { tick: @tick, other: from }
+  @note_change(from, to)
+  @note_change(to, from)
   true
 }
 

@@ -1,4 +1,4 @@
-// Draws each grain as a kernel, and lights up the gaps that are rising among them.
+// Draws each grain as a kernel, and shows the gaps that are rising among them.
 import gpu
 import graphics { Fragment, RenderPass }
 import shading {
@@ -6,13 +6,16 @@ import shading {
 }
 import ./bin { Serial }
 import ./crops { Crop }
-import ./lattice { Cell, Side, cell_count, center_of, neighbor }
+import ./lattice { Side, cell_count, center_of, neighbor }
 import ./mill { Mill }
 import ./stage { Look, Stage }
 
 // A grain takes this many ticks to glide to its new cell, and shines for this many.
 const gliding_ticks: F32 = 3
 const shining_ticks: F32 = 14
+
+// How bright the other grains are while one delivery is picked out.
+pub const dimmed_shine: F32 = 0.08
 
 const kernel_size: Vec2 = vec2(1.34, 0.92)
 const crop_colors: [Rgb] = Crop.all.map(crop => srgb(crop.color))
@@ -29,14 +32,17 @@ pub fn Kernel.of(
   shine: F32 = 1,
   dust: F32 = 0,
 ) -> Kernel {
-  is_dimmed = look.followed is some(delivery) and mill.bin.labels[serial] != delivery
   Kernel {
     at,
     crop: mill.crop_of(serial),
     quirk: random(serial),
-    shine: if is_dimmed { 0.08 } else { shine },
+    shine: if is_dimmed(mill, look, serial) { dimmed_shine } else { shine },
     dust,
   }
+}
+
+pub fn is_dimmed(mill: Mill, look: Look, serial: Serial) -> Bool {
+  look.followed is some(delivery) and mill.bin.labels[serial] != delivery
 }
 
 pub fn color_of(crop: Crop) -> Rgb { crop_colors[Int(crop)] }
@@ -45,11 +51,10 @@ pub fn in_bin(mill: Mill, look: Look) -> List<Kernel> {
   var kernels = List<Kernel>()
   for cell in 0..cell_count {
     :grain(serial) = mill.bin.contents[cell] else continue
-    change = mill.flow.changes[cell]
-    age = F32(look.tick - F64(change.tick))
+    age = F32(look.tick - F64(mill.flow.changed_at[cell]))
     var at = center_of(cell), shine: F32 = 1
     if age < shining_ticks {
-      at = center_of(change.other).mix(at, smoothstep(-1, gliding_ticks, age))
+      at = center_of(mill.flow.partners[cell]).mix(at, smoothstep(-1, gliding_ticks, age))
       shine += 0.35 * (1 - age / shining_ticks)
     }
 
@@ -64,15 +69,17 @@ pub fn draw(edit pass: RenderPass, stage: Stage, kernels: gpu.Buffer<Kernel>) {
   pass.draw_quads(
     kernels,
     :alpha,
-    kernel => {
-      nudge = vec2(fract(kernel.quirk * 37) - 0.5, fract(kernel.quirk * 91) - 0.5) * 0.22
-      Quad.rectangle(kernel.at + nudge, kernel_size, (kernel.quirk - 0.5) * 1.5)
-    },
+    kernel => kernel.quad(),
     (pixel, kernel) => kernel.color_at(stage, pixel),
   )
 }
 
-fn Kernel.color_at(self, stage: Stage, pixel: Fragment) -> Rgba {
+pub fn Kernel.quad(self) -> Quad {
+  nudge = vec2(fract(@quirk * 37) - 0.5, fract(@quirk * 91) - 0.5) * 0.22
+  Quad.rectangle(@at + nudge, kernel_size, (@quirk - 0.5) * 1.5)
+}
+
+pub fn Kernel.color_at(self, stage: Stage, pixel: Fragment) -> Rgba {
   at = pixel.uv * 2 - 1
 
   // A kernel is pointed at its ends, and has a crease along it that only shows up close.
@@ -93,10 +100,10 @@ fn Kernel.color_at(self, stage: Stage, pixel: Fragment) -> Rgba {
 pub fn rising_gaps(mill: Mill, now: F64) -> List<Vec2> {
   var gaps = List<Vec2>()
   for cell in 0..cell_count {
-    change = mill.flow.changes[cell]
-    if mill.flow.tick - change.tick > 3 or not mill.bin.has_gap(cell) { continue }
+    age = now - F64(mill.flow.changed_at[cell])
+    if age > 4 or not mill.bin.has_gap(cell) { continue }
     if Side.all.count(side => mill.bin.has_grain(neighbor(cell, side))) >= 5 {
-      gaps.push(center_of(change.other).mix(center_of(cell), saturate(F32(now - F64(change.tick)))))
+      gaps.push(center_of(mill.flow.partners[cell]).mix(center_of(cell), saturate(F32(age))))
     }
   }
 

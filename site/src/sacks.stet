@@ -1,25 +1,12 @@
 // Draws the sacks. Each has a window cut in it, which shows its own grains in the order they fell.
 import gpu
 import graphics { RenderPass }
-import shading { Quad, Rgb, Rgba, Vec2, mix, noise, rgb, saturate, sin, smoothstep, vec2 }
-import ./belt { Belt, changing_ticks, landing_ticks }
-import ./bin { sack_size }
-import ./kernels { Kernel }
-import ./lattice { center_of }
-import ./mill { Mill }
-import ./stage { Look, Stage, box_distance }
+import shading { Quad, Rgb, Rgba, Vec2, mix, noise, rgb, sin, smoothstep, vec2 }
+import ./belt { Belt, changing_ticks }
+import ./stage { Stage, box_distance }
 import ./stencil
 
 const burlap: Rgb = rgb(0.5, 0.34, 0.16)
-const grains_in_a_row = 18
-
-// Where each grain lies, measured from the middle of its sack's bottom. Rows fill from the middle.
-const slots: List<Vec2> = List.filled_by(sack_size, k => {
-  (row, place) = (k / grains_in_a_row, k % grains_in_a_row)
-  side: F32 = if place % 2 == 0 { 1 } else { -1 }
-  x = side * (F32(place / 2) + 0.5) + F32(row % 2) * 0.5 - 0.25
-  vec2(x * 0.9, -1.6 - F32(row) * 0.66 + x * x * 0.006)
-})
 
 // `unfolded` goes from 0 to 1 as a sack is stood up to wait its turn, and `tied` as its neck is
 // gathered on its way from the spout.
@@ -46,24 +33,6 @@ pub fn in_view(belt: Belt) -> List<Sack> {
   }
 
   sacks
-}
-
-// The grains in the sacks, and those that are falling into the open one.
-pub fn add_kernels(edit list: List<Kernel>, mill: Mill, belt: Belt, look: Look) {
-  for sack in belt.first_in_view()..=belt.open_sack {
-    base = belt.place_of(sack)
-    for slot, serial in mill.bin.sack(sack) {
-      var at = base + slots[slot]
-      if mill.bin.sacked.size - (sack * sack_size + slot) <= sack_size {
-        departure = mill.flow.departures[slot]
-        fall = saturate(F32(look.tick - F64(departure.tick)) / landing_ticks)
-        spout = center_of(departure.other)
-        at = vec2(mix(spout.x, at.x, fall.powi(6)), mix(spout.y, at.y, fall * (0.5 + 0.5 * fall)))
-      }
-
-      list.push(Kernel.of(mill, look, serial, at))
-    }
-  }
 }
 
 fn Sack.quad(self) -> Quad { Quad.rectangle(@base - vec2(0, 13), vec2(23, 27), 0) }

@@ -11,6 +11,7 @@ import ./mill { Mill }
 import ./miller { Pose }
 import ./props { Piece }
 import ./room
+import ./sackfuls { Packed }
 import ./sacks { Sack }
 import ./stage { Look, Stage }
 import ./walls
@@ -21,6 +22,7 @@ pub type Scene {
   grain: gpu.Buffer<Kernel>,
   gaps: gpu.Buffer<Vec2>,
   sacks: gpu.Buffer<Sack>,
+  sacked_grain: gpu.Buffer<Packed>,
   behind: gpu.Buffer<Piece>,
   in_front: gpu.Buffer<Piece>,
 }
@@ -48,7 +50,7 @@ pub fn Scene.show(self, canvas: HTMLCanvasElement, seconds: F32, held_lens: Lens
 pub fn Scene.of(mill: Mill, wanted: Design, pose: Pose, look: Look) -> Scene {
   belt = mill.belt(look.tick)
   var grain = kernels.in_bin(mill, look)
-  sacks.add_kernels(edit grain, mill, belt, look)
+  grain.append(sackfuls.falling(mill, belt, look))
   var in_front = machinery.conveyor(belt) + machinery.gate(mill.gate) + machinery.hanging_cart(mill)
   in_front.append(miller.pieces(pose, mill.gate, look.seconds))
   if wanted != mill.design { in_front.append(walls.chalk_lines(wanted)) }
@@ -57,6 +59,7 @@ pub fn Scene.of(mill: Mill, wanted: Design, pose: Pose, look: Look) -> Scene {
     grain: gpu.Buffer.of(grain),
     gaps: gpu.Buffer.of(kernels.rising_gaps(mill, look.tick)),
     sacks: gpu.Buffer.of(sacks.in_view(belt)),
+    sacked_grain: gpu.Buffer.of(sackfuls.settled(mill, belt, look)),
     behind: gpu.Buffer.of(machinery.frame(mill.design) + machinery.rack(belt) + machinery.rail()),
     in_front: gpu.Buffer.of(in_front),
   }
@@ -68,6 +71,7 @@ fn Scene.draw(self, edit pass: RenderPass, stage: Stage) {
   props.draw(edit pass, stage, @behind)
   walls.draw_inside(edit pass, stage, @design)
   sacks.draw_insides(edit pass, stage, @sacks)
+  sackfuls.draw(edit pass, stage, @sacked_grain, @sacks)
   kernels.draw(edit pass, stage, @grain)
   kernels.draw_gaps(edit pass, stage, @gaps)
   sacks.draw_cloth(edit pass, stage, @sacks)
