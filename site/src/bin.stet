@@ -44,6 +44,7 @@ pub type Bin {
   }
   claim every method { keeps_records(old self, self) }
   claim every method { moves_only_into_adjacent_gaps(old self, self) }
+  claim every method { times_stillness_truly(old self, self) }
 
 // No label is ever changed, no grain comes out of its sack, and none leaves by a shut outlet.
 spec fn keeps_records(before: Bin, after: Bin) -> Bool {
@@ -63,6 +64,16 @@ spec fn moves_only_into_adjacent_gaps(before: Bin, after: Bin) -> Bool {
       }
     }
   }
+}
+
+// Any change to a cell starts its stillness again, and the pictures really are of the bin.
+spec fn times_stillness_truly(before: Bin, after: Bin) -> Bool {
+  (after.history == before.history or after.history == before.history + [before.contents])
+    and every cell in 0..cell_count {
+      after.still_since[cell] >= before.still_since[cell]
+        and (after.contents[cell] == before.contents[cell]
+          or after.still_since[cell] == after.sacked.size)
+    }
 }
 
 // No two cells hold the same grain, since it would then be counted twice.
@@ -104,6 +115,12 @@ pub fn Bin.open_sack(self) -> Size { @sacked.size / sack_size }
 
 pub fn Bin.sack(self, number: Size) -> [Serial] {
   require number <= @open_sack()
+
+  // The sacks share out the grains that have left, and each of those belongs to just one.
+  claim result.size == min(sack_size, @sacked.size - number * sack_size)
+  claim every place, serial in @sacked {
+    if place / sack_size == number { result[place % sack_size] == serial }
+  }
 
   @sacked[number * sack_size..min((number + 1) * sack_size, @sacked.size)]
 }
