@@ -83,15 +83,6 @@ proof fn grains_are_distinct(bin: Bin) {
       if bin.contents[a] is :grain(_) and bin.contents[a] == bin.contents[b] { a == b }
     }
   }
-
-  prove every a in 0..cell_count {
-    every b in 0..cell_count {
-      if bin.contents[a] is :grain(_) and bin.contents[a] == bin.contents[b] { a == b }
-    }
-  } by {
-    count_of_with(bin.contents, a, :gap, bin.contents[a])
-    count_of_positive(bin.contents.with_item_at(a, :gap), bin.contents[a])
-  }
 }
 
 // An empty box, with the outlet shut.
