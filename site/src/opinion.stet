@@ -34,7 +34,7 @@ pub fn Opinion.of(survey: Survey, settings: Settings) -> Opinion {
     survey.stocks.first_where(stock => stock.stagnant > 0) else panic("some grain is stagnant")
   Opinion {
     mood: :puzzled,
-    words: "There's {survey.crops[stuck.delivery].label} from No. {stuck.delivery + 1} stuck in there! {idea(settings.design)}",
+    words: "There's {survey.crops[stuck.delivery].label} from delivery {stuck.delivery + 1} stuck in there! {idea(settings.design)}",
   }
 }
 

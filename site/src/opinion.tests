@@ -20,5 +20,5 @@ test "the miller is pleased only when he has seen nearly all of it move" {
 
 test "he names the oldest delivery that's stuck, and blames rough walls first" {
   expect Opinion.of(survey_with(50), Settings { design: Design(35, 0.9) }).words
-    == "There's maize from No. 2 stuck in there! Are my walls too rough?"
+    == "There's maize from delivery 2 stuck in there! Are my walls too rough?"
 }

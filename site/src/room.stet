@@ -2,10 +2,13 @@
 import gpu
 import graphics { RenderPass }
 import math { pi }
-import shading { Quad, Rgb, Vec2, floor, fract, mix, noise, rgb, sin, smoothstep, vec2 }
+import shading {
+  Quad, Rgb, Vec2, floor, fract, mix, modulo, noise, random, rgb, sin, smoothstep, vec2,
+}
 import ./stage { Stage, box_distance, ceiling_y, floor_y, window_at }
 
 const board_width: F32 = 13
+const mote_count = 260
 
 pub fn draw_wall(edit pass: RenderPass, stage: Stage) {
   pass.fill(pixel => {
@@ -13,6 +16,25 @@ pub fn draw_wall(edit pass: RenderPass, stage: Stage) {
     haze = rgb(0.085, 0.055, 0.02) * stage.sunlight(at)
     with_window(stage, at - window_at, boards(at) * stage.light(at)) + haze
   })
+}
+
+// Flour drifts about the room, and glints where it crosses the sunbeam.
+pub fn draw_dust(edit pass: RenderPass, stage: Stage) {
+  motes = List.filled_by(mote_count, mote => {
+    drift = stage.seconds * (0.4 + random(mote + 500))
+    x = modulo(random(mote) * 240 - drift, 240) - 135 + sin(drift * 0.5 + F32(mote)) * 3
+    vec2(x, modulo(random(mote + 1000) * 150 + drift * 0.6, 150) + floor_y - 150)
+  })
+
+  pass.draw_quads(
+    gpu.Buffer.of(motes),
+    :add,
+    mote => Quad.square(mote, 0.7),
+    (pixel, mote) => {
+      nearness = smoothstep(0.7, 0, (pixel.position_2d() - mote).length())
+      rgb(1, 0.8, 0.5).with_alpha(nearness * nearness * stage.sunlight(mote) * 0.8)
+    },
+  )
 }
 
 // These are drawn last, since sacks and chains pass through them.

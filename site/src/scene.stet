@@ -68,14 +68,14 @@ pub fn Scene.of(mill: Mill, wanted: Design, pose: Pose, look: Look) -> Scene {
 fn Scene.draw(self, edit pass: RenderPass, stage: Stage) {
   pass.camera = stage.camera
   room.draw_wall(edit pass, stage)
+  room.draw_dust(edit pass, stage)
   props.draw(edit pass, stage, @behind)
-  walls.draw_inside(edit pass, stage, @design)
+  walls.draw(edit pass, stage, @design)
   sacks.draw_insides(edit pass, stage, @sacks)
   sackfuls.draw(edit pass, stage, @sacked_grain, @sacks)
   kernels.draw(edit pass, stage, @grain)
   kernels.draw_gaps(edit pass, stage, @gaps)
   sacks.draw_cloth(edit pass, stage, @sacks)
-  walls.draw_walls(edit pass, stage, @design)
   props.draw(edit pass, stage, @in_front)
   room.draw_floor_and_ceiling(edit pass, stage)
 }

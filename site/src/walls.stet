@@ -1,7 +1,7 @@
 // Draws the bin itself, cut open: its dark inside, its walls and its cone.
 import gpu
 import graphics { RenderPass }
-import shading { Quad, Rgb, Rgba, Vec2, black, fract, mix, noise, rgb, sin, smoothstep, vec2 }
+import shading { Quad, Rgb, Rgba, Vec2, fract, mix, noise, rgb, sin, smoothstep, vec2 }
 import ./design { Cone, Design, cone_steepness, knot_count, knot_spacing, knot_y, outlet_y }
 import ./props { Piece, limb, matte }
 import ./stage { Stage, segment_distance }
@@ -15,8 +15,13 @@ const steel: Rgb = rgb(0.42, 0.5, 0.58)
 const pine: Rgb = rgb(0.56, 0.33, 0.14)
 const bark: Rgb = rgb(0.24, 0.12, 0.055)
 
-// This goes behind the grain.
-pub fn draw_inside(edit pass: RenderPass, stage: Stage, design: Design) {
+// All of it goes behind the grain, so that even a crust one grain thick shows on a rough wall.
+pub fn draw(edit pass: RenderPass, stage: Stage, design: Design) {
+  draw_inside(edit pass, stage, design)
+  draw_walls(edit pass, stage, design)
+}
+
+fn draw_inside(edit pass: RenderPass, stage: Stage, design: Design) {
   half_widths = gpu.Buffer.of(design.half_widths)
   pass.draw_quads(
     gpu.Buffer.of([bounds]),
@@ -34,8 +39,7 @@ pub fn draw_inside(edit pass: RenderPass, stage: Stage, design: Design) {
   )
 }
 
-// This goes in front of it.
-pub fn draw_walls(edit pass: RenderPass, stage: Stage, design: Design) {
+fn draw_walls(edit pass: RenderPass, stage: Stage, design: Design) {
   (half_widths, roughness) = (gpu.Buffer.of(design.half_widths), design.roughness)
   pass.draw_quads(
     gpu.Buffer.of([bounds]),
@@ -113,8 +117,7 @@ fn wall_color(stage: Stage, at: Vec2, outside: F32, roughness: F32) -> Rgba {
   color =
     metal.mix(wood, smoothstep(0.12, 0.32, roughness)) * mix(1, 0.55, smoothstep(0.65, 1, across))
   solid = stage.coverage(max(-outside - teeth, outside - thickness - lumps))
-  shade = 0.3 * smoothstep(-5, 0, outside) * stage.coverage(outside)
-  black.mix(color * stage.light(at), solid).with_alpha(max(solid, shade) * between_ends(stage, at))
+  (color * stage.light(at)).with_alpha(solid * between_ends(stage, at))
 }
 
 // The cone is of beaten copper.
