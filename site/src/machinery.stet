@@ -2,6 +2,7 @@
 import shading { Vec2, rgb, vec2 }
 import ./belt { Belt, belt_y, sack_spacing, shelf_count, shelf_spacing }
 import ./cart { cartload, dock_x }
+import ./crops { Crop }
 import ./design { Design, outlet_y }
 import ./kernels
 import ./mill { Mill }
@@ -79,6 +80,20 @@ pub fn rail() -> List<Piece> {
   ]
 }
 
+// The orders that are waiting for the cart stand in tubs, on a shelf under its dock.
+pub fn waiting_orders(crops: [Crop]) -> List<Piece> {
+  var pieces: List<Piece> = [beam(vec2(post_x, 16), vec2(dock_x + 24, 16), 1.8, pine)]
+  for place, crop in crops {
+    x = post_x + 8 + F32(place) * 7.8
+    pieces.push(disc(vec2(x, 10.6), 2.9, heap_of(crop)))
+    pieces.push(Piece { center: vec2(x, 13), size: vec2(6, 4.2), material: oak, taper: 0.14 })
+  }
+
+  pieces
+}
+
+fn heap_of(crop: Crop) -> Material { Material { color: kernels.color_of(crop), finish: :grainy } }
+
 // Its heap shrinks as it pours, and a badge on its side has the color of the load.
 pub fn hanging_cart(mill: Mill) -> List<Piece> {
   x = mill.cart.x
@@ -90,7 +105,7 @@ pub fn hanging_cart(mill: Mill) -> List<Piece> {
   }
 
   if mill.cart.load is some(load) {
-    badge = Material { color: kernels.color_of(mill.crops[load.delivery]), finish: :grainy }
+    badge = heap_of(mill.crops[load.delivery])
     left = F32(load.grains) / cartload
     heap = vec2(6 + 7 * left, 1 + 5 * left)
     pieces.push(Piece {

@@ -23,6 +23,9 @@ const tightest_fit: F32 = 0.88
 // A cart is sent for when its load would leave the bin no fuller than this.
 const usual_fill: F32 = 0.82
 
+// No more orders than this can wait for the cart.
+const most_waiting = 6
+
 // What the miller is asking for just now. `hand` is where he's pouring, if he is.
 pub data Settings {
   design: Design,
@@ -33,7 +36,7 @@ pub data Settings {
 
 // - `design` is the one that's built, which follows the one in the settings.
 // - `is_cramped` means that it can't follow until some grain has left.
-// - `crops` has the crop of each delivery.
+// - `crops` has the crop of each delivery, and `waiting` those that are in line for the cart.
 // - `gate` says how far the outlet's slide is drawn back, from 0 to 1.
 // - `room` is how many grains would fill the bin.
 pub type Mill {
@@ -42,6 +45,7 @@ pub type Mill {
   pub readonly design: Design,
   pub readonly is_cramped: Bool = false,
   pub readonly crops: List<Crop> = [],
+  pub readonly waiting: List<Crop> = [],
   pub readonly gate: F32 = 0,
   pub readonly cart: Cart = Cart(),
   room: Size,
@@ -83,9 +87,9 @@ pub fn Mill.step(edit self, settings: Settings) {
   @cart.step(edit @bin, @design, settings.hand, @flow.tick)
 }
 
-// Sends a cartload of this crop at once, in place of whatever the cart was still carrying.
+// Puts a cartload of this crop in line, if there's a place for it.
 pub fn Mill.order(edit self, crop: Crop) {
-  if not @cart.is_held() { @cart.take_load(Load { delivery: @new_delivery(crop) }) }
+  if @waiting.size < most_waiting { @waiting.push(crop) }
 }
 
 fn Mill.new_delivery(edit self, crop: Crop) -> Delivery {
@@ -93,13 +97,17 @@ fn Mill.new_delivery(edit self, crop: Crop) -> Delivery {
   @crops.size - 1
 }
 
+// The miller's own hand comes first, then what he has ordered, and then the regular carts.
 fn Mill.load_cart(edit self, settings: Settings) {
-  has_room = not @is_cramped and F32(@bin.grain_count() + cartload) <= F32(@room) * usual_fill
   if settings.hand is not none and not @cart.is_held() {
     @cart.take_load(Load { delivery: @new_delivery(@scarcest_crop()), is_by_hand: true })
-  } else if settings.wants_carts and has_room and @cart.is_docked() {
-    @order(@scarcest_crop())
   }
+
+  if not @cart.is_docked() { return }
+  has_room = not @is_cramped and F32(@bin.grain_count() + cartload) <= F32(@room) * usual_fill
+  if @waiting.is_empty() and not (settings.wants_carts and has_room) { return }
+  crop = if @waiting.is_empty() { @scarcest_crop() } else { @waiting.remove(0) }
+  @cart.take_load(Load { delivery: @new_delivery(crop) })
 }
 
 // A new delivery is easiest to follow in the color that there's least of.

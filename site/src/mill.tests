@@ -50,12 +50,15 @@ fn grains_of(mill: Mill, delivery: Delivery) -> Int {
   mill.bin.labels.count(label => label == delivery)
 }
 
-test "an order brings one cartload, and the cart goes home" {
+test "orders bring one cartload each, in turn, and the cart goes home" {
+  set_time_limit(60s)
   var mill = Mill.empty(Design(35, 0.5))
   mill.order(:teal_barley)
-  run(edit mill, Settings { design: mill.design, is_open: false }, 700)
-  expect mill.crops == [:teal_barley] and grains_of(mill, 0) == 1600
-  expect mill.bin.grain_count() == 1600 and mill.cart.is_docked()
+  mill.order(:oats)
+  run(edit mill, Settings { design: mill.design, is_open: false }, 1300)
+  expect mill.crops == [:teal_barley, :oats] and mill.waiting.is_empty()
+  expect grains_of(mill, 0) == 1600 and grains_of(mill, 1) == 1600
+  expect mill.bin.grain_count() == 3200 and mill.cart.is_docked()
 }
 
 test "each pour by hand is a new delivery of another crop, and falls under the hand" {

@@ -36,6 +36,16 @@ test "an empty bin takes the delivery that's ordered, and keeps it until the out
   expect crop_at(tab, -40, 67) == :green_spelt
 }
 
+test "orders that the cart can't take yet wait in tubs" {
+  set_time_limit(12m)
+  tab = open_mill()
+  expect color_at(tab, 61.5, 9.3).b < 100
+  for crop in ["oats", "blue corn", "red wheat"] { tab.click("Deliver {crop}") }
+  watch_for(tab, 0s)
+  (first, second) = (color_at(tab, 61.5, 9.3), color_at(tab, 69.3, 9.3))
+  expect first.b > first.r + 50 and second.r > second.b + 80 and color_at(tab, 77.1, 9.3).r < 80
+}
+
 test "the hatching can be turned off, and nothing moves while the mill is paused" {
   set_time_limit(12m)
   tab = open_mill()
