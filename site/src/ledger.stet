@@ -48,8 +48,8 @@ view Stocks(survey: Survey) {
     data_table.column("sacked", "Sacked", sortable: false, width: 62),
   ]
 
-  live table =
-    data_table.table(survey.stocks, stock => "{stock.delivery}", @columns, is_paged: false)
+  live listed = survey.listed(controls.followed)
+  live table = data_table.table(@listed, stock => "{stock.delivery}", @columns, is_paged: false)
 
   <data_table.Table
     table={@table}
@@ -73,4 +73,11 @@ view Stocks(survey: Survey) {
       }
     }
   </data_table.Table>
+  if @listed.size < survey.stocks.size {
+    grains = survey.in_bin - @listed.sum(stock => stock.in_bin)
+    deliveries = (survey.stocks.size - @listed.size).with_noun("delivery", "deliveries")
+    <p class="muted unlisted">
+      "And {grains.with_noun("grain", "grains")} from {deliveries} in between."
+    </p>
+  }
 }

@@ -1,5 +1,5 @@
 import test_tabs { BrowserTab, css, open_blank_tab, wait }
-import ./looking { brightness_at, open_mill, watch_for }
+import ./looking { brightness_at, open_mill, point_at, watch_for }
 
 with test_tabs
 
@@ -49,6 +49,27 @@ test "about half of the first bin turns out to be stagnant" {
   percent =
     tab.texts(css(".stagnant dd"))[0].strip_suffix("%")?.to_int() else panic("there's no figure")
   expect 45 <= percent <= 60
+}
+
+test "the rows and the line below them account for all the grain in the bin" {
+  set_time_limit(5m)
+  tab = open_ledger()
+  tab.click("Shut the outlet")
+  for _ in 0..8 {
+    point_at(tab, 0, -10)
+    tab.pointer_down()
+    wait(600ms)
+    tab.pointer_up()
+    wait(200ms)
+  }
+
+  wait(500ms)
+  cells = tab.texts(css("tbody td"))
+  expect cells.size == 12 * 4
+  in_bin = tab.texts(css(".figures dd"))[1].replace(",", "").to_int() else panic("it's a number")
+  listed = cells.chunks(4).list().sum(row => row[1].to_int() else panic("it's a number"))
+  expect tab.texts(css(".unlisted"))
+    == ["And {in_bin - listed} grains from 2 deliveries in between."]
 }
 
 test "picking out a delivery dims the others, until it's put back" {

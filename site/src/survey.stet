@@ -5,6 +5,8 @@ import ./crops { Crop }
 import ./lattice { cell_count }
 import ./mill { Mill }
 
+const listed_at_each_end = 6
+
 // What has become of one delivery's grains. The stagnant ones are among those in the bin.
 pub data Stock { key delivery: Delivery, in_bin: Int = 0, stagnant: Int = 0, sacked: Int = 0 }
 pub Stock is fields.Fields
@@ -50,6 +52,18 @@ pub fn Survey.of(mill: Mill) -> Survey {
 pub fn Survey.stagnant_percent(self) -> Int? {
   if not @has_run_enough or @in_bin == 0 { return none }
   (200 * @stagnant + @in_bin) / (2 * @in_bin)
+}
+
+// Traces of a delivery can linger for hours, so the ledger lists just the oldest and the newest,
+// along with the one that's being followed.
+pub fn Survey.listed(self, followed: Delivery?) -> List<Stock> {
+  var listed = List<Stock>()
+  for place, stock in @stocks {
+    is_near_an_end = place < listed_at_each_end or place >= @stocks.size - listed_at_each_end
+    if is_near_an_end or followed == stock.delivery { listed.push(stock) }
+  }
+
+  listed
 }
 
 // People count deliveries from 1.

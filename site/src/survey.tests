@@ -41,3 +41,10 @@ test "the stagnant share is rounded, and isn't given for an empty bin" {
   expect Survey { in_bin: 3, stagnant: 2, has_run_enough: true }.stagnant_percent() == 67
   expect Survey { in_bin: 0, has_run_enough: true }.stagnant_percent() is none
 }
+
+test "a long ledger lists six deliveries at each end, and the one that's followed" {
+  survey = Survey { stocks: List.filled_by(20, delivery => Stock { delivery, in_bin: 1 }) }
+  expect survey.listed(9).map(stock => stock.delivery)
+    == [0, 1, 2, 3, 4, 5, 9, 14, 15, 16, 17, 18, 19]
+  expect Survey { stocks: survey.stocks[..12] }.listed(none).size == 12
+}
