@@ -12,8 +12,9 @@ import ./lattice { Cell, cell_count, center_of, is_border, neighbor, row_height,
 // How quickly the flow widens as it rises.
 const drag: F32 = 0.2
 
-// The stream that passes on each side of a cone is about this wide.
+// The stream that passes on each side of a cone is about this wide, if there's room.
 const stream_width: F32 = 12
+const narrowest_stream: F32 = 5
 
 // The hollow that forms under a cone is about this deep, for each unit of its radius.
 const hollow_depth: F32 = 0.6
@@ -23,7 +24,7 @@ pub type Lanes { shares: List<F32> } where shares.size == cell_count
 
 // The least slope, in degrees, on which grain slides as fast as it does in the middle of the bin.
 // Beyond 90, the wall drags on the grain even where it's upright.
-pub fn sliding_slope(roughness: F32) -> F32 { 54 + 52 * roughness * roughness }
+fn sliding_slope(roughness: F32) -> F32 { 54 + 52 * roughness * roughness }
 
 pub fn Lanes.new(bin: Bin, design: Design) -> Lanes {
   cone = design.fitted_cone()
@@ -39,7 +40,10 @@ pub fn Lanes.new(bin: Bin, design: Design) -> Lanes {
     rise(edit ease, bin, row, slip)
     creep_along_ledges(edit ease, bin, row, slip)
     blur(edit ease, bin, row)
-    if y > cone.base.y { part_below_cone(edit ease, bin, row, cone) }
+    if y > cone.base.y {
+      part_below_cone(edit ease, bin, row, cone, design.half_width_at(y))
+    }
+
     share_out(edit shares, edit ease, row)
   }
 
@@ -102,9 +106,10 @@ fn blur(edit ease: List<F32>, bin: Bin, row: Int) {
 }
 
 // No grain can come from straight under a cone. So the flow parts round a wedge below it, as wide
-// as the cone at the top, and runs in a stream on each side.
-fn part_below_cone(edit ease: List<F32>, bin: Bin, row: Int, cone: Cone) {
-  wedge = cone.radius - (F32(row) * row_height - cone.base.y) / hollow_depth
+// as the cone at the top, and runs in a stream on each side. The wedge never reaches a wall.
+fn part_below_cone(edit ease: List<F32>, bin: Bin, row: Int, cone: Cone, half_width: F32) {
+  depth = F32(row) * row_height - cone.base.y
+  wedge = min(cone.radius - depth / hollow_depth, half_width - cone.base.x.abs() - narrowest_stream)
   if wedge <= 0 { return }
   var blocked: F32 = 0
   for cell in row_start(row)..row_start(row + 1) {
