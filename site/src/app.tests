@@ -58,6 +58,37 @@ test "the mill is drawn again after the GPU is lost" {
   expect crop_at(tab, -40, 67) == :green_spelt
 }
 
+test "the page fits a phone, where the lens is held clear of the finger" {
+  set_time_limit(12m)
+  tab = open_mill()
+  tab.click("Pause")
+  tab.resize(390, 800)
+  watch_for(tab, 0s)
+  expect not tab.overflows_horizontally(css("html"))
+    and not tab.overflows_horizontally(css("aside"))
+  expect crop_at(tab, -24, 34) == :oats
+  finger = looking.pixel_of(tab, -24, 67)
+  tab.finger_down(css("canvas"), finger.x, finger.y)
+  watch_for(tab, 0s)
+  expect crop_at(tab, -24, 34) == :green_spelt
+  tab.finger_up()
+  watch_for(tab, 0s)
+  expect crop_at(tab, -24, 34) == :oats
+}
+
+test "no mix of controls makes the page panic" {
+  set_time_limit(5m)
+  tab = test_tabs.open_blank_tab()
+  tab.set_frame_rate(10)
+  tab.visit("/")
+  for _ in 0..12 {
+    tab.run_random_steps(4)
+    wait(300ms)
+  }
+
+  expect tab.is_visible("First In, Last Out")
+}
+
 test "a browser that has no WebGPU is told so" {
   tab = open_tab("/")
   wait(100ms)

@@ -2,7 +2,7 @@
 // in the way, the fitter first brings a gap to that cell by shifting a line of grains along.
 import ./bin { Bin }
 import ./design { Design }
-import ./lattice { Cell, Side, cell_count, center_of, is_border, neighbor, row_count, row_start }
+import ./lattice { Cell, Side, cell_count, center_of, neighbor, row_count, row_start }
 
 // Says for each cell whether the design has a wall there.
 pub fn blueprint(design: Design) -> List<Bool> {

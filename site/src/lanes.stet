@@ -7,7 +7,7 @@
 import shading { saturate }
 import ./bin { Bin, outlet_row }
 import ./design { Cone, Design }
-import ./lattice { Cell, cell_count, center_of, is_border, neighbor, row_height, row_start }
+import ./lattice { Cell, cell_count, center_of, neighbor, row_height, row_start }
 
 // How quickly the flow widens as it rises.
 const drag: F32 = 0.2

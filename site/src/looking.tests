@@ -27,8 +27,10 @@ fn stage_of(tab: BrowserTab) -> Stage {
   Stage(F32(canvas.width), F32(canvas.height))
 }
 
+pub fn pixel_of(tab: BrowserTab, x: F32, y: F32) -> Vec2 { stage_of(tab).to_canvas(vec2(x, y)) }
+
 pub fn point_at(tab: BrowserTab, x: F32, y: F32) {
-  pixel = stage_of(tab).to_canvas(vec2(x, y))
+  pixel = pixel_of(tab, x, y)
   tab.point_at(css("canvas"), pixel.x, pixel.y)
 }
 
@@ -40,7 +42,7 @@ pub fn drag(tab: BrowserTab, from: Vec2, to: Vec2) {
 }
 
 pub fn color_at(tab: BrowserTab, x: F32, y: F32) -> TestColor {
-  pixel = stage_of(tab).to_canvas(vec2(x, y))
+  pixel = pixel_of(tab, x, y)
   tab.color_at(css("canvas"), pixel.x, pixel.y)
 }
 

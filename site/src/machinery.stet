@@ -1,6 +1,6 @@
 // The mill's timber and ironwork, as pieces to draw.
 import shading { Vec2, rgb, vec2 }
-import ./belt { Belt, belt_y, sack_spacing, shelf_count, shelf_spacing }
+import ./belt { Belt, belt_y, shelf_count, shelf_spacing }
 import ./cart { cartload, dock_x }
 import ./crops { Crop }
 import ./design { Design, outlet_y }

@@ -11,8 +11,9 @@ test "the miller scratches his head at stagnant grain, and cheers when it all mo
   expect tab.texts(css(".remark")) == ["Now, let's see which grain comes out first."]
   tab.click("Fast")
   watch_for(tab, 4s)
-  expect tab.texts(css(".remark"))
-    == ["There's red wheat from delivery 1 stuck in there! Would steeper walls shift it, or a cone?"]
+  expect tab.texts(css(".remark")) == [
+    "There's red wheat from delivery 1 stuck in there! Would steeper walls shift it, or a cone?",
+  ]
   expect color_at(tab, 94, 140).r > 120 and color_at(tab, 94.5, 127).r < 80
   tab.type("Hopper", "58")
   tab.type("Roughness", "0")

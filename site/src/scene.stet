@@ -60,7 +60,12 @@ pub fn Scene.of(mill: Mill, wanted: Design, pose: Pose, look: Look) -> Scene {
     gaps: gpu.Buffer.of(kernels.rising_gaps(mill, look.tick)),
     sacks: gpu.Buffer.of(sacks.in_view(belt)),
     sacked_grain: gpu.Buffer.of(sackfuls.settled(mill, belt, look)),
-    behind: gpu.Buffer.of(machinery.waiting_orders(mill.waiting) + machinery.frame(mill.design) + machinery.rack(belt) + machinery.rail()),
+    behind: gpu.Buffer.of(
+      machinery.waiting_orders(mill.waiting)
+        + machinery.frame(mill.design)
+        + machinery.rack(belt)
+        + machinery.rail()
+    ),
     in_front: gpu.Buffer.of(in_front),
   }
 }
