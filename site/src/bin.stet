@@ -44,15 +44,24 @@ pub type Bin {
   }
   claim every method { keeps_records(old self, self) }
   claim every method { moves_only_into_adjacent_gaps(old self, self) }
+  claim every method { leaves_only_by_the_outlet(old self, self) }
   claim every method { times_stillness_truly(old self, self) }
 
-// No label is ever changed, no grain comes out of its sack, and none leaves by a shut outlet.
+// No label is ever changed, and no grain comes out of its sack.
 spec fn keeps_records(before: Bin, after: Bin) -> Bool {
   after.labels.size >= before.labels.size
     and after.labels[..before.labels.size] == before.labels
     and after.sacked.size >= before.sacked.size
     and after.sacked[..before.sacked.size] == before.sacked
-    and (before.is_open or after.sacked.size == before.sacked.size)
+}
+
+// Each grain that's newly in a sack was lying over the open outlet.
+spec fn leaves_only_by_the_outlet(before: Bin, after: Bin) -> Bool {
+  every place in before.sacked.size..after.sacked.size {
+    before.is_open and any cell in 0..cell_count {
+      row_of(cell) == outlet_row and before.contents[cell] == :grain(after.sacked[place])
+    }
+  }
 }
 
 // A grain that's in the bin before and after has stayed put, or gone into a gap that it touched.
