@@ -14,6 +14,10 @@ test "the first screen has six layers of grain in a wooden bin, beside a window"
   }
 
   expect color_at(tab, 73, 66).r > 170
+
+  // The belt's edge and its hollow, a shelf and a post.
+  expect color_at(tab, -25.5, 168.6).r > 80 and color_at(tab, -25.5, 171.2).r < 35
+  expect color_at(tab, -100, 112.6).r > 110 and color_at(tab, 54, 160).r > 90
 }
 
 test "gaps rise from the outlet, a funnel forms, and the grain beside it is dulled" {
@@ -23,7 +27,7 @@ test "gaps rise from the outlet, a funnel forms, and the grain beside it is dull
   expect colors_along(tab, vec2(0, 40), vec2(0, 100), 90).all(color => color.length() > 50)
   watch_for(tab, 12s)
   expect colors_along(tab, vec2(0, 70), vec2(0, 125), 90).count(color => color.length() < 25) >= 2
-  expect crop_at(tab, 0, 85) == :oats
+  expect crop_at(tab, 0, 85) == :oats and brightness_at(tab, 0, 85) > 320
   expect crop_at(tab, -40, 67) == :green_spelt and brightness_at(tab, -40, 67) < fresh * 0.8
 }
 
@@ -33,6 +37,9 @@ test "sacks fill under the spout, and go to the rack in order" {
   expect crop_at(tab, 0, 164) is none and color_at(tab, -135, 120).r < 80
   watch_for(tab, 700ms)
   expect crop_at(tab, 0, 164) == :red_wheat and color_at(tab, -7, 154).r < 60
+  stream =
+    [140.5, 142, 143.5].flat_map(y => colors_along(tab, vec2(-5, F32(y)), vec2(5, F32(y)), 20))
+  expect stream.any(color => color.x > 150 and color.y < 100)
   watch_for(tab, 18s)
   expect crop_at(tab, -135, 131) == :red_wheat and crop_at(tab, -67.5, 131) != :red_wheat
 
