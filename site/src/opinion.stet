@@ -8,6 +8,12 @@ pub type Mood = watching | puzzled | pleased
 pub data Opinion { mood: Mood, words: Text }
 
 pub fn Opinion.of(survey: Survey, settings: Settings) -> Opinion {
+  // He passes no verdict on a bin that he hasn't seen running.
+  spec can_judge =
+    survey.has_run_enough and survey.in_bin != 0 and not survey.is_cramped and settings.is_open
+  claim can_judge or result.mood == :watching
+  claim (result.mood == :pleased) == (can_judge and 100 * survey.stagnant <= 2 * survey.in_bin)
+
   if survey.in_bin == 0 {
     return watching("An empty bin. Hold above it to pour, or order a delivery.")
   }
@@ -22,7 +28,9 @@ pub fn Opinion.of(survey: Survey, settings: Settings) -> Opinion {
 
   percent =
     survey.stagnant_percent() else return watching("Now, let's see which grain comes out first.")
-  if percent <= 2 {
+
+  // The percentage is rounded, so it would let nearly 2.5% pass.
+  if 100 * survey.stagnant <= 2 * survey.in_bin {
     return Opinion { mood: :pleased, words: "It's all on the move. No more stale corners!" }
   }
 

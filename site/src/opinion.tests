@@ -18,6 +18,26 @@ test "the miller is pleased only when he has seen nearly all of it move" {
   expect Opinion.of(survey_with(0), Settings { ..settings, is_open: false }).mood == :watching
 }
 
+test "a single stagnant grain over 2% is too many, though it's rounded to 2%" {
+  settings = Settings { design: Design(35, 0.5) }
+  expect Opinion.of(Survey { ..survey_with(200), in_bin: 10_000 }, settings).mood == :pleased
+  expect Opinion.of(Survey { ..survey_with(201), in_bin: 10_000 }, settings)
+    == watching("Most of it's moving, but 2% still clings on.")
+}
+
+test "he gives no figure for a bin that's empty, cramped, shut or barely tried" {
+  (survey, settings) = (survey_with(10), Settings { design: Design(35, 0.5) })
+  expect Opinion.of(survey, settings).words == "Most of it's moving, but 10% still clings on."
+  expect Opinion.of(Survey { has_run_enough: true }, settings).words
+    == "An empty bin. Hold above it to pour, or order a delivery."
+  expect Opinion.of(Survey { ..survey, is_cramped: true }, settings).words
+    == "It's too full for those walls. They'll follow as it drains."
+  expect Opinion.of(survey, Settings { ..settings, is_open: false }).words
+    == "Nothing will move until I open the outlet."
+  expect Opinion.of(Survey { ..survey, has_run_enough: false }, settings).words
+    == "Now, let's see which grain comes out first."
+}
+
 test "he names the oldest delivery that's stuck, and blames rough walls first" {
   expect Opinion.of(survey_with(50), Settings { design: Design(35, 0.9) }).words
     == "There's maize from delivery 2 stuck in there! Are my walls too rough?"
