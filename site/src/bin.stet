@@ -43,12 +43,13 @@ pub type Bin {
       and every time in @still_since[cell]..@sacked.size { @history[time][cell] == @contents[cell] }
   }
   claim every method { keeps_records(old self, self) }
+  claim every method except [pour] { @labels == old @labels }
   claim every method { moves_only_into_adjacent_gaps(old self, self) }
   claim every method { leaves_only_by_the_outlet(old self, self) }
   claim every method { times_stillness_truly(old self, self) }
 
 // No label is ever changed, and no grain comes out of its sack.
-spec fn keeps_records(before: Bin, after: Bin) -> Bool {
+pub spec fn keeps_records(before: Bin, after: Bin) -> Bool {
   after.labels.size >= before.labels.size
     and after.labels[..before.labels.size] == before.labels
     and after.sacked.size >= before.sacked.size

@@ -49,6 +49,9 @@ pub fn center_of(cell: Cell) -> Vec2 {
 
 // The nearest cell to a point, or none if that's outside the lattice.
 pub fn cell_at(point: Vec2) -> Cell? {
+  // The cart pours at this height.
+  claim if result is some(cell) and point.y == row_height { row_of(cell) == 1 }
+
   row = try (point.y / row_height).round().to_int()
   if not (0 <= row < row_count) or point.x.abs() > 51 { return none }
   first = row_start(row)

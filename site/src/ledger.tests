@@ -41,6 +41,40 @@ test "the ledger follows two deliveries from the cart into the sacks" {
   expect tab.texts(css(".figures dd")) == ["3,200", "0", "3,200", "–"]
 }
 
+// The ledger's counts of the grain that's been poured, that's in the bin and that's in sacks.
+fn totals(tab: BrowserTab) -> List<Int> {
+  tab.texts(css(".figures dd"))[..3].map(text => {
+    text.replace(",", "").to_int() else panic("it's a number")
+  })
+}
+
+// The claims end at the mill, so this covers the page that holds it and hands it the controls.
+test "with the outlet shut, no control but starting again takes grain from the bin or the sacks" {
+  set_time_limit(5m)
+  tab = open_ledger()
+  tab.click("Carts keep coming")
+  wait(1s)
+  tab.click("Shut the outlet")
+  wait(500ms)
+  before = totals(tab)
+  expect before[2] > 0 and before[0] == before[1] + before[2]
+  for (slider, amount) in [("Hopper", "45"), ("Roughness", "10"), ("Cone", "8")] {
+    tab.type(slider, amount)
+    wait(500ms)
+    expect totals(tab) == before
+  }
+
+  for control in ["Pause", "Slow", "Hatch stagnant", "No. 2, maize", "Fast"] {
+    tab.click(control)
+    wait(500ms)
+    expect totals(tab) == before
+  }
+
+  tab.click("Deliver oats")
+  wait(3s)
+  expect totals(tab) == [before[0] + 1600, before[1] + 1600, before[2]]
+}
+
 test "about half of the first bin turns out to be stagnant" {
   set_time_limit(5m)
   tab = open_ledger()

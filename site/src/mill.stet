@@ -1,13 +1,13 @@
 // The whole working mill, with nothing in it about how it's drawn or controlled.
 import shading { noise, vec2 }
 import ./belt { Belt, changing_ticks }
-import ./bin { Bin, Delivery, Serial, patience }
+import ./bin { Bin, Delivery, Serial, keeps_records, patience }
 import ./cart { Cart, Load, cartload }
 import ./crops { Crop }
 import ./design { Design, approach, outlet_y }
 import ./fitter
 import ./flow { Flow }
-import ./lattice { Cell, cell_count, center_of }
+import ./lattice { Cell, cell_count, center_of, row_of }
 
 // A new bin is stocked with this many deliveries, up to this height.
 const first_deliveries = 6
@@ -52,6 +52,15 @@ pub type Mill {
   sacked_when_built: Size = 0,
   sack_filled_at: Int = -1000,
 }
+  // A mill has one bin for life, so the bin's rules hold from one tick to the next.
+  claim every method { Bin.new never called }
+  claim every method { keeps_records(old @bin, @bin) }
+  // New grain comes in only by the highest row that isn't border.
+  claim every method {
+    before Bin.pour(_, cell, _) { row_of(cell) == 1 }
+  }
+  // No delivery is forgotten, or changes its crop.
+  claim every method { @crops.starts_with(old @crops) }
 
 pub fn Mill.empty(design: Design) -> Mill {
   var bin = Bin()
@@ -80,6 +89,9 @@ fn rippled_height(cell: Cell) -> F32 {
 }
 
 pub fn Mill.step(edit self, settings: Settings) {
+  // An outlet that the person has shut lets nothing out, even while its gate is still closing.
+  claim if not settings.is_open { @bin.sacked == old @bin.sacked }
+
   @rebuild_toward(settings.design)
   @flow.step(edit @bin)
   @fill_sack(settings.is_open)

@@ -46,6 +46,17 @@ test "no grain leaves while the belt is moving, so none misses its sack" {
   expect mill.bin.open_sack() == 2 and moving_ticks > 60
 }
 
+test "the outlet lets nothing out from the tick that it's shut, and runs again once it's opened" {
+  var mill = Mill.stocked(Design(35, 0.5))
+  run(edit mill, Settings { design: mill.design }, 60)
+  sacked = mill.bin.sacked.size
+  expect sacked > 0 and mill.gate == 1
+  run(edit mill, Settings { design: mill.design, is_open: false }, 30)
+  expect mill.bin.sacked.size == sacked and mill.gate == 0
+  run(edit mill, Settings { design: mill.design }, 30)
+  expect mill.bin.sacked.size > sacked
+}
+
 fn grains_of(mill: Mill, delivery: Delivery) -> Int {
   mill.bin.labels.count(label => label == delivery)
 }
