@@ -43,9 +43,8 @@ test "the ledger follows two deliveries from the cart into the sacks" {
 
 // The ledger's counts of the grain that's been poured, that's in the bin and that's in sacks.
 fn totals(tab: BrowserTab) -> List<Int> {
-  tab.texts(css(".figures dd"))[..3].map(text => {
-    text.replace(",", "").to_int() else panic("it's a number")
-  })
+  tab.texts(css(".figures dd"))[..3]
+    .map(text => { text.replace(",", "").to_int() else panic("it's a number") })
 }
 
 // The claims end at the mill, so this covers the page that holds it and hands it the controls.

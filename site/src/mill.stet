@@ -52,6 +52,10 @@ pub type Mill {
   sacked_when_built: Size = 0,
   sack_filled_at: Int = -1000,
 }
+  // Every grain has a crop, and the labels are in order, since the cart only carries the newest.
+  claim every label in @bin.labels { label < @crops.size }
+  claim are_in_order(@bin.labels)
+  claim if @cart.load is some(load) { load.delivery == @crops.size - 1 }
   // A mill has one bin for life, so the bin's rules hold from one tick to the next.
   claim every method { Bin.new never called }
   claim every method { keeps_records(old @bin, @bin) }
@@ -61,6 +65,12 @@ pub type Mill {
   }
   // No delivery is forgotten, or changes its crop.
   claim every method { @crops.starts_with(old @crops) }
+
+pub spec fn are_in_order(labels: [Delivery]) -> Bool {
+  every later in 0..labels.size {
+    every earlier in 0..later { labels[earlier] <= labels[later] }
+  }
+}
 
 pub fn Mill.empty(design: Design) -> Mill {
   var bin = Bin()
@@ -78,7 +88,15 @@ pub fn Mill.stocked(design: Design) -> Mill {
   }
 
   cells.sort_by(cell => (rippled_height(cell) * 100).to_int_clamped())
-  for k, cell in cells { _ = mill.bin.pour(cell, k * first_deliveries / cells.size) }
+  for k, cell in cells {
+    invariant are_in_order(mill.bin.labels)
+    invariant mill.bin.labels.all(
+      label => label < first_deliveries and label * cells.size <= k * first_deliveries
+    )
+
+    _ = mill.bin.pour(cell, k * first_deliveries / cells.size)
+  }
+
   mill.crops.extend(Crop.all[..first_deliveries])
   mill
 }
@@ -92,6 +110,18 @@ pub fn Mill.step(edit self, settings: Settings) {
   // An outlet that the person has shut lets nothing out, even while its gate is still closing.
   claim if not settings.is_open { @bin.sacked == old @bin.sacked }
 
+  // Each load is a new delivery, and so is each pour by hand, even if it cuts a load short.
+  claim Cart.take_load.calls.size <= 1
+  claim before Cart.take_load(_, load) { load.delivery == old @crops.size }
+  claim if settings.hand is not none and not old @cart.is_held() {
+    @cart.is_held() and @cart.load?.delivery == old @crops.size
+  }
+
+  // The grain that's poured has the label of the load that it came from.
+  claim every serial in old @bin.labels.size..@bin.labels.size {
+    @cart.load?.delivery == @bin.labels[serial]
+  }
+
   @rebuild_toward(settings.design)
   @flow.step(edit @bin)
   @fill_sack(settings.is_open)
@@ -104,22 +134,22 @@ pub fn Mill.order(edit self, crop: Crop) {
   if @waiting.size < most_waiting { @waiting.push(crop) }
 }
 
-fn Mill.new_delivery(edit self, crop: Crop) -> Delivery {
+fn Mill.start_delivery(edit self, crop: Crop, is_by_hand: Bool = false) {
+  @cart.take_load(Load { delivery: @crops.size, is_by_hand })
   @crops.push(crop)
-  @crops.size - 1
 }
 
 // The miller's own hand comes first, then what he has ordered, and then the regular carts.
 fn Mill.load_cart(edit self, settings: Settings) {
   if settings.hand is not none and not @cart.is_held() {
-    @cart.take_load(Load { delivery: @new_delivery(@scarcest_crop()), is_by_hand: true })
+    @start_delivery(@scarcest_crop(), is_by_hand: true)
   }
 
   if not @cart.is_docked() { return }
   has_room = not @is_cramped and F32(@bin.grain_count() + cartload) <= F32(@room) * usual_fill
   if @waiting.is_empty() and not (settings.wants_carts and has_room) { return }
   crop = if @waiting.is_empty() { @scarcest_crop() } else { @waiting.remove(0) }
-  @cart.take_load(Load { delivery: @new_delivery(crop) })
+  @start_delivery(crop)
 }
 
 // A new delivery is easiest to follow in the color that there's least of.

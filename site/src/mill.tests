@@ -83,6 +83,29 @@ test "each pour by hand is a new delivery of another crop, and falls under the h
   expect delivery_at(mill.bin, -30, 127) == 0 and delivery_at(mill.bin, 30, 127) == 1
 }
 
+test "a pour by hand that cuts a cartload short has its own label, and so has the next order" {
+  var mill = Mill.empty(Design(35, 0.5))
+  shut = Settings { design: mill.design, is_open: false }
+  mill.order(:oats)
+  mill.order(:durum)
+  run(edit mill, shut, 100)
+  oats = grains_of(mill, 0)
+  expect 0 < oats < cartload and mill.crops == [:oats]
+  run(edit mill, Settings { ..shut, hand: 0 }, 60)
+  by_hand = mill.bin.labels.size - oats
+  expect by_hand > 0 and mill.crops == [:oats, :red_wheat]
+  run(edit mill, shut, 150)
+  durum = mill.bin.labels.size - oats - by_hand
+  expect durum > 0 and mill.crops == [:oats, :red_wheat, :durum]
+  expect mill.bin.labels == List.filled(oats, 0) + List.filled(by_hand, 1) + List.filled(durum, 2)
+}
+
+test "six orders can wait for the cart, and any more are dropped" {
+  var mill = Mill.empty(Design(35, 0.5))
+  for crop in Crop.all { mill.order(crop) }
+  expect mill.waiting == Crop.all[..6]
+}
+
 test "carts keep a running bin topped up with crops that aren't in it yet" {
   set_time_limit(60s)
   var mill = Mill.stocked(Design(35, 0.5))
