@@ -44,6 +44,7 @@ pub type Bin {
   }
   claim every method { keeps_records(old self, self) }
   claim every method except [pour] { @labels == old @labels }
+  claim every method except [set_wall] { have_same_walls(old self, self) }
   claim every method { moves_only_into_adjacent_gaps(old self, self) }
   claim every method { leaves_only_by_the_outlet(old self, self) }
   claim every method { times_stillness_truly(old self, self) }
@@ -54,6 +55,15 @@ pub spec fn keeps_records(before: Bin, after: Bin) -> Bool {
     and after.labels[..before.labels.size] == before.labels
     and after.sacked.size >= before.sacked.size
     and after.sacked[..before.sacked.size] == before.sacked
+}
+
+// No grain came or went.
+pub spec fn have_same_grain(before: Bin, after: Bin) -> Bool {
+  after.labels == before.labels and after.sacked == before.sacked
+}
+
+pub spec fn have_same_walls(before: Bin, after: Bin) -> Bool {
+  every cell in 0..cell_count { after.has_wall(cell) == before.has_wall(cell) }
 }
 
 // Each grain that's newly in a sack was lying over the open outlet.

@@ -1,6 +1,6 @@
 // The cart that runs on a rail over the bin, and pours the deliveries in.
 import shading { clamp, random, vec2 }
-import ./bin { Bin, Delivery }
+import ./bin { Bin, Delivery, have_same_walls, keeps_records }
 import ./design { Design, approach }
 import ./lattice { cell_at, row_height }
 
@@ -29,6 +29,17 @@ pub fn Cart.take_load(edit self, load: Load) { @load = load }
 
 // `hand` is where the miller is holding the cart, if he is.
 pub fn Cart.step(edit self, edit bin: Bin, design: Design, hand: F32?, tick: Int) {
+  claim keeps_records(old bin, bin) and bin.sacked == old bin.sacked
+  claim have_same_walls(old bin, bin)
+
+  // It pours nothing but the load that it has, and keeps that for as long as the hand holds it.
+  claim every serial in old bin.labels.size..bin.labels.size {
+    @load?.delivery == bin.labels[serial]
+  }
+
+  claim @load is none or @load?.delivery == old @load?.delivery
+  claim if old @is_held() and hand is not none and old @load?.grains != 0 { @is_held() }
+
   if @load?.grains == 0 or (@is_held() and hand is none) { @load = none }
   load = @load else {
     @x = approach(@x, dock_x, running_speed)

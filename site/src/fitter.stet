@@ -1,6 +1,6 @@
 // Makes the bin's walls match a design. A wall can only be built in a gap, so where there's grain
 // in the way, the fitter first brings a gap to that cell by shifting a line of grains along.
-import ./bin { Bin }
+import ./bin { Bin, have_same_grain }
 import ./design { Design }
 import ./lattice { Cell, Side, cell_count, center_of, neighbor, row_count, row_start }
 
@@ -21,6 +21,8 @@ pub fn blueprint(design: Design) -> List<Bool> {
 
 // Returns whether every wall was built. If not, the grain that's in the way has nowhere to go.
 pub fn fit(edit bin: Bin, is_wall: [Bool]) -> Bool {
+  claim have_same_grain(old bin, bin)
+
   // The walls come down first, to make room.
   for cell in 0..cell_count {
     if bin.has_wall(cell) and not is_wall[cell] { bin.set_wall(cell, false) }

@@ -1,7 +1,7 @@
 // Decides which grains move at each tick. Deep in the bin, gaps wander up from the outlet, and each
 // one lets a line of grains down by one place. At the surface, loose grains fall and roll.
 import shading { fract, random }
-import ./bin { Bin, outlet_row, sack_size }
+import ./bin { Bin, have_same_grain, have_same_walls, keeps_records, outlet_row, sack_size }
 import ./design { Design }
 import ./lanes { Lanes }
 import ./lattice { Cell, Side, cell_count, neighbor, row_start, zigzags_left }
@@ -30,6 +30,7 @@ pub data Departure { tick: Int = 0, cell: Cell = 0 }
 // - `departures` has the latest grain's for each place in a sack.
 // - `gap_lanes` has the lane of the gap in each cell.
 // - `roughness` is that of the walls.
+// - `layout` is only for the proofs. It's what the flow was last told to follow.
 pub type Flow {
   pub readonly tick: Int = 0,
   pub readonly changed_at: List<Int> = List.filled(cell_count, -1000),
@@ -39,25 +40,40 @@ pub type Flow {
   gap_lanes: List<F32>,
   next_lane: F32 = 0.5,
   roughness: F32,
+  pub readonly layout: ProofOnly<Layout>,
 }
   where changed_at.size == cell_count
     and partners.size == cell_count
     and gap_lanes.size == cell_count
+  claim identical(@roughness, @layout.design.roughness)
+  claim every method except [follow] { identical(@layout, old @layout) and identical(@lanes, old @lanes) }
+
+pub spec data Layout { bin: Bin, design: Design }
+
+// Whether the flow goes by this bin's walls, and by this design's slopes, cone and roughness.
+pub spec fn Flow.follows(self, bin: Bin, design: Design) -> Bool {
+  identical(@layout.design, design) and have_same_walls(@layout.bin, bin)
+}
 
 pub fn Flow.new(bin: Bin, design: Design) -> Flow {
   Flow {
     lanes: Lanes(bin, design),
     gap_lanes: List.filled_by(cell_count, cell => random(cell)),
     roughness: design.roughness,
+    layout: proof_only(Layout { bin, design }),
   }
 }
 
-// Call this whenever the walls have changed.
 pub fn Flow.follow(edit self, bin: Bin, design: Design) {
+  claim identical(@lanes, Lanes(bin, design))
+
   (@lanes, @roughness) = (Lanes(bin, design), design.roughness)
+  @layout = proof_only(Layout { bin, design })
 }
 
 pub fn Flow.step(edit self, edit bin: Bin) {
+  claim have_same_grain(old bin, bin) and have_same_walls(old bin, bin)
+
   @tick += 1
 
   // The order of each sweep stops what it moves from being met again.
@@ -72,6 +88,10 @@ pub fn Flow.step(edit self, edit bin: Bin) {
 
 // Lets grain out, if the outlet is open, but stops when a sack is full.
 pub fn Flow.drain(edit self, edit bin: Bin) {
+  claim keeps_records(old bin, bin) and bin.labels == old bin.labels
+  claim have_same_walls(old bin, bin)
+  claim old bin.is_open or bin.sacked == old bin.sacked
+
   sack = bin.open_sack()
   for cell in row_start(outlet_row)..row_start(outlet_row + 1) {
     if bin.open_sack() == sack and @luck(cell, 0) < outlet_rate and bin.release(cell) {

@@ -56,6 +56,8 @@ pub type Mill {
   claim every label in @bin.labels { label < @crops.size }
   claim are_in_order(@bin.labels)
   claim if @cart.load is some(load) { load.delivery == @crops.size - 1 }
+  // Whatever is built reaches the grain, even if only the roughness has changed.
+  claim @flow.follows(@bin, @design)
   // A mill has one bin for life, so the bin's rules hold from one tick to the next.
   claim every method { Bin.new never called }
   claim every method { keeps_records(old @bin, @bin) }
@@ -109,6 +111,11 @@ fn rippled_height(cell: Cell) -> F32 {
 pub fn Mill.step(edit self, settings: Settings) {
   // An outlet that the person has shut lets nothing out, even while its gate is still closing.
   claim if not settings.is_open { @bin.sacked == old @bin.sacked }
+
+  // The roughness that's asked for is built at once, unless the walls are having to wait.
+  claim @is_cramped
+    or @design == settings.design
+    or identical(@design.roughness, settings.design.roughness)
 
   // Each load is a new delivery, and so is each pour by hand, even if it cuts a load short.
   claim Cart.take_load.calls.size <= 1

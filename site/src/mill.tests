@@ -24,6 +24,23 @@ test "the walls follow a new design with the grain still in the bin" {
   expect mill.bin.grain_count() == grains
 }
 
+test "a bin whose roughness alone is changed flows just as if it had been built that way" {
+  (first, second) = (Design(64, each(0.0, 1.0)), Design(64, 0.5))
+  var changed = Mill.stocked(first), unchanged = Mill.stocked(first), built = Mill.stocked(second)
+  run(edit changed, Settings { design: second }, 100)
+  run(edit unchanged, Settings { design: first }, 100)
+  run(edit built, Settings { design: second }, 100)
+  expect changed.bin.contents == built.bin.contents
+  expect changed.bin.contents != unchanged.bin.contents
+}
+
+test "a bin that's full to the brim takes a new roughness at once" {
+  var mill = Mill.stocked(Design(35, 0.5))
+  for cell in 0..cell_count { _ = mill.bin.pour(cell, 5) }
+  mill.step(Settings { design: Design(35, 1) })
+  expect mill.design == Design(35, 1) and not mill.is_cramped
+}
+
 test "walls that would crush the grain wait until enough of it has left" {
   set_time_limit(60s)
   var mill = Mill.stocked(Design(35, 0.5))
