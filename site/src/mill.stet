@@ -39,6 +39,7 @@ pub data Settings {
 // - `crops` has the crop of each delivery, and `waiting` those that are in line for the cart.
 // - `gate` says how far the outlet's slide is drawn back, from 0 to 1.
 // - `room` is how many grains would fill the bin.
+// - `sacked_when_built` is how many grains had left when `design` last changed.
 pub type Mill {
   pub readonly bin: Bin,
   pub readonly flow: Flow,
@@ -64,6 +65,11 @@ pub type Mill {
   // New grain comes in only by the highest row that isn't border.
   claim every method {
     before Bin.pour(_, cell, _) { row_of(cell) == 1 }
+  }
+  // Any change of design starts the count toward `has_run_enough` again.
+  claim every method {
+    (identical(@design, old @design) and @sacked_when_built == old @sacked_when_built)
+      or @sacked_when_built == old @bin.sacked.size
   }
   // No delivery is forgotten, or changes its crop.
   claim every method { @crops.starts_with(old @crops) }
@@ -116,6 +122,9 @@ pub fn Mill.step(edit self, settings: Settings) {
   claim @is_cramped
     or @design == settings.design
     or identical(@design.roughness, settings.design.roughness)
+
+  // If no change is asked for, the count toward `has_run_enough` goes on.
+  claim if old @design == settings.design { @sacked_when_built == old @sacked_when_built }
 
   // Each load is a new delivery, and so is each pour by hand, even if it cuts a load short.
   claim Cart.take_load.calls.size <= 1
@@ -172,7 +181,12 @@ fn Mill.scarcest_crop(self) -> Crop {
 pub fn Mill.crop_of(self, serial: Serial) -> Crop { @crops[@bin.labels[serial]] }
 
 // Rebuilding stirs the grain, so a design can't be judged until the outlet has run for a while.
-pub fn Mill.has_run_enough(self) -> Bool { @bin.sacked.size - @sacked_when_built >= patience }
+pub fn Mill.has_run_enough(self) -> Bool {
+  claim result == (@bin.sacked.size >= @sacked_when_built + 1200)
+  claim if result { @bin.open_sack() >= @sacked_when_built / 400 + 3 }
+
+  @bin.sacked.size - @sacked_when_built >= patience
+}
 
 // `now` is the flow's tick, with a fraction for the time since.
 pub fn Mill.belt(self, now: F64) -> Belt {

@@ -30,6 +30,8 @@ pub data Survey {
 }
 
 pub fn Survey.of(mill: Mill) -> Survey {
+  claim result.has_run_enough == mill.has_run_enough() and result.is_cramped == mill.is_cramped
+
   stocks = stocks_of(mill)
   Survey {
     crops: mill.crops,
@@ -50,6 +52,13 @@ pub fn Survey.of(mill: Mill) -> Survey {
 
 // It's none until the outlet has run for long enough to tell.
 pub fn Survey.stagnant_percent(self) -> Int? {
+  claim (result is none) == (not @has_run_enough or @in_bin == 0)
+
+  // It's the nearest whole percentage.
+  claim if result is some(percent) and @in_bin > 0 and @stagnant >= 0 {
+    2 * (percent * @in_bin - 100 * @stagnant).abs() <= @in_bin
+  }
+
   if not @has_run_enough or @in_bin == 0 { return none }
   (200 * @stagnant + @in_bin) / (2 * @in_bin)
 }

@@ -1,3 +1,4 @@
+import shading { vec2 }
 import ./design { Design }
 import ./mill { Settings }
 
@@ -35,6 +36,32 @@ test "the survey agrees with a plain count of the bin and the sacks" {
   expect survey.stagnant_percent() is not none
   mill.step(Settings { design: Design(40, 0.5) })
   expect Survey.of(mill).stagnant_percent() is none
+}
+
+// Runs until 1,200 more grains have left, and expects a figure just from then on.
+fn expect_figure_after_three_sacks(edit mill: Mill, design: Design) {
+  var changed_at = mill.bin.sacked.size
+  for _ in 0..1500 {
+    if mill.design != design { changed_at = mill.bin.sacked.size }
+    mill.step(Settings { design })
+    is_due = mill.bin.sacked.size - changed_at >= 1200
+    expect (Survey.of(mill).stagnant_percent() is not none) == is_due
+    if is_due { return }
+  }
+
+  panic("three sacks should have filled by now")
+}
+
+test "each change to a running bin holds back the figure until three more sacks have filled" {
+  set_time_limit(2m)
+  var design = Design(35, 0.5), mill = Mill.stocked(design)
+  expect_figure_after_three_sacks(edit mill, design)
+  design.roughness = 0.2
+  expect_figure_after_three_sacks(edit mill, design)
+  design.set_cone(vec2(0, 100), 10)
+  expect_figure_after_three_sacks(edit mill, design)
+  design.set_slope(45)
+  expect_figure_after_three_sacks(edit mill, design)
 }
 
 test "the stagnant share is rounded, and isn't given for an empty bin" {
