@@ -33,6 +33,11 @@ pub type Bin {
   claim every serial: Serial {
     @contents.count_of(:grain(serial)) + @sacked.count_of(serial) == Int(serial < @labels.size)
   }
+  // So each of them has a label.
+  claim every content in @contents {
+    if content is :grain(serial) { serial < @labels.size }
+  }
+  claim every serial in @sacked { serial < @labels.size }
   claim every cell in 0..cell_count {
     if is_border(cell) { @contents[cell] == :wall }
   }
@@ -48,6 +53,7 @@ pub type Bin {
   claim every method { moves_only_into_adjacent_gaps(old self, self) }
   claim every method { leaves_only_by_the_outlet(old self, self) }
   claim every method { times_stillness_truly(old self, self) }
+  claim every method { lets_still_grain_age(old self, self) }
 
 // No label is ever changed, and no grain comes out of its sack.
 pub spec fn keeps_records(before: Bin, after: Bin) -> Bool {
@@ -96,6 +102,15 @@ spec fn times_stillness_truly(before: Bin, after: Bin) -> Bool {
     }
 }
 
+// Nothing but moving starts a grain's stillness again.
+spec fn lets_still_grain_age(before: Bin, after: Bin) -> Bool {
+  every cell in 0..cell_count {
+    if before.has_grain(cell) and after.contents[cell] == before.contents[cell] {
+      after.still_since[cell] == before.still_since[cell]
+    }
+  }
+}
+
 // No two cells hold the same grain, since it would then be counted twice.
 proof fn grains_are_distinct(bin: Bin) {
   claim every a in 0..cell_count {
@@ -137,6 +152,8 @@ pub fn Bin.sack(self, number: Size) -> [Serial] {
 }
 
 pub fn Bin.is_stagnant(self, cell: Cell) -> Bool {
+  claim result == (@contents[cell] is :grain(_) and @sacked.size >= @still_since[cell] + 1200)
+
   // The same grain lay in this cell each of the last `patience` times that the outlet let one out.
   claim if result {
     @has_grain(cell)

@@ -46,7 +46,9 @@ pub type Flow {
     and partners.size == cell_count
     and gap_lanes.size == cell_count
   claim identical(@roughness, @layout.design.roughness)
-  claim every method except [follow] { identical(@layout, old @layout) and identical(@lanes, old @lanes) }
+  claim every method except [follow] {
+    identical(@layout, old @layout) and identical(@lanes, old @lanes)
+  }
 
 pub spec data Layout { bin: Bin, design: Design }
 

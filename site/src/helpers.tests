@@ -3,6 +3,7 @@ import ./bin { Bin }
 import ./design { Design }
 import ./fitter
 import ./lattice { cell_at, cell_count, row_of }
+import ./mill { Mill, Settings }
 
 // A bin that's full up to row 40, with a delivery for each 24 rows, counting from the bottom.
 pub fn striped_bin(design: Design) -> Bin {
@@ -18,4 +19,20 @@ pub fn striped_bin(design: Design) -> Bin {
 pub fn delivery_at(bin: Bin, x: F32, y: F32) -> Int? {
   :grain(serial) = bin.contents[try cell_at(vec2(x, y))] else return none
   bin.labels[serial]
+}
+
+// Runs a mill, and says for each cell whether one grain lay there while the last 1,200 left. It
+// goes by looking at the cells after each tick, and never asks the bin what's stagnant.
+pub fn watch_for_stillness(edit mill: Mill, ticks: Int) -> List<Bool> {
+  var left_since_change = List.filled(cell_count, 0)
+  for _ in 0..ticks {
+    (contents, sacked) = (copy mill.bin.contents, mill.bin.sacked.size)
+    mill.step(Settings { design: mill.design })
+    for cell in 0..cell_count {
+      if mill.bin.contents[cell] != contents[cell] { left_since_change[cell] = 0 }
+      left_since_change[cell] += mill.bin.sacked.size - sacked
+    }
+  }
+
+  List.filled_by(cell_count, cell => mill.bin.has_grain(cell) and left_since_change[cell] >= 1200)
 }

@@ -8,6 +8,22 @@ import ./survey { Blend, blend_of }
 
 // It's none where there's neither a grain nor a sack.
 pub fn describe(mill: Mill, at: Vec2) -> Text? {
+  // Over the bin, it tells of the grain that's under the glass, and of no other.
+  claim if sack_at(mill, at) is none and cell_at(at) is some(cell) {
+    (result is not none) == mill.bin.has_grain(cell)
+      and if result is some(words) { words.ends_with("stagnant.") == mill.bin.is_stagnant(cell) }
+  }
+
+  claim if sack_at(mill, at) is none
+      and cell_at(at) is some(cell)
+      and mill.bin.contents[cell] is :grain(serial) {
+    delivery = mill.bin.labels[serial]
+    result is some(words)
+      and words.starts_with(
+        "Grain {(serial + 1).with_commas()} came in delivery No. {delivery + 1}, {mill.crops[delivery].label}."
+      )
+  }
+
   if sack_at(mill, at) is some(sack) { return describe_blend(mill, blend_of(mill, sack)) }
   cell = try cell_at(at)
   :grain(serial) = mill.bin.contents[cell] else return none

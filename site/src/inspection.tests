@@ -1,5 +1,7 @@
 import shading { vec2 }
 import ./design { Design }
+import ./helpers { watch_for_stillness }
+import ./lattice { center_of }
 import ./mill { Settings }
 
 test "a grain and a sack are described by their deliveries" {
@@ -13,4 +15,23 @@ test "a grain and a sack are described by their deliveries" {
   expect describe(mill, vec2(-67, 160))
     == "Sack 1 has 400 grains from 2 deliveries, with {red} of No. 1, red wheat."
   expect describe(mill, vec2(-90, 160)) is none
+}
+
+test "the lens names every grain, and calls just those stagnant that were seen to lie still" {
+  set_time_limit(2m)
+  var mill = Mill.stocked(Design(35, 0.5))
+  lay_still = watch_for_stillness(edit mill, 900)
+  expect mill.has_run_enough()
+  expect 2000 < lay_still.count(is_still => is_still) < mill.bin.grain_count() - 2000
+  for cell, content in mill.bin.contents {
+    words = describe(mill, center_of(cell))
+    if content is :grain(serial) {
+      delivery = mill.bin.labels[serial]
+      crop = ["red wheat", "maize", "blue corn", "green spelt", "purple rye", "oats"][delivery]
+      name = "Grain {(serial + 1).with_commas()} came in delivery No. {delivery + 1}, {crop}."
+      expect words == if lay_still[cell] { "{name} It's stagnant." } else { name }
+    } else {
+      expect words is none
+    }
+  }
 }

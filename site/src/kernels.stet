@@ -47,9 +47,26 @@ pub fn is_dimmed(mill: Mill, look: Look, serial: Serial) -> Bool {
 
 pub fn color_of(crop: Crop) -> Rgb { crop_colors[Int(crop)] }
 
+// Each grain in the first `end` cells has one kernel, in its delivery's color. That's hatched just
+// if the grain is stagnant and hatching is on.
+spec fn show_grain(kernels: [Kernel], mill: Mill, look: Look, end: Int) -> Bool {
+  require 0 <= end <= cell_count
+
+  cells = range_list(0, end).filter(cell => mill.bin.has_grain(cell))
+  kernels.size == cells.size and every k, cell in cells {
+    mill.bin.contents[cell] is :grain(serial)
+      and kernels[k].crop == mill.crops[mill.bin.labels[serial]]
+      and kernels[k].dust == if look.marks_stagnant and mill.bin.is_stagnant(cell) { 1 } else { 0 }
+  }
+}
+
 pub fn in_bin(mill: Mill, look: Look) -> List<Kernel> {
+  claim show_grain(result, mill, look, cell_count)
+
   var kernels = List<Kernel>()
   for cell in 0..cell_count {
+    invariant show_grain(kernels, mill, look, cell)
+
     :grain(serial) = mill.bin.contents[cell] else continue
     age = F32(look.tick - F64(mill.flow.changed_at[cell]))
     var at = center_of(cell), shine: F32 = 1
