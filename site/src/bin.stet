@@ -38,6 +38,12 @@ pub type Bin {
     if content is :grain(serial) { serial < @labels.size }
   }
   claim every serial in @sacked { serial < @labels.size }
+  // And the books balance, in all and for each delivery.
+  claim @contents.count(content => content is :grain(_)) + @sacked.size == @labels.size
+  claim every delivery: Delivery {
+    count_in_cells(@contents, @labels, delivery) + count_in_sacks(@sacked, @labels, delivery)
+      == @labels.count_of(delivery)
+  }
   claim every cell in 0..cell_count {
     if is_border(cell) { @contents[cell] == :wall }
   }
@@ -54,6 +60,15 @@ pub type Bin {
   claim every method { leaves_only_by_the_outlet(old self, self) }
   claim every method { times_stillness_truly(old self, self) }
   claim every method { lets_still_grain_age(old self, self) }
+
+// How many of one delivery's grains are in these cells, or among these sacked grains.
+pub spec fn count_in_cells(contents: [Content], labels: [Delivery], delivery: Int) -> Int {
+  contents.count(content => content is :grain(serial) and labels.get(serial) == delivery)
+}
+
+pub spec fn count_in_sacks(sacked: [Serial], labels: [Delivery], delivery: Int) -> Int {
+  sacked.count(serial => labels.get(serial) == delivery)
+}
 
 // No label is ever changed, and no grain comes out of its sack.
 pub spec fn keeps_records(before: Bin, after: Bin) -> Bool {
@@ -178,6 +193,7 @@ pub fn Bin.pour(edit self, cell: Cell, delivery: Delivery) -> Bool {
   }
 
   if not @has_gap(cell) { return false }
+  proof grains_are_distinct(self)
   @contents[cell] = :grain(@labels.size)
   @still_since[cell] = @sacked.size
   @labels.push(delivery)
@@ -227,6 +243,7 @@ pub fn Bin.set_wall(edit self, cell: Cell, is_wall: Bool) {
   claim if not old @has_grain(cell) and not is_border(cell) { @has_wall(cell) == is_wall }
 
   if @has_grain(cell) or is_border(cell) { return }
+  proof grains_are_distinct(self)
   @contents[cell] = if is_wall { :wall } else { :gap }
   @still_since[cell] = @sacked.size
 }

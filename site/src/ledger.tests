@@ -82,6 +82,12 @@ test "about half of the first bin turns out to be stagnant" {
   percent =
     tab.texts(css(".stagnant dd"))[0].strip_suffix("%")?.to_int() else panic("there's no figure")
   expect 45 <= percent <= 60
+
+  // No delivery has all left yet, so the columns add up to the figures above them.
+  rows = tab.texts(css("tbody td")).chunks(4).list()
+  sums = [1, 2, 3].map(k => rows.sum(row => row[k].to_int() else panic("it's a number")))
+  expect totals(tab) == [sums[0] + sums[2], sums[0], sums[2]]
+  expect (100.0 * F64(sums[1]) / F64(sums[0])).round() == F64(percent)
 }
 
 test "the rows and the line below them account for all the grain in the bin" {

@@ -1,9 +1,9 @@
 // Counts what's where, for the ledger and for the miller.
 import fields
-import ./bin { Delivery }
+import ./bin { Bin, Delivery, count_in_cells, count_in_sacks }
 import ./crops { Crop }
 import ./lattice { cell_count }
-import ./mill { Mill }
+import ./mill { Mill, are_in_order }
 
 const listed_at_each_end = 6
 
@@ -32,7 +32,34 @@ pub data Survey {
 pub fn Survey.of(mill: Mill) -> Survey {
   claim result.has_run_enough == mill.has_run_enough() and result.is_cramped == mill.is_cramped
 
-  stocks = stocks_of(mill)
+  // Each figure is what a count of the bin and the sacks would give.
+  claim result.crops == mill.crops
+  claim result.poured == mill.bin.labels.size and result.sacked == mill.bin.sacked.size
+  claim result.in_bin == mill.bin.contents.count(content => content is :grain(_))
+  claim result.poured == result.in_bin + result.sacked
+  claim result.stagnant == count_stagnant(mill.bin, cell_count)
+  claim every stock in result.stocks {
+    counts_cells(stock, mill.bin, cell_count)
+      and stock.sacked == count_in_sacks(mill.bin.sacked, mill.bin.labels, stock.delivery)
+  }
+
+  // Each delivery that has grain in the bin has one stock, and the oldest comes first.
+  claim every delivery in 0..mill.crops.size {
+    result.stocks.any(stock => stock.delivery == delivery)
+      == (count_in_cells(mill.bin.contents, mill.bin.labels, delivery) > 0)
+  }
+
+  claim every k in 1..result.stocks.size {
+    result.stocks[k - 1].delivery < result.stocks[k].delivery
+  }
+
+  // The blend is that of the latest full sack.
+  claim (result.last_blend is none) == (mill.bin.sacked.size < 400)
+  claim if result.last_blend is some(blend) {
+    blend.sack == mill.bin.open_sack() - 1 and counts_sack(blend, mill.bin)
+  }
+
+  stocks = count_bin(mill)
   Survey {
     crops: mill.crops,
     poured: mill.bin.labels.size,
@@ -46,7 +73,7 @@ pub fn Survey.of(mill: Mill) -> Survey {
     } else {
       none
     },
-    stocks,
+    stocks: stocks.filter(stock => stock.in_bin > 0).map(stock => with_sacked(stock, mill)),
   }
 }
 
@@ -80,32 +107,96 @@ pub fn name_of(crops: [Crop], delivery: Delivery) -> Text {
   "No. {delivery + 1}, {crops[delivery].label}"
 }
 
-fn stocks_of(mill: Mill) -> List<Stock> {
+// Whether a stock's counts of the bin are right for the first `end` cells.
+spec fn counts_cells(stock: Stock, bin: Bin, end: Int) -> Bool {
+  require 0 <= end <= cell_count
+
+  stock.in_bin == count_in_cells(bin.contents[..end], bin.labels, stock.delivery)
+    and stock.stagnant == range_list(0, end).count(cell => {
+      bin.is_stagnant(cell)
+        and bin.contents[cell] is :grain(serial)
+        and bin.labels[serial] == stock.delivery
+    })
+}
+
+spec fn count_stagnant(bin: Bin, end: Int) -> Int {
+  require 0 <= end <= cell_count
+
+  range_list(0, end).count(cell => bin.is_stagnant(cell))
+}
+
+// Counts what each delivery has in the bin.
+fn count_bin(mill: Mill) -> List<Stock> {
+  claim result.size == mill.crops.size
+  claim every delivery, stock in result {
+    stock.delivery == delivery and counts_cells(stock, mill.bin, cell_count)
+  }
+
+  claim result.sum(stock => stock.in_bin) == mill.bin.labels.size - mill.bin.sacked.size
+  claim result.sum(stock => stock.stagnant) == count_stagnant(mill.bin, cell_count)
+
   var stocks = List.filled_by(mill.crops.size, delivery => Stock { delivery })
   for cell in 0..cell_count {
+    invariant stocks.size == mill.crops.size
+    invariant every delivery, stock in stocks {
+      stock.delivery == delivery and counts_cells(stock, mill.bin, cell)
+    }
+
+    invariant stocks.sum(stock => stock.in_bin)
+      == mill.bin.contents[..cell].count(content => content is :grain(_))
+    invariant stocks.sum(stock => stock.stagnant) == count_stagnant(mill.bin, cell)
+
     :grain(serial) = mill.bin.contents[cell] else continue
     edit stock = stocks[mill.bin.labels[serial]]
     stock.in_bin += 1
     stock.stagnant += Int(mill.bin.is_stagnant(cell))
   }
 
-  stocks.retain(stock => stock.in_bin > 0)
-  for edit stock in stocks {
-    stock.sacked = poured(mill.bin.labels, stock.delivery) - stock.in_bin
-  }
-
   stocks
 }
 
-// There's one cart, and it never goes back to an earlier delivery, so the labels are in order.
+// Whatever a delivery poured that isn't in the bin is in the sacks.
+fn with_sacked(stock: Stock, mill: Mill) -> Stock {
+  proved require counts_cells(stock, mill.bin, cell_count)
+  claim result == Stock { ..stock, sacked: result.sacked }
+  claim result.sacked == count_in_sacks(mill.bin.sacked, mill.bin.labels, stock.delivery)
+
+  Stock { ..stock, sacked: poured(mill.bin.labels, stock.delivery) - stock.in_bin }
+}
+
 fn poured(labels: [Delivery], delivery: Delivery) -> Int {
+  proved require are_in_order(labels)
+  claim result == labels.count_of(delivery)
+
   labels.partition_point(label => label <= delivery)
     - labels.partition_point(label => label < delivery)
 }
 
+// Every grain in the sack is counted under its own delivery, and the oldest comes first.
+spec fn counts_sack(blend: Blend, bin: Bin) -> Bool {
+  require blend.sack <= bin.open_sack()
+
+  (grains, shares) = (bin.sack(blend.sack), blend.shares)
+  shares.sum(share => share.grains) == grains.size
+    and shares.all(share => 0 < share.grains == count_in_sacks(grains, bin.labels, share.delivery))
+    and every k in 1..shares.size { shares[k - 1].delivery < shares[k].delivery }
+}
+
 pub fn blend_of(mill: Mill, sack: Size) -> Blend {
+  require sack <= mill.bin.open_sack()
+  claim result.sack == sack and counts_sack(result, mill.bin)
+
   var counts = Map<Delivery, Int>()
-  for serial in mill.bin.sack(sack) { counts.get_or_insert(mill.bin.labels[serial], 0) += 1 }
+  for slot, serial in mill.bin.sack(sack) {
+    invariant counts.values().sum() == slot and every _, grains in counts { grains > 0 }
+    invariant every delivery: Delivery {
+      (counts.get(delivery) else 0)
+        == count_in_sacks(mill.bin.sack(sack)[..slot], mill.bin.labels, delivery)
+    }
+
+    counts.get_or_insert(mill.bin.labels[serial], 0) += 1
+  }
+
   shares = counts.map((delivery, grains) => Share { delivery, grains })
   Blend { sack, shares: shares.sorted_by(share => share.delivery) }
 }

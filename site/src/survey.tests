@@ -38,6 +38,31 @@ test "the survey agrees with a plain count of the bin and the sacks" {
   expect Survey.of(mill).stagnant_percent() is none
 }
 
+test "the survey is right when loads are cut short, pour nothing or have all left" {
+  set_time_limit(2m)
+  var mill = Mill.empty(Design(64, 0))
+  for crop in [Crop.oats, :maize, :durum] { mill.order(crop) }
+
+  // The first pour by hand ends before the cart gets to the bin.
+  for (hand_ticks, free_ticks) in [(2, 110), (40, 200), (30, 250)] {
+    for _ in 0..hand_ticks { mill.step(Settings { design: mill.design, hand: 0 }) }
+    for _ in 0..free_ticks { mill.step(Settings { design: mill.design }) }
+  }
+
+  bin = mill.bin
+  counted = List.filled_by(mill.crops.size, delivery => Stock {
+    delivery,
+    in_bin: bin.contents.count(
+      content => content is :grain(serial) and bin.labels[serial] == delivery
+    ),
+    sacked: bin.sacked.count(serial => bin.labels[serial] == delivery),
+  })
+
+  expect counted[0] == Stock { delivery: 0 } and counted[2].in_bin == 0 and counted[2].sacked > 0
+  expect counted.count(stock => stock.in_bin > 0 and stock.sacked > 0) == 3
+  expect Survey.of(mill).stocks == counted.filter(stock => stock.in_bin > 0)
+}
+
 // Runs until 1,200 more grains have left, and expects a figure just from then on.
 fn expect_figure_after_three_sacks(edit mill: Mill, design: Design) {
   var changed_at = mill.bin.sacked.size
