@@ -208,6 +208,12 @@ pub fn Bin.slide(edit self, from: Cell, side: Side) -> Bool {
     @has_gap(from) and @contents[from + side.offset] == (old @contents)[from]
   }
 
+  claim if result {
+    @contents == (old @contents)
+      .with_item_at(from, :gap)
+      .with_item_at(from + side.offset, (old @contents)[from])
+  }
+
   claim if result { not @is_stagnant(from + side.offset) }
 
   if not @has_grain(from) { return false }

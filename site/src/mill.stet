@@ -57,6 +57,8 @@ pub type Mill {
   claim every label in @bin.labels { label < @crops.size }
   claim are_in_order(@bin.labels)
   claim if @cart.load is some(load) { load.delivery == @crops.size - 1 }
+  // The walls that hold the grain are those of the design, which is what's drawn.
+  claim fitter.has_walls(@bin, fitter.blueprint(@design))
   // Whatever is built reaches the grain, even if only the roughness has changed.
   claim @flow.follows(@bin, @design)
   // A mill has one bin for life, so the bin's rules hold from one tick to the next.

@@ -165,6 +165,27 @@ test "however the bin is altered as it runs, its walls match its design and hold
   }
 }
 
+// If the fitter ever found no room, the mill would panic. Ledges and overhangs make that likeliest,
+// and so does a bin with no gaps to spare.
+test "jagged walls and a moving cone find room for the grain, even in a bin that's brimful" {
+  set_time_limit(2m)
+  var rng = random.new(each(0..16)), design = Design(35, 0.5), mill = Mill.stocked(design)
+  for _ in 0..8 {
+    if rng.below(3) == 0 {
+      for cell in 0..cell_count { _ = mill.bin.pour(cell, 5) }
+    }
+
+    for _ in 0..rng.below(8) {
+      at = vec2(F32(rng.between(0, 60)), F32(rng.between(0, 140)))
+      design.draw_wall(at, at)
+    }
+
+    alter(edit design, edit rng)
+    run(edit mill, Settings { design, is_open: rng.below(2) == 0 }, rng.below(60))
+    expect mill.bin.contents.map(content => content is :wall) == fitter.blueprint(mill.design)
+  }
+}
+
 test "a cartload is spread as thickly on the left as on the right" {
   var mill = Mill.empty(Design(5, 0.5))
   mill.order(:oats)
