@@ -2,6 +2,7 @@
 import browser
 import gpu
 import graphics
+import ./bin { Bin }
 import ./controls { Order }
 import ./inspection
 import ./mill { Mill }
@@ -12,6 +13,11 @@ import ./pointer
 import ./scene { Scene }
 import ./stage { Look, Stage }
 import ./survey { Survey }
+
+// Grain comes and goes only in a step of the mill, which has the claims about that, or as a new bin
+// is stocked. So nothing that's added later can go round the shut outlet, or pour in the middle.
+claim never uses Bin.release except [Mill.step]
+claim never uses Bin.pour except [Mill.step, Mill.stocked]
 
 // A hidden tab gets no frames, so no more than this much time is made up in one.
 const longest_frame = 0.1
@@ -95,6 +101,9 @@ fn take_stock(mill: Mill) {
 }
 
 fn carry_out(edit mill: Mill, order: Order) {
+  // Only starting again throws the bin away.
+  claim if order is :deliver(_) { Bin.new never called }
+
   match order {
     :deliver(crop) => mill.order(crop)
     :start_stocked => mill = Mill.stocked(controls.settings.design)
