@@ -18,6 +18,9 @@ const spout_knots = 2
 pub const cone_steepness: F32 = 1.7
 const cone_clearance: F32 = 6
 
+// Grain that has passed the cone can be relied on to roll this far inward for each unit it drops.
+const rolling_run: F32 = 2
+
 // `base` is the middle of its underside. With a radius of 0 there's no cone.
 pub data Cone { base: Vec2, radius: F32 }
 
@@ -69,6 +72,11 @@ pub fn Design.fitted_cone(self) -> Cone {
   var room = @half_width_at(@cone.base.y)
   for knot in knot_below(@cone.base.y) + 1..=knot_below(@cone.apex().y) + 1 {
     room = min(room, @half_widths[knot])
+  }
+
+  // Over a ledge or a flat hopper, the passage has to go on downhill under the cone.
+  for knot in 0..=knot_below(@cone.base.y) {
+    room = min(room, @half_widths[knot] + (knot_y(knot) - @cone.base.y) * rolling_run)
   }
 
   Cone { ..@cone, radius: clamp(room - @cone.base.x.abs() - cone_clearance, 0, @cone.radius) }

@@ -31,3 +31,46 @@ test "walls that leave too little room for the grain aren't finished" {
   expect not fit(edit bin, blueprint(Design(70, 0)))
   expect bin.contents.count(content => content is :grain(_)) == bin.labels.size
 }
+
+type Across = Int where -60 <= it <= 60
+type Down = Int where -10 <= it <= 150
+type Radius = Int where 0 <= it <= 30
+
+// How many open cells can be reached from the outlet.
+fn count_reachable(is_wall: [Bool]) -> Int {
+  outlet = row_start(row_count - 2) + 51
+  var is_seen = List.filled(cell_count, false), to_visit: List<Cell> = [outlet], count = 0
+  while to_visit.pop() is some(cell) {
+    if is_wall[cell] or is_seen[cell] { continue }
+    is_seen[cell] = true
+    count += 1
+    for side in Side.all { to_visit.push(neighbor(cell, side)) }
+  }
+
+  count
+}
+
+test "a cone just above a ledge doesn't seal off the bin below it" {
+  var design = Design(35, 0.5)
+  design.set_cone(vec2(0, F32(each(78..84))), 15)
+  design.draw_wall(vec2(0, 81), vec2(0, 81))
+  is_wall = blueprint(design)
+  expect count_reachable(is_wall) == is_wall.count(is_solid => not is_solid)
+}
+
+// The walls are drawn after the cone is placed, so they can close in on it.
+test "no walls and no cone plug the bin, or seal off any part of it" (
+  strokes: List<(Across, Down, Across, Down)>,
+  cone: (Across, Down, Radius),
+) {
+  set_time_limit(2m)
+  var design = Design(35, 0.5)
+  design.set_cone(vec2(F32(cone.0), F32(cone.1)), F32(cone.2))
+  for (x, y, to_x, to_y) in strokes {
+    design.draw_wall(vec2(F32(x), F32(y)), vec2(F32(to_x), F32(to_y)))
+  }
+
+  is_wall = blueprint(design)
+  expect not is_wall[row_start(1) + 51]
+  expect count_reachable(is_wall) == is_wall.count(is_solid => not is_solid)
+}

@@ -66,6 +66,25 @@ test "a cone gets most of the stagnant grain moving" {
   expect stagnant_percent(after_sacks(design, 5)) < 22
 }
 
+// Five sacks are more than there is under any of these cones.
+test "a wide cone over a flat hopper or a ledge still lets the grain past" {
+  set_time_limit(2m)
+  (slope, cone_y, has_ledge) =
+    each((5, 140, false), (20, 140, false), (35, 78, true), (35, 74, true))
+  var design = Design(F32(slope), 1)
+  design.set_cone(vec2(0, F32(cone_y)), 30)
+  if has_ledge { design.draw_wall(vec2(0, 81), vec2(0, 140)) }
+  expect design.fitted_cone().radius > 10
+  var bin = striped_bin(design), flow = Flow(bin, design)
+  bin.set_open(true)
+  for _ in 0..2500 {
+    flow.step(edit bin)
+    flow.drain(edit bin)
+  }
+
+  expect bin.open_sack() >= 5
+}
+
 test "behind a shut outlet, level grain doesn't move and isn't marked" {
   design = Design(45, 0.5)
   var bin = striped_bin(design), flow = Flow(bin, design)

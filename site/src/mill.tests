@@ -186,6 +186,16 @@ test "jagged walls and a moving cone find room for the grain, even in a bin that
   }
 }
 
+test "walls can close in under a cone that's just above a ledge" {
+  var design = Design(35, 0.5)
+  design.set_cone(vec2(0, 81), 15)
+  design.draw_wall(vec2(0, 81), vec2(0, 81))
+  var mill = Mill.stocked(design)
+  design.draw_wall(vec2(20, 90), vec2(20, 100))
+  run(edit mill, Settings { design, is_open: false }, 40)
+  expect mill.design == design
+}
+
 test "a cartload is spread as thickly on the left as on the right" {
   var mill = Mill.empty(Design(5, 0.5))
   mill.order(:oats)
