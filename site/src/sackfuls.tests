@@ -1,4 +1,5 @@
 import ./design { Design }
+import ./inspection
 import ./mill { Settings }
 
 test "every grain that has left is drawn once, in its own sack and color" {
@@ -14,5 +15,38 @@ test "every grain that has left is drawn once, in its own sack and color" {
   for k, kernel in landed {
     offset = kernel.at - belt.place_of(k / sack_size)
     expect offset.x.abs() < 8.1 and -16.3 < offset.y < -1
+  }
+}
+
+test "once the first sacks have gone up out of sight, the rest still show and name their own grain" {
+  set_time_limit(3m)
+  var mill = Mill.stocked(Design(35, 0.5))
+  for _ in 0..11_000 {
+    mill.step(Settings { design: mill.design, wants_carts: true })
+  }
+
+  for _ in 0..120 { mill.step(Settings { design: mill.design, is_open: false }) }
+  look = Look { tick: F64(mill.flow.tick), seconds: 0, marks_stagnant: true, followed: none }
+  belt = mill.belt(look.tick)
+  (first, in_view) = (belt.first_in_view(), sacks.in_view(belt))
+  expect first >= 8 and mill.crops.size > Crop.all.size and falling(mill, belt, look).is_empty()
+  drawn = settled(mill, belt, look).map(grain => unpack(grain, in_view))
+  expect drawn.size == mill.bin.sacked.size - first * 400
+  for k, kernel in drawn {
+    (serial, sack) = (mill.bin.sacked[first * 400 + k], in_view[k / 400])
+    offset = kernel.at - sack.base
+    expect sack.number == first + k / 400 + 1 and offset.x.abs() < 8.1 and -16.3 < offset.y < -1
+    expect kernel.crop == mill.crops[mill.bin.labels[serial]]
+  }
+
+  for number in first..belt.open_sack {
+    labels = mill.bin.sacked[number * 400..][..400].map(serial => mill.bin.labels[serial])
+    most = labels.map(label => labels.count(other => other == label)).max() else panic("it's full")
+    largest = labels.filter(label => labels.count(other => other == label) == most)
+    words = inspection.describe(mill, in_view[number - first].base - vec2(0, 10))
+    expect largest.any(label => {
+      words
+        == "Sack {number + 1} has 400 grains from {Set.of(labels).size.with_noun("delivery", "deliveries")}, with {most} of No. {label + 1}, {mill.crops[label].label}."
+    })
   }
 }
