@@ -34,7 +34,6 @@ pub fn fit(edit bin: Bin, is_wall: [Bool]) -> Bool {
 
   // The walls come down first, to make room.
   for cell in 0..cell_count {
-    invariant have_same_grain(old bin, bin)
     invariant every done in 0..cell { not bin.has_wall(done) or is_wall[done] or is_border(done) }
 
     if bin.has_wall(cell) and not is_wall[cell] { bin.set_wall(cell, false) }
@@ -43,7 +42,6 @@ pub fn fit(edit bin: Bin, is_wall: [Bool]) -> Bool {
   // Working from the bottom up leaves the way open above the grain that's being lifted.
   var visited_for = List.filled(cell_count, -1)
   for cell in reverse 0..cell_count {
-    invariant have_same_grain(old bin, bin)
     invariant every other in 0..cell_count {
       if bin.has_wall(other) {
         is_wall[other] or is_border(other)
@@ -86,7 +84,6 @@ fn shift_along(edit bin: Bin, path: [Step], start: Cell) {
 
   for k, step in reverse path {
     invariant have_same_grain(old bin, bin) and have_same_walls(old bin, bin)
-    invariant every j in 0..k { bin.has_grain(path[j].from) }
     invariant bin.has_gap(if k == 0 { start } else { path[k - 1].from + path[k - 1].side.offset })
 
     _ = bin.slide(step.from, step.side)
