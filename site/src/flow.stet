@@ -58,6 +58,8 @@ pub spec fn Flow.follows(self, bin: Bin, design: Design) -> Bool {
 }
 
 pub fn Flow.new(bin: Bin, design: Design) -> Flow {
+  claim identical(result.lanes, Lanes(bin, design))
+
   Flow {
     lanes: Lanes(bin, design),
     gap_lanes: List.filled_by(cell_count, cell => random(cell)),

@@ -18,7 +18,7 @@ test "every grain that has left is drawn once, in its own sack and color" {
   }
 }
 
-test "once the first sacks have gone up out of sight, the rest still show and name their own grain" {
+test "when the first sacks are out of sight, the rest still show and name their own grain" {
   set_time_limit(3m)
   var mill = Mill.stocked(Design(35, 0.5))
   for _ in 0..11_000 {

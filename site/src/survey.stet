@@ -31,9 +31,9 @@ pub data Survey {
 
 pub fn Survey.of(mill: Mill) -> Survey {
   claim result.has_run_enough == mill.has_run_enough() and result.is_cramped == mill.is_cramped
+  claim result.crops == mill.crops
 
   // Each figure is what a count of the bin and the sacks would give.
-  claim result.crops == mill.crops
   claim result.poured == mill.bin.labels.size and result.sacked == mill.bin.sacked.size
   claim result.in_bin == mill.bin.contents.count(content => content is :grain(_))
   claim result.poured == result.in_bin + result.sacked
