@@ -12,39 +12,73 @@ together.
 
 ## What you can do
 - **Drag a wall** to draw a new bin, or use the sliders for the hopper's slope and the walls'
-  roughness. The walls move with the grain still inside, and wait if it's too full.
-- **Put in a cone** with its slider, and drag it about. It shrinks where it would plug the bin.
+  roughness. The walls move with the grain still inside, and wait if it's too full. While they
+  wait, so does a new cone or roughness.
+- **Put in a cone** with its slider, and drag it about. It shrinks where it would plug the bin,
+  whether against the walls beside it or over a ledge or a flat hopper below it.
 - **Hold above the bin** to pour by hand, or click a colored kernel to order a cartload. Pouring by
-  hand cuts short whatever load the cart had. Ten colors go round, so a delivery's label is its number.
+  hand cuts short whatever load the cart had. Six orders can wait, and any more are dropped. Ten
+  colors go round, so a delivery's label is its number.
 - **Point at grain or a sack** to magnify it and read its label.
 - **Click a delivery in the ledger** to pick it out, in the bin and in every sack.
 - **Open and shut the outlet,** change the speed, or start again with a new bin, full or empty.
 
-The miller is pleased when no more than 2% of the bin is stagnant. He gives no figure until three
-sacks have filled since the bin was last changed.
+The miller is pleased when no more than 2% of the bin is stagnant, before any rounding. He gives
+no figure until three sacks have filled since the bin was last changed.
 
 ## The rules, and what's proved
-Only site/src/bin.stet can place or move a grain. These are proved of it, so they hold whatever the
-flow, the cart or a moving wall asks it to do:
+**The bin.** Only site/src/bin.stet can place or move a grain, so these hold whatever the flow, the
+cart or a moving wall asks it to do:
 - Every grain that was poured is in exactly one cell of the bin or one place in one sack, and there
   are no other grains.
 - A grain's delivery label never changes, and a grain never comes out of its sack.
 - Each move within the bin is into a gap that the grain touches. A wall is never built over a grain.
 - Grain leaves only from the bottom row, and only while the outlet is open.
-- A grain is marked stagnant only if it lay in the same cell, without moving, while the outlet let
-  out the last 1,200 grains. So waiting behind a shut outlet marks nothing.
+- A grain is stagnant if it lay in the same cell, without moving, while the outlet let out the last
+  1,200 grains, and only then. So waiting behind a shut outlet marks nothing.
 
-A rolling grain, or one that a wall lifts, can make several such moves in a tick. Starting again makes
-a new bin, and the old one's grain and sacks go with it.
+A rolling grain, or one that a wall lifts, can make several such moves in a tick.
 
-## What's only tested
-- That a grain which has lain still for that long does get marked.
-- How the grain flows: funnels, level layers, rough walls, the cone and heaps. It's a toy model that
-  was tuned by eye, and is no guide to building a real bin.
-- That moving walls always find room for the grain, and that each load gets a label of its own.
-- The ledger's figures and the miller's words.
-- The picture. Tests open the page with a GPU, and look for the layers, gaps, dulled stagnant grain,
-  walls, cone, chalk, cart, sacks, lens and miller. It has only been seen on Chromium's software GPU.
+**The mill,** in mill.stet, at every tick:
+- It keeps the same bin, and each delivery keeps its crop.
+- Once it's told that the outlet is shut, nothing leaves, even while the gate is still closing.
+- New grain comes in only by the top row, apart from the layers that a new bin starts with. The page
+  has no other way to add grain or to let it out.
+- Each cartload and each pour by hand is a new delivery, even a pour that cuts a load short. A grain
+  gets the label of the load that it came from, and labels are given out in order.
+- The walls that hold the grain are those of the design that's built, and the flow goes by those
+  walls and their roughness. A new roughness is built at once, unless the walls are waiting.
+
+**What it reports,** in survey, inspection, opinion and kernels:
+- The ledger's totals, each delivery's three counts and a sack's blend are what a plain count of the
+  bin and the sacks would give. The stagnant share is the nearest whole percentage.
+- There's no stagnant share until three sacks have filled since the built design last changed.
+- The miller is pleased just when no more than 2% is stagnant, in a bin that has grain, has run for
+  that long, has its outlet open and isn't too full for its walls.
+- The lens gives a grain's own number, delivery and crop, and calls it stagnant just if it is.
+- Each grain in the bin is handed to the GPU once, with its delivery's crop. While hatching is on,
+  just the stagnant ones are marked for it.
+
+Starting again makes a new bin, and the old one's grain and sacks go with it.
+
+## Where the proofs stop, and what's only tested
+- **That anything happens.** A mill in which no grain moved would keep every rule above. Tests cover
+  the outlet running, the cart bringing whole loads, and walls reaching the design that's asked for.
+- **How the grain flows:** funnels, level layers, rough walls, the cone and heaps. It's a toy model
+  that was tuned by eye, and is no guide to building a real bin.
+- **Shapes.** Tests cover which cells a design makes into wall, and which cell or sack is under the
+  lens. That no walls or cone seal the bin is tested on generated shapes, and that grain runs past a
+  low, wide cone on four examples.
+- **The page.** The proofs begin with the settings that the mill is given, and end with the values
+  that it reports. Tests cover the controls, the page keeping one mill until it's started again, the
+  ledger as it's shown and which rows it lists, the miller's words and the lens's words for a sack.
+- **The picture.** Tests check where each kernel is put, in the bin and in the sacks. Others open the
+  page with a GPU, and look for the layers, gaps, dulled stagnant grain, walls, cone, chalk, cart,
+  sacks, lens and miller. It has only been seen on Chromium's software GPU.
+
+**Checked at run time:** that moving walls find room for the grain. If they didn't, the mill would
+stop with a panic. Tests try it with jagged walls, a moving cone and a brimful bin. Nor is the rest of
+the code proved free of panics, since some of its indexes and sums are checked as it runs.
 
 ## The code
 It's all in site/src.
