@@ -56,8 +56,8 @@ A rolling grain, or one that a wall lifts, can make several such moves in a tick
 - The miller is pleased just when no more than 2% is stagnant, in a bin that has grain, has run for
   that long, has its outlet open and isn't too full for its walls.
 - The lens gives a grain's own number, delivery and crop, and calls it stagnant just if it is.
-- Each grain in the bin is handed to the GPU once, with its delivery's crop. While hatching is on,
-  just the stagnant ones are marked for it.
+- The list of kernels to draw has each grain in the bin once, with its delivery's crop. While
+  hatching is on, just the stagnant ones are marked for it.
 
 Starting again makes a new bin, and the old one's grain and sacks go with it.
 
