@@ -207,3 +207,13 @@ test "a cartload is spread as thickly on the left as on the right" {
 
   expect mill.bin.grain_count() == 1600 and 760 < left < 840
 }
+
+test "a cart that has heaped a ledge under the rim goes on, and pours the rest of its load" {
+  set_time_limit(60s)
+  var design = Design(35, 0.5)
+  design.draw_wall(vec2(48, 7), vec2(25, 7))
+  var mill = Mill.empty(design)
+  mill.order(:oats)
+  run(edit mill, Settings { design, is_open: false }, 1000)
+  expect grains_of(mill, 0) == 1600 and mill.cart.is_docked()
+}
