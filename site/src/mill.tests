@@ -217,3 +217,19 @@ test "a cart that has heaped a ledge under the rim goes on, and pours the rest o
   run(edit mill, Settings { design, is_open: false }, 1000)
   expect grains_of(mill, 0) == 1600 and mill.cart.is_docked()
 }
+
+// The walls are drawn near the rim, where a heap on them soon reaches the cart.
+test "whatever the bin's shape, a running mill gets the whole of each load that's ordered" {
+  set_time_limit(2m)
+  var rng = random.new(each(0..12)), design = Design(35, F32(rng.between(0, 10)) / 10)
+  for _ in 0..2 {
+    alter(edit design, edit rng)
+    at = vec2(F32(rng.between(0, 48)), F32(rng.between(0, 20)))
+    design.draw_wall(at, at)
+  }
+
+  var mill = Mill.empty(design)
+  mill.order(:oats)
+  while mill.flow.tick < 4000 and mill.bin.labels.size < 1600 { mill.step(Settings { design }) }
+  expect grains_of(mill, 0) == 1600
+}
