@@ -14,8 +14,19 @@ const running_speed: F32 = 1.5
 const stream_reach = 2
 const stream_density: F32 = 0.8
 
+// A stream often blocks its own way for a moment, but only a heap does for this many ticks.
+const longest_wait = 10
+
 // A load that's poured by hand doesn't run out, and ends when the hand lets go.
-pub data Load { delivery: Delivery, grains: Size = cartload, is_by_hand: Bool = false }
+// - `idle_ticks` is the time that the cart has been trying since it last poured a grain.
+// - `skipped` is how many grains' worth of its round it has passed over, for want of room.
+pub data Load {
+  delivery: Delivery,
+  grains: Size = cartload,
+  is_by_hand: Bool = false,
+  idle_ticks: Size = 0,
+  skipped: Size = 0,
+}
 
 pub type Cart { pub readonly x: F32 = dock_x, pub readonly load: Load? = none }
 
@@ -48,19 +59,25 @@ pub fn Cart.step(edit self, edit bin: Bin, design: Design, hand: F32?, tick: Int
 
   // A whole load takes the cart across the bin and back, so that it lies evenly.
   reach = design.half_width_at(row_height) - stream_reach - 1
-  spreading_x = ((4 * F32(load.grains) / cartload - 2).abs() - 1) * reach
+  along = (cartload - load.grains + load.skipped) % cartload
+  spreading_x = ((4 * F32(along) / cartload - 2).abs() - 1) * reach
   goal = clamp(hand else spreading_x, -reach, reach)
   @x = approach(@x, goal, if load.is_by_hand { running_speed * 2 } else { running_speed })
   if (@x - goal).abs() < 8 and @x.abs() <= reach { @pour(edit bin, tick) }
 }
 
-// Only gaps take grain, so a cart over a full bin keeps its load until there's room.
+// Only gaps take grain, so a cart over a full bin keeps its load until there's room. It goes on
+// with its round meanwhile, since a heap on a ledge may never sink.
 fn Cart.pour(edit self, edit bin: Bin, tick: Int) {
   if edit @load is some(load) {
+    load.idle_ticks += 1
+    if load.idle_ticks > longest_wait { load.skipped += 2 * stream_reach + 1 }
     for offset in -stream_reach..=stream_reach {
       cell = cell_at(vec2(@x + F32(offset), row_height)) else continue
       if load.grains == 0 or random(tick * 5 + offset) > stream_density { continue }
-      if bin.pour(cell, load.delivery) and not load.is_by_hand { load.grains -= 1 }
+      if not bin.pour(cell, load.delivery) { continue }
+      load.idle_ticks = 0
+      if not load.is_by_hand { load.grains -= 1 }
     }
   }
 }
