@@ -1,3 +1,5 @@
+import ./crops { Crop }
+import ./mill { Mill }
 import ./survey { Stock }
 
 fn survey_with(stagnant: Int) -> Survey {
@@ -41,4 +43,21 @@ test "he gives no figure for a bin that's empty, cramped, shut or barely tried" 
 test "he names the oldest delivery that's stuck, and blames rough walls first" {
   expect Opinion.of(survey_with(50), Settings { design: Design(35, 0.9) }).words
     == "There's maize from delivery 2 stuck in there! Are my walls too rough?"
+}
+
+test "he isn't pleased with the first bin just because it's been emptied and filled again" {
+  set_time_limit(2m)
+  settings = Settings { design: Design(35, 0.5) }
+  var mill = Mill.empty(settings.design)
+  mill.order(:oats)
+  for _ in 0..2000 { mill.step(settings) }
+  expect mill.bin.grain_count() == 0 and mill.has_run_enough()
+  for crop in [Crop.maize, :durum, :red_wheat] { mill.order(crop) }
+  for _ in 0..2200 { mill.step(Settings { ..settings, is_open: false }) }
+  mill.step(settings)
+  expect Opinion.of(Survey.of(mill), settings).mood == :watching
+
+  // Nothing is changed, and it's as stale as ever.
+  for _ in 0..1000 { mill.step(settings) }
+  expect Opinion.of(Survey.of(mill), settings).mood == :puzzled
 }
