@@ -20,6 +20,7 @@ pub type Content = gap | wall | grain(Serial)
 // - `labels` has the delivery of each grain that was ever poured, by its serial number.
 // - `sacked` has the grains that have left, in order. Each `sack_size` of them make one sack.
 // - `still_since` says how many grains had left when each cell last changed.
+// - `arrived_at` says how many had left when the grain in each cell was poured.
 // - `history` is only for the proofs. It has a picture of the bin from each time that a grain left.
 pub type Bin {
   pub readonly contents: List<Content>,
@@ -27,8 +28,12 @@ pub type Bin {
   pub readonly sacked: List<Serial> = [],
   pub readonly is_open: Bool = false,
   still_since: List<Size>,
+  arrived_at: List<Size>,
   history: ProofOnly<List<List<Content>>> = proof_only([]),
-} where contents.size == cell_count and still_since.size == cell_count
+}
+  where contents.size == cell_count
+    and still_since.size == cell_count
+    and arrived_at.size == cell_count
   // Every grain that was poured is in one cell or in one place in a sack, and there are no others.
   claim every serial: Serial {
     @contents.count_of(:grain(serial)) + @sacked.count_of(serial) == Int(serial < @labels.size)
@@ -60,6 +65,7 @@ pub type Bin {
   claim every method { leaves_only_by_the_outlet(old self, self) }
   claim every method { times_stillness_truly(old self, self) }
   claim every method { lets_still_grain_age(old self, self) }
+  claim every method { keeps_arrivals(old self, self) }
 
 // How many of one delivery's grains are in these cells, or among these sacked grains.
 pub spec fn count_in_cells(contents: [Content], labels: [Delivery], delivery: Int) -> Int {
@@ -126,6 +132,17 @@ spec fn lets_still_grain_age(before: Bin, after: Bin) -> Bool {
   }
 }
 
+// A grain's time of arrival goes with it from cell to cell.
+spec fn keeps_arrivals(before: Bin, after: Bin) -> Bool {
+  every from in 0..cell_count {
+    every to in 0..cell_count {
+      if before.contents[from] is :grain(_) and after.contents[to] == before.contents[from] {
+        after.arrived_at[to] == before.arrived_at[from]
+      }
+    }
+  }
+}
+
 // No two cells hold the same grain, since it would then be counted twice.
 proof fn grains_are_distinct(bin: Bin) {
   claim every a in 0..cell_count {
@@ -140,6 +157,7 @@ pub fn Bin.new() -> Bin {
   Bin {
     contents: List.filled_by(cell_count, cell => if is_border(cell) { Content.wall } else { :gap }),
     still_since: List.filled(cell_count, 0),
+    arrived_at: List.filled(cell_count, 0),
   }
 }
 
@@ -181,6 +199,13 @@ pub fn Bin.is_stagnant(self, cell: Cell) -> Bool {
   @has_grain(cell) and @sacked.size - @still_since[cell] >= patience
 }
 
+// A new grain hasn't been in the bin for long enough to be stagnant, however still it has lain.
+pub fn Bin.has_new_grain(self, cell: Cell) -> Bool {
+  claim result == (@contents[cell] is :grain(_) and @sacked.size < @arrived_at[cell] + 1200)
+
+  @has_grain(cell) and @sacked.size - @arrived_at[cell] < patience
+}
+
 pub fn Bin.set_open(edit self, is_open: Bool) { @is_open = is_open }
 
 // Puts a new grain in a gap. It returns false if there's no gap there.
@@ -192,10 +217,13 @@ pub fn Bin.pour(edit self, cell: Cell, delivery: Delivery) -> Bool {
       and @contents == (old @contents).with_item_at(cell, :grain(old @labels.size))
   }
 
+  claim if result { @arrived_at[cell] == @sacked.size }
+
   if not @has_gap(cell) { return false }
   proof grains_are_distinct(self)
   @contents[cell] = :grain(@labels.size)
   @still_since[cell] = @sacked.size
+  @arrived_at[cell] = @sacked.size
   @labels.push(delivery)
   true
 }
@@ -221,6 +249,7 @@ pub fn Bin.slide(edit self, from: Cell, side: Side) -> Bool {
   if not @has_gap(to) { return false }
   proof grains_are_distinct(self)
   @contents.swap(from, to)
+  @arrived_at.swap(from, to)
   @still_since[from] = @sacked.size
   @still_since[to] = @sacked.size
   true

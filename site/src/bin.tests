@@ -66,3 +66,15 @@ test "a grain is stagnant after three sacks have filled without it moving, until
   expect bin.slide(middle - 1, :right)
   expect not bin.is_stagnant(middle)
 }
+
+test "a grain is new until three sacks have filled since it was poured, wherever it goes" {
+  var bin = Bin()
+  bin.set_open(true)
+  run_through(edit bin, 500)
+  expect bin.pour(middle, 0)
+  run_through(edit bin, 1199)
+  expect bin.slide(middle, :left)
+  expect bin.has_new_grain(middle - 1) and not bin.has_new_grain(middle)
+  run_through(edit bin, 1)
+  expect not bin.has_new_grain(middle - 1)
+}

@@ -14,6 +14,9 @@ pub fn Opinion.of(survey: Survey, settings: Settings) -> Opinion {
   claim can_judge or result.mood == :watching
   claim (result.mood == :pleased) == (can_judge and 100 * survey.stagnant <= 2 * survey.in_bin)
 
+  // New grain can't be stagnant yet, so filling a bad bin mustn't be a way to please him.
+  claim if result.mood == :pleased { 2 * survey.too_new <= survey.in_bin }
+
   if survey.in_bin == 0 {
     return watching("An empty bin. Hold above it to pour, or order a delivery.")
   }

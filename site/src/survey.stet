@@ -16,13 +16,15 @@ pub data Share { key delivery: Delivery, grains: Int }
 // What one sack holds, with its oldest delivery first.
 pub data Blend { sack: Size, shares: List<Share> }
 
-// `stocks` has the deliveries that still have grain in the bin, with the oldest first.
+// `stocks` has the deliveries that still have grain in the bin, with the oldest first. `too_new`
+// counts the grains that haven't been there for long enough to be stagnant.
 pub data Survey {
   crops: List<Crop> = [],
   stocks: List<Stock> = [],
   poured: Int = 0,
   in_bin: Int = 0,
   stagnant: Int = 0,
+  too_new: Int = 0,
   sacked: Int = 0,
   last_blend: Blend? = none,
   has_run_enough: Bool = false,
@@ -38,6 +40,7 @@ pub fn Survey.of(mill: Mill) -> Survey {
   claim result.in_bin == mill.bin.contents.count(content => content is :grain(_))
   claim result.poured == result.in_bin + result.sacked
   claim result.stagnant == count_stagnant(mill.bin, cell_count)
+  claim result.too_new == range_list(0, cell_count).count(cell => mill.bin.has_new_grain(cell))
   claim every stock in result.stocks {
     counts_cells(stock, mill.bin, cell_count)
       and stock.sacked == count_in_sacks(mill.bin.sacked, mill.bin.labels, stock.delivery)
@@ -65,6 +68,7 @@ pub fn Survey.of(mill: Mill) -> Survey {
     poured: mill.bin.labels.size,
     in_bin: stocks.sum(stock => stock.in_bin),
     stagnant: stocks.sum(stock => stock.stagnant),
+    too_new: count_new(mill.bin),
     sacked: mill.bin.sacked.size,
     has_run_enough: mill.has_run_enough(),
     is_cramped: mill.is_cramped,
@@ -123,6 +127,17 @@ spec fn count_stagnant(bin: Bin, end: Int) -> Int {
   require 0 <= end <= cell_count
 
   range_list(0, end).count(cell => bin.is_stagnant(cell))
+}
+
+fn count_new(bin: Bin) -> Int {
+  var count = 0
+  for cell in 0..cell_count {
+    invariant count == range_list(0, cell).count(done => bin.has_new_grain(done))
+
+    count += Int(bin.has_new_grain(cell))
+  }
+
+  count
 }
 
 // Counts what each delivery has in the bin.
