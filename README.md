@@ -24,7 +24,8 @@ together.
 - **Open and shut the outlet,** change the speed, or start again with a new bin, full or empty.
 
 The miller is pleased when no more than 2% of the bin is stagnant, before any rounding. He gives
-no figure until three sacks have filled since the bin was last changed.
+no figure until three sacks have filled since the bin was last changed. Grain that came in during
+the last three sacks can't be stagnant yet, so he gives no good news while over half is that new.
 
 ## The rules, and what's proved
 **The bin.** Only site/src/bin.stet can place or move a grain, so these hold whatever the flow, the
@@ -54,7 +55,7 @@ A rolling grain, or one that a wall lifts, can make several such moves in a tick
   bin and the sacks would give. The stagnant share is the nearest whole percentage.
 - There's no stagnant share until three sacks have filled since the built design last changed.
 - The miller is pleased just when no more than 2% is stagnant, in a bin that has grain, has run for
-  that long, has its outlet open and isn't too full for its walls.
+  that long, has its outlet open and isn't too full for its walls, and whose grain isn't mostly new.
 - The lens gives a grain's own number, delivery and crop, and calls it stagnant just if it is.
 - The list of kernels to draw has each grain in the bin once, with its delivery's crop. While
   hatching is on, just the stagnant ones are marked for it.

@@ -12,10 +12,12 @@ pub fn Opinion.of(survey: Survey, settings: Settings) -> Opinion {
   spec can_judge =
     survey.has_run_enough and survey.in_bin != 0 and not survey.is_cramped and settings.is_open
   claim can_judge or result.mood == :watching
-  claim (result.mood == :pleased) == (can_judge and 100 * survey.stagnant <= 2 * survey.in_bin)
 
   // New grain can't be stagnant yet, so filling a bad bin mustn't be a way to please him.
-  claim if result.mood == :pleased { 2 * survey.too_new <= survey.in_bin }
+  claim (result.mood == :pleased)
+    == (can_judge
+      and 100 * survey.stagnant <= 2 * survey.in_bin
+      and 2 * survey.too_new <= survey.in_bin)
 
   if survey.in_bin == 0 {
     return watching("An empty bin. Hold above it to pour, or order a delivery.")
@@ -32,12 +34,15 @@ pub fn Opinion.of(survey: Survey, settings: Settings) -> Opinion {
   percent =
     survey.stagnant_percent() else return watching("Now, let's see which grain comes out first.")
 
+  is_mostly_new = 2 * survey.too_new > survey.in_bin
+
   // The percentage is rounded, so it would let nearly 2.5% pass.
-  if 100 * survey.stagnant <= 2 * survey.in_bin {
+  if 100 * survey.stagnant <= 2 * survey.in_bin and not is_mostly_new {
     return Opinion { mood: :pleased, words: "It's all on the move. No more stale corners!" }
   }
 
   if percent <= 20 {
+    if is_mostly_new { return watching("Most of this grain is too new to judge.") }
     return watching("Most of it's moving, but {percent}% still clings on.")
   }
 

@@ -61,3 +61,27 @@ test "he isn't pleased with the first bin just because it's been emptied and fil
   for _ in 0..1000 { mill.step(settings) }
   expect Opinion.of(Survey.of(mill), settings).mood == :puzzled
 }
+
+test "he holds back good news while over half of the grain is new, but not bad news" {
+  settings = Settings { design: Design(35, 0.5) }
+  expect Opinion.of(Survey { ..survey_with(0), too_new: 50 }, settings).mood == :pleased
+  for stagnant in [0, 20] {
+    expect Opinion.of(Survey { ..survey_with(stagnant), too_new: 51 }, settings)
+      == watching("Most of this grain is too new to judge.")
+  }
+
+  expect Opinion.of(Survey { ..survey_with(21), too_new: 51 }, settings).mood == :puzzled
+}
+
+test "he stays pleased with a steep, polished bin while the carts keep it topped up" {
+  set_time_limit(2m)
+  settings = Settings { design: Design(64, 0), wants_carts: true }
+  var mill = Mill.stocked(settings.design)
+  while not mill.has_run_enough() and mill.flow.tick < 1000 { mill.step(settings) }
+  for _ in 0..40 {
+    expect Opinion.of(Survey.of(mill), settings).mood == :pleased
+    for _ in 0..75 { mill.step(settings) }
+  }
+
+  expect mill.crops.size >= 8
+}
