@@ -1,19 +1,11 @@
-import test_tabs { BrowserTab, css, open_blank_tab, wait }
-import ./looking { brightness_at, open_mill, point_at, watch_for }
+import test_tabs { BrowserTab, css, wait }
+import ./looking { brightness_at, open_mill, open_undrawn, point_at, watch_for }
 
 with test_tabs
 
-// The mill runs just the same without a GPU, and a test of it is much quicker.
-fn open_ledger() -> BrowserTab {
-  tab = open_blank_tab()
-  tab.set_frame_rate(10)
-  tab.visit("/")
-  tab
-}
-
 test "the ledger follows two deliveries from the cart into the sacks" {
   set_time_limit(5m)
-  tab = open_ledger()
+  tab = open_undrawn()
   tab.click("Start again, empty")
   tab.click("Fast")
   wait(1s)
@@ -50,7 +42,7 @@ fn totals(tab: BrowserTab) -> List<Int> {
 // The claims end at the mill, so this covers the page that holds it and hands it the controls.
 test "with the outlet shut, no control but starting again takes grain from the bin or the sacks" {
   set_time_limit(5m)
-  tab = open_ledger()
+  tab = open_undrawn()
   tab.click("Carts keep coming")
   wait(1s)
   tab.click("Shut the outlet")
@@ -76,7 +68,7 @@ test "with the outlet shut, no control but starting again takes grain from the b
 
 test "about half of the first bin turns out to be stagnant" {
   set_time_limit(5m)
-  tab = open_ledger()
+  tab = open_undrawn()
   tab.click("Fast")
   wait(4s)
   percent =
@@ -92,7 +84,7 @@ test "about half of the first bin turns out to be stagnant" {
 
 test "the rows and the line below them account for all the grain in the bin" {
   set_time_limit(5m)
-  tab = open_ledger()
+  tab = open_undrawn()
   tab.click("Shut the outlet")
   for _ in 0..8 {
     point_at(tab, 0, -10)

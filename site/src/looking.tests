@@ -14,6 +14,14 @@ pub fn open_mill() -> BrowserTab {
   tab
 }
 
+// The mill runs just the same without a GPU, and a test of it is much quicker.
+pub fn open_undrawn() -> BrowserTab {
+  tab = open_blank_tab()
+  tab.set_frame_rate(10)
+  tab.visit("/")
+  tab
+}
+
 // Lets time pass without drawing, which is slow in a test, and then draws a frame.
 pub fn watch_for(tab: BrowserTab, time: Duration) {
   tab.set_gpu_drawing(false)

@@ -1,5 +1,8 @@
-import test_tabs { css }
-import ./looking { color_at, colors_along, crop_at, drag, open_mill, point_at, watch_for }
+import shading { Vec2, vec2 }
+import test_tabs { BrowserTab, css, wait }
+import ./looking {
+  color_at, colors_along, crop_at, drag, open_mill, open_undrawn, pixel_of, point_at, watch_for,
+}
 
 with test_tabs
 
@@ -60,4 +63,23 @@ test "the lens enlarges what's under it, and the grain there is named" {
   point_at(tab, 90, 100)
   watch_for(tab, 200ms)
   expect crop_at(tab, -26, 55) == :purple_rye and tab.has_text(css(".hint"), "Drag a wall")
+}
+
+fn touch(tab: BrowserTab, at: Vec2, finger: Int) {
+  pixel = pixel_of(tab, at.x, at.y)
+  tab.finger_down(css("canvas"), pixel.x, pixel.y, finger: finger)
+}
+
+fn slide(tab: BrowserTab, to: Vec2, finger: Int) {
+  pixel = pixel_of(tab, to.x, to.y)
+  tab.finger_move(css("canvas"), pixel.x, pixel.y, finger: finger)
+}
+
+test "a finger on the grain doesn't draw a wall when another is resting on one" {
+  set_time_limit(5m)
+  tab = open_undrawn()
+  touch(tab, vec2(0, 40), 1)
+  touch(tab, vec2(50, 100), 2)
+  slide(tab, vec2(3, 43), 1)
+  expect tab.texts(css(".slider span"))[0] == "35°"
 }
