@@ -83,3 +83,41 @@ test "a finger on the grain doesn't draw a wall when another is resting on one" 
   slide(tab, vec2(3, 43), 1)
   expect tab.texts(css(".slider span"))[0] == "35°"
 }
+
+// A place on the grain, on a wall, on the cone, above the bin and on the gate.
+const grips: [Vec2] = [vec2(0, 40), vec2(50, 60), vec2(0, 100), vec2(-20, -10), vec2(0, 138)]
+
+// Drags a finger in an empty bin, while another may come and go, and says what became of the mill.
+fn outcome_of_drag(grip: Vec2, other: Vec2?) -> List<Text> {
+  tab = open_undrawn()
+  tab.click("Start again, empty")
+  tab.type("Cone", "10")
+  touch(tab, grip, 1)
+  if other is some(at) {
+    touch(tab, at, 2)
+    slide(tab, at + vec2(-25, 10), 2)
+    tab.finger_up(finger: 2)
+  }
+
+  slide(tab, grip + vec2(-20, -15), 1)
+  wait(1s)
+  tab.finger_up()
+  var seen = tab.texts(css(".slider span, .primary, .figures dd"))
+
+  // The hints tell where the walls and the cone have ended up.
+  tab.click("Start again, empty")
+  for (x, y) in [(35, 46), (35, 69), (0, 100), (-20, 85)] {
+    point_at(tab, F32(x), F32(y))
+    seen.extend(tab.texts(css(".hint")))
+  }
+
+  tab.close()
+  seen
+}
+
+test "whatever one finger is doing, a second makes no difference to it" {
+  set_time_limit(12m)
+  grip = grips[each(0..grips.size)]
+  alone = outcome_of_drag(grip, none)
+  for other in grips { expect outcome_of_drag(grip, other) == alone }
+}
