@@ -23,6 +23,8 @@ together.
 - **Click a delivery in the ledger** to pick it out, in the bin and in every sack.
 - **Open and shut the outlet,** change the speed, or start again with a new bin, full or empty.
 
+The picture follows one finger at a time, and ignores any others until that one is lifted.
+
 The miller is pleased when no more than 2% of the bin is stagnant, before any rounding. He gives
 no figure until three sacks have filled since the bin was last changed. Grain that came in during
 the last three sacks can't be stagnant yet, so he gives no good news while over half is that new.

@@ -121,9 +121,9 @@ view Page() {
         on.mount={@screen = element}
         on.pointerdown={pointer.press(event)}
         on.pointermove={pointer.move(event)}
-        on.pointerup={pointer.release()}
-        on.pointercancel={pointer.leave()}
-        on.pointerleave={pointer.leave()}
+        on.pointerup={pointer.release(event)}
+        on.pointercancel={pointer.leave(event)}
+        on.pointerleave={pointer.leave(event)}
       ></canvas>
       <Remark/>
       <p class="hint">{@inspected else pointer.target.hint}</p>

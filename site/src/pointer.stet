@@ -9,13 +9,17 @@ import ./targets { Target, target_at }
 pub var at: Vec2? = none
 
 var is_finger = false
-var held: Target? = none
+
+// What has been taken hold of, and by which pointer. Any others are ignored until it lets go.
+data Grip { target: Target, pointer_id: Int }
+
+var holding: Grip? = none
 
 // From the pointer to the cone's base, as it was when the cone was picked up.
 var to_cone: Vec2 = Vec2.zero()
 
 pub live target: Target =
-  @held else (@at.map(place => target_at(controls.settings.design, place)) else :nothing)
+  @holding?.target else (@at.map(place => target_at(controls.settings.design, place)) else :nothing)
 
 pub live lens: Lens? = if @target == :grain {
   @at.map(place => Lens.over(place, @is_finger))
@@ -27,11 +31,16 @@ fn place_of(event: PointerEvent) -> Vec2 {
   Stage(F32(event.width), F32(event.height)).to_world(vec2(F32(event.x), F32(event.y)))
 }
 
+fn is_ignored(event: PointerEvent) -> Bool {
+  @holding is some(held) and held.pointer_id != event.id
+}
+
 pub fn press(event: PointerEvent) {
-  if event.button != 0 { return }
+  if event.button != 0 or is_ignored(event) { return }
   place = place_of(event)
   pressed = target_at(controls.settings.design, place)
-  (@at, @held, @is_finger) = (place, pressed, event.touch)
+  (@at, @is_finger) = (place, event.touch)
+  @holding = Grip { target: pressed, pointer_id: event.id }
   match pressed {
     :cone => @to_cone = controls.settings.design.cone.base - place
     :cart => controls.set_hand(place.x)
@@ -41,9 +50,10 @@ pub fn press(event: PointerEvent) {
 }
 
 pub fn move(event: PointerEvent) {
+  if is_ignored(event) { return }
   place = place_of(event)
-  if @held is some(dragged) {
-    match dragged {
+  if @holding is some(held) {
+    match held.target {
       :wall => controls.draw_wall(@at else place, place)
       :cone => controls.move_cone(place + @to_cone)
       :cart => controls.set_hand(place.x)
@@ -54,12 +64,14 @@ pub fn move(event: PointerEvent) {
   (@at, @is_finger) = (place, event.touch)
 }
 
-pub fn release() {
-  @held = none
+pub fn release(event: PointerEvent) {
+  if is_ignored(event) { return }
+  @holding = none
   controls.set_hand(none)
 }
 
-pub fn leave() {
-  release()
+pub fn leave(event: PointerEvent) {
+  if is_ignored(event) { return }
+  release(event)
   @at = none
 }
