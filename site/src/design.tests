@@ -43,3 +43,12 @@ test "a design gets to its goal by small steps" {
   for _ in 0..50 { design = design.toward(goal, 1) }
   expect design == goal
 }
+
+test "a cone that's asked to grow into a waist above it stops short, and doesn't collapse" {
+  var design = Design(35, 0.5)
+  design.draw_wall(vec2(8, 60), vec2(8, 50))
+  design.set_cone(vec2(0, 104.5), 23)
+  expect design.fitted_cone().radius == 23
+  design.set_cone(vec2(0, 104.5), 24)
+  expect 23 <= design.fitted_cone().radius < 24
+}
