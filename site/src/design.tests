@@ -52,3 +52,24 @@ test "a cone that's asked to grow into a waist above it stops short, and doesn't
   design.set_cone(vec2(0, 104.5), 24)
   expect 23 <= design.fitted_cone().radius < 24
 }
+
+type Across = Int where -60 <= it <= 60
+type Down = Int where -10 <= it <= 150
+
+test "asking for a wider cone never gives a narrower one, or more than was asked for" (
+  dents: List<(Across, Down)>,
+  x: Across,
+  y: Down,
+) {
+  var design = Design(35, 0.5), widest_yet: F32 = 0
+  for (across, down) in dents {
+    at = vec2(F32(across), F32(down))
+    design.draw_wall(at, at)
+  }
+
+  for radius in 0..=30 {
+    design.cone = Cone { base: vec2(F32(x), F32(y)), radius: F32(radius) }
+    expect widest_yet <= design.fitted_cone().radius <= F32(radius)
+    widest_yet = design.fitted_cone().radius
+  }
+}
