@@ -69,17 +69,22 @@ pub fn Design.slope_at(self, y: F32) -> F32 {
 
 // The cone, shrunk if need be so that it can't plug the bin.
 pub fn Design.fitted_cone(self) -> Cone {
-  var room = @half_width_at(@cone.base.y)
-  for knot in knot_below(@cone.base.y) + 1..=knot_below(@cone.apex().y) + 1 {
-    room = min(room, @half_widths[knot])
+  margin = @cone.base.x.abs() + cone_clearance
+  var largest = @half_width_at(@cone.base.y) - margin
+
+  // It has to fit within each stretch of wall above its base, or else stop short of it.
+  for knot in knot_below(@cone.base.y) + 1..knot_count {
+    stopping_short = (@cone.base.y - knot_y(knot - 1)) / cone_steepness
+    largest = min(largest, max(@half_widths[knot] - margin, stopping_short))
   }
 
   // Over a ledge or a flat hopper, the passage has to go on downhill under the cone.
   for knot in 0..=knot_below(@cone.base.y) {
-    room = min(room, @half_widths[knot] + (knot_y(knot) - @cone.base.y) * rolling_run)
+    room = @half_widths[knot] + (knot_y(knot) - @cone.base.y) * rolling_run
+    largest = min(largest, room - margin)
   }
 
-  Cone { ..@cone, radius: clamp(room - @cone.base.x.abs() - cone_clearance, 0, @cone.radius) }
+  Cone { ..@cone, radius: clamp(largest, 0, @cone.radius) }
 }
 
 // ## Changes
