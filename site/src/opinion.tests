@@ -1,3 +1,4 @@
+import shading { vec2 }
 import ./crops { Crop }
 import ./mill { Mill }
 import ./survey { Stock }
@@ -84,4 +85,12 @@ test "he stays pleased with a steep, polished bin while the carts keep it topped
   }
 
   expect mill.crops.size >= 8
+}
+
+test "he suggests a wider cone only if there's room for one" {
+  var design = Design(60, 0.5)
+  design.set_cone(vec2(0, 104.5), 10)
+  expect idea(design) == "A wider cone, or steeper walls?"
+  design.set_cone(vec2(0, 104.5), 20)
+  expect idea(design) == "There's no room for a wider cone. Should I move it?"
 }

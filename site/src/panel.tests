@@ -1,5 +1,5 @@
 import test_tabs { css }
-import ./looking { brightness_at, color_at, crop_at, open_mill, watch_for }
+import ./looking { brightness_at, color_at, crop_at, open_mill, open_undrawn, watch_for }
 
 with test_tabs
 
@@ -59,4 +59,12 @@ test "the hatching can be turned off, and nothing moves while the mill is paused
   watch_for(tab, 1s)
   expect brightness_at(tab, -40, 67) > hatched * 1.25 and brightness_at(tab, 0, 100) == funnel
   expect crop_at(tab, 42, 24) is none
+}
+
+test "the cone's slider gives the width that there's room for" {
+  set_time_limit(5m)
+  tab = open_undrawn()
+  tab.type("Cone", "30")
+  tab.type("Hopper", "70")
+  expect tab.texts(css(".slider span"))[2] == "18 grains wide"
 }
