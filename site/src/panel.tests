@@ -1,5 +1,8 @@
-import test_tabs { css }
-import ./looking { brightness_at, color_at, crop_at, open_mill, open_undrawn, watch_for }
+import shading { vec2 }
+import test_tabs { BrowserTab, css }
+import ./looking {
+  brightness_at, color_at, crop_at, drag, open_mill, open_undrawn, point_at, watch_for,
+}
 
 with test_tabs
 
@@ -67,4 +70,34 @@ test "the cone's slider gives the width that there's room for" {
   tab.type("Cone", "30")
   tab.type("Hopper", "70")
   expect tab.texts(css(".slider span"))[2] == "18 grains wide"
+}
+
+// The pointer tells where the cone is, by offering to drag it.
+fn is_over_cone(tab: BrowserTab, x: F32, y: F32) -> Bool {
+  point_at(tab, x, y)
+  tab.texts(css(".hint")) == ["Drag to move the cone."]
+}
+
+test "the cone is as wide as its slider says, whatever the walls round it" {
+  set_time_limit(5m)
+  tab = open_undrawn()
+  tab.click("Start again, empty")
+  for radius in [5, 14, 30] {
+    tab.type("Cone", "{radius}")
+    for slope in [5, 45, 60, 70] {
+      tab.type("Hopper", "{slope}")
+      reading = tab.texts(css(".slider span"))[2]
+      width = reading.strip_suffix(" grains wide")?.to_int() else panic("there's a cone")
+      expect is_over_cone(tab, F32(width) / 2 - 1, 104)
+      expect not is_over_cone(tab, F32(width) / 2 + 1, 104)
+    }
+  }
+
+  // One that's off to the side is squeezed out altogether.
+  tab.type("Hopper", "35")
+  tab.type("Cone", "10")
+  drag(tab, vec2(0, 100), vec2(25, 100))
+  expect is_over_cone(tab, 25, 104)
+  tab.type("Hopper", "55")
+  expect not is_over_cone(tab, 25, 104) and tab.texts(css(".slider span"))[2] == "no room"
 }
