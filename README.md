@@ -15,7 +15,8 @@ together.
   roughness. The walls move with the grain still inside, and wait if it's too full. While they
   wait, so does a new cone or roughness.
 - **Put in a cone** with its slider, and drag it about. It shrinks where it would plug the bin,
-  whether against the walls beside it or over a ledge or a flat hopper below it.
+  whether against the walls beside it or over a ledge or a flat hopper below it. The slider
+  reads the width that there's room for.
 - **Hold above the bin** to pour by hand, or click a colored kernel to order a cartload. Pouring by
   hand cuts short whatever load the cart had. Six orders can wait, and any more are dropped. Ten
   colors go round, so a delivery's label is its number.

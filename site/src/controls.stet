@@ -32,6 +32,7 @@ var orders: List<Order> = []
 pub live is_hand_drawn = @settings.design.half_widths != Design(F32(@slope), 0).half_widths
 pub live roughness_percent = (@settings.design.roughness * 100).round().to_int_clamped(0, 100)
 pub live cone_radius = @settings.design.cone.radius.round().to_int_clamped()
+pub live fitted_cone_width = (2 * @settings.design.fitted_cone().radius).round().to_int_clamped()
 
 pub fn set_speed(chosen: Speed) { @speed = chosen }
 

@@ -14,6 +14,11 @@ table wall_name(roughness_percent: Int) -> Str {
   else    => "split logs"
 }
 
+fn cone_reading(wanted_radius: Int, width: Int) -> Text {
+  if wanted_radius == 0 { return "none" }
+  if width == 0 { "no room" } else { "{width.with_noun("grain", "grains")} wide" }
+}
+
 pub view Panel(survey: Survey) {
   <aside>
     <hgroup>
@@ -79,9 +84,7 @@ view Building() {
     />
     <Slider
       label="Cone"
-      reading={
-        if controls.cone_radius == 0 { "none" } else { "{2 * controls.cone_radius} grains wide" }
-      }
+      reading={cone_reading(controls.cone_radius, controls.fitted_cone_width)}
       amount={controls.cone_radius}
       least={0}
       most={30}
