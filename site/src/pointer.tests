@@ -121,3 +121,11 @@ test "whatever one finger is doing, a second makes no difference to it" {
   alone = outcome_of_drag(grip, none)
   for other in grips { expect outcome_of_drag(grip, other) == alone }
 }
+
+test "a grain that lies against a wall can be read" {
+  set_time_limit(5m)
+  tab = open_undrawn()
+  point_at(tab, -47, 67)
+  wait(500ms)
+  expect tab.has_text(css(".hint"), "came in delivery No. 4, green spelt.")
+}
