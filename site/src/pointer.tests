@@ -1,8 +1,11 @@
 import shading { Vec2, vec2 }
 import test_tabs { BrowserTab, css, wait }
+import ./design { Design }
+import ./lattice { center_of, row_start }
 import ./looking {
   color_at, colors_along, crop_at, drag, open_mill, open_undrawn, pixel_of, point_at, watch_for,
 }
+import ./mill { Mill }
 
 with test_tabs
 
@@ -128,4 +131,26 @@ test "a grain that lies against a wall can be read" {
   point_at(tab, -47, 67)
   wait(500ms)
   expect tab.has_text(css(".hint"), "came in delivery No. 4, green spelt.")
+}
+
+// The mill is paused, so the new walls and the cone are only chalked over the grain.
+test "grain can be read all across the bin, whatever else could be pressed there" {
+  set_time_limit(5m)
+  tab = open_undrawn()
+  tab.click("Pause")
+  tab.click("Start again, full")
+  wait(500ms)
+  tab.type("Hopper", "60")
+  tab.type("Cone", "10")
+  bin = Mill.stocked(Design(35, 0.5)).bin
+  for row in 42..=182 by 20 {
+    cells = List.filled_by(103, k => row_start(row) + k).filter(cell => bin.has_grain(cell))
+    for quarter in 0..=4 {
+      cell = cells[quarter * (cells.size - 1) / 4]
+      :grain(serial) = bin.contents[cell] else panic("it has a grain")
+      point_at(tab, center_of(cell).x, center_of(cell).y)
+      wait(400ms)
+      expect tab.has_text(css(".hint"), "Grain {(serial + 1).with_commas()} came in")
+    }
+  }
 }
