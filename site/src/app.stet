@@ -83,12 +83,12 @@ fn draw(mill: Mill, pose: Pose, tick: F64, seconds: F32) {
     followed: controls.followed,
   }
 
-  Scene.of(mill, controls.settings.design, pose, look).show(canvas, seconds, pointer.lens)
+  Scene.of(mill, controls.settings.design, pose, look).show(canvas, seconds, pointer.lens_over(mill.bin))
 }
 
 fn take_stock(mill: Mill) {
   @latest = Survey.of(mill)
-  @inspected = if pointer.lens is some(lens) {
+  @inspected = if pointer.lens_over(mill.bin) is some(lens) {
     inspection.describe(mill, lens.subject)
   } else {
     none

@@ -1,6 +1,8 @@
 // Turns presses and drags on the picture into changes to the controls.
 import shading { Vec2, vec2 }
+import ./bin { Bin }
 import ./controls
+import ./lattice { cell_at }
 import ./lens { Lens }
 import ./stage { Stage }
 import ./targets { Target, target_at }
@@ -21,10 +23,15 @@ var to_cone: Vec2 = Vec2.zero()
 pub live target: Target =
   @holding?.target else (@at.map(place => target_at(controls.settings.design, place)) else :nothing)
 
-pub live lens: Lens? = if @target == :grain {
-  @at.map(place => Lens.over(place, @is_finger))
-} else {
-  none
+// Grain can be looked at wherever it can lie, even where a press would take hold of something else.
+pub fn lens_over(bin: Bin) -> Lens? {
+  place = try @at
+  is_in_bin = cell_at(place) is some(cell) and not bin.has_wall(cell)
+  if @target == :grain or (is_in_bin and @holding is none) {
+    Lens.over(place, @is_finger)
+  } else {
+    none
+  }
 }
 
 fn place_of(event: PointerEvent) -> Vec2 {

@@ -135,8 +135,11 @@ test "a grain that lies against a wall can be read" {
 
 // The mill is paused, so the new walls and the cone are only chalked over the grain.
 test "grain can be read all across the bin, whatever else could be pressed there" {
-  set_time_limit(5m)
-  tab = open_undrawn()
+  set_time_limit(12m)
+
+  // With no GPU at all, the notice that says so would cover some of the grain.
+  tab = open_mill()
+  tab.set_gpu_drawing(false)
   tab.click("Pause")
   tab.click("Start again, full")
   wait(500ms)
