@@ -83,7 +83,8 @@ fn draw(mill: Mill, pose: Pose, tick: F64, seconds: F32) {
     followed: controls.followed,
   }
 
-  Scene.of(mill, controls.settings.design, pose, look).show(canvas, seconds, pointer.lens_over(mill.bin))
+  Scene.of(mill, controls.settings.design, pose, look)
+    .show(canvas, seconds, pointer.lens_over(mill.bin))
 }
 
 fn take_stock(mill: Mill) {
