@@ -10,6 +10,26 @@ together.
     stet test    # takes some minutes, since the page's tests draw in software
     stet prove
 
+## Open questions for the owner
+The spec doesn't settle these. Each says what the page does today, and then what it could do.
+1. **Should a pour by hand throw away the cart's load?** One stray click above the bin can lose all
+   1,600 grains of an order, and use up two delivery numbers. The rest could wait its turn.
+2. **Should a drawn bin be kept?** Moving the hopper's slider replaces it, with no undo, and a reload
+   loses it along with the grain. It could be saved in the browser.
+3. **Does the picture need a keyboard?** Without a pointer, nobody can draw a wall, move the cone,
+   pour by hand, or read a grain or a sack. The panel could have controls for those.
+4. **Should grain be marked once the outlet has run dry?** Stillness is timed by the grain that
+   leaves. So one cartload on a 5° floor leaves over half of itself there, never marked, and the
+   miller goes on waiting. Time with the outlet open could count too.
+5. **Should a seventh order be refused aloud?** It's dropped without a word. The buttons could be
+   disabled while six wait.
+6. **Should a new roughness or cone wait for the walls?** In a bin that's too full they do, for as
+   long as the outlet is shut, though their sliders read as if they were built. They could go first.
+7. **Is half the right limit for new grain?** It stops a refill from pleasing the miller. But a bin
+   under about 30 grains wide holds so little that he's seldom pleased with it while carts come.
+8. **Should a delivery that has all left stay in the ledger?** It loses its row, so it can no longer
+   be picked out in the sacks. It could stay while one of its sacks is in view.
+
 ## What you can do
 - **Drag a wall** to draw a new bin, or use the sliders for the hopper's slope and the walls'
   roughness. The walls move with the grain still inside, and wait if it's too full. While they
@@ -19,7 +39,8 @@ together.
   reads the width that there's room for.
 - **Hold above the bin** to pour by hand, or click a colored kernel to order a cartload. Pouring by
   hand cuts short whatever load the cart had. Six orders can wait, and any more are dropped. Ten
-  colors go round, so a delivery's label is its number.
+  colors go round, so a delivery's label is its number. A cart that finds no room goes on to and fro
+  until it has poured the rest.
 - **Point at grain or a sack** to magnify it and read its label.
 - **Click a delivery in the ledger** to pick it out, in the bin and in every sack.
 - **Open and shut the outlet,** change the speed, or start again with a new bin, full or empty.
@@ -57,8 +78,8 @@ A rolling grain, or one that a wall lifts, can make several such moves in a tick
 - The ledger's totals, each delivery's three counts and a sack's blend are what a plain count of the
   bin and the sacks would give. The stagnant share is the nearest whole percentage.
 - There's no stagnant share until three sacks have filled since the built design last changed.
-- The miller is pleased just when no more than 2% is stagnant, in a bin that has grain, has run for
-  that long, has its outlet open and isn't too full for its walls, and whose grain isn't mostly new.
+- The miller is pleased just when no more than 2% is stagnant and no more than half is new, in a bin
+  that has grain, has run for that long, has its outlet open and has no walls waiting.
 - The lens gives a grain's own number, delivery and crop, and calls it stagnant just if it is.
 - The list of kernels to draw has each grain in the bin once, with its delivery's crop. While
   hatching is on, just the stagnant ones are marked for it.
@@ -67,15 +88,17 @@ Starting again makes a new bin, and the old one's grain and sacks go with it.
 
 ## Where the proofs stop, and what's only tested
 - **That anything happens.** A mill in which no grain moved would keep every rule above. Tests cover
-  the outlet running, the cart bringing whole loads, and walls reaching the design that's asked for.
+  the outlet running, the cart bringing whole loads of the crop that's ordered, past any ledge, and
+  walls reaching the design that's asked for. When walls have to wait is only tested too.
 - **How the grain flows:** funnels, level layers, rough walls, the cone and heaps. It's a toy model
   that was tuned by eye, and is no guide to building a real bin.
-- **Shapes.** Tests cover which cells a design makes into wall, and which cell or sack is under the
-  lens. That no walls or cone seal the bin is tested on generated shapes, and that grain runs past a
-  low, wide cone on four examples.
+- **Shapes.** Tests cover which cells a design makes into wall, where the lens shows, and which cell
+  or sack is under it. Generated shapes test that no walls or cone seal the bin, and that asking for
+  a wider cone never gives a narrower one. Four examples test that grain runs past a low, wide cone.
 - **The page.** The proofs begin with the settings that the mill is given, and end with the values
-  that it reports. Tests cover the controls, the page keeping one mill until it's started again, the
-  ledger as it's shown and which rows it lists, the miller's words and the lens's words for a sack.
+  that it reports. Tests cover the controls and their readings, two fingers at once, the page keeping
+  one mill until it's started again, the ledger as it's shown and which rows it lists, the miller's
+  words and the lens's words for a sack.
 - **The picture.** Tests check where each kernel is put, in the bin and in the sacks. Others open the
   page with a GPU, and look for the layers, gaps, dulled stagnant grain, walls, cone, chalk, cart,
   sacks, lens and miller. It has only been seen on Chromium's software GPU.
