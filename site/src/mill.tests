@@ -117,6 +117,23 @@ test "a pour by hand that cuts a cartload short has its own label, and so has th
   expect mill.bin.labels == List.filled(oats, 0) + List.filled(by_hand, 1) + List.filled(durum, 2)
 }
 
+test "a cartload that's interrupted twice still comes whole, under its own number" {
+  set_time_limit(60s)
+  var mill = Mill.empty(Design(35, 0.5))
+  shut = Settings { design: mill.design, is_open: false }
+  mill.order(:oats)
+  for _ in 0..2 {
+    run(edit mill, shut, 100)
+    expect 0 < grains_of(mill, 0) < 1600
+    run(edit mill, Settings { ..shut, hand: 0 }, 30)
+  }
+
+  run(edit mill, shut, 600)
+  expect grains_of(mill, 0) == 1600 and mill.cart.is_docked()
+  expect mill.crops == [:oats, :red_wheat, :maize]
+  expect grains_of(mill, 1) > 0 and grains_of(mill, 2) > 0
+}
+
 test "six orders can wait for the cart, and any more are dropped" {
   var mill = Mill.empty(Design(35, 0.5))
   for crop in Crop.all { mill.order(crop) }
