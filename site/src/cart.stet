@@ -36,6 +36,11 @@ pub fn Cart.is_docked(self) -> Bool { @x == dock_x and @load is none }
 
 pub fn Cart.is_held(self) -> Bool { @load?.is_by_hand == true }
 
+// How many of a delivery's grains are still to come.
+pub spec fn Cart.owes(self, delivery: Int) -> Int {
+  if @load is some(load) and load.delivery == delivery { load.grains } else { 0 }
+}
+
 pub fn Cart.take_load(edit self, load: Load) { @load = load }
 
 // `hand` is where the miller is holding the cart, if he is.

@@ -75,6 +75,22 @@ pub type Mill {
   }
   // No delivery is forgotten, or changes its crop.
   claim every method { @crops.starts_with(old @crops) }
+  // No grain of a cartload is ever thrown away.
+  claim every method { keeps_loads_whole(old self, self) }
+
+// What a delivery has poured and what's still to come make 1,600 when it sets off, and that total
+// never changes. The one exception is a pour by hand, for as long as it's held.
+spec fn keeps_loads_whole(before: Mill, after: Mill) -> Bool {
+  every delivery in 0..after.crops.size {
+    is_held = after.cart.is_held() and after.cart.load?.delivery == delivery
+    is_new = delivery >= before.crops.size
+    is_held or total_of(after, delivery) == (if is_new { 1600 } else { total_of(before, delivery) })
+  }
+}
+
+spec fn total_of(mill: Mill, delivery: Delivery) -> Int {
+  mill.bin.labels.count_of(delivery) + mill.cart.owes(delivery)
+}
 
 pub spec fn are_in_order(labels: [Delivery]) -> Bool {
   every later in 0..labels.size {
