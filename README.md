@@ -37,10 +37,11 @@ The spec doesn't settle these. Each says what the page does today, and then what
 - **Put in a cone** with its slider, and drag it about. It shrinks where it would plug the bin,
   whether against the walls beside it or over a ledge or a flat hopper below it. The slider
   reads the width that there's room for.
-- **Hold above the bin** to pour by hand, or click a colored kernel to order a cartload. Pouring by
-  hand cuts short whatever load the cart had. Six orders can wait, and any more are dropped. Ten
-  colors go round, so a delivery's label is its number. A cart that finds no room goes on to and fro
-  until it has poured the rest.
+- **Hold above the bin** to pour by hand, or click a colored kernel to order a cartload. The hand
+  comes first. When it lets go, the cart pours the rest of the load that it had, ahead of any order.
+  Six orders can wait besides, and any more are dropped.
+  Ten colors go round, so a delivery's label is its number. A cart that finds no room goes on to and
+  fro until it has poured the rest.
 - **Point at grain or a sack** to magnify it and read its label.
 - **Click a delivery in the ledger** to pick it out, in the bin and in every sack.
 - **Open and shut the outlet,** change the speed, or start again with a new bin, full or empty.
@@ -69,8 +70,10 @@ A rolling grain, or one that a wall lifts, can make several such moves in a tick
 - Once it's told that the outlet is shut, nothing leaves, even while the gate is still closing.
 - New grain comes in only by the top row, apart from the layers that a new bin starts with. The page
   has no other way to add grain or to let it out.
-- Each cartload and each pour by hand is a new delivery, even a pour that cuts a load short. A grain
-  gets the label of the load that it came from, and labels are given out in order.
+- Each cartload and each pour by hand is a new delivery, even a pour that interrupts a load. A grain
+  gets the label of the load that it came from, and deliveries are numbered as they set off.
+- No grain of a cartload is thrown away: what it has poured and what's still to come make 1,600,
+  under one number. When the hand lets go, the cart has that load again, and no order has set off.
 - The walls that hold the grain are those of the design that's built, and the flow goes by those
   walls and their roughness. A new roughness is built at once, unless the walls are waiting.
 
@@ -84,7 +87,8 @@ A rolling grain, or one that a wall lifts, can make several such moves in a tick
 - The list of kernels to draw has each grain in the bin once, with its delivery's crop. While
   hatching is on, just the stagnant ones are marked for it.
 
-Starting again makes a new bin, and the old one's grain and sacks go with it.
+Starting again makes a new bin, and the old one's grain and sacks go with it. So do any orders that
+wait, and the rest of the cart's load.
 
 ## Where the proofs stop, and what's only tested
 - **That anything happens.** A mill in which no grain moved would keep every rule above. Tests cover

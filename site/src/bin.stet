@@ -19,6 +19,7 @@ pub type Content = gap | wall | grain(Serial)
 
 // - `labels` has the delivery of each grain that was ever poured, by its serial number.
 // - `sacked` has the grains that have left, in order. Each `sack_size` of them make one sack.
+// - `poured` says how many grains each delivery has brought.
 // - `still_since` says how many grains had left when each cell last changed.
 // - `arrived_at` says how many had left when the grain in each cell was poured.
 // - `history` is only for the proofs. It has a picture of the bin from each time that a grain left.
@@ -27,6 +28,7 @@ pub type Bin {
   pub readonly labels: List<Delivery> = [],
   pub readonly sacked: List<Serial> = [],
   pub readonly is_open: Bool = false,
+  poured: Map<Delivery, Int> = Map(),
   still_since: List<Size>,
   arrived_at: List<Size>,
   history: ProofOnly<List<List<Content>>> = proof_only([]),
@@ -49,6 +51,7 @@ pub type Bin {
     count_in_cells(@contents, @labels, delivery) + count_in_sacks(@sacked, @labels, delivery)
       == @labels.count_of(delivery)
   }
+  claim every delivery: Delivery { (@poured.get(delivery) else 0) == @labels.count_of(delivery) }
   claim every cell in 0..cell_count {
     if is_border(cell) { @contents[cell] == :wall }
   }
@@ -169,6 +172,8 @@ pub fn Bin.has_wall(self, cell: Cell) -> Bool { @contents[cell] is :wall }
 
 pub fn Bin.grain_count(self) -> Int { @labels.size - @sacked.size }
 
+pub fn Bin.poured_by(self, delivery: Delivery) -> Int { @poured.get(delivery) else 0 }
+
 // The sacks are numbered from 0, and this is the one that's being filled.
 pub fn Bin.open_sack(self) -> Size { @sacked.size / sack_size }
 
@@ -225,6 +230,7 @@ pub fn Bin.pour(edit self, cell: Cell, delivery: Delivery) -> Bool {
   @still_since[cell] = @sacked.size
   @arrived_at[cell] = @sacked.size
   @labels.push(delivery)
+  @poured.get_or_insert(delivery, 0) += 1
   true
 }
 

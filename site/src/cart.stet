@@ -28,7 +28,13 @@ pub data Load {
   skipped: Size = 0,
 }
 
-pub type Cart { pub readonly x: F32 = dock_x, pub readonly load: Load? = none }
+// `set_aside` is the rest of a cartload, which waits for as long as the hand holds the cart.
+pub type Cart {
+  pub readonly x: F32 = dock_x,
+  pub readonly load: Load? = none,
+  pub readonly set_aside: Load? = none,
+}
+  claim if @set_aside is some(rest) { @load?.is_by_hand == true and not rest.is_by_hand }
 
 pub fn Cart.new() -> Cart { Cart {} }
 
@@ -36,12 +42,21 @@ pub fn Cart.is_docked(self) -> Bool { @x == dock_x and @load is none }
 
 pub fn Cart.is_held(self) -> Bool { @load?.is_by_hand == true }
 
-// How many of a delivery's grains are still to come.
+// How many of a delivery's grains are still to come. A pour by hand promises none.
 pub spec fn Cart.owes(self, delivery: Int) -> Int {
-  if @load is some(load) and load.delivery == delivery { load.grains } else { 0 }
+  (if @load is some(load) and load.delivery == delivery and not load.is_by_hand {
+    load.grains
+  } else {
+    0
+  }) + (if @set_aside is some(rest) and rest.delivery == delivery { rest.grains } else { 0 })
 }
 
-pub fn Cart.take_load(edit self, load: Load) { @load = load }
+// Only the hand can take a cart that has a load already.
+pub fn Cart.take_load(edit self, load: Load) {
+  proved require @load is none or (load.is_by_hand and not @is_held())
+
+  @set_aside = replace(edit @load, load)
+}
 
 // `hand` is where the miller is holding the cart, if he is.
 pub fn Cart.step(edit self, edit bin: Bin, design: Design, hand: F32?, tick: Int) {
@@ -53,10 +68,20 @@ pub fn Cart.step(edit self, edit bin: Bin, design: Design, hand: F32?, tick: Int
     @load?.delivery == bin.labels[serial]
   }
 
-  claim @load is none or @load?.delivery == old @load?.delivery
+  claim @load?.delivery == old @load?.delivery or @load?.delivery == old @set_aside?.delivery
   claim if old @is_held() and hand is not none and old @load?.grains != 0 { @is_held() }
 
-  if @load?.grains == 0 or (@is_held() and hand is none) { @load = none }
+  // A cartload loses just the grains that it pours.
+  claim every delivery: Delivery {
+    (@is_held() and @load?.delivery == delivery)
+      or bin.labels.count_of(delivery) + @owes(delivery)
+        == old (bin.labels.count_of(delivery) + @owes(delivery))
+  }
+
+  // When the hand lets go, it goes straight back to the load that it had.
+  claim if old @is_held() and hand is none { @load?.delivery == old @set_aside?.delivery }
+
+  if @load?.grains == 0 or (@is_held() and hand is none) { @load = @set_aside.take() }
   load = @load else {
     @x = approach(@x, dock_x, running_speed)
     return
@@ -77,7 +102,17 @@ fn Cart.pour(edit self, edit bin: Bin, tick: Int) {
   if edit @load is some(load) {
     load.idle_ticks += 1
     if load.idle_ticks > longest_wait { load.skipped += 2 * stream_reach + 1 }
+    spec (labels, grains) = (bin.labels, load.grains)
     for offset in -stream_reach..=stream_reach {
+      invariant every delivery: Delivery {
+        poured = bin.labels.count_of(delivery) - labels.count_of(delivery)
+        if delivery != load.delivery {
+          poured == 0
+        } else {
+          load.is_by_hand or poured == grains - load.grains
+        }
+      }
+
       cell = cell_at(vec2(@x + F32(offset), row_height)) else continue
       if load.grains == 0 or random(tick * 5 + offset) > stream_density { continue }
       if not bin.pour(cell, load.delivery) { continue }

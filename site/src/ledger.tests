@@ -33,6 +33,30 @@ test "the ledger follows two deliveries from the cart into the sacks" {
   expect tab.texts(css(".figures dd")) == ["3,200", "0", "3,200", "–"]
 }
 
+fn pour_by_hand(tab: BrowserTab) {
+  point_at(tab, 0, -10)
+  tab.pointer_down()
+  wait(600ms)
+  tab.pointer_up()
+  wait(200ms)
+}
+
+test "an order arrives whole, though it's twice interrupted by hand" {
+  set_time_limit(5m)
+  tab = open_undrawn()
+  tab.click("Start again, empty")
+  tab.click("Deliver oats")
+  for _ in 0..2 {
+    wait(1s)
+    pour_by_hand(tab)
+  }
+
+  wait(7s)
+  rows = tab.texts(css("tbody td")).chunks(4).list()
+  expect rows.map(row => row[0]) == ["No. 1, oats", "No. 2, red wheat", "No. 3, maize"]
+  expect rows[0][1..] == ["1600", "0", "0"]
+}
+
 // The ledger's counts of the grain that's been poured, that's in the bin and that's in sacks.
 fn totals(tab: BrowserTab) -> List<Int> {
   tab.texts(css(".figures dd"))[..3]
@@ -86,14 +110,7 @@ test "the rows and the line below them account for all the grain in the bin" {
   set_time_limit(5m)
   tab = open_undrawn()
   tab.click("Shut the outlet")
-  for _ in 0..8 {
-    point_at(tab, 0, -10)
-    tab.pointer_down()
-    wait(600ms)
-    tab.pointer_up()
-    wait(200ms)
-  }
-
+  for _ in 0..8 { pour_by_hand(tab) }
   wait(500ms)
   cells = tab.texts(css("tbody td"))
   expect cells.size == 12 * 4

@@ -53,10 +53,11 @@ pub type Mill {
   sacked_when_built: Size = 0,
   sack_filled_at: Int = -1000,
 }
-  // Every grain has a crop, and the labels are in order, since the cart only carries the newest.
+  // Every grain and every load has a crop, and a pour by hand is newer than what it interrupts.
   claim every label in @bin.labels { label < @crops.size }
-  claim are_in_order(@bin.labels)
-  claim if @cart.load is some(load) { load.delivery == @crops.size - 1 }
+  claim if @cart.load is some(load) { load.delivery < @crops.size }
+  claim if @cart.is_held() { @cart.load?.delivery == @crops.size - 1 }
+  claim if @cart.set_aside is some(rest) { rest.delivery < @crops.size - 1 }
   // The walls that hold the grain are those of the design, which is what's drawn.
   claim fitter.has_walls(@bin, fitter.blueprint(@design))
   // Whatever is built reaches the grain, even if only the roughness has changed.
@@ -92,12 +93,6 @@ spec fn total_of(mill: Mill, delivery: Delivery) -> Int {
   mill.bin.labels.count_of(delivery) + mill.cart.owes(delivery)
 }
 
-pub spec fn are_in_order(labels: [Delivery]) -> Bool {
-  every later in 0..labels.size {
-    every earlier in 0..later { labels[earlier] <= labels[later] }
-  }
-}
-
 pub fn Mill.empty(design: Design) -> Mill {
   var bin = Bin()
   _ = fitter.fit(edit bin, fitter.blueprint(design))
@@ -115,10 +110,7 @@ pub fn Mill.stocked(design: Design) -> Mill {
 
   cells.sort_by(cell => (rippled_height(cell) * 100).to_int_clamped())
   for k, cell in cells {
-    invariant are_in_order(mill.bin.labels)
-    invariant mill.bin.labels.all(
-      label => label < first_deliveries and label * cells.size <= k * first_deliveries
-    )
+    invariant mill.bin.labels.all(label => label < first_deliveries)
 
     _ = mill.bin.pour(cell, k * first_deliveries / cells.size)
   }
@@ -144,11 +136,16 @@ pub fn Mill.step(edit self, settings: Settings) {
   // If no change is asked for, the count toward `has_run_enough` goes on.
   claim if old @design == settings.design { @sacked_when_built == old @sacked_when_built }
 
-  // Each load is a new delivery, and so is each pour by hand, even if it cuts a load short.
+  // Each load is a new delivery, and so is each pour by hand, even if it interrupts a load.
   claim Cart.take_load.calls.size <= 1
   claim before Cart.take_load(_, load) { load.delivery == old @crops.size }
   claim if settings.hand is not none and not old @cart.is_held() {
     @cart.is_held() and @cart.load?.delivery == old @crops.size
+  }
+
+  // The rest of that load goes on when the hand lets go, ahead of any order.
+  claim if settings.hand is none and old @cart.set_aside is some(rest) {
+    @cart.load?.delivery == rest.delivery and @waiting == old @waiting
   }
 
   // The grain that's poured has the label of the load that it came from.
@@ -169,11 +166,14 @@ pub fn Mill.order(edit self, crop: Crop) {
 }
 
 fn Mill.start_delivery(edit self, crop: Crop, is_by_hand: Bool = false) {
+  proved require @cart.load is none or (is_by_hand and not @cart.is_held())
+
   @cart.take_load(Load { delivery: @crops.size, is_by_hand })
   @crops.push(crop)
 }
 
-// The miller's own hand comes first, then what he has ordered, and then the regular carts.
+// The miller's own hand comes first, then any load that it interrupted, then what he has ordered,
+// and then the regular carts.
 fn Mill.load_cart(edit self, settings: Settings) {
   if settings.hand is not none and not @cart.is_held() {
     @start_delivery(@scarcest_crop(), is_by_hand: true)

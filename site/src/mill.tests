@@ -100,7 +100,7 @@ test "each pour by hand is a new delivery of another crop, and falls under the h
   expect delivery_at(mill.bin, -30, 127) == 0 and delivery_at(mill.bin, 30, 127) == 1
 }
 
-test "a pour by hand that cuts a cartload short has its own label, and so has the next order" {
+test "a pour by hand has its own label, and the rest of the load comes before the next order" {
   var mill = Mill.empty(Design(35, 0.5))
   shut = Settings { design: mill.design, is_open: false }
   mill.order(:oats)
@@ -111,10 +111,14 @@ test "a pour by hand that cuts a cartload short has its own label, and so has th
   run(edit mill, Settings { ..shut, hand: 0 }, 60)
   by_hand = mill.bin.labels.size - oats
   expect by_hand > 0 and mill.crops == [:oats, :red_wheat]
-  run(edit mill, shut, 150)
-  durum = mill.bin.labels.size - oats - by_hand
+  run(edit mill, shut, 600)
+  durum = mill.bin.labels.size - 1600 - by_hand
   expect durum > 0 and mill.crops == [:oats, :red_wheat, :durum]
-  expect mill.bin.labels == List.filled(oats, 0) + List.filled(by_hand, 1) + List.filled(durum, 2)
+  expect mill.bin.labels
+    == List.filled(oats, 0)
+      + List.filled(by_hand, 1)
+      + List.filled(1600 - oats, 0)
+      + List.filled(durum, 2)
 }
 
 test "a cartload that's interrupted twice still comes whole, under its own number" {
@@ -132,6 +136,24 @@ test "a cartload that's interrupted twice still comes whole, under its own numbe
   expect grains_of(mill, 0) == 1600 and mill.cart.is_docked()
   expect mill.crops == [:oats, :red_wheat, :maize]
   expect grains_of(mill, 1) > 0 and grains_of(mill, 2) > 0
+}
+
+test "ordered and regular loads all come whole, wherever and however briefly the hand cuts in" {
+  set_time_limit(2m)
+  var rng = random.new(each(0..4)), mill = Mill.empty(Design(64, 0)), by_hand = List<Int>()
+  settings = Settings { design: mill.design, wants_carts: true }
+  mill.order(:oats)
+  for _ in 0..24 {
+    run(edit mill, settings, if rng.below(4) == 0 { 1 } else { rng.between(2, 200) })
+    by_hand.push(mill.crops.size)
+    run(edit mill, Settings { ..settings, hand: F32(rng.between(-56, 100)) }, rng.between(1, 12))
+  }
+
+  run(edit mill, Settings { design: mill.design }, 700)
+  expect mill.cart.is_docked() and mill.crops[0] == :oats and mill.crops.size >= 24 + 2
+  for delivery in 0..mill.crops.size {
+    expect (grains_of(mill, delivery) == 1600) == not by_hand.has(delivery)
+  }
 }
 
 test "six orders can wait for the cart, and any more are dropped" {

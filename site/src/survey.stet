@@ -3,7 +3,7 @@ import fields
 import ./bin { Bin, Delivery, count_in_cells, count_in_sacks }
 import ./crops { Crop }
 import ./lattice { cell_count }
-import ./mill { Mill, are_in_order }
+import ./mill { Mill }
 
 const listed_at_each_end = 6
 
@@ -176,15 +176,7 @@ fn with_sacked(stock: Stock, mill: Mill) -> Stock {
   claim result == Stock { ..stock, sacked: result.sacked }
   claim result.sacked == count_in_sacks(mill.bin.sacked, mill.bin.labels, stock.delivery)
 
-  Stock { ..stock, sacked: poured(mill.bin.labels, stock.delivery) - stock.in_bin }
-}
-
-fn poured(labels: [Delivery], delivery: Delivery) -> Int {
-  proved require are_in_order(labels)
-  claim result == labels.count_of(delivery)
-
-  labels.partition_point(label => label <= delivery)
-    - labels.partition_point(label => label < delivery)
+  Stock { ..stock, sacked: mill.bin.poured_by(stock.delivery) - stock.in_bin }
 }
 
 // Every grain in the sack is counted under its own delivery, and the oldest comes first.

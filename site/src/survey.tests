@@ -38,13 +38,13 @@ test "the survey agrees with a plain count of the bin and the sacks" {
   expect Survey.of(mill).stagnant_percent() is none
 }
 
-test "the survey is right when loads are cut short, pour nothing or have all left" {
+test "the survey is right when loads are interrupted, pour nothing or have all left" {
   set_time_limit(2m)
   var mill = Mill.empty(Design(64, 0))
   for crop in [Crop.oats, :maize, :durum] { mill.order(crop) }
 
   // The first pour by hand ends before the cart gets to the bin.
-  for (hand_ticks, free_ticks) in [(2, 110), (40, 200), (30, 250)] {
+  for (hand_ticks, free_ticks) in [(2, 110), (40, 500), (30, 450)] {
     for _ in 0..hand_ticks { mill.step(Settings { design: mill.design, hand: 0 }) }
     for _ in 0..free_ticks { mill.step(Settings { design: mill.design }) }
   }
