@@ -94,3 +94,66 @@ test "he suggests a wider cone only if there's room for one" {
   design.set_cone(vec2(0, 104.5), 20)
   expect idea(design) == "There's no room for a wider cone. Should I move it?"
 }
+
+fn words_on(mill: Mill, settings: Settings) -> Text { Opinion.of(Survey.of(mill), settings).words }
+
+// Takes a step, and says whether any grain came, moved or left. It goes by looking at the cells.
+fn step_and_look(edit mill: Mill, settings: Settings) -> Bool {
+  before = copy mill.bin.contents
+  mill.step(settings)
+  for cell, content in mill.bin.contents {
+    if content != before[cell] and (content is :grain(_) or before[cell] is :grain(_)) {
+      return true
+    }
+  }
+
+  false
+}
+
+// Runs until nothing has moved for 179 ticks, and expects no word of a dry outlet on the way.
+fn run_until_nearly_dry(edit mill: Mill, settings: Settings) {
+  var still_ticks = 0
+  while still_ticks < 179 {
+    still_ticks = if step_and_look(edit mill, settings) { 0 } else { still_ticks + 1 }
+    expect not words_on(mill, settings).contains("dry")
+  }
+}
+
+test "he says that a flat floor has run dry after 180 ticks, until it's shut or more grain comes" {
+  set_time_limit(2m)
+  open = Settings { design: Design(5, 0.5) }
+  shut = Settings { ..open, is_open: false }
+  var mill = Mill.empty(open.design)
+  mill.order(:oats)
+  for _ in 0..1000 { mill.step(shut) }
+  run_until_nearly_dry(edit mill, open)
+  mill.step(open)
+  survey = Survey.of(mill)
+  dry =
+    "The outlet's run dry, with 884 grains left behind. Would steeper walls shift it, or a cone?"
+  expect survey.in_bin == 884 and survey.stagnant == 0 and survey.stagnant_percent() is none
+  expect Opinion.of(survey, open) == Opinion { mood: :puzzled, words: dry }
+
+  mill.step(shut)
+  expect words_on(mill, shut) == "Nothing will move until I open the outlet."
+  run_until_nearly_dry(edit mill, open)
+  mill.step(open)
+  mill.order(:maize)
+  while mill.bin.labels.size == 1600 {
+    expect words_on(mill, open) == dry
+    mill.step(open)
+  }
+
+  expect words_on(mill, open) == "Now, let's see which grain comes out first."
+}
+
+test "a crust on split logs is stagnant, and he calls it dry only when the last sack has stopped" {
+  set_time_limit(3m)
+  settings = Settings { design: Design(35, 1) }
+  var mill = Mill.stocked(settings.design)
+  run_until_nearly_dry(edit mill, settings)
+  mill.step(settings)
+  expect Survey.of(mill).in_bin == 128 and Survey.of(mill).stagnant == 128
+  expect words_on(mill, settings)
+    == "The outlet's run dry, with 128 grains left behind. Are my walls too rough?"
+}
