@@ -1,3 +1,4 @@
+import random
 import shading { vec2 }
 import ./crops { Crop }
 import ./mill { Mill }
@@ -156,4 +157,38 @@ test "a crust on split logs is stagnant, and he calls it dry only when the last 
   expect Survey.of(mill).in_bin == 128 and Survey.of(mill).stagnant == 128
   expect words_on(mill, settings)
     == "The outlet's run dry, with 128 grains left behind. Are my walls too rough?"
+}
+
+fn meddle(edit settings: Settings, edit rng: random.Rng) {
+  near_floor = vec2(F32(rng.between(0, 48)), F32(rng.between(110, 130)))
+  (settings.is_open, settings.hand) = (true, none)
+  match rng.below(7) {
+    0 => settings.is_open = false
+    1 => settings.hand = near_floor.x
+    2 => settings.design.roughness = F32(rng.between(0, 10)) / 10
+    3 => settings.design.draw_wall(near_floor, near_floor)
+    4 => settings.design.set_cone(near_floor, F32(rng.between(0, 20)))
+    else => {}
+  }
+}
+
+// Some changes disturb the grain and others miss it, and some last for just one tick.
+test "whatever is done to the mill, he says that the outlet has run dry just when it has" {
+  set_time_limit(3m)
+  var rng = random.new(each(0..4)), settings = Settings { design: Design(5, 0.5) }
+  var mill = Mill.empty(settings.design), still_ticks = 0, dry_ticks = 0
+  mill.order(:oats)
+  for _ in 0..24 {
+    for _ in 0..(if rng.below(3) == 0 { 1 } else { rng.between(100, 400) }) {
+      has_stirred = step_and_look(edit mill, settings)
+      still_ticks = if has_stirred or not settings.is_open { 0 } else { still_ticks + 1 }
+      is_dry = still_ticks >= 180 and mill.bin.grain_count() > 0 and not mill.is_cramped
+      expect words_on(mill, settings).contains("run dry") == is_dry
+      dry_ticks += Int(is_dry)
+    }
+
+    meddle(edit settings, edit rng)
+  }
+
+  expect dry_ticks > 0
 }
