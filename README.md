@@ -52,6 +52,11 @@ The miller is pleased when no more than 2% of the bin is stagnant, before any ro
 no figure until three sacks have filled since the bin was last changed. Grain that came in during
 the last three sacks can't be stagnant yet, so he gives no good news while over half is that new.
 
+The outlet has run dry when the bin has grain, no walls wait, and for the last 180 ticks (two seconds
+at Steady) the outlet has been set open and no grain has come in, moved or left. The miller then says
+so, in place of any other verdict. That marks no grain as stagnant, since a dry outlet isn't running.
+No ticks pass in a pause, so shutting the outlet and opening it within one doesn't restart the count.
+
 ## The rules, and what's proved
 **The bin.** Only site/src/bin.stet can place or move a grain, so these hold whatever the flow, the
 cart or a moving wall asks it to do:
@@ -82,7 +87,9 @@ A rolling grain, or one that a wall lifts, can make several such moves in a tick
   bin and the sacks would give. The stagnant share is the nearest whole percentage.
 - There's no stagnant share until three sacks have filled since the built design last changed.
 - The miller is pleased just when no more than 2% is stagnant and no more than half is new, in a bin
-  that has grain, has run for that long, has its outlet open and has no walls waiting.
+  that has grain, has run for that long, has its outlet open and not dry, and has no walls waiting.
+- He says that the outlet has run dry just when it has, and is then puzzled. The ticks are timed by
+  the bin's count of stirs, which goes up just when a grain comes in, moves or leaves.
 - The lens gives a grain's own number, delivery and crop, and calls it stagnant just if it is.
 - The list of kernels to draw has each grain in the bin once, with its delivery's crop. While
   hatching is on, just the stagnant ones are marked for it.

@@ -19,6 +19,7 @@ pub type Content = gap | wall | grain(Serial)
 
 // - `labels` has the delivery of each grain that was ever poured, by its serial number.
 // - `sacked` has the grains that have left, in order. Each `sack_size` of them make one sack.
+// - `stirs` counts each time that a grain came in, moved or left.
 // - `poured` says how many grains each delivery has brought.
 // - `still_since` says how many grains had left when each cell last changed.
 // - `arrived_at` says how many had left when the grain in each cell was poured.
@@ -28,6 +29,7 @@ pub type Bin {
   pub readonly labels: List<Delivery> = [],
   pub readonly sacked: List<Serial> = [],
   pub readonly is_open: Bool = false,
+  pub readonly stirs: Size = 0,
   poured: Map<Delivery, Int> = Map(),
   still_since: List<Size>,
   arrived_at: List<Size>,
@@ -69,6 +71,7 @@ pub type Bin {
   claim every method { times_stillness_truly(old self, self) }
   claim every method { lets_still_grain_age(old self, self) }
   claim every method { keeps_arrivals(old self, self) }
+  claim every method { @stirs == old @stirs + (if lie_alike(old self, self) { 0 } else { 1 }) }
 
 // How many of one delivery's grains are in these cells, or among these sacked grains.
 pub spec fn count_in_cells(contents: [Content], labels: [Delivery], delivery: Int) -> Int {
@@ -94,6 +97,15 @@ pub spec fn have_same_grain(before: Bin, after: Bin) -> Bool {
 
 pub spec fn have_same_walls(before: Bin, after: Bin) -> Bool {
   every cell in 0..cell_count { after.has_wall(cell) == before.has_wall(cell) }
+}
+
+// The same grains are in the same cells, whatever became of the walls.
+spec fn lie_alike(before: Bin, after: Bin) -> Bool {
+  every cell in 0..cell_count {
+    if before.has_grain(cell) or after.has_grain(cell) {
+      after.contents[cell] == before.contents[cell]
+    }
+  }
 }
 
 // Each grain that's newly in a sack was lying over the open outlet.
@@ -231,6 +243,7 @@ pub fn Bin.pour(edit self, cell: Cell, delivery: Delivery) -> Bool {
   @arrived_at[cell] = @sacked.size
   @labels.push(delivery)
   @poured.get_or_insert(delivery, 0) += 1
+  @stirs += 1
   true
 }
 
@@ -258,6 +271,7 @@ pub fn Bin.slide(edit self, from: Cell, side: Side) -> Bool {
   @arrived_at.swap(from, to)
   @still_since[from] = @sacked.size
   @still_since[to] = @sacked.size
+  @stirs += 1
   true
 }
 
@@ -276,6 +290,7 @@ pub fn Bin.release(edit self, cell: Cell) -> Bool {
   @sacked.push(serial)
   @contents[cell] = :gap
   @still_since[cell] = @sacked.size
+  @stirs += 1
   true
 }
 

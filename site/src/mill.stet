@@ -23,6 +23,9 @@ const tightest_fit: F32 = 0.88
 // A cart is sent for when its load would leave the bin no fuller than this.
 const usual_fill: F32 = 0.82
 
+// An open outlet has run dry once no grain has stirred for this many ticks.
+const drying_ticks = 180
+
 // No more orders than this can wait for the cart.
 const most_waiting = 6
 
@@ -40,6 +43,7 @@ pub data Settings {
 // - `gate` says how far the outlet's slide is drawn back, from 0 to 1.
 // - `room` is how many grains would fill the bin.
 // - `sacked_when_built` is how many grains had left when `design` last changed.
+// - `still_ticks` is how long the outlet has been set open with no grain stirring.
 pub type Mill {
   pub readonly bin: Bin,
   pub readonly flow: Flow,
@@ -52,6 +56,7 @@ pub type Mill {
   room: Size,
   sacked_when_built: Size = 0,
   sack_filled_at: Int = -1000,
+  still_ticks: Size = 0,
 }
   // Every grain and every load has a crop, and a pour by hand is newer than what it interrupts.
   claim every label in @bin.labels { label < @crops.size }
@@ -76,6 +81,10 @@ pub type Mill {
   }
   // No delivery is forgotten, or changes its crop.
   claim every method { @crops.starts_with(old @crops) }
+  // Grain only stirs in a step, which is what times its stillness.
+  claim every pub method except [step] {
+    @bin.stirs == old @bin.stirs and @still_ticks == old @still_ticks
+  }
   // No grain of a cartload is ever thrown away.
   claim every method { keeps_loads_whole(old self, self) }
 
@@ -153,11 +162,16 @@ pub fn Mill.step(edit self, settings: Settings) {
     @cart.load?.delivery == @bin.labels[serial]
   }
 
+  // The outlet counts as open while the sacks are changed, though its gate shuts for that.
+  claim @still_ticks == (if settings.is_open and @bin.stirs == old @bin.stirs { old @still_ticks + 1 } else { 0 })
+
+  stirs = @bin.stirs
   @rebuild_toward(settings.design)
   @flow.step(edit @bin)
   @fill_sack(settings.is_open)
   @load_cart(settings)
   @cart.step(edit @bin, @design, settings.hand, @flow.tick)
+  @still_ticks = if settings.is_open and @bin.stirs == stirs { @still_ticks + 1 } else { 0 }
 }
 
 // Puts a cartload of this crop in line, if there's a place for it.
@@ -204,6 +218,12 @@ pub fn Mill.has_run_enough(self) -> Bool {
   claim if result { @bin.open_sack() >= @sacked_when_built / 400 + 3 }
 
   @bin.sacked.size - @sacked_when_built >= patience
+}
+
+pub fn Mill.has_run_dry(self) -> Bool {
+  claim result == (@bin.grain_count() > 0 and not @is_cramped and @still_ticks >= 180)
+
+  @bin.grain_count() > 0 and not @is_cramped and @still_ticks >= drying_ticks
 }
 
 // `now` is the flow's tick, with a fraction for the time since.

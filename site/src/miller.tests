@@ -1,5 +1,5 @@
-import test_tabs { css }
-import ./looking { color_at, open_mill, watch_for }
+import test_tabs { css, wait }
+import ./looking { color_at, open_mill, open_undrawn, watch_for }
 
 with test_tabs
 
@@ -30,4 +30,31 @@ test "the lever and the gate go forward when the outlet is shut" {
   watch_for(tab, 500ms)
   expect color_at(tab, 69.5, 138).r < 80 and color_at(tab, -3, 137.8).r > 120
   expect tab.texts(css(".remark")) == ["Nothing will move until I open the outlet."]
+}
+
+test "the miller says that the outlet is dry two seconds after it's opened, with the ledger's count" {
+  set_time_limit(5m)
+  tab = open_undrawn()
+  tab.type("Hopper", "5")
+  for control in ["Start again, empty", "Deliver oats", "Fast"] { tab.click(control) }
+  wait(4s)
+  tab.click("Open the outlet")
+  wait(6s)
+  tab.click("Steady")
+  [_, in_bin, _, stagnant] = tab.texts(css(".figures dd")) else panic("there are four figures")
+  expect stagnant == "–"
+
+  // Each time falls differently among the ledger's updates.
+  for shut_for in [300ms, 400ms, 500ms] {
+    tab.click("Shut the outlet")
+    expect tab.texts(css(".remark")) == ["Nothing will move until I open the outlet."]
+    wait(shut_for)
+    tab.click("Open the outlet")
+    wait(1900ms)
+    expect tab.texts(css(".remark")) == ["Now, let's see which grain comes out first."]
+    wait(100ms)
+    expect tab.texts(css(".remark")) == [
+      "The outlet's run dry, with {in_bin} grains left behind. Would steeper walls shift it, or a cone?",
+    ]
+  }
 }

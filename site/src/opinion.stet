@@ -8,10 +8,15 @@ pub type Mood = watching | puzzled | pleased
 pub data Opinion { mood: Mood, words: Text }
 
 pub fn Opinion.of(survey: Survey, settings: Settings) -> Opinion {
-  // He passes no verdict on a bin that he hasn't seen running.
-  spec can_judge =
-    survey.has_run_enough and survey.in_bin != 0 and not survey.is_cramped and settings.is_open
-  claim can_judge or result.mood == :watching
+  // He says that the outlet has run dry just when it has, whatever else he might have said.
+  spec is_on_trial = survey.in_bin != 0 and not survey.is_cramped and settings.is_open
+  spec is_dry = is_on_trial and survey.has_run_dry
+  claim result.words.starts_with("The outlet's run dry") == is_dry
+  claim if is_dry { result.mood == :puzzled }
+
+  // He passes no other verdict on a bin that he hasn't seen running.
+  spec can_judge = is_on_trial and survey.has_run_enough and not is_dry
+  claim is_dry or can_judge or result.mood == :watching
 
   // New grain can't be stagnant yet, so filling a bad bin mustn't be a way to please him.
   claim (result.mood == :pleased)
@@ -29,6 +34,14 @@ pub fn Opinion.of(survey: Survey, settings: Settings) -> Opinion {
 
   if not settings.is_open {
     return watching("Nothing will move until I open the outlet.")
+  }
+
+  if survey.has_run_dry {
+    grains = survey.in_bin.with_noun("grain", "grains")
+    return Opinion {
+      mood: :puzzled,
+      words: "The outlet's run dry, with {grains} left behind. {idea(settings.design)}",
+    }
   }
 
   percent =

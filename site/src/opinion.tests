@@ -96,6 +96,15 @@ test "he suggests a wider cone only if there's room for one" {
   expect idea(design) == "There's no room for a wider cone. Should I move it?"
 }
 
+test "a dry outlet replaces any other verdict, however few or many grains are left" {
+  settings = Settings { design: Design(35, 1) }
+  for (in_bin, grains) in [(1, "1 grain"), (1234, "1,234 grains")] {
+    survey = Survey { ..survey_with(each(0, 10, 50)), in_bin, has_run_dry: true }
+    words = "The outlet's run dry, with {grains} left behind. Are my walls too rough?"
+    expect Opinion.of(survey, settings) == Opinion { mood: :puzzled, words }
+  }
+}
+
 fn words_on(mill: Mill, settings: Settings) -> Text { Opinion.of(Survey.of(mill), settings).words }
 
 // Takes a step, and says whether any grain came, moved or left. It goes by looking at the cells.

@@ -28,12 +28,13 @@ pub data Survey {
   sacked: Int = 0,
   last_blend: Blend? = none,
   has_run_enough: Bool = false,
+  has_run_dry: Bool = false,
   is_cramped: Bool = false,
 }
 
 pub fn Survey.of(mill: Mill) -> Survey {
   claim result.has_run_enough == mill.has_run_enough() and result.is_cramped == mill.is_cramped
-  claim result.crops == mill.crops
+  claim result.has_run_dry == mill.has_run_dry() and result.crops == mill.crops
 
   // Each figure is what a count of the bin and the sacks would give.
   claim result.poured == mill.bin.labels.size and result.sacked == mill.bin.sacked.size
@@ -71,6 +72,7 @@ pub fn Survey.of(mill: Mill) -> Survey {
     too_new: count_new(mill.bin),
     sacked: mill.bin.sacked.size,
     has_run_enough: mill.has_run_enough(),
+    has_run_dry: mill.has_run_dry(),
     is_cramped: mill.is_cramped,
     last_blend: if mill.bin.open_sack() > 0 {
       blend_of(mill, mill.bin.open_sack() - 1)
