@@ -1,5 +1,5 @@
 import test_tabs { BrowserTab, css, wait }
-import ./looking { brightness_at, open_mill, open_undrawn, point_at, watch_for }
+import ./looking { brightness_at, crop_at, open_mill, open_undrawn, point_at, watch_for }
 
 with test_tabs
 
@@ -130,4 +130,46 @@ test "picking out a delivery dims the others, until it's put back" {
   tab.click("No. 2, maize")
   watch_for(tab, 0s)
   expect brightness_at(tab, -40, 67) == spelt
+}
+
+fn picked_out(tab: BrowserTab) -> List<Text> { tab.texts(css(`.follow[aria-pressed="true"]`)) }
+
+test "deliveries that have all left keep their rows, and can be picked out in the sacks" {
+  set_time_limit(12m)
+  tab = open_mill()
+  for control in ["Carts keep coming", "No. 1, red wheat", "Fast"] { tab.click(control) }
+  watch_for(tab, 32s)
+  expect tab.texts(css(".remark")) == ["An empty bin. Hold above it to pour, or order a delivery."]
+  rows = tab.texts(css("tbody td")).chunks(4).list()
+  expect rows.size == 6 and rows.all(row => row[1..] == ["0", "0", "1959"])
+  expect picked_out(tab) == ["No. 1, red wheat"] and tab.count(css(".unlisted")) == 0
+
+  // The first sack is on the top shelf, and has only red wheat at its bottom.
+  bright = brightness_at(tab, -135, -5)
+  expect crop_at(tab, -135, -5) == :red_wheat
+  tab.click("No. 6, oats")
+  watch_for(tab, 1s)
+  expect picked_out(tab) == ["No. 6, oats"] and brightness_at(tab, -135, -5) < bright / 2
+}
+
+fn wait_for_sack(tab: BrowserTab, number: Int) {
+  expect test_tabs.becomes_true(
+    30s,
+    () => tab.texts(css(".oldest")).any(line => line.contains("sack {number}:")),
+  )
+}
+
+test "a delivery's row goes, and is no longer picked out, once its sacks have gone from view" {
+  set_time_limit(12m)
+  tab = open_undrawn()
+  tab.type("Hopper", "64")
+  tab.type("Roughness", "0")
+  for control in ["Start again, full", "Fast"] { tab.click(control) }
+  wait(500ms)
+  tab.click("No. 1, red wheat")
+  wait_for_sack(tab, 20)
+  expect tab.texts(css("tbody td"))[..4] == ["No. 1, red wheat", "0", "0", "1405"]
+  expect picked_out(tab) == ["No. 1, red wheat"]
+  wait_for_sack(tab, 40)
+  expect not tab.is_visible("No. 1, red wheat") and picked_out(tab).is_empty()
 }
