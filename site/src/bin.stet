@@ -71,7 +71,9 @@ pub type Bin {
   claim every method { times_stillness_truly(old self, self) }
   claim every method { lets_still_grain_age(old self, self) }
   claim every method { keeps_arrivals(old self, self) }
-  claim every method { @stirs == old @stirs + (if lie_alike(old self, self) { 0 } else { 1 }) }
+  claim every method {
+    @stirs == old @stirs + (if lie_alike(old self, self) { 0 } else { 1 })
+  }
 
 // How many of one delivery's grains are in these cells, or among these sacked grains.
 pub spec fn count_in_cells(contents: [Content], labels: [Delivery], delivery: Int) -> Int {

@@ -1,7 +1,7 @@
 // The whole working mill, with nothing in it about how it's drawn or controlled.
 import shading { noise, vec2 }
 import ./belt { Belt, changing_ticks }
-import ./bin { Bin, Delivery, Serial, keeps_records, patience }
+import ./bin { Bin, Delivery, Serial, keeps_records, patience, sack_size }
 import ./cart { Cart, Load, cartload }
 import ./crops { Crop }
 import ./design { Design, approach, outlet_y }
@@ -163,7 +163,8 @@ pub fn Mill.step(edit self, settings: Settings) {
   }
 
   // The outlet counts as open while the sacks are changed, though its gate shuts for that.
-  claim @still_ticks == (if settings.is_open and @bin.stirs == old @bin.stirs { old @still_ticks + 1 } else { 0 })
+  claim @still_ticks
+    == (if settings.is_open and @bin.stirs == old @bin.stirs { old @still_ticks + 1 } else { 0 })
 
   stirs = @bin.stirs
   @rebuild_toward(settings.design)
@@ -229,6 +230,11 @@ pub fn Mill.has_run_dry(self) -> Bool {
 // `now` is the flow's tick, with a fraction for the time since.
 pub fn Mill.belt(self, now: F64) -> Belt {
   Belt { open_sack: @bin.open_sack(), ticks_since_filled: F32(now - F64(@sack_filled_at)) }
+}
+
+// The grains in the sacks that can be seen, with the one that's being filled.
+pub fn Mill.sacked_in_view(self) -> [Serial] {
+  @bin.sacked[@belt(F64(@flow.tick)).first_in_view() * sack_size..]
 }
 
 // The gate shuts by itself while the sacks are changed.

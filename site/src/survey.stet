@@ -47,10 +47,11 @@ pub fn Survey.of(mill: Mill) -> Survey {
       and stock.sacked == count_in_sacks(mill.bin.sacked, mill.bin.labels, stock.delivery)
   }
 
-  // Each delivery that has grain in the bin has one stock, and the oldest comes first.
+  // Each delivery with grain in the bin or in a sack in view has one stock, with the oldest first.
   claim every delivery in 0..mill.crops.size {
     result.stocks.any(stock => stock.delivery == delivery)
-      == (count_in_cells(mill.bin.contents, mill.bin.labels, delivery) > 0)
+      == (count_in_cells(mill.bin.contents, mill.bin.labels, delivery) > 0
+        or count_in_sacks(mill.sacked_in_view(), mill.bin.labels, delivery) > 0)
   }
 
   claim every k in 1..result.stocks.size {
