@@ -43,7 +43,9 @@ The spec doesn't settle these. Each says what the page does today, and then what
   Ten colors go round, so a delivery's label is its number. A cart that finds no room goes on to and
   fro until it has poured the rest.
 - **Point at grain or a sack** to magnify it and read its label.
-- **Click a delivery in the ledger** to pick it out, in the bin and in every sack.
+- **Click a delivery in the ledger** to pick it out, in the bin and in every sack. One that has all
+  left keeps its row until the last sack with any of it has been hoisted through the ceiling. Such
+  rows are extra, and never push out a delivery that has grain in the bin.
 - **Open and shut the outlet,** change the speed, or start again with a new bin, full or empty.
 
 The picture follows one finger at a time, and ignores any others until that one is lifted.
@@ -85,6 +87,7 @@ A rolling grain, or one that a wall lifts, can make several such moves in a tick
 **What it reports,** in survey, inspection, opinion and kernels:
 - The ledger's totals, each delivery's three counts and a sack's blend are what a plain count of the
   bin and the sacks would give. The stagnant share is the nearest whole percentage.
+- The deliveries that it counts are just those with grain in the bin or in a sack in view, in order.
 - There's no stagnant share until three sacks have filled since the built design last changed.
 - The miller is pleased just when no more than 2% is stagnant and no more than half is new, in a bin
   that has grain, has run for that long, has its outlet open and not dry, and has no walls waiting.
@@ -103,9 +106,10 @@ wait, and the rest of the cart's load.
   walls reaching the design that's asked for. When walls have to wait is only tested too.
 - **How the grain flows:** funnels, level layers, rough walls, the cone and heaps. It's a toy model
   that was tuned by eye, and is no guide to building a real bin.
-- **Shapes.** Tests cover which cells a design makes into wall, where the lens shows, and which cell
-  or sack is under it. Generated shapes test that no walls or cone seal the bin, and that asking for
-  a wider cone never gives a narrower one. Four examples test that grain runs past a low, wide cone.
+- **Shapes.** Tests cover which cells a design makes into wall, which sacks are in view, where the
+  lens shows, and which cell or sack is under it. Generated shapes test that no walls or cone seal
+  the bin, and that asking for a wider cone never gives a narrower one. Four examples test that grain
+  runs past a low, wide cone.
 - **The page.** The proofs begin with the settings that the mill is given, and end with the values
   that it reports. Tests cover the controls and their readings, two fingers at once, the page keeping
   one mill until it's started again, the ledger as it's shown and which rows it lists, the miller's

@@ -96,7 +96,7 @@ fn take_stock(mill: Mill) {
     none
   }
 
-  // A delivery that has all left loses its row, and with it the button that would put it back.
+  // A delivery that's out of sight loses its row, and with it the button that would put it back.
   if not @latest.stocks.any(stock => controls.followed == stock.delivery) {
     controls.stop_following()
   }

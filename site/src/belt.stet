@@ -33,9 +33,10 @@ pub fn Belt.hoist_lag(self) -> F32 {
   smoothstep(hoisting_ticks, changing_ticks, @ticks_since_filled)
 }
 
-// Earlier sacks have gone up through the ceiling.
+// Earlier sacks have gone up through the ceiling, as the top shelf has once the hoist stops.
 pub fn Belt.first_in_view(self) -> Size {
-  max(rows_hoisted(@open_sack) - shelf_count, 0) * sacks_in_a_row
+  shelves_in_view = if @hoist_lag() > 0 { shelf_count } else { shelf_count - 1 }
+  max(rows_hoisted(@open_sack) - shelves_in_view, 0) * sacks_in_a_row
 }
 
 // The middle of a sack's bottom.

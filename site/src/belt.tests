@@ -1,3 +1,5 @@
+import ./stage { ceiling_y }
+
 test "full sacks go left along the belt, and then up in rows of four" {
   belt = Belt { open_sack: 7, ticks_since_filled: 200 }
   expect [7, 6, 4].map(sack => belt.place_of(sack))
@@ -19,6 +21,18 @@ test "no two sacks overlap" (open_sack: u8, ticks: u8) {
     for earlier in belt.first_in_view()..later {
       apart = (belt.place_of(later) - belt.place_of(earlier)).abs()
       expect apart.x > 22 or apart.y > 28
+    }
+  }
+}
+
+test "a sack is in view while it's under the ceiling, and not once it has stopped above it" {
+  for open_sack in 0..50 {
+    for ticks in 0..=120 {
+      belt = Belt { open_sack, ticks_since_filled: F32(ticks) }
+      for sack in 0..=open_sack {
+        (is_in_view, is_under) = (sack >= belt.first_in_view(), belt.place_of(sack).y > ceiling_y)
+        expect is_in_view == is_under or (is_in_view and belt.hoist_lag() > 0)
+      }
     }
   }
 }

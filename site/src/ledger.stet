@@ -53,7 +53,7 @@ view Stocks(survey: Survey) {
 
   <data_table.Table
     table={@table}
-    label="Deliveries in the bin"
+    label="Deliveries in the bin and the sacks"
     empty="The bin is empty."
     cards={false}
   >

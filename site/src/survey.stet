@@ -16,8 +16,8 @@ pub data Share { key delivery: Delivery, grains: Int }
 // What one sack holds, with its oldest delivery first.
 pub data Blend { sack: Size, shares: List<Share> }
 
-// `stocks` has the deliveries that still have grain in the bin, with the oldest first. `too_new`
-// counts the grains that haven't been there for long enough to be stagnant.
+// `stocks` has the deliveries with grain in the bin or in a sack in view, with the oldest first.
+// `too_new` counts the grains that haven't been there for long enough to be stagnant.
 pub data Survey {
   crops: List<Crop> = [],
   stocks: List<Stock> = [],
@@ -64,7 +64,7 @@ pub fn Survey.of(mill: Mill) -> Survey {
     blend.sack == mill.bin.open_sack() - 1 and counts_sack(blend, mill.bin)
   }
 
-  stocks = count_bin(mill)
+  (stocks, is_in_view) = (count_bin(mill), find_in_sacks(mill))
   Survey {
     crops: mill.crops,
     poured: mill.bin.labels.size,
@@ -80,7 +80,9 @@ pub fn Survey.of(mill: Mill) -> Survey {
     } else {
       none
     },
-    stocks: stocks.filter(stock => stock.in_bin > 0).map(stock => with_sacked(stock, mill)),
+    stocks: stocks
+      .filter(stock => stock.in_bin > 0 or is_in_view[stock.delivery])
+      .map(stock => with_sacked(stock, mill)),
   }
 }
 
@@ -97,13 +99,15 @@ pub fn Survey.stagnant_percent(self) -> Int? {
   (200 * @stagnant + @in_bin) / (2 * @in_bin)
 }
 
-// Traces of a delivery can linger for hours, so the ledger lists just the oldest and the newest,
-// along with the one that's being followed.
+// Traces of a delivery can linger in the bin for hours, so the ledger lists just the oldest and the
+// newest there, along with the one that's being followed. Those that have all left are extra.
 pub fn Survey.listed(self, followed: Delivery?) -> List<Stock> {
-  var listed = List<Stock>()
-  for place, stock in @stocks {
-    is_near_an_end = place < listed_at_each_end or place >= @stocks.size - listed_at_each_end
-    if is_near_an_end or followed == stock.delivery { listed.push(stock) }
+  in_bin = @stocks.count(stock => stock.in_bin > 0)
+  var listed = List<Stock>(), place = 0
+  for stock in @stocks {
+    is_near_an_end = place < listed_at_each_end or place >= in_bin - listed_at_each_end
+    if stock.in_bin == 0 or is_near_an_end or followed == stock.delivery { listed.push(stock) }
+    place += Int(stock.in_bin > 0)
   }
 
   listed
@@ -171,6 +175,22 @@ fn count_bin(mill: Mill) -> List<Stock> {
   }
 
   stocks
+}
+
+// Says for each delivery whether a sack in view holds any of it.
+fn find_in_sacks(mill: Mill) -> List<Bool> {
+  grains = mill.sacked_in_view()
+  var is_found = List.filled(mill.crops.size, false)
+  for place, serial in grains {
+    invariant is_found.size == mill.crops.size
+    invariant every delivery, has_any in is_found {
+      has_any == (count_in_sacks(grains[..place], mill.bin.labels, delivery) > 0)
+    }
+
+    is_found[mill.bin.labels[serial]] = true
+  }
+
+  is_found
 }
 
 // Whatever a delivery poured that isn't in the bin is in the sacks.

@@ -60,7 +60,7 @@ test "the survey is right when loads are interrupted, pour nothing or have all l
 
   expect counted[0] == Stock { delivery: 0 } and counted[2].in_bin == 0 and counted[2].sacked > 0
   expect counted.count(stock => stock.in_bin > 0 and stock.sacked > 0) == 3
-  expect Survey.of(mill).stocks == counted.filter(stock => stock.in_bin > 0)
+  expect Survey.of(mill).stocks == counted[1..]
 }
 
 // Runs until 1,200 more grains have left, and expects a figure just from then on.
@@ -99,4 +99,17 @@ test "a long ledger lists six deliveries at each end, and the one that's followe
   expect survey.listed(9).map(stock => stock.delivery)
     == [0, 1, 2, 3, 4, 5, 9, 14, 15, 16, 17, 18, 19]
   expect Survey { stocks: survey.stocks[..12] }.listed(none).size == 12
+}
+
+test "rows that have all left are listed in order, and make no difference to the others" (
+  emptied: List<u8>,
+  followed: u8,
+) {
+  stocks = List.filled_by(each(0, 12, 16, 30), delivery => {
+    Stock { delivery, in_bin: Int(not emptied.any(number => number % 30 == delivery)) }
+  })
+
+  without = Survey { stocks: stocks.filter(stock => stock.in_bin > 0) }.listed(followed % 32)
+  expect Survey { stocks }.listed(followed % 32)
+    == stocks.filter(stock => stock.in_bin == 0 or without.has(stock))
 }
