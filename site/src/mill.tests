@@ -50,6 +50,25 @@ test "walls that would crush the grain wait until enough of it has left" {
   expect not mill.is_cramped and mill.design == Design(68, 0)
 }
 
+test "steel is built and the cone is taken out, while the walls wait behind a shut outlet" {
+  set_time_limit(60s)
+  var design = Design(35, 0.5)
+  design.set_cone(vec2(0, 104.5), 20)
+  var mill = Mill.stocked(design)
+  design.set_slope(70)
+  run(edit mill, Settings { design, is_open: false }, 80)
+  expect mill.is_cramped and mill.design.fitted_cone().radius == 20
+
+  design.roughness = 0
+  mill.step(Settings { design, is_open: false })
+  expect mill.design.roughness == 0
+
+  design.set_cone(vec2(0, 104.5), 0)
+  run(edit mill, Settings { design, is_open: false }, 80)
+  expect mill.design.cone.radius == 0 and mill.design.half_widths != design.half_widths
+  expect mill.is_cramped and mill.bin.grain_count() == 10_839
+}
+
 test "no grain leaves while the belt is moving, so none misses its sack" {
   var mill = Mill.stocked(Design(35, 0.5)), moving_ticks = 0
   for _ in 0..600 {
