@@ -137,9 +137,8 @@ pub fn Mill.step(edit self, settings: Settings) {
   // An outlet that the person has shut lets nothing out, even while its gate is still closing.
   claim if not settings.is_open { @bin.sacked == old @bin.sacked }
 
-  // The roughness that's asked for is built at once, unless the walls are having to wait.
-  claim @is_cramped
-    or @design == settings.design
+  // The roughness that's asked for is built at once, whatever else has to wait.
+  claim @design.roughness == settings.design.roughness
     or identical(@design.roughness, settings.design.roughness)
 
   // If no change is asked for, the count toward `has_run_enough` goes on.

@@ -244,6 +244,41 @@ test "jagged walls and a moving cone find room for the grain, even in a bin that
   }
 }
 
+fn is_too_full_for(mill: Mill, design: Design) -> Bool {
+  100 * mill.bin.grain_count() > 88 * fitter.blueprint(design).count(is_wall => not is_wall)
+}
+
+fn place_cone(edit design: Design, edit rng: random.Rng) {
+  radius = [design.cone.radius, 0, F32(rng.between(1, 30)), 30][rng.below(4)]
+  design.set_cone(vec2(F32(rng.between(-40, 40)), F32(rng.between(20, 125))), radius)
+}
+
+// The first cone is against a wall, so walls that close in squeeze it.
+test "however full the bin, the roughness is built at once, and the cone waits only to grow" {
+  set_time_limit(3m)
+  var rng = random.new(each(0..6)), design = Design(35, 0.5)
+  design.set_cone(vec2(40, 100), 15)
+  var mill = Mill.stocked(design)
+  for cell in lattice.row_start(rng.between(4, 40))..cell_count { _ = mill.bin.pour(cell, 5) }
+  design.set_slope(each(35.0, 70.0))
+  run(edit mill, Settings { design, is_open: false }, 40)
+  for _ in 0..5 {
+    radius = mill.design.fitted_cone().radius
+    place_cone(edit design, edit rng)
+    design.roughness = F32(rng.between(0, 100)) / 100
+    mill.step(Settings { design, is_open: false })
+    expect mill.design.roughness == design.roughness
+
+    run(edit mill, Settings { design, is_open: false }, 200)
+    var finished = copy mill.design
+    finished.set_cone(design.cone.base, design.cone.radius)
+    (built, wanted) = (mill.design.fitted_cone(), finished.fitted_cone())
+    expect built.base == wanted.base and mill.is_cramped == (mill.design != design)
+    expect built == wanted or (built.radius < wanted.radius and is_too_full_for(mill, finished))
+    expect built.radius < radius + 0.1 or not is_too_full_for(mill, mill.design)
+  }
+}
+
 test "walls can close in under a cone that's just above a ledge" {
   var design = Design(35, 0.5)
   design.set_cone(vec2(0, 81), 15)
