@@ -32,11 +32,13 @@ The spec doesn't settle these. Each says what the page does today, and then what
 
 ## What you can do
 - **Drag a wall** to draw a new bin, or use the sliders for the hopper's slope and the walls'
-  roughness. The walls move with the grain still inside, and wait if it's too full. While they
-  wait, so does a new cone or roughness.
+  roughness. The walls move with the grain still inside, and wait if it's too full. A new
+  roughness is always built at once.
 - **Put in a cone** with its slider, and drag it about. It shrinks where it would plug the bin,
   whether against the walls beside it or over a ledge or a flat hopper below it. The slider
-  reads the width that there's room for.
+  reads the width that there's room for in the walls that you asked for. While those wait, the cone
+  shrinks, grows and moves within the walls that stand. It waits to grow if that would leave the bin
+  over 88% full, and to move only if the grain wouldn't fit at all.
 - **Hold above the bin** to pour by hand, or click a colored kernel to order a cartload. The hand
   comes first. When it lets go, the cart pours the rest of the load that it had, ahead of any order.
   Six orders can wait besides, and any more are dropped.
@@ -82,7 +84,7 @@ A rolling grain, or one that a wall lifts, can make several such moves in a tick
 - No grain of a cartload is thrown away: what it has poured and what's still to come make 1,600,
   under one number. When the hand lets go, the cart has that load again, and no order has set off.
 - The walls that hold the grain are those of the design that's built, and the flow goes by those
-  walls and their roughness. A new roughness is built at once, unless the walls are waiting.
+  walls and their roughness. A new roughness is built at the next tick, whatever else waits.
 
 **What it reports,** in survey, inspection, opinion and kernels:
 - The ledger's totals, each delivery's three counts and a sack's blend are what a plain count of the
@@ -103,7 +105,7 @@ wait, and the rest of the cart's load.
 ## Where the proofs stop, and what's only tested
 - **That anything happens.** A mill in which no grain moved would keep every rule above. Tests cover
   the outlet running, the cart bringing whole loads of the crop that's ordered, past any ledge, and
-  walls reaching the design that's asked for. When walls have to wait is only tested too.
+  walls reaching the design that's asked for. When walls or a cone have to wait is only tested too.
 - **How the grain flows:** funnels, level layers, rough walls, the cone and heaps. It's a toy model
   that was tuned by eye, and is no guide to building a real bin.
 - **Shapes.** Tests cover which cells a design makes into wall, which sacks are in view, where the

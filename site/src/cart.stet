@@ -68,8 +68,11 @@ pub fn Cart.step(edit self, edit bin: Bin, design: Design, hand: F32?, tick: Int
     @load?.delivery == bin.labels[serial]
   }
 
-  claim @load?.delivery == old @load?.delivery or @load?.delivery == old @set_aside?.delivery
-  claim if old @is_held() and hand is not none and old @load?.grains != 0 { @is_held() }
+  spec is_over = old @load?.grains == 0 or (old @is_held() and hand is none)
+  claim @is_held() == (old @is_held() and not is_over)
+
+  // When the hand lets go, it goes straight back to the load that it had.
+  claim @load?.delivery == (if is_over { old @set_aside?.delivery } else { old @load?.delivery })
 
   // A cartload loses just the grains that it pours.
   claim every delivery: Delivery {
@@ -77,9 +80,6 @@ pub fn Cart.step(edit self, edit bin: Bin, design: Design, hand: F32?, tick: Int
       or bin.labels.count_of(delivery) + @owes(delivery)
         == old (bin.labels.count_of(delivery) + @owes(delivery))
   }
-
-  // When the hand lets go, it goes straight back to the load that it had.
-  claim if old @is_held() and hand is none { @load?.delivery == old @set_aside?.delivery }
 
   if @load?.grains == 0 or (@is_held() and hand is none) { @load = @set_aside.take() }
   load = @load else {

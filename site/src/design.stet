@@ -87,6 +87,11 @@ pub fn Design.fitted_cone(self) -> Cone {
   Cone { ..@cone, radius: clamp(largest, 0, @cone.radius) }
 }
 
+// The fitted width of a cone that's dragged along a wall wavers by rounding, which doesn't count.
+pub fn Design.has_wider_cone_than(self, other: Design) -> Bool {
+  @fitted_cone().radius > other.fitted_cone().radius + 0.001
+}
+
 // ## Changes
 
 pub fn Design.set_slope(edit self, slope: F32) { @half_widths = hopper(slope) }
@@ -126,6 +131,14 @@ pub fn Design.toward(self, goal: Design, step: F32) -> Design {
       radius: approach(@cone.radius, goal.cone.radius, step / 2),
     },
   }
+}
+
+pub fn Design.with_walls_of(self, other: Design) -> Design {
+  Design { ..self, half_widths: other.half_widths }
+}
+
+pub fn Design.with_cone_no_wider_than(self, other: Design) -> Design {
+  Design { ..self, cone: Cone { ..@cone, radius: min(@cone.radius, other.fitted_cone().radius) } }
 }
 
 pub fn approach(from: F32, goal: F32, step: F32) -> F32 { clamp(goal, from - step, from + step) }

@@ -1,7 +1,7 @@
 // The whole working mill, with nothing in it about how it's drawn or controlled.
 import shading { noise, vec2 }
 import ./belt { Belt, changing_ticks }
-import ./bin { Bin, Delivery, Serial, keeps_records, patience, sack_size }
+import ./bin { Bin, Delivery, Serial, have_same_grain, keeps_records, patience, sack_size }
 import ./cart { Cart, Load, cartload }
 import ./crops { Crop }
 import ./design { Design, approach, outlet_y }
@@ -38,7 +38,7 @@ pub data Settings {
 }
 
 // - `design` is the one that's built, which follows the one in the settings.
-// - `is_cramped` means that it can't follow until some grain has left.
+// - `is_cramped` means that the walls or the cone can't follow until some grain has left.
 // - `crops` has the crop of each delivery, and `waiting` those that are in line for the cart.
 // - `gate` says how far the outlet's slide is drawn back, from 0 to 1.
 // - `room` is how many grains would fill the bin.
@@ -246,18 +246,57 @@ fn Mill.fill_sack(edit self, is_wanted: Bool) {
   if @bin.open_sack() != sack { @sack_filled_at = @flow.tick }
 }
 
+// If the bin is too full for a whole step, the walls wait. Failing that, so does the cone's growth,
+// and then its move. The roughness takes no room, and never waits.
 fn Mill.rebuild_toward(edit self, goal: Design) {
+  claim identical(@cart, old @cart) and @crops == old @crops and @waiting == old @waiting
+  claim have_same_grain(old @bin, @bin) and @still_ticks == old @still_ticks
+  claim @design.roughness == goal.roughness or identical(@design.roughness, goal.roughness)
+  claim if old @design == goal { @sacked_when_built == old @sacked_when_built }
+
   @is_cramped = false
   if @design == goal { return }
-  next = @design.toward(goal, building_speed)
+  whole = @design.toward(goal, building_speed)
+  if @build_if_room(whole) { return }
+
+  @is_cramped = true
+  cone_only = whole.with_walls_of(@design)
+  if cone_only != whole and @build_if_room(cone_only) { return }
+  if @build_if_room(cone_only.with_cone_no_wider_than(@design)) { return }
+
+  var roughness_only = copy @design
+  roughness_only.roughness = goal.roughness
+  if roughness_only != @design { @build(roughness_only, fitter.blueprint(roughness_only)) }
+}
+
+// Returns false if the bin is too full for it.
+fn Mill.build_if_room(edit self, next: Design) -> Bool {
+  if next == @design { return true }
   blueprint = fitter.blueprint(next)
-  room = blueprint.count(is_wall => not is_wall)
-  @is_cramped = room < @room and F32(@bin.grain_count()) > F32(room) * tightest_fit
-  if @is_cramped { return }
+  room = room_within(blueprint)
+
+  // A cone covers a few cells more or fewer as it moves, so by itself it's judged by its width.
+  takes_room = if next.half_widths == @design.half_widths {
+    next.has_wider_cone_than(@design)
+  } else {
+    room < @room
+  }
+
+  fullest: F32 = if takes_room { tightest_fit } else { 1 }
+  if F32(@bin.grain_count()) > F32(room) * fullest { return false }
+  @build(next, blueprint)
+  true
+}
+
+fn Mill.build(edit self, next: Design, blueprint: [Bool]) {
+  proved require blueprint == fitter.blueprint(next)
+
   if not fitter.fit(edit @bin, blueprint) {
     panic("a bin has no sealed pockets, and this has room")
   }
 
-  (@design, @room, @sacked_when_built) = (next, room, @bin.sacked.size)
+  (@design, @room, @sacked_when_built) = (next, room_within(blueprint), @bin.sacked.size)
   @flow.follow(@bin, next)
 }
+
+fn room_within(blueprint: [Bool]) -> Size { blueprint.count(is_wall => not is_wall) }

@@ -41,6 +41,36 @@ test "a bin that's full to the brim takes a new roughness at once" {
   expect mill.design == Design(35, 1) and not mill.is_cramped
 }
 
+test "a cone is dragged all the way through a bin that's too full for it to grow" {
+  set_time_limit(60s)
+  var design = Design(35, 0.5)
+  design.set_cone(vec2(0, 100), 15)
+  var mill = Mill.stocked(design)
+  for cell in lattice.row_start(4)..cell_count { _ = mill.bin.pour(cell, 5) }
+  design.set_cone(vec2(40, 50), 15)
+  for _ in 0..70 {
+    mill.step(Settings { design, is_open: false })
+    expect not mill.is_cramped
+  }
+
+  expect mill.design == design
+  design.set_cone(vec2(0, 50), 20)
+  run(edit mill, Settings { design, is_open: false }, 70)
+  expect mill.is_cramped and mill.design.cone.base == vec2(0, 50) and mill.design.cone.radius == 15
+  run(edit mill, Settings { design }, 1500)
+  expect mill.design == design and not mill.is_cramped
+}
+
+test "a small cone is put in while the walls wait, if there's room for it" {
+  var design = Design(35, 0.5), mill = Mill.stocked(design)
+  design.set_slope(70)
+  run(edit mill, Settings { design, is_open: false }, 80)
+  walls = mill.design.half_widths
+  design.set_cone(vec2(0, 104.5), 2)
+  run(edit mill, Settings { design, is_open: false }, 10)
+  expect mill.is_cramped and mill.design.half_widths == walls and mill.design.cone == design.cone
+}
+
 test "walls that would crush the grain wait until enough of it has left" {
   set_time_limit(60s)
   var mill = Mill.stocked(Design(35, 0.5))
@@ -263,19 +293,21 @@ test "however full the bin, the roughness is built at once, and the cone waits o
   design.set_slope(each(35.0, 70.0))
   run(edit mill, Settings { design, is_open: false }, 40)
   for _ in 0..5 {
-    radius = mill.design.fitted_cone().radius
     place_cone(edit design, edit rng)
     design.roughness = F32(rng.between(0, 100)) / 100
-    mill.step(Settings { design, is_open: false })
-    expect mill.design.roughness == design.roughness
+    for _ in 0..200 {
+      radius = mill.design.fitted_cone().radius
+      mill.step(Settings { design, is_open: false })
+      has_grown = mill.design.fitted_cone().radius > radius + 0.01
+      expect mill.design.roughness == design.roughness
+      expect not (has_grown and is_too_full_for(mill, mill.design))
+    }
 
-    run(edit mill, Settings { design, is_open: false }, 200)
     var finished = copy mill.design
     finished.set_cone(design.cone.base, design.cone.radius)
     (built, wanted) = (mill.design.fitted_cone(), finished.fitted_cone())
     expect built.base == wanted.base and mill.is_cramped == (mill.design != design)
     expect built == wanted or (built.radius < wanted.radius and is_too_full_for(mill, finished))
-    expect built.radius < radius + 0.1 or not is_too_full_for(mill, mill.design)
   }
 }
 
