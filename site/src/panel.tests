@@ -1,5 +1,5 @@
 import shading { vec2 }
-import test_tabs { BrowserTab, css }
+import test_tabs { BrowserTab, becomes_true, css, wait }
 import ./looking {
   brightness_at, color_at, crop_at, drag, open_mill, open_undrawn, point_at, watch_for,
 }
@@ -100,4 +100,38 @@ test "the cone is as wide as its slider says, whatever the walls round it" {
   expect is_over_cone(tab, 25, 104)
   tab.type("Hopper", "55")
   expect not is_over_cone(tab, 25, 104) and tab.texts(css(".slider span"))[2] == "no room"
+}
+
+fn expect_waiting(tab: BrowserTab, count: Int) {
+  expect tab.count(css(".crops button[disabled]")) == (if count == 6 { 10 } else { 0 })
+  expect tab.texts(css(".waiting")).join("") == (if count == 0 { "" } else { "{count} waiting" })
+}
+
+test "six orders wait behind an interrupted load, and no more are taken until one sets off" {
+  set_time_limit(12m)
+  tab = open_undrawn()
+  for control in ["Start again, empty", "Deliver oats"] { tab.click(control) }
+  wait(1s)
+  expect_waiting(tab, 0)
+  tab.click("Pause")
+  for _ in 0..6 { tab.click("Deliver maize") }
+  expect_waiting(tab, 6)
+
+  tab.click("Steady")
+  point_at(tab, 0, -10)
+  tab.pointer_down()
+  wait(600ms)
+  expect_waiting(tab, 6)
+  tab.pointer_up()
+  wait(1s)
+  expect_waiting(tab, 6)
+
+  tab.click("Fast")
+  expect becomes_true(5s, () => tab.texts(css(".follow")).has("No. 3, maize"))
+  expect_waiting(tab, 5)
+  wait(18s)
+  expect_waiting(tab, 0)
+  rows = tab.texts(css("tbody td")).chunks(4).list()
+  expect rows.size == 8 and rows[0][0] == "No. 1, oats" and rows[1][0] == "No. 2, red wheat"
+  for place, row in rows { expect (row[1] == "1600") == (place != 1) }
 }
