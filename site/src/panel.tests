@@ -1,3 +1,4 @@
+import random
 import shading { vec2 }
 import test_tabs { BrowserTab, becomes_true, css, wait }
 import ./looking {
@@ -134,4 +135,30 @@ test "six orders wait behind an interrupted load, and no more are taken until on
   rows = tab.texts(css("tbody td")).chunks(4).list()
   expect rows.size == 8 and rows[0][0] == "No. 1, oats" and rows[1][0] == "No. 2, red wheat"
   for place, row in rows { expect (row[1] == "1600") == (place != 1) }
+}
+
+// The mill is paused, so no order sets off. Most clicks come with no frame between them.
+test "each order that a button takes is counted at once, and waits until the mill starts again" {
+  set_time_limit(5m)
+  tab = open_undrawn()
+  tab.click("Pause")
+  var rng = random.new(each(0..2)), taken = 0, most_taken = 0
+  for _ in 0..40 {
+    match rng.below(16) {
+      0 => {
+        tab.click(if rng.below(2) == 0 { "Start again, empty" } else { "Start again, full" })
+        taken = 0
+      }
+      1..=4 => wait(100ms)
+      else => if not tab.is_disabled("Deliver oats") {
+        tab.click("Deliver oats")
+        taken += 1
+      }
+    }
+
+    expect_waiting(tab, taken)
+    most_taken = max(most_taken, taken)
+  }
+
+  expect most_taken == 6
 }
