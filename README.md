@@ -41,7 +41,7 @@ The spec doesn't settle these. Each says what the page does today, and then what
   over 88% full, and to move only if the grain wouldn't fit at all.
 - **Hold above the bin** to pour by hand, or click a colored kernel to order a cartload. The hand
   comes first. When it lets go, the cart pours the rest of the load that it had, ahead of any order.
-  Six orders can wait besides, and any more are dropped.
+  Six orders can wait besides. The panel says how many do, and disables its buttons while six wait.
   Ten colors go round, so a delivery's label is its number. A cart that finds no room goes on to and
   fro until it has poured the rest.
 - **Point at grain or a sack** to magnify it and read its label.
@@ -113,9 +113,9 @@ wait, and the rest of the cart's load.
   the bin, and that asking for a wider cone never gives a narrower one. Four examples test that grain
   runs past a low, wide cone.
 - **The page.** The proofs begin with the settings that the mill is given, and end with the values
-  that it reports. Tests cover the controls and their readings, two fingers at once, the page keeping
-  one mill until it's started again, the ledger as it's shown and which rows it lists, the miller's
-  words and the lens's words for a sack.
+  that it reports. Tests cover the controls and their readings, the count of waiting orders, two
+  fingers at once, the page keeping one mill until it's started again, the ledger as it's shown and
+  which rows it lists, the miller's words and the count in them, and the lens's words for a sack.
 - **The picture.** Tests check where each kernel is put, in the bin and in the sacks. Others open the
   page with a GPU, and look for the layers, gaps, dulled stagnant grain, walls, cone, chalk, cart,
   sacks, lens and miller. It has only been seen on Chromium's software GPU.

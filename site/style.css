@@ -32,8 +32,10 @@ aside p { margin: 0; }
 .slider > * { grid-column: auto; }
 .slider span { text-align: right; font-weight: normal; white-space: nowrap; }
 .crops, .switches { display: flex; flex-wrap: wrap; align-items: center; justify-content: space-between; }
-.crops button { width: auto; padding: 0.35rem 0.2rem; font-size: 1.5rem; line-height: 0; }
-.crops button:hover .swatch { scale: 1.2; }
+.crops button { width: auto; padding: 0.35rem 0.1rem; font-size: 1.4rem; line-height: 0; }
+.crops button:enabled:hover .swatch { scale: 1.2; }
+/* It keeps its room while it's empty, so the buttons don't shift between quick clicks. */
+.waiting { width: 3.6rem; font-size: 0.75rem; text-align: right; white-space: nowrap; }
 
 /* A swatch has the shape of a kernel. */
 .swatch { display: inline-block; width: 0.9em; height: 0.9em; border-radius: 75% 15%; box-shadow: inset -1px -2px 3px #0005; }

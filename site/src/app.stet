@@ -61,6 +61,8 @@ task play {
       unspent -= 1.0
     }
 
+    controls.set_waiting(mill.waiting.size)
+
     // The miller mustn't call the outlet dry while grain is seen to fall, so that news can't wait.
     if now - last_survey >= survey_interval or mill.has_run_dry() != @latest.has_run_dry {
       take_stock(mill)

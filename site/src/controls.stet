@@ -3,7 +3,7 @@ import shading { Vec2 }
 import ./bin { Delivery }
 import ./crops { Crop }
 import ./design { Design }
-import ./mill { Settings }
+import ./mill { Settings, most_waiting }
 
 const first_slope = 35
 
@@ -29,6 +29,10 @@ pub var slope = first_slope
 
 var orders: List<Order> = []
 
+// How many deliveries wait for the cart, with any that the mill hasn't been handed yet.
+pub var waiting = 0
+
+pub live can_deliver = @waiting < most_waiting
 pub live is_hand_drawn = @settings.design.half_widths != Design(F32(@slope), 0).half_widths
 pub live roughness_percent = (@settings.design.roughness * 100).round().to_int_clamped(0, 100)
 pub live cone_radius = @settings.design.cone.radius.round().to_int_clamped()
@@ -69,10 +73,17 @@ pub fn draw_wall(from: Vec2, to: Vec2) { @settings.design.draw_wall(from, to) }
 
 pub fn set_hand(x: F32?) { @settings.hand = x }
 
-pub fn deliver(crop: Crop) { @orders.push(:deliver(crop)) }
+pub fn deliver(crop: Crop) {
+  if not @can_deliver { return }
+  @orders.push(:deliver(crop))
+  @waiting += 1
+}
+
+pub fn set_waiting(count: Int) { @waiting = count }
 
 pub fn start_stocked() {
   @followed = none
+  @waiting = 0
   @orders.push(:start_stocked)
 }
 
@@ -80,6 +91,7 @@ pub fn start_stocked() {
 pub fn start_empty() {
   @settings = Settings { design: @settings.design, is_open: false }
   @followed = none
+  @waiting = 0
   @orders.push(:start_empty)
 }
 

@@ -27,7 +27,7 @@ const usual_fill: F32 = 0.82
 const drying_ticks = 180
 
 // No more orders than this can wait for the cart.
-const most_waiting = 6
+pub const most_waiting = 6
 
 // What the miller is asking for just now. `hand` is where he's pouring, if he is.
 pub data Settings {

@@ -118,11 +118,15 @@ view Delivering() {
           class="plain"
           aria-label="Deliver {crop.label}"
           data-tip="Deliver {crop.label}"
+          disabled={not controls.can_deliver}
           on.click={controls.deliver(crop)}
         >
           <Swatch crop={crop}/>
         </button>
       }
+      <span class="muted waiting" role="status">
+        if controls.waiting > 0 { "{controls.waiting} waiting" }
+      </span>
     </div>
     <div class="switches">
       <label>
