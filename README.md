@@ -10,26 +10,6 @@ together.
     stet test    # takes some minutes, since the page's tests draw in software
     stet prove
 
-## Open questions for the owner
-The spec doesn't settle these. Each says what the page does today, and then what it could do.
-1. **Should a pour by hand throw away the cart's load?** One stray click above the bin can lose all
-   1,600 grains of an order, and use up two delivery numbers. The rest could wait its turn.
-2. **Should a drawn bin be kept?** Moving the hopper's slider replaces it, with no undo, and a reload
-   loses it along with the grain. It could be saved in the browser.
-3. **Does the picture need a keyboard?** Without a pointer, nobody can draw a wall, move the cone,
-   pour by hand, or read a grain or a sack. The panel could have controls for those.
-4. **Should grain be marked once the outlet has run dry?** Stillness is timed by the grain that
-   leaves. So one cartload on a 5° floor leaves over half of itself there, never marked, and the
-   miller goes on waiting. Time with the outlet open could count too.
-5. **Should a seventh order be refused aloud?** It's dropped without a word. The buttons could be
-   disabled while six wait.
-6. **Should a new roughness or cone wait for the walls?** In a bin that's too full they do, for as
-   long as the outlet is shut, though their sliders read as if they were built. They could go first.
-7. **Is half the right limit for new grain?** It stops a refill from pleasing the miller. But a bin
-   under about 30 grains wide holds so little that he's seldom pleased with it while carts come.
-8. **Should a delivery that has all left stay in the ledger?** It loses its row, so it can no longer
-   be picked out in the sacks. It could stay while one of its sacks is in view.
-
 ## What you can do
 - **Drag a wall** to draw a new bin, or use the sliders for the hopper's slope and the walls'
   roughness. The walls move with the grain still inside, and wait if it's too full. A new
@@ -60,6 +40,14 @@ The outlet has run dry when the bin has grain, no walls wait, and for the last 1
 at Steady) the outlet has been set open and no grain has come in, moved or left. The miller then says
 so, in place of any other verdict. That marks no grain as stagnant, since a dry outlet isn't running.
 No ticks pass in a pause, so shutting the outlet and opening it within one doesn't restart the count.
+
+## Limits
+- **A drawn bin isn't kept.** Moving the hopper's slider replaces it, with no undo, and a reload loses
+  it along with the grain.
+- **The picture needs a pointer.** Without one, nobody can draw a wall, move the cone, pour by hand,
+  or read a grain or a sack.
+- **Half is the limit for new grain.** That stops a refill from pleasing the miller. But a bin under
+  about 30 grains wide holds so little that he's seldom pleased with it while carts come.
 
 ## The rules, and what's proved
 **The bin.** Only site/src/bin.stet can place or move a grain, so these hold whatever the flow, the
