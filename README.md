@@ -41,9 +41,42 @@ at Steady) the outlet has been set open and no grain has come in, moved or left.
 so, in place of any other verdict. That marks no grain as stagnant, since a dry outlet isn't running.
 No ticks pass in a pause, so shutting the outlet and opening it within one doesn't restart the count.
 
+## Old grain
+A delivery turns old once 1,600 grains of higher-numbered deliveries, taken together, have left the
+bin. Each grain of it that leaves after that is an old grain. Grain that's already sacked never turns
+old. The ledger marks an old delivery "old" while it has grain in the bin, and "Old in sacks" gives the
+old grains' share of all that's sacked, to the nearest tenth of a percent, halves up. A sack that holds
+any wears a tag with the count, and the lens gives the count for any sack with grain.
+
+## Trials and the book
+**Try this bin** starts again full, with the bin that you've asked for, the outlet open, carts coming
+and the speed unchanged. At the tick when the 24th sack fills, the trial enters the book, and the mill
+runs on. The panel counts the sacks, and stays at 24 until the next trial.
+
+Before then, it's called off if you change the walls, roughness or cone, shut the outlet, stop the
+carts, order, pour or start again, even if you undo that within one pause, or if the outlet runs dry.
+The book is then untouched, and the panel says so until the next trial. Speed, pausing, hatching, the
+lens and picking out don't disturb it. Trying a bin during a trial begins afresh, and trying one while
+you pour by hand ends the pour.
+
+An entry has the bin's outline, slope, roughness and cone, the grains that it started with, its old
+grains, and its stagnant share at that last tick. Fewest old grains comes first. Ties go to the bin
+that held more, and then to the earlier entry. The entry for the bin that you're asking for is
+highlighted.
+- **A bin gets one entry,** which keeps its place if the bin is tried again. Two bins are the same if
+  they have the same walls, roughness and cone, in the same place. The cone that counts is the one
+  there's room for, and where a cone stood before it was taken out makes no difference.
+- **Use** asks for an entry's bin again, exactly, and puts the sliders back. The bin changes around the
+  grain, and waits if it's too full. **Strike out** removes an entry.
+- **The book holds eight,** and drops none by itself. When it's full, no other bin can be tried, and
+  the panel says so while you ask for one. Tabs share the book, so if another fills it during a trial,
+  that trial isn't entered.
+- **It outlasts starting again and a reload.** It starts empty if what was kept can't be read, or has a
+  bin that the controls couldn't have made.
+
 ## Limits
-- **A drawn bin isn't kept.** Moving the hopper's slider replaces it, with no undo, and a reload loses
-  it along with the grain.
+- **A drawn bin is kept only by trying it.** Until it's in the book, moving the hopper's slider or using
+  an entry replaces it, with no undo, and a reload loses it along with the grain.
 - **The picture needs a pointer.** Without one, nobody can draw a wall, move the cone, pour by hand,
   or read a grain or a sack.
 - **Half is the limit for new grain.** That stops a refill from pleasing the miller. But a bin under
