@@ -1,6 +1,7 @@
 // The rules of the world: where every grain is, and how it may move. Other modules decide which
 // grain to move and when, but they can only do it through these methods, so the rules hold whatever
 // they decide.
+import ./ages { Ages, is_old_after }
 import ./lattice { Cell, Side, are_adjacent, cell_count, is_border, neighbor, row_count, row_of }
 
 pub const sack_size = 400
@@ -19,6 +20,7 @@ pub type Content = gap | wall | grain(Serial)
 
 // - `labels` has the delivery of each grain that was ever poured, by its serial number.
 // - `sacked` has the grains that have left, in order. Each `sack_size` of them make one sack.
+// - `ages` says which of those were old, and which deliveries are.
 // - `stirs` counts each time that a grain came in, moved or left.
 // - `poured` says how many grains each delivery has brought.
 // - `still_since` says how many grains had left when each cell last changed.
@@ -28,6 +30,7 @@ pub type Bin {
   pub readonly contents: List<Content>,
   pub readonly labels: List<Delivery> = [],
   pub readonly sacked: List<Serial> = [],
+  pub readonly ages: Ages = Ages(),
   pub readonly is_open: Bool = false,
   pub readonly stirs: Size = 0,
   poured: Map<Delivery, Int> = Map(),
@@ -54,6 +57,9 @@ pub type Bin {
       == @labels.count_of(delivery)
   }
   claim every delivery: Delivery { (@poured.get(delivery) else 0) == @labels.count_of(delivery) }
+  // Old grain is counted from the labels of the grains that have left, in the order that they did.
+  claim @ages.order.size == @sacked.size
+  claim every place, serial in @sacked { @ages.order[place] == @labels[serial] }
   claim every cell in 0..cell_count {
     if is_border(cell) { @contents[cell] == :wall }
   }
@@ -82,6 +88,13 @@ pub spec fn count_in_cells(contents: [Content], labels: [Delivery], delivery: In
 
 pub spec fn count_in_sacks(sacked: [Serial], labels: [Delivery], delivery: Int) -> Int {
   sacked.count(serial => labels.get(serial) == delivery)
+}
+
+// How many of the grains at these places in the sacks were old when they left.
+pub spec fn count_old(bin: Bin, from: Int, to: Int) -> Int {
+  require 0 <= from <= to <= bin.sacked.size
+
+  range_list(from, to).count(place => is_old_after(bin.ages.order[..place], bin.ages.order[place]))
 }
 
 // No label is ever changed, and no grain comes out of its sack.
@@ -203,6 +216,14 @@ pub fn Bin.sack(self, number: Size) -> [Serial] {
   @sacked[number * sack_size..min((number + 1) * sack_size, @sacked.size)]
 }
 
+pub fn Bin.old_in_sack(self, number: Size) -> Size {
+  require number <= @open_sack()
+  claim result == count_old(self, number * 400, min(number * 400 + 400, @sacked.size))
+
+  first = number * sack_size
+  @ages.was_old[first..first + @sack(number).size].count(is_old => is_old)
+}
+
 pub fn Bin.is_stagnant(self, cell: Cell) -> Bool {
   claim result == (@contents[cell] is :grain(_) and @sacked.size >= @still_since[cell] + 1200)
 
@@ -290,6 +311,7 @@ pub fn Bin.release(edit self, cell: Cell) -> Bool {
   proof grains_are_distinct(self)
   @history = proof_only(@history + [@contents])
   @sacked.push(serial)
+  @ages.note_leaving(@labels[serial])
   @contents[cell] = :gap
   @still_since[cell] = @sacked.size
   @stirs += 1

@@ -36,3 +36,20 @@ pub fn watch_for_stillness(edit mill: Mill, ticks: Int) -> List<Bool> {
 
   List.filled_by(cell_count, cell => mill.bin.has_grain(cell) and left_since_change[cell] >= 1200)
 }
+
+// Runs a mill with its outlet open and carts coming, until at least this many grains have left.
+pub fn run_until_sacked(edit mill: Mill, grains: Int) {
+  settings = Settings { design: mill.design, wants_carts: true }
+  while mill.bin.sacked.size < grains { mill.step(settings) }
+}
+
+// Given the delivery of each grain in the order that they left, says whether each was old.
+pub fn count_old_plainly(order: [Int]) -> List<Bool> {
+  var overtaken_by = List.filled((order.max() else 0) + 1, 0), was_old = List<Bool>()
+  for delivery in order {
+    was_old.push(overtaken_by[delivery] >= 1600)
+    for earlier in 0..delivery { overtaken_by[earlier] += 1 }
+  }
+
+  was_old
+}
