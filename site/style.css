@@ -41,19 +41,24 @@ aside p { margin: 0; }
 .swatch { display: inline-block; width: 0.9em; height: 0.9em; border-radius: 75% 15%; box-shadow: inset -1px -2px 3px #0005; }
 
 /* The ledger */
-.figures { display: flex; justify-content: space-between; gap: 0; margin: 0; }
+.figures { display: flex; flex-wrap: wrap; justify-content: space-between; gap: 0.2rem 0.3rem; margin: 0; }
 .figures div { display: block; }
-.figures dt { font-size: 0.8rem; color: var(--muted-foreground); }
-.figures dd { margin: 0; font: 1.35rem var(--font-heading); font-variant-numeric: tabular-nums; }
+.figures dt { font-size: 0.8rem; white-space: nowrap; color: var(--muted-foreground); }
+.figures dd { margin: 0; font: 1.2rem var(--font-heading); font-variant-numeric: tabular-nums; }
 .figures > * { flex: 1; }
-.figures .stagnant { flex: 0.7; text-align: right; color: var(--primary-text); }
+.figures .stagnant { flex: none; }
+.figures .old-share { flex: 0 0 4.9rem; }
+.figures .stagnant, .figures .old-share { text-align: right; color: var(--primary-text); }
 .blend { display: flex; gap: 1px; height: 0.8rem; overflow: hidden; border-radius: 3px; background: #0006; }
 .blend .swatch { flex-basis: 2px; width: auto; height: auto; border-radius: 0; box-shadow: none; }
 aside th, aside td { height: auto; padding: 0.2rem 0.4rem; white-space: nowrap; }
 aside th:first-child { text-align: left; }
 aside table { --background: var(--panel); }
-.follow { display: flex; align-items: center; gap: 0.45rem; white-space: nowrap; }
+.delivery { display: flex; align-items: center; justify-content: space-between; gap: 0.2rem; }
+.delivery .old { flex: none; min-height: 0; padding: 0 0.2rem; font-size: 0.7rem; }
+.follow { display: flex; min-width: 0; align-items: center; gap: 0.45rem; white-space: nowrap; }
 .follow .swatch { flex: none; }
+.follow span { overflow: hidden; text-overflow: ellipsis; }
 .follow[aria-pressed="true"] { color: var(--primary-text); font-weight: bold; }
 
 /* A small picture has no room for a bubble, so the miller's words go along the bottom. */

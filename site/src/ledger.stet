@@ -1,7 +1,7 @@
 // The miller's books: where every grain is, and what went into the latest sack.
 import extra/data_table
 import ./controls
-import ./survey { Blend, Survey, name_of }
+import ./survey { Blend, Survey, name_of, share_text }
 import ./swatch { Swatch }
 
 pub view Ledger(survey: Survey) {
@@ -15,6 +15,10 @@ pub view Ledger(survey: Survey) {
         <dd>
           if survey.stagnant_percent() is some(percent) { "{percent}%" } else { "–" }
         </dd>
+      </div>
+      <div class="old-share">
+        <dt>"Old in sacks"</dt>
+        <dd>{share_text(survey.old_in_sacks, survey.sacked)}</dd>
       </div>
     </dl>
     if survey.last_blend is some(blend) {
@@ -42,10 +46,10 @@ view BlendBar(survey: Survey, blend: Blend) {
 
 view Stocks(survey: Survey) {
   live columns = [
-    data_table.column("delivery", "Delivery", sortable: false, width: 150),
-    data_table.column("in_bin", "In the bin", sortable: false, width: 70),
-    data_table.column("stagnant", "Stagnant", sortable: false, width: 70),
-    data_table.column("sacked", "Sacked", sortable: false, width: 62),
+    data_table.column("delivery", "Delivery", sortable: false, width: 169),
+    data_table.column("in_bin", "In the bin", sortable: false, width: 67),
+    data_table.column("stagnant", "Stagnant", sortable: false, width: 64),
+    data_table.column("sacked", "Sacked", sortable: false, width: 52),
   ]
 
   live listed = survey.listed(controls.followed)
@@ -60,14 +64,17 @@ view Stocks(survey: Survey) {
     view cell(stock, field) {
       if field == "delivery" {
         crop = survey.crops.get(stock.delivery) else return
-        <button
-          class="plain follow"
-          data-tip="Pick out this delivery"
-          aria-pressed={controls.followed == stock.delivery}
-          on.click={controls.toggle_following(stock.delivery)}
-        >
-          <Swatch crop={crop}/>{name_of(survey.crops, stock.delivery)}
-        </button>
+        <div class="delivery">
+          <button
+            class="plain follow"
+            data-tip="Pick out this delivery"
+            aria-pressed={controls.followed == stock.delivery}
+            on.click={controls.toggle_following(stock.delivery)}
+          >
+            <Swatch crop={crop}/><span>{name_of(survey.crops, stock.delivery)}</span>
+          </button>
+          if stock.is_marked_old { <span class="badge warning old">"old"</span> }
+        </div>
       } else {
         "{@table.cell_text(stock, field)}"
       }

@@ -1,5 +1,7 @@
 import test_tabs { BrowserTab, css, wait }
-import ./looking { brightness_at, crop_at, open_mill, open_undrawn, point_at, watch_for }
+import ./looking {
+  brightness_at, crop_at, open_mill, open_undrawn, point_at, wait_for_sack, watch_for,
+}
 
 with test_tabs
 
@@ -9,14 +11,14 @@ test "the ledger follows two deliveries from the cart into the sacks" {
   tab.click("Start again, empty")
   tab.click("Fast")
   wait(1s)
-  expect tab.texts(css(".figures dd")) == ["0", "0", "0", "–"]
+  expect tab.texts(css(".figures dd")) == ["0", "0", "0", "–", "–"]
     and tab.is_visible("The bin is empty.")
   for crop in ["oats", "maize"] {
     tab.click("Deliver {crop}")
     wait(3s)
   }
 
-  expect tab.texts(css(".figures dd")) == ["3,200", "3,200", "0", "–"]
+  expect tab.texts(css(".figures dd")) == ["3,200", "3,200", "0", "–", "–"]
   expect tab.texts(css("tbody td"))
     == ["No. 1, oats", "1600", "0", "0", "No. 2, maize", "1600", "0", "0"]
   expect tab.is_visible("No sack is full yet.")
@@ -30,7 +32,9 @@ test "the ledger follows two deliveries from the cart into the sacks" {
   expect tab.texts(css(".oldest")) == ["Oldest in sack 1: {oats} grains of No. 1, oats"]
   tab.type("Roughness", "0")
   wait(9s)
-  expect tab.texts(css(".figures dd")) == ["3,200", "0", "3,200", "–"]
+
+  // A few oats cling to the hopper until all the maize has gone, and so are old.
+  expect tab.texts(css(".figures dd")) == ["3,200", "0", "3,200", "–", "0.4%"]
 }
 
 fn pour_by_hand(tab: BrowserTab) {
@@ -152,13 +156,6 @@ test "deliveries that have all left keep their rows, and can be picked out in th
   expect picked_out(tab) == ["No. 6, oats"] and brightness_at(tab, -135, -5) < bright / 2
 }
 
-fn wait_for_sack(tab: BrowserTab, number: Int) {
-  expect test_tabs.becomes_true(
-    30s,
-    () => tab.texts(css(".oldest")).any(line => line.contains("sack {number}:")),
-  )
-}
-
 test "a delivery's row goes, and is no longer picked out, once its sacks have gone from view" {
   set_time_limit(12m)
   tab = open_undrawn()
@@ -172,4 +169,26 @@ test "a delivery's row goes, and is no longer picked out, once its sacks have go
   expect picked_out(tab) == ["No. 1, red wheat"]
   wait_for_sack(tab, 40)
   expect not tab.is_visible("No. 1, red wheat") and picked_out(tab).is_empty()
+}
+
+fn marked_old(tab: BrowserTab) -> List<Text> { tab.texts(css(".delivery:has(.old) .follow")) }
+
+test "the ledger gives the old grains' share of the sacks, and marks the deliveries that are old" {
+  set_time_limit(12m)
+  tab = open_undrawn()
+  tab.click("Pause")
+  tab.click("Start again, full")
+  wait(500ms)
+  expect tab.texts(css(".old-share dd")) == ["–"]
+  tab.click("Fast")
+  wait_for_sack(tab, 4)
+  expect tab.texts(css(".old-share dd")) == ["0.0%"] and marked_old(tab).is_empty()
+
+  // It's slowed down, so that the ledger is read before the next sack begins.
+  wait_for_sack(tab, 23)
+  tab.click("Slow")
+  wait_for_sack(tab, 24)
+  expect totals(tab)[2] == 9600 and tab.texts(css(".old-share dd")) == ["11.8%"]
+  expect marked_old(tab).map(name => copy name.cut(',').0) == List.filled_by(8, k => "No. {k + 1}")
+  expect tab.texts(css(".old")) == List.filled(8, "old")
 }

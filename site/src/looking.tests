@@ -30,6 +30,13 @@ pub fn watch_for(tab: BrowserTab, time: Duration) {
   wait(200ms)
 }
 
+pub fn wait_for_sack(tab: BrowserTab, number: Int) {
+  expect test_tabs.becomes_true(
+    30s,
+    () => tab.texts(css(".oldest")).any(line => line.contains("sack {number}:")),
+  )
+}
+
 fn stage_of(tab: BrowserTab) -> Stage {
   canvas = tab.bounding_box(css("canvas"))
   Stage(F32(canvas.width), F32(canvas.height))

@@ -1,6 +1,7 @@
 // Counts what's where, for the ledger and for the miller.
 import fields
-import ./bin { Bin, Delivery, count_in_cells, count_in_sacks }
+import ./ages { is_old_after }
+import ./bin { Bin, Delivery, count_in_cells, count_in_sacks, count_old }
 import ./crops { Crop }
 import ./lattice { cell_count }
 import ./mill { Mill }
@@ -8,7 +9,15 @@ import ./mill { Mill }
 const listed_at_each_end = 6
 
 // What has become of one delivery's grains. The stagnant ones are among those in the bin.
-pub data Stock { key delivery: Delivery, in_bin: Int = 0, stagnant: Int = 0, sacked: Int = 0 }
+// It's marked old only while it has grain there.
+pub data Stock {
+  key delivery: Delivery,
+  in_bin: Int = 0,
+  stagnant: Int = 0,
+  sacked: Int = 0,
+  is_marked_old: Bool = false,
+}
+
 pub Stock is fields.Fields
 
 pub data Share { key delivery: Delivery, grains: Int }
@@ -26,6 +35,7 @@ pub data Survey {
   stagnant: Int = 0,
   too_new: Int = 0,
   sacked: Int = 0,
+  old_in_sacks: Int = 0,
   last_blend: Blend? = none,
   has_run_enough: Bool = false,
   has_run_dry: Bool = false,
@@ -45,6 +55,11 @@ pub fn Survey.of(mill: Mill) -> Survey {
   claim every stock in result.stocks {
     counts_cells(stock, mill.bin, cell_count)
       and stock.sacked == count_in_sacks(mill.bin.sacked, mill.bin.labels, stock.delivery)
+  }
+
+  claim result.old_in_sacks == count_old(mill.bin, 0, mill.bin.sacked.size)
+  claim every stock in result.stocks {
+    stock.is_marked_old == (stock.in_bin > 0 and is_old_after(mill.bin.ages.order, stock.delivery))
   }
 
   // Each delivery with grain in the bin or in a sack in view has one stock, with the oldest first.
@@ -72,6 +87,7 @@ pub fn Survey.of(mill: Mill) -> Survey {
     stagnant: stocks.sum(stock => stock.stagnant),
     too_new: count_new(mill.bin),
     sacked: mill.bin.sacked.size,
+    old_in_sacks: mill.bin.ages.total,
     has_run_enough: mill.has_run_enough(),
     has_run_dry: mill.has_run_dry(),
     is_cramped: mill.is_cramped,
@@ -111,6 +127,22 @@ pub fn Survey.listed(self, followed: Delivery?) -> List<Stock> {
   }
 
   listed
+}
+
+// A share of the sacked grain, such as "11.8%". There's none while nothing is sacked.
+pub fn share_text(part: Int, sacked: Int) -> Text {
+  if sacked == 0 { return "–" }
+  tenths = tenths_of_a_percent(part, sacked)
+  "{tenths / 10}.{tenths % 10}%"
+}
+
+fn tenths_of_a_percent(part: Int, whole: Int) -> Int {
+  require part >= 0 and whole > 0
+
+  // It's the nearest, and halves go up.
+  claim -whole < 2 * (result * whole - 1000 * part) <= whole
+
+  (2000 * part + whole) / (2 * whole)
 }
 
 // People count deliveries from 1.
@@ -196,10 +228,16 @@ fn find_in_sacks(mill: Mill) -> List<Bool> {
 // Whatever a delivery poured that isn't in the bin is in the sacks.
 fn with_sacked(stock: Stock, mill: Mill) -> Stock {
   proved require counts_cells(stock, mill.bin, cell_count)
-  claim result == Stock { ..stock, sacked: result.sacked }
+  claim result == Stock { ..stock, sacked: result.sacked, is_marked_old: result.is_marked_old }
+  claim result.is_marked_old
+    == (stock.in_bin > 0 and is_old_after(mill.bin.ages.order, stock.delivery))
   claim result.sacked == count_in_sacks(mill.bin.sacked, mill.bin.labels, stock.delivery)
 
-  Stock { ..stock, sacked: mill.bin.poured_by(stock.delivery) - stock.in_bin }
+  Stock {
+    ..stock,
+    sacked: mill.bin.poured_by(stock.delivery) - stock.in_bin,
+    is_marked_old: stock.in_bin > 0 and mill.bin.ages.is_old(stock.delivery),
+  }
 }
 
 // Every grain in the sack is counted under its own delivery, and the oldest comes first.

@@ -1,5 +1,6 @@
 import shading { vec2 }
 import ./design { Design }
+import ./helpers { run_until_sacked }
 import ./mill { Settings }
 
 test "the survey agrees with a plain count of the bin and the sacks" {
@@ -112,4 +113,26 @@ test "rows that have all left are listed in order, and make no difference to the
   without = Survey { stocks: stocks.filter(stock => stock.in_bin > 0) }.listed(followed % 32)
   expect Survey { stocks }.listed(followed % 32)
     == stocks.filter(stock => stock.in_bin == 0 or without.has(stock))
+}
+
+test share_text {
+  0, 0       => "–"
+  0, 1       => "0.0%"
+  1, 2001    => "0.0%"
+  1, 2000    => "0.1%"
+  1129, 9600 => "11.8%"
+  1999, 2000 => "100.0%"
+}
+
+test "in a steep steel bin, each delivery has all left before it turns old" {
+  set_time_limit(3m)
+  var mill = Mill.stocked(Design(64, 0))
+  for grains in 50..=9600 by 50 {
+    run_until_sacked(edit mill, grains)
+    survey = Survey.of(mill)
+    expect survey.old_in_sacks == 0 and not survey.stocks.any(stock => stock.is_marked_old)
+  }
+
+  // No. 1 is old by now, and still has its row.
+  expect mill.bin.ages.is_old(0) and Survey.of(mill).stocks[0].delivery == 0
 }
