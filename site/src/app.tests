@@ -1,6 +1,9 @@
 import shading { vec2 }
 import test_tabs { css, open_tab, wait }
-import ./looking { brightness_at, color_at, colors_along, crop_at, open_mill, watch_for }
+import ./belt { Belt }
+import ./looking {
+  brightness_at, color_at, colors_along, crop_at, open_mill, wait_for_sack, watch_for,
+}
 
 with test_tabs
 
@@ -46,6 +49,27 @@ test "sacks fill under the spout, and go to the rack in order" {
   // The first sack is of burlap, and has a 1 stenciled down its middle.
   (cloth, ink) = (color_at(tab, -138, 120.7), color_at(tab, -135, 120.7))
   expect cloth.r > 110 and cloth.r > cloth.b + 30 and ink.r < 60
+}
+
+test "a sack that holds old grain wears a tag, and the sacks before it don't" {
+  set_time_limit(12m)
+  tab = open_mill()
+  tab.click("Fast")
+  tab.set_gpu_drawing(false)
+  wait_for_sack(tab, 8)
+  tab.click("Shut the outlet")
+  watch_for(tab, 1s)
+
+  // Sack 6 has 2 old grains and sack 7 has 21, so only the second has paper where a second digit
+  // is.
+  belt = Belt { open_sack: 8, ticks_since_filled: 200 }
+  for (x, first_with_paper) in [(4.5, 5), (8.0, 6)] {
+    for sack in 0..7 {
+      middle = belt.place_of(sack) + vec2(F32(x), -23.5)
+      colors = colors_along(tab, middle - vec2(0, 2.2), middle + vec2(0, 2.2), 12)
+      expect colors.any(color => color.z > 160) == (sack >= first_with_paper)
+    }
+  }
 }
 
 test "a cart leaves its dock and spreads a new delivery over the old ones" {

@@ -46,5 +46,13 @@ fn sack_at(mill: Mill, at: Vec2) -> Size? {
 fn describe_blend(mill: Mill, blend: Blend) -> Text {
   largest = blend.shares.max_by(share => share.grains) else return "Sack {blend.sack + 1} is empty."
   grains = blend.shares.sum(share => share.grains)
-  "Sack {blend.sack + 1} has {grains.with_noun("grain", "grains")} from {blend.shares.size.with_noun("delivery", "deliveries")}, with {largest.grains} of {name_of(mill, largest.delivery)}."
+  "Sack {blend.sack + 1} has {grains.with_noun("grain", "grains")} from {blend.shares.size.with_noun("delivery", "deliveries")}, with {largest.grains} of {name_of(mill, largest.delivery)}. {old_words(mill.bin.old_in_sack(blend.sack))}"
+}
+
+fn old_words(grains: Int) -> Text {
+  match grains {
+    0 => "None is old."
+    1 => "1 is old."
+    else => "{grains} are old."
+  }
 }

@@ -1,6 +1,6 @@
 import shading { vec2 }
 import ./design { Design }
-import ./helpers { watch_for_stillness }
+import ./helpers { run_until_sacked, watch_for_stillness }
 import ./lattice { center_of }
 import ./mill { Settings }
 
@@ -13,7 +13,7 @@ test "a grain and a sack are described by their deliveries" {
   expect describe(mill, vec2(-40, 67))?.ends_with("No. 4, green spelt. It's stagnant.") == true
   red = mill.bin.sack(0).count(serial => mill.bin.labels[serial] == 0)
   expect describe(mill, vec2(-67, 160))
-    == "Sack 1 has 400 grains from 2 deliveries, with {red} of No. 1, red wheat."
+    == "Sack 1 has 400 grains from 2 deliveries, with {red} of No. 1, red wheat. None is old."
   expect describe(mill, vec2(-90, 160)) is none
 }
 
@@ -34,4 +34,20 @@ test "the lens names every grain, and calls just those stagnant that were seen t
       expect words is none
     }
   }
+}
+
+test "the lens ends with a sack's count of old grain, even while the sack is filling" {
+  set_time_limit(3m)
+  var mill = Mill.stocked(Design(35, 0.5))
+  while mill.bin.ages.total == 0 { run_until_sacked(edit mill, mill.bin.sacked.size + 1) }
+  expect describe(mill, vec2(0, 160))?.ends_with(". 1 is old.") == true
+
+  run_until_sacked(edit mill, 6400)
+  belt = mill.belt(F64(mill.flow.tick))
+  endings = List.filled(5, "None is old.") + ["2 are old.", "21 are old."]
+  for sack, ending in endings {
+    expect describe(mill, belt.place_of(sack) - vec2(0, 10))?.ends_with(". {ending}") == true
+  }
+
+  expect describe(mill, belt.place_of(15) - vec2(0, 10))?.ends_with(". 80 are old.") == true
 }

@@ -1,4 +1,5 @@
 import ./design { Design }
+import ./helpers { count_old_plainly }
 import ./inspection
 import ./mill { Settings }
 
@@ -8,7 +9,7 @@ test "every grain that has left is drawn once, in its own sack and color" {
   for _ in 0..each(600, 680, 700) { mill.step(Settings { design: mill.design }) }
   look = Look { tick: F64(mill.flow.tick), seconds: 0, marks_stagnant: true, followed: 1 }
   belt = mill.belt(look.tick)
-  landed = settled(mill, belt, look).map(grain => unpack(grain, sacks.in_view(belt)))
+  landed = settled(mill, belt, look).map(grain => unpack(grain, sacks.in_view(belt, mill.bin)))
   drawn = landed + falling(mill, belt, look)
   expect drawn.map(kernel => kernel.crop) == mill.bin.sacked.map(serial => mill.crop_of(serial))
   expect drawn.all(kernel => (kernel.shine == 1) == (kernel.crop == :maize))
@@ -28,7 +29,7 @@ test "when the first sacks are out of sight, the rest still show and name their 
   for _ in 0..120 { mill.step(Settings { design: mill.design, is_open: false }) }
   look = Look { tick: F64(mill.flow.tick), seconds: 0, marks_stagnant: true, followed: none }
   belt = mill.belt(look.tick)
-  (first, in_view) = (belt.first_in_view(), sacks.in_view(belt))
+  (first, in_view) = (belt.first_in_view(), sacks.in_view(belt, mill.bin))
   expect first >= 8 and mill.crops.size > Crop.all.size and falling(mill, belt, look).is_empty()
   drawn = settled(mill, belt, look).map(grain => unpack(grain, in_view))
   expect drawn.size == mill.bin.sacked.size - first * 400
@@ -39,14 +40,17 @@ test "when the first sacks are out of sight, the rest still show and name their 
     expect kernel.crop == mill.crops[mill.bin.labels[serial]]
   }
 
+  was_old = count_old_plainly(mill.bin.sacked.map(serial => mill.bin.labels[serial]))
   for number in first..belt.open_sack {
+    old_grains = was_old[number * 400..][..400].count(is_old => is_old)
+    expect in_view[number - first].old_grains == old_grains
     labels = mill.bin.sacked[number * 400..][..400].map(serial => mill.bin.labels[serial])
     most = labels.map(label => labels.count(other => other == label)).max() else panic("it's full")
     largest = labels.filter(label => labels.count(other => other == label) == most)
     words = inspection.describe(mill, in_view[number - first].base - vec2(0, 10))
     expect largest.any(label => {
       words
-        == "Sack {number + 1} has 400 grains from {Set.of(labels).size.with_noun("delivery", "deliveries")}, with {most} of No. {label + 1}, {mill.crops[label].label}."
+        == "Sack {number + 1} has 400 grains from {Set.of(labels).size.with_noun("delivery", "deliveries")}, with {most} of No. {label + 1}, {mill.crops[label].label}. {old_grains} are old."
     })
   }
 }

@@ -3,16 +3,22 @@ import gpu
 import graphics { RenderPass }
 import shading { Quad, Rgb, Rgba, Vec2, mix, noise, rgb, sin, smoothstep, vec2 }
 import ./belt { Belt, changing_ticks }
+import ./bin { Bin }
 import ./stage { Stage, box_distance }
 import ./stencil
 
 const burlap: Rgb = rgb(0.5, 0.34, 0.16)
+const paper: Rgb = rgb(1.3, 1.2, 0.95)
+const red_ink: Rgb = rgb(0.3, 0.012, 0.006)
+
+// Where a tag's left edge is tied to the cord, from the middle of its sack's bottom.
+const tag_knot: Vec2 = vec2(2.4, -23.5)
 
 // `unfolded` goes from 0 to 1 as a sack is stood up to wait its turn, and `tied` as its neck is
-// gathered on its way from the spout.
-pub data Sack { base: Vec2, number: u32, unfolded: F32, tied: F32 }
+// gathered on its way from the spout. It wears a tag if it has any `old_grains`.
+pub data Sack { base: Vec2, number: u32, old_grains: u32, unfolded: F32, tied: F32 }
 
-pub fn in_view(belt: Belt) -> List<Sack> {
+pub fn in_view(belt: Belt, bin: Bin) -> List<Sack> {
   var sacks = List<Sack>()
   for sack in belt.first_in_view()..=belt.open_sack + 1 {
     base = belt.place_of(sack)
@@ -26,6 +32,7 @@ pub fn in_view(belt: Belt) -> List<Sack> {
       sacks.push(Sack {
         base,
         number: u32.wrap(sack + 1),
+        old_grains: if sack > belt.open_sack { 0 } else { u32(bin.old_in_sack(sack)) },
         unfolded,
         tied: smoothstep(-4, -20, base.x),
       })
@@ -61,6 +68,25 @@ pub fn draw_cloth(edit pass: RenderPass, stage: Stage, sacks: gpu.Buffer<Sack>) 
     sack => sack.quad(),
     (pixel, sack) => sack.cloth_at(stage, pixel.position_2d()),
   )
+}
+
+// A tag hangs from the sack's neck, on the right. It's as wide as its number needs.
+pub fn draw_tags(edit pass: RenderPass, stage: Stage, sacks: gpu.Buffer<Sack>) {
+  pass.draw_quads(
+    sacks,
+    :alpha,
+    sack => Quad.rectangle(sack.base + tag_knot + vec2(5, 0), vec2(13, 8), 0),
+    (pixel, sack) => sack.tag_at(stage, pixel.position_2d()),
+  )
+}
+
+fn Sack.tag_at(self, stage: Stage, place: Vec2) -> Rgba {
+  half_width = F32(stencil.digit_count(@old_grains)) * 1.5 + 0.6
+  at = place - @base - tag_knot - vec2(half_width, 0)
+  outside = box_distance(at, vec2(half_width, 2.7), 0.7)
+  ink = max(stencil.number_at(@old_grains, at / 0.75), smoothstep(-0.3, 0, outside))
+  color = paper.mix(red_ink, ink) * stage.light(place)
+  color.with_alpha(if @old_grains > 0 { stage.coverage(outside) } else { 0 })
 }
 
 // How far a point is outside the sack, which bulges at the belly and is pinched in at the neck.

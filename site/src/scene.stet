@@ -58,7 +58,7 @@ pub fn Scene.of(mill: Mill, wanted: Design, pose: Pose, look: Look) -> Scene {
     design: mill.design,
     grain: gpu.Buffer.of(grain),
     gaps: gpu.Buffer.of(kernels.rising_gaps(mill, look.tick)),
-    sacks: gpu.Buffer.of(sacks.in_view(belt)),
+    sacks: gpu.Buffer.of(sacks.in_view(belt, mill.bin)),
     sacked_grain: gpu.Buffer.of(sackfuls.settled(mill, belt, look)),
     behind: gpu.Buffer.of(
       machinery.waiting_orders(mill.waiting)
@@ -81,6 +81,7 @@ fn Scene.draw(self, edit pass: RenderPass, stage: Stage) {
   kernels.draw(edit pass, stage, @grain)
   kernels.draw_gaps(edit pass, stage, @gaps)
   sacks.draw_cloth(edit pass, stage, @sacks)
+  sacks.draw_tags(edit pass, stage, @sacks)
   props.draw(edit pass, stage, @in_front)
   room.draw_floor_and_ceiling(edit pass, stage)
 }

@@ -18,13 +18,17 @@ const digits: [u32; 10] = [
 // 1 where there's ink, and otherwise 0. `at` is measured in dots, from the number's center. Only
 // the last four digits fit.
 pub fn number_at(number: u32, at: Vec2) -> F32 {
-  length = 1 + u32(number >= 10) + u32(number >= 100) + u32(number >= 1000)
+  length = digit_count(number)
   (from_right, from_bottom) = (F32(length) * 2 - 0.5 - at.x, 2.5 - at.y)
   if not (0 <= from_right < F32(length) * 4 and 0 <= from_bottom < 5) { return 0 }
   (column, row) = (u32(from_right.to_int_clamped(0, 15)), u32(from_bottom.to_int_clamped(0, 4)))
   if column % 4 == 3 { return 0 }
   places: [u32; 4] = [1, 10, 100, 1000]
   F32((digits[number / places[column / 4] % 10] >> (row * 3 + column % 4)) & 1)
+}
+
+pub fn digit_count(number: u32) -> u32 {
+  1 + u32(number >= 10) + u32(number >= 100) + u32(number >= 1000)
 }
 
 test "a number reads from left to right" {
