@@ -33,10 +33,10 @@ var orders: List<Order> = []
 pub var waiting = 0
 
 pub live can_deliver = @waiting < most_waiting
-pub live is_hand_drawn = @settings.design.half_widths != Design(F32(@slope), 0).half_widths
-pub live roughness_percent = (@settings.design.roughness * 100).round().to_int_clamped(0, 100)
-pub live cone_radius = @settings.design.cone.radius.round().to_int_clamped()
-pub live fitted_cone_width = (2 * @settings.design.fitted_cone().radius).round().to_int_clamped()
+pub live is_hand_drawn = @settings.design.is_hand_drawn(@slope)
+pub live roughness_percent = @settings.design.roughness_percent()
+pub live cone_radius = @settings.design.cone_radius()
+pub live fitted_cone_width = @settings.design.cone_width()
 
 pub fn set_speed(chosen: Speed) { @speed = chosen }
 

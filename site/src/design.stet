@@ -14,6 +14,14 @@ pub const knot_count = 31
 pub const knot_spacing: F32 = 4.5
 const spout_knots = 2
 
+// A stroke of the pen can bring a wall no nearer to the middle than this.
+const narrowest_drawn: F32 = outlet_half_width + 2
+
+// The ends of the sliders. Slopes are in degrees.
+pub const flattest_slope = 5
+pub const steepest_slope = 70
+pub const largest_cone_radius = 30
+
 // A cone is this many times as tall as its radius, and always leaves a passage beside it.
 pub const cone_steepness: F32 = 1.7
 const cone_clearance: F32 = 6
@@ -92,6 +100,47 @@ pub fn Design.has_wider_cone_than(self, other: Design) -> Bool {
   @fitted_cone().radius > other.fitted_cone().radius + 0.001
 }
 
+// ## What the sliders read
+
+// `slope` is where the hopper's slider was last set.
+pub fn Design.is_hand_drawn(self, slope: Int) -> Bool { @half_widths != hopper(F32(slope)) }
+
+pub fn Design.roughness_percent(self) -> Int { (@roughness * 100).round().to_int_clamped(0, 100) }
+
+pub fn Design.cone_radius(self) -> Int { @cone.radius.round().to_int_clamped() }
+
+pub fn Design.cone_width(self) -> Int { (2 * @fitted_cone().radius).round().to_int_clamped() }
+
+// ## Telling bins apart
+
+// The grain meets only the cone that there's room for, and a cone that isn't there has no place.
+pub fn Design.is_same_bin_as(self, other: Design) -> Bool {
+  (cone, other_cone) = (@fitted_cone(), other.fitted_cone())
+  @half_widths == other.half_widths
+    and @roughness == other.roughness
+    and (cone == other_cone or (cone.radius == 0 and other_cone.radius == 0))
+}
+
+// Whether the controls can ask for this, with the hopper's slider last set to `slope`.
+pub fn Design.could_be_made(self, slope: Int) -> Bool {
+  if not (flattest_slope <= slope <= steepest_slope) { return false }
+  for knot, undrawn in hopper(F32(slope)) {
+    is_drawn = knot >= spout_knots and narrowest_drawn <= @half_widths[knot] <= widest
+    if not is_drawn and @half_widths[knot] != undrawn { return false }
+  }
+
+  // The walls may have been at their widest when the cone was placed, give or take rounding.
+  @roughness == F32(@roughness_percent()) / 100
+    and 0 <= @cone_radius() <= largest_cone_radius
+    and @cone.radius == F32(@cone_radius())
+    and @cone.base.y == cone_height_near(@cone.base.y, @cone.radius)
+    and @cone.base.x.abs() <= widest - cone_clearance - @cone.radius + 0.001
+}
+
+fn cone_height_near(y: F32, radius: F32) -> F32 {
+  clamp(y, 12 + radius * cone_steepness, outlet_y - 14)
+}
+
 // ## Changes
 
 pub fn Design.set_slope(edit self, slope: F32) { @half_widths = hopper(slope) }
@@ -103,14 +152,14 @@ pub fn Design.draw_wall(edit self, from: Vec2, to: Vec2) {
     y = knot_y(knot)
     if top - knot_spacing / 2 <= y <= bottom + knot_spacing / 2 {
       along = if bottom - top < 0.01 { 1 } else { saturate((y - from.y) / (to.y - from.y)) }
-      @half_widths[knot] = clamp(mix(from.x, to.x, along).abs(), outlet_half_width + 2, widest)
+      @half_widths[knot] = clamp(mix(from.x, to.x, along).abs(), narrowest_drawn, widest)
     }
   }
 }
 
 // Puts the cone as near as it can go, below the rim and above the spout.
 pub fn Design.set_cone(edit self, base: Vec2, radius: F32) {
-  y = clamp(base.y, 12 + radius * cone_steepness, outlet_y - 14)
+  y = cone_height_near(base.y, radius)
   reach = max(@half_width_at(y) - cone_clearance - radius, 0)
   @cone = Cone { base: vec2(clamp(base.x, -reach, reach), y), radius }
 }

@@ -1,4 +1,4 @@
-import shading { vec2 }
+import shading { Vec2, vec2 }
 import ./bin { Bin }
 import ./design { Design }
 import ./fitter
@@ -52,4 +52,39 @@ pub fn count_old_plainly(order: [Int]) -> List<Bool> {
   }
 
   was_old
+}
+
+pub type Slope = Int where 5 <= it <= 70
+pub type Percent = Int where 0 <= it <= 100
+pub type Radius = Int where 0 <= it <= 30
+
+// One use of a slider or the pointer.
+pub type Touch =
+  slope(Slope)
+  | roughness(Percent)
+  | cone(Radius)
+  | drag_cone(u8, u8)
+  | stroke(u8, u8, u8, u8)
+
+// A place in or around the bin, which is seldom a whole number.
+fn place_at(across: u8, down: u8) -> Vec2 { vec2(F32(across) * 0.47 - 60, F32(down) * 0.63 - 10) }
+
+// The design that these touches leave, and where they leave the hopper's slider.
+pub fn design_after(touches: [Touch]) -> (Design, Int) {
+  var design = Design(35, 0.5), slope = 35
+  for touch in touches {
+    cone = copy design.cone
+    match touch {
+      :slope(degrees) => {
+        slope = degrees
+        design.set_slope(F32(degrees))
+      }
+      :roughness(percent) => design.roughness = F32(percent) / 100
+      :cone(radius) => design.set_cone(cone.base, F32(radius))
+      :drag_cone(x, y) => design.set_cone(place_at(x, y), cone.radius)
+      :stroke(x, y, to_x, to_y) => design.draw_wall(place_at(x, y), place_at(to_x, to_y))
+    }
+  }
+
+  (design, slope)
 }

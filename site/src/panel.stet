@@ -3,6 +3,7 @@ import icons { Icon }
 import widgets/tooltips { Tooltips }
 import ./controls { Speed }
 import ./crops { Crop }
+import ./design { flattest_slope, largest_cone_radius, steepest_slope }
 import ./ledger { Ledger }
 import ./survey { Survey }
 import ./swatch { Swatch }
@@ -70,8 +71,8 @@ view Building() {
       label="Hopper"
       reading={if controls.is_hand_drawn { "drawn by hand" } else { "{controls.slope}°" }}
       amount={controls.slope}
-      least={5}
-      most={70}
+      least={flattest_slope}
+      most={steepest_slope}
       on.slide={controls.set_slope(value)}
     />
     <Slider
@@ -87,7 +88,7 @@ view Building() {
       reading={cone_reading(controls.cone_radius, controls.fitted_cone_width)}
       amount={controls.cone_radius}
       least={0}
-      most={30}
+      most={largest_cone_radius}
       on.slide={controls.set_cone_radius(value)}
     />
   </section>
