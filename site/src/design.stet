@@ -1,4 +1,5 @@
 // What the miller has drawn: the outline of the walls, how rough they are, and the cone inside.
+import json { Json }
 import math { pi }
 import shading { Vec2, clamp, mix, saturate, vec2 }
 import ./bin { outlet_row }
@@ -45,6 +46,8 @@ pub type Design {
   pub roughness: F32,
   pub readonly cone: Cone = Cone { base: vec2(0, outlet_y - 32), radius: 0 },
 } where half_widths.size == knot_count
+
+pub Design is Json
 
 pub fn Design.new(slope: F32, roughness: F32) -> Design {
   Design { half_widths: hopper(slope), roughness }
