@@ -95,6 +95,7 @@ pub fn Flow.drain(edit self, edit bin: Bin) {
   claim keeps_records(old bin, bin) and bin.labels == old bin.labels
   claim have_same_walls(old bin, bin)
   claim old bin.is_open or bin.sacked == old bin.sacked
+  claim bin.sacked.size <= (old bin.open_sack() + 1) * sack_size
 
   sack = bin.open_sack()
   for cell in row_start(outlet_row)..row_start(outlet_row + 1) {

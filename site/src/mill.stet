@@ -41,6 +41,7 @@ pub data Settings {
 // - `is_cramped` means that the walls or the cone can't follow until some grain has left.
 // - `crops` has the crop of each delivery, and `waiting` those that are in line for the cart.
 // - `gate` says how far the outlet's slide is drawn back, from 0 to 1.
+// - `started_with` is how many grains the bin was stocked with.
 // - `room` is how many grains would fill the bin.
 // - `sacked_when_built` is how many grains had left when `design` last changed.
 // - `still_ticks` is how long the outlet has been set open with no grain stirring.
@@ -53,6 +54,7 @@ pub type Mill {
   pub readonly waiting: List<Crop> = [],
   pub readonly gate: F32 = 0,
   pub readonly cart: Cart = Cart(),
+  pub readonly started_with: Size = 0,
   room: Size,
   sacked_when_built: Size = 0,
   sack_filled_at: Int = -1000,
@@ -81,6 +83,7 @@ pub type Mill {
   }
   // No delivery is forgotten, or changes its crop.
   claim every method { @crops.starts_with(old @crops) }
+  claim every method { @started_with == old @started_with }
   // Grain only stirs in a step, which is what times its stillness.
   claim every pub method except [step] {
     @bin.stirs == old @bin.stirs and @still_ticks == old @still_ticks
@@ -112,6 +115,8 @@ pub fn Mill.empty(design: Design) -> Mill {
 
 // A mill whose bin holds equal deliveries in layers, with the oldest at the bottom.
 pub fn Mill.stocked(design: Design) -> Mill {
+  claim result.started_with == result.bin.labels.size
+
   var mill = Mill.empty(design), cells = List<Cell>()
   for cell in 0..cell_count {
     if mill.bin.has_gap(cell) and rippled_height(cell) < stocked_height { cells.push(cell) }
@@ -125,6 +130,7 @@ pub fn Mill.stocked(design: Design) -> Mill {
   }
 
   mill.crops.extend(Crop.all[..first_deliveries])
+  mill.started_with = mill.bin.labels.size
   mill
 }
 
@@ -136,6 +142,9 @@ fn rippled_height(cell: Cell) -> F32 {
 pub fn Mill.step(edit self, settings: Settings) {
   // An outlet that the person has shut lets nothing out, even while its gate is still closing.
   claim if not settings.is_open { @bin.sacked == old @bin.sacked }
+
+  // No tick runs past the end of a sack, so a trial ends with just 24 of them.
+  claim @bin.sacked.size <= (old @bin.open_sack() + 1) * 400
 
   // The roughness that's asked for is built at once, whatever else has to wait.
   claim @design.roughness == settings.design.roughness
