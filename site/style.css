@@ -40,6 +40,10 @@ aside p { margin: 0; }
 /* A swatch has the shape of a kernel. */
 .swatch { display: inline-block; width: 0.9em; height: 0.9em; border-radius: 75% 15%; box-shadow: inset -1px -2px 3px #0005; }
 
+/* Trials. The news has room for two lines, so the book doesn't shift under the pointer. */
+.trying { display: grid; grid-template-columns: auto minmax(0, 1fr); align-items: center; gap: 0.7rem; min-height: 2.3rem; line-height: 1.25; }
+.book-full { font-size: 0.8rem; color: var(--primary-text); }
+
 /* The ledger */
 .figures { display: flex; flex-wrap: wrap; justify-content: space-between; gap: 0.2rem 0.3rem; margin: 0; }
 .figures div { display: block; }

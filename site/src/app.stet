@@ -58,6 +58,7 @@ task play {
     unspent += seconds * controls.speed.ticks_a_second
     while unspent >= 1.0 {
       mill.step(controls.settings)
+      controls.watch_trial(mill)
       unspent -= 1.0
     }
 

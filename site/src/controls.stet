@@ -1,9 +1,12 @@
 // What the person has chosen. The mill reads this on each frame.
 import shading { Vec2 }
+import storage
 import ./bin { Delivery }
+import ./book { Book, read_book }
 import ./crops { Crop }
 import ./design { Design }
-import ./mill { Settings, most_waiting }
+import ./mill { Mill, Settings, most_waiting }
+import ./trial { Trial }
 
 const first_slope = 35
 
@@ -32,6 +35,13 @@ var orders: List<Order> = []
 // How many deliveries wait for the cart, with any that the mill hasn't been handed yet.
 pub var waiting = 0
 
+// The latest trial, even if it's over.
+pub var trial: Trial? = none
+
+live kept = storage.slot("book", Book(), from_text: read_book)
+pub live book = @kept.value
+
+pub live can_try = @book.has_place_for(@settings.design)
 pub live can_deliver = @waiting < most_waiting
 pub live is_hand_drawn = @settings.design.is_hand_drawn(@slope)
 pub live roughness_percent = @settings.design.roughness_percent()
@@ -48,34 +58,48 @@ pub fn toggle_following(delivery: Delivery) {
 
 pub fn stop_following() { @followed = none }
 
-pub fn toggle_outlet() { @settings.is_open = not @settings.is_open }
+// Every change to the settings is made here, so that a trial hears of each one.
+fn adjust(change: fn(edit Settings)) {
+  var changed = copy @settings
+  change(edit changed)
+  if edit @trial is some(latest) { latest.heed(changed) }
+  @settings = changed
+}
 
-pub fn set_wants_carts(is_on: Bool) { @settings.wants_carts = is_on }
+// Likewise for orders, any of which disturbs a trial.
+fn place(order: Order) {
+  if edit @trial is some(latest) { latest.call_off() }
+  @orders.push(order)
+}
+
+pub fn toggle_outlet() { adjust(it => it.is_open = not it.is_open) }
+
+pub fn set_wants_carts(is_on: Bool) { adjust(it => it.wants_carts = is_on) }
 
 pub fn set_slope(degrees: Int) {
   @slope = degrees
-  @settings.design.set_slope(F32(degrees))
+  adjust(it => it.design.set_slope(F32(degrees)))
 }
 
-pub fn set_roughness(percent: Int) { @settings.design.roughness = F32(percent) / 100 }
+pub fn set_roughness(percent: Int) { adjust(it => it.design.roughness = F32(percent) / 100) }
 
 pub fn set_cone_radius(radius: Int) {
   base = copy @settings.design.cone.base
-  @settings.design.set_cone(base, F32(radius))
+  adjust(it => it.design.set_cone(base, F32(radius)))
 }
 
 pub fn move_cone(base: Vec2) {
   radius = @settings.design.cone.radius
-  @settings.design.set_cone(base, radius)
+  adjust(it => it.design.set_cone(base, radius))
 }
 
-pub fn draw_wall(from: Vec2, to: Vec2) { @settings.design.draw_wall(from, to) }
+pub fn draw_wall(from: Vec2, to: Vec2) { adjust(it => it.design.draw_wall(from, to)) }
 
-pub fn set_hand(x: F32?) { @settings.hand = x }
+pub fn set_hand(x: F32?) { adjust(it => it.hand = x) }
 
 pub fn deliver(crop: Crop) {
   if not @can_deliver { return }
-  @orders.push(:deliver(crop))
+  place(:deliver(crop))
   @waiting += 1
 }
 
@@ -84,15 +108,31 @@ pub fn set_waiting(count: Int) { @waiting = count }
 pub fn start_stocked() {
   @followed = none
   @waiting = 0
-  @orders.push(:start_stocked)
+  place(:start_stocked)
 }
 
 // An empty bin is for filling by hand, so its outlet starts shut and no carts come.
 pub fn start_empty() {
-  @settings = Settings { design: @settings.design, is_open: false }
+  adjust(it => it = Settings { design: it.design, is_open: false })
   @followed = none
   @waiting = 0
-  @orders.push(:start_empty)
+  place(:start_empty)
+}
+
+// The mill takes its orders before it steps, so the trial's first tick is that of the new bin.
+pub fn start_trial() {
+  if not @can_try { return }
+  fresh = Trial(@settings.design, @slope)
+  adjust(it => it = copy fresh.settings)
+  start_stocked()
+  @trial = fresh
+}
+
+// It's called after every tick, since a trial may end partway through a frame.
+pub fn watch_trial(mill: Mill) {
+  if @trial?.progress != :running { return }
+  edit running = @trial else return
+  if running.watch(mill, @settings) is some(entry) { @kept.change(it => it.enter(entry)) }
 }
 
 pub fn take_orders() -> List<Order> {

@@ -7,6 +7,7 @@ import ./design { flattest_slope, largest_cone_radius, steepest_slope }
 import ./ledger { Ledger }
 import ./survey { Survey }
 import ./swatch { Swatch }
+import ./trials { Trials }
 
 table wall_name(roughness_percent: Int) -> Str {
   0..=19  => "steel"
@@ -28,6 +29,7 @@ pub view Panel(survey: Survey) {
     </hgroup>
     <Running/>
     <Building/>
+    <Trials/>
     <Delivering/>
     <Ledger survey={survey}/>
     <Tooltips/>
