@@ -44,6 +44,23 @@ aside p { margin: 0; }
 .trying { display: grid; grid-template-columns: auto minmax(0, 1fr); align-items: center; gap: 0.7rem; min-height: 2.3rem; line-height: 1.25; }
 .book-full { font-size: 0.8rem; color: var(--primary-text); }
 
+/* The book. An entry takes two lines, with its figures under its name, so that it fits a phone. */
+.book { min-width: 0; padding-bottom: 0; border: 0; }
+.book table, .book thead, .book tbody { display: block; width: 100%; min-width: 0; }
+.book tr { display: grid; grid-template: "outline name name name actions" "outline held old stagnant actions" / 2.5rem 2.6rem minmax(0, 1fr) 3.4rem 72px; align-items: center; gap: 0 0.3rem; padding: 0.25rem; border-bottom: 1px solid #32281e; font-size: 0.8rem; }
+.book tr > * { width: auto; min-width: 0; padding: 0; border: 0; background: none; box-shadow: none; }
+.book tr > :nth-child(1) { grid-area: outline; }
+.book tr > :nth-child(2) { grid-area: name; color: #f4dcae; white-space: normal; }
+.book tr > :nth-child(3) { grid-area: held; }
+.book tr > :nth-child(4) { grid-area: old; white-space: normal; }
+.book tr > :nth-child(5) { grid-area: stagnant; }
+.book tr > :nth-child(6) { grid-area: actions; display: grid; gap: 0.15rem; }
+.book thead tr { grid-template-rows: 0 auto; }
+.book th:nth-child(2) { height: 0; overflow: hidden; }
+.book td button { padding-inline: 0.2rem; }
+.book tr[aria-current="true"] { background: #e9ae3c2b; box-shadow: inset 3px 0 var(--primary-text); }
+.outline { display: block; height: 3rem; margin: auto; }
+
 /* The ledger */
 .figures { display: flex; flex-wrap: wrap; justify-content: space-between; gap: 0.2rem 0.3rem; margin: 0; }
 .figures div { display: block; }
@@ -75,4 +92,8 @@ aside table { --background: var(--panel); }
 @media (max-width: 860px) and (orientation: portrait) {
   main { grid-template: min(82.7vw + 4.5rem, 60dvh) minmax(0, 1fr) / minmax(0, 1fr); }
   aside { border-left: 0; }
+}
+
+@media (max-width: 350px) {
+  .book tr { column-gap: 0.15rem; padding-inline: 0; }
 }

@@ -1,4 +1,5 @@
 // The book of trials: what it takes in, the order that it's read in, and how it's kept.
+import fields
 import json { Json }
 import ./bin { sack_size }
 import ./design { Design }
@@ -13,6 +14,8 @@ pub const most_entries = 8
 // - `held` is how many grains it started with.
 // - `stagnant_percent` is none if the last sack emptied the bin.
 pub data Entry { design: Design, slope: Int, held: Int, old_grains: Int, stagnant_percent: Int? }
+Entry is Json
+pub Entry is fields.Fields
 
 // The entries are in the order that they were made.
 pub type Book { pub readonly entries: List<Entry> }
@@ -30,7 +33,6 @@ pub type Book { pub readonly entries: List<Entry> }
       and every place, entry in old @entries { identical(@entries[place], entry) }
   }
 
-Entry is Json
 pub Book is Json
 
 pub fn Book.new() -> Book { Book { entries: [] } }

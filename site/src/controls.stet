@@ -2,7 +2,7 @@
 import shading { Vec2 }
 import storage
 import ./bin { Delivery }
-import ./book { Book, read_book }
+import ./book { Book, Entry, read_book }
 import ./crops { Crop }
 import ./design { Design }
 import ./mill { Mill, Settings, most_waiting }
@@ -134,6 +134,17 @@ pub fn watch_trial(mill: Mill) {
   edit running = @trial else return
   if running.watch(mill, @settings) is some(entry) { @kept.change(it => it.enter(entry)) }
 }
+
+pub fn use_entry(entry: Entry) {
+  @slope = entry.slope
+
+  // Moving a cone that isn't there would call off a trial of this very bin.
+  has_no_cone = entry.design.cone.radius == 0 and @settings.design.cone.radius == 0
+  if has_no_cone and entry.design.is_same_bin_as(@settings.design) { return }
+  adjust(it => it.design = copy entry.design)
+}
+
+pub fn strike_out(entry: Entry) { @kept.change(it => it.strike_out(entry.design)) }
 
 pub fn take_orders() -> List<Order> {
   if @orders.is_empty() { [] } else { replace(edit @orders, []) }

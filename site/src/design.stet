@@ -1,4 +1,5 @@
 // What the miller has drawn: the outline of the walls, how rough they are, and the cone inside.
+import fields
 import json { Json }
 import math { pi }
 import shading { Vec2, clamp, mix, saturate, vec2 }
@@ -48,6 +49,7 @@ pub type Design {
 } where half_widths.size == knot_count
 
 pub Design is Json
+pub Design is fields.Fields
 
 pub fn Design.new(slope: F32, roughness: F32) -> Design {
   Design { half_widths: hopper(slope), roughness }

@@ -60,7 +60,7 @@ pub type Radius = Int where 0 <= it <= 30
 
 // One use of a slider or the pointer.
 pub type Touch =
-  slope(Slope)
+  | slope(Slope)
   | roughness(Percent)
   | cone(Radius)
   | drag_cone(u8, u8)
