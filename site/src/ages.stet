@@ -24,7 +24,7 @@ pub type Ages {
     @was_old[place] == is_old_after(@order[..place], @order[place])
   }
   claim @total == @was_old.count(is_old => is_old)
-  claim every delivery: Delivery { (delivery < @first_fresh) == is_old_after(@order, delivery) }
+  claim @overtaken_by < 1600 and (@first_fresh == 0 or is_old_after(@order, @first_fresh - 1))
   claim @overtaken_by == @order.count(other => other > @first_fresh)
   claim every delivery: Delivery { (@left.get(delivery) else 0) == @order.count_of(delivery) }
 
@@ -33,11 +33,30 @@ pub spec fn is_old_after(order: [Delivery], delivery: Int) -> Bool {
   order.count(other => other > delivery) >= 1600
 }
 
+proof fn earlier_is_more_overtaken(order: [Delivery], earlier: Int, later: Int) {
+  claim if earlier <= later {
+    order.count(other => other > earlier) >= order.count(other => other > later)
+  }
+
+  if order.size > 0 {
+    earlier_is_more_overtaken(order[..order.size - 1], earlier, later)
+  }
+}
+
+proof fn overtakers_of_next(order: [Delivery], delivery: Delivery) {
+  claim order.count(other => other > delivery)
+    == order.count(other => other > delivery + 1) + order.count(other => other == delivery + 1)
+
+  if order.size > 0 { overtakers_of_next(order[..order.size - 1], delivery) }
+}
+
 pub fn Ages.new() -> Ages { Ages {} }
 
 pub fn Ages.is_old(self, delivery: Delivery) -> Bool {
   claim result == is_old_after(@order, delivery)
 
+  proof earlier_is_more_overtaken(@order, delivery, @first_fresh - 1)
+  proof earlier_is_more_overtaken(@order, @first_fresh, delivery)
   delivery < @first_fresh
 }
 
@@ -55,6 +74,10 @@ pub fn Ages.note_leaving(edit self, delivery: Delivery) {
   @left.get_or_insert(delivery, 0) += 1
   @overtaken_by += Int(delivery > @first_fresh)
   while @overtaken_by >= overtaking_grains {
+    invariant @overtaken_by == @order.count(other => other > @first_fresh)
+    invariant @first_fresh == 0 or is_old_after(@order, @first_fresh - 1)
+
+    proof overtakers_of_next(@order, @first_fresh)
     @first_fresh += 1
     @overtaken_by -= @left.get(@first_fresh) else 0
   }

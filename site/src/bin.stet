@@ -259,8 +259,8 @@ pub fn Bin.pour(edit self, cell: Cell, delivery: Delivery) -> Bool {
 
   claim if result { @arrived_at[cell] == @sacked.size }
 
-  if not @has_gap(cell) { return false }
   proof grains_are_distinct(self)
+  if not @has_gap(cell) { return false }
   @contents[cell] = :grain(@labels.size)
   @still_since[cell] = @sacked.size
   @arrived_at[cell] = @sacked.size

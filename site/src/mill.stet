@@ -178,6 +178,7 @@ pub fn Mill.step(edit self, settings: Settings) {
   @rebuild_toward(settings.design)
   @flow.step(edit @bin)
   @fill_sack(settings.is_open)
+  prove @bin.sacked.size <= (old @bin.open_sack() + 1) * 400
   @load_cart(settings)
   @cart.step(edit @bin, @design, settings.hand, @flow.tick)
   @still_ticks = if settings.is_open and @bin.stirs == stirs { @still_ticks + 1 } else { 0 }
