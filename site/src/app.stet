@@ -3,6 +3,7 @@ import browser
 import gpu
 import graphics
 import ./bin { Bin }
+import ./book { Book }
 import ./controls { Order }
 import ./inspection
 import ./mill { Mill }
@@ -18,6 +19,10 @@ import ./survey { Survey }
 // is stocked. So nothing that's added later can go round the shut outlet, or pour in the middle.
 claim never uses Bin.release except [Mill.step]
 claim never uses Bin.pour except [Mill.step, Mill.stocked]
+
+// The book changes only as a trial ends, or as the person strikes one out.
+claim never uses Book.enter except [controls.watch_trial]
+claim never uses Book.strike_out except [controls.strike_out]
 
 // A hidden tab gets no frames, so no more than this much time is made up in one.
 const longest_frame = 0.1
