@@ -92,6 +92,8 @@ cart or a moving wall asks it to do:
 - Grain leaves only from the bottom row, and only while the outlet is open.
 - A grain is stagnant if it lay in the same cell, without moving, while the outlet let out the last
   1,200 grains, and only then. So waiting behind a shut outlet marks nothing.
+- A grain is counted as old just if 1,600 grains of later deliveries left before it. The count for each
+  sack, and for all of them, is what a plain count in the order of leaving would give.
 
 A rolling grain, or one that a wall lifts, can make several such moves in a tick.
 
@@ -106,10 +108,13 @@ A rolling grain, or one that a wall lifts, can make several such moves in a tick
   under one number. When the hand lets go, the cart has that load again, and no order has set off.
 - The walls that hold the grain are those of the design that's built, and the flow goes by those
   walls and their roughness. A new roughness is built at the next tick, whatever else waits.
+- No tick runs past the end of a sack.
 
 **What it reports,** in survey, inspection, opinion and kernels:
 - The ledger's totals, each delivery's three counts and a sack's blend are what a plain count of the
   bin and the sacks would give. The stagnant share is the nearest whole percentage.
+- A delivery is marked old just if it's old and has grain in the bin. A share of old grain is worked out
+  to the nearest tenth of a percent, halves up.
 - The deliveries that it counts are just those with grain in the bin or in a sack in view, in order.
 - There's no stagnant share until three sacks have filled since the built design last changed.
 - The miller is pleased just when no more than 2% is stagnant and no more than half is new, in a bin
@@ -119,6 +124,15 @@ A rolling grain, or one that a wall lifts, can make several such moves in a tick
 - The lens gives a grain's own number, delivery and crop, and calls it stagnant just if it is.
 - The list of kernels to draw has each grain in the bin once, with its delivery's crop. While
   hatching is on, just the stagnant ones are marked for it.
+
+**Trials and the book,** in trial and book:
+- A trial gives an entry once, at the first tick that it sees with 24 sacks full, and only if it has seen
+  no other settings and no dry outlet, and hasn't been called off. Nothing revives one that's over.
+- The entry has the design that the trial began with, the grains that the mill was stocked with, and a
+  plain count of the old grains in its sacks.
+- The book has at most eight entries, and no two for the same bin. It takes a new bin just if it has
+  room, and only striking out removes an entry. That removes just the one for that bin.
+- It ranks every entry once: by fewest old grains, then by most held, and then by the earlier entry.
 
 Starting again makes a new bin, and the old one's grain and sacks go with it. So do any orders that
 wait, and the rest of the cart's load.
@@ -133,13 +147,21 @@ wait, and the rest of the cart's load.
   lens shows, and which cell or sack is under it. Generated shapes test that no walls or cone seal
   the bin, and that asking for a wider cone never gives a narrower one. Four examples test that grain
   runs past a low, wide cone.
+- **That a trial is fair.** Tests cover the page starting a fresh mill for it, showing it every tick, and
+  telling it of every change and order. So too that a bin gets the same figures whatever the speed and
+  whatever came before, and an entry's stagnant share. No bin has been found that runs dry while carts
+  come, so that's tested on a mill that's kept from having any.
+- **Keeping the book.** Tests cover which bins count as the same, which ones the controls could have
+  made, reading generated bins back exactly, damaged books, a second tab and full storage. They also
+  cover Use, the highlight, the rows as they're shown, and the book on a phone.
 - **The page.** The proofs begin with the settings that the mill is given, and end with the values
   that it reports. Tests cover the controls and their readings, the count of waiting orders, two
   fingers at once, the page keeping one mill until it's started again, the ledger as it's shown and
-  which rows it lists, the miller's words and the count in them, and the lens's words for a sack.
+  which rows it lists, how a share is written, the miller's words and the count in them, and the
+  lens's words for a sack.
 - **The picture.** Tests check where each kernel is put, in the bin and in the sacks. Others open the
   page with a GPU, and look for the layers, gaps, dulled stagnant grain, walls, cone, chalk, cart,
-  sacks, lens and miller. It has only been seen on Chromium's software GPU.
+  sacks, tags, lens and miller. It has only been seen on Chromium's software GPU.
 
 **Checked at run time:** that moving walls find room for the grain. If they didn't, the mill would
 stop with a panic. Tests try it with jagged walls, a moving cone and a brimful bin. Nor is the rest of
@@ -150,13 +172,16 @@ It's all in site/src.
 
 | Part | Files |
 |-|-|
-| The rules | lattice, bin |
+| The rules | lattice, bin, ages |
 | The grain's motion | flow moves gaps and loose grains, along the paths that lanes works out from the walls |
 | The mill | mill runs it all, with design, fitter, cart, belt and crops |
 | The books | survey, inspection, opinion |
+| Trials | trial, book |
 | The picture | scene draws room, walls, kernels, sacks, sackfuls, machinery, miller and lens, using stage, props and stencil |
-| The page | app, controls, pointer, targets, panel, ledger, swatch |
+| The page | app, controls, pointer, targets, panel, ledger, swatch, trials, outline |
 
 The page uses Stet's look, icons, tooltips and data table. It leaves out extra/zoomable, which would
 enlarge the canvas's pixels where the lens draws the kernels afresh, and would take the drags that
 draw walls. It leaves out widgets/shortcuts too, since the panel's few controls all take the keyboard.
+The book is a data table that folds away, and not in widgets/tabs or a dialog, so that it can be seen
+along with the sliders and the ledger.
