@@ -19,28 +19,28 @@ pub type Ages {
   pub readonly order: ProofOnly<List<Delivery>> = proof_only([]),
 }
   // Each grain is judged by those that left before it, and by no others.
-  claim @was_old.size == @order.size
-  claim every place in 0..@order.size {
-    @was_old[place] == is_old_after(@order[..place], @order[place])
-  }
+  claim @was_old.size == @order.size and judges_truly(@was_old, @order)
   claim @total == @was_old.count(is_old => is_old)
   claim @overtaken_by < 1600 and (@first_fresh == 0 or is_old_after(@order, @first_fresh - 1))
   claim @overtaken_by == @order.count(other => other > @first_fresh)
-  claim every delivery: Delivery { (@left.get(delivery) else 0) == @order.count_of(delivery) }
+  claim tallies(@left, @order)
 
 // Whether a delivery is old, once grains of these deliveries have left.
 pub spec fn is_old_after(order: [Delivery], delivery: Int) -> Bool {
   order.count(other => other > delivery) >= 1600
 }
 
-proof fn earlier_is_more_overtaken(order: [Delivery], earlier: Int, later: Int) {
-  claim if earlier <= later {
-    order.count(other => other > earlier) >= order.count(other => other > later)
-  }
+// These two are opaque, which keeps them out of the way of the bin's and the mill's proofs.
+spec fn judges_truly(was_old: [Bool], order: [Delivery]) -> Bool {
+  opaque
 
-  if order.size > 0 {
-    earlier_is_more_overtaken(order[..order.size - 1], earlier, later)
-  }
+  every place, delivery in order { was_old.get(place) == is_old_after(order[..place], delivery) }
+}
+
+spec fn tallies(left: Map<Delivery, Int>, order: [Delivery]) -> Bool {
+  opaque
+
+  every delivery: Delivery { (left.get(delivery) else 0) == order.count_of(delivery) }
 }
 
 proof fn overtakers_of_next(order: [Delivery], delivery: Delivery) {
@@ -55,8 +55,6 @@ pub fn Ages.new() -> Ages { Ages {} }
 pub fn Ages.is_old(self, delivery: Delivery) -> Bool {
   claim result == is_old_after(@order, delivery)
 
-  proof earlier_is_more_overtaken(@order, delivery, @first_fresh - 1)
-  proof earlier_is_more_overtaken(@order, @first_fresh, delivery)
   delivery < @first_fresh
 }
 

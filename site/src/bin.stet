@@ -58,8 +58,7 @@ pub type Bin {
   }
   claim every delivery: Delivery { (@poured.get(delivery) else 0) == @labels.count_of(delivery) }
   // Old grain is counted from the labels of the grains that have left, in the order that they did.
-  claim @ages.order.size == @sacked.size
-  claim every place, serial in @sacked { @ages.order[place] == @labels[serial] }
+  claim @ages.order.size == @sacked.size and are_labels_of(@ages.order, @sacked, @labels)
   claim every cell in 0..cell_count {
     if is_border(cell) { @contents[cell] == :wall }
   }
@@ -88,6 +87,12 @@ pub spec fn count_in_cells(contents: [Content], labels: [Delivery], delivery: In
 
 pub spec fn count_in_sacks(sacked: [Serial], labels: [Delivery], delivery: Int) -> Int {
   sacked.count(serial => labels.get(serial) == delivery)
+}
+
+spec fn are_labels_of(order: [Delivery], sacked: [Serial], labels: [Delivery]) -> Bool {
+  opaque
+
+  every place, serial in sacked { order.get(place) == labels.get(serial) }
 }
 
 // How many of the grains at these places in the sacks were old when they left.

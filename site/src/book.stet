@@ -55,6 +55,8 @@ fn Entry.could_be_made(self) -> Bool {
 }
 
 pub fn Book.has(self, design: Design) -> Bool {
+  claim result == any entry in @entries { entry.design.is_same_bin_as(design) }
+
   @entries.any(entry => entry.design.is_same_bin_as(design))
 }
 

@@ -174,13 +174,23 @@ pub fn Mill.step(edit self, settings: Settings) {
   claim @still_ticks
     == (if settings.is_open and @bin.stirs == old @bin.stirs { old @still_ticks + 1 } else { 0 })
 
+  // The proof steps spare the prover from opening these calls, and proving the bin's rules again.
   stirs = @bin.stirs
   @rebuild_toward(settings.design)
   @flow.step(edit @bin)
   @fill_sack(settings.is_open)
-  prove @bin.sacked.size <= (old @bin.open_sack() + 1) * 400
+  prove @bin.labels == old @bin.labels and keeps_records(old @bin, @bin)
   @load_cart(settings)
+  prove keeps_loads_whole(old self, self)
+  prove every delivery in 0..old @crops.size {
+    total_of(self, delivery) == total_of(old self, delivery)
+  }
+
   @cart.step(edit @bin, @design, settings.hand, @flow.tick)
+  prove keeps_loads_whole(old self, self)
+  prove keeps_records(old @bin, @bin)
+  prove every label in @bin.labels { label < @crops.size }
+  prove fitter.has_walls(@bin, fitter.blueprint(@design)) and @flow.follows(@bin, @design)
   @still_ticks = if settings.is_open and @bin.stirs == stirs { @still_ticks + 1 } else { 0 }
 }
 
@@ -199,6 +209,14 @@ fn Mill.start_delivery(edit self, crop: Crop, is_by_hand: Bool = false) {
 // The miller's own hand comes first, then any load that it interrupted, then what he has ordered,
 // and then the regular carts.
 fn Mill.load_cart(edit self, settings: Settings) {
+  claim identical(self, Mill { ..old self, cart: @cart, crops: @crops, waiting: @waiting })
+  claim if settings.hand is none { @cart.is_held() == old @cart.is_held() }
+  claim every delivery in 0..old @crops.size { @cart.owes(delivery) == old @cart.owes(delivery) }
+  claim if settings.hand is none and old @cart.load is not none { identical(self, old self) }
+  claim if settings.hand is not none and not old @cart.is_held() {
+    @cart.is_held() and @cart.load?.delivery == old @crops.size
+  }
+
   if settings.hand is not none and not @cart.is_held() {
     @start_delivery(@scarcest_crop(), is_by_hand: true)
   }
@@ -248,6 +266,17 @@ pub fn Mill.sacked_in_view(self) -> [Serial] {
 
 // The gate shuts by itself while the sacks are changed.
 fn Mill.fill_sack(edit self, is_wanted: Bool) {
+  claim identical(self, Mill {
+    ..old self,
+    bin: @bin,
+    flow: @flow,
+    gate: @gate,
+    sack_filled_at: @sack_filled_at,
+  })
+
+  claim @bin.labels == old @bin.labels and (is_wanted or @bin.sacked == old @bin.sacked)
+  claim @bin.sacked.size <= (old @bin.open_sack() + 1) * 400
+
   sack = @bin.open_sack()
   is_running = is_wanted and @flow.tick - @sack_filled_at >= changing_ticks
   @gate = approach(@gate, if is_running { 1 } else { 0 }, gate_speed)
