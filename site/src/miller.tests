@@ -41,7 +41,7 @@ test "the miller says that the outlet is dry two seconds after it's opened, with
   tab.click("Open the outlet")
   wait(6s)
   tab.click("Steady")
-  [_, in_bin, _, stagnant] = tab.texts(css(".figures dd")) else panic("there are four figures")
+  [_, in_bin, _, stagnant, _] = tab.texts(css(".figures dd")) else panic("there are five figures")
   expect stagnant == "–"
 
   // Each time falls differently among the ledger's updates.
