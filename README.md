@@ -29,17 +29,29 @@ together.
   left keeps its row until the last sack with any of it has been hoisted through the ceiling. Such
   rows are extra, and never push out a delivery that has grain in the bin.
 - **Open and shut the outlet,** change the speed, or start again with a new bin, full or empty.
+- **Tie off the sack** that's being filled, and start a clean one.
 
 The picture follows one finger at a time, and ignores any others until that one is lifted.
 
 The miller is pleased when no more than 2% of the bin is stagnant, before any rounding. He gives
-no figure until three sacks have filled since the bin was last changed. Grain that came in during
-the last three sacks can't be stagnant yet, so he gives no good news while over half is that new.
+no figure until 1,200 grains, or three full sacks, have left since the bin was last changed. Grain that
+came in during the last 1,200 can't be stagnant yet, so he gives no good news while over half is that
+new. Tying off sacks hurries none of this.
 
 The outlet has run dry when the bin has grain, no walls wait, and for the last 180 ticks (two seconds
 at Steady) the outlet has been set open and no grain has come in, moved or left. The miller then says
 so, in place of any other verdict. That marks no grain as stagnant, since a dry outlet isn't running.
 No ticks pass in a pause, so shutting the outlet and opening it within one doesn't restart the count.
+
+## Short sacks
+A sack closes by itself at 400 grains. **Tie off the sack** closes it at once with the grains that it
+has, even in a pause or with the outlet shut, and is disabled while it's empty. The next sack has the
+next number, and starts empty. The outlet, the speed and the carts stay as they were set.
+- A short sack is drawn tied at once, with any of its grains that were still falling inside it. Its tag,
+  the lens and picking out work as for a full one.
+- The belt and the hoist carry it on as they do a full one, and the gate shuts by itself meanwhile. They
+  have 110 ticks for each sack, so one that's tied off sooner after the last waits out the rest of those.
+- The ledger's bar and its "Oldest in sack" line tell of the latest sack to be closed, full or short.
 
 ## Old grain
 A delivery turns old once 1,600 grains of higher-numbered deliveries, taken together, have left the
@@ -55,6 +67,7 @@ runs on. The panel counts the sacks, and stays at 24 until the next trial.
 
 Before then, it's called off if you change the walls, roughness or cone, shut the outlet, stop the
 carts, order, pour or start again, even if you undo that within one pause, or if the outlet runs dry.
+Tying off a sack calls it off too, since an entry tells of 24 full sacks that nothing disturbed.
 The book is then untouched, and the panel says so until the next trial. Speed, pausing, hatching, the
 lens and picking out don't disturb it. Trying a bin during a trial begins afresh, and trying one while
 you pour by hand ends the pour.
