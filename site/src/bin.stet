@@ -19,8 +19,9 @@ pub type Delivery = Size
 pub type Content = gap | wall | grain(Serial)
 
 // - `labels` has the delivery of each grain that was ever poured, by its serial number.
-// - `sacked` has the grains that have left, in order. Each `sack_size` of them make one sack.
-// - `ages` says which of those were old, and which deliveries are.
+// - `sacked` has the grains that have left, in order.
+// - `sack_starts` has the place among those at which each sack begins. The last is being filled.
+// - `ages` says which of those grains were old, and which deliveries are.
 // - `stirs` counts each time that a grain came in, moved or left.
 // - `poured` says how many grains each delivery has brought.
 // - `still_since` says how many grains had left when each cell last changed.
@@ -30,6 +31,7 @@ pub type Bin {
   pub readonly contents: List<Content>,
   pub readonly labels: List<Delivery> = [],
   pub readonly sacked: List<Serial> = [],
+  pub readonly sack_starts: List<Size> = [0],
   pub readonly ages: Ages = Ages(),
   pub readonly is_open: Bool = false,
   pub readonly stirs: Size = 0,
@@ -41,6 +43,7 @@ pub type Bin {
   where contents.size == cell_count
     and still_since.size == cell_count
     and arrived_at.size == cell_count
+    and sack_starts.size > 0
   // Every grain that was poured is in one cell or in one place in a sack, and there are no others.
   claim every serial: Serial {
     @contents.count_of(:grain(serial)) + @sacked.count_of(serial) == Int(serial < @labels.size)
@@ -207,26 +210,27 @@ pub fn Bin.grain_count(self) -> Int { @labels.size - @sacked.size }
 pub fn Bin.poured_by(self, delivery: Delivery) -> Int { @poured.get(delivery) else 0 }
 
 // The sacks are numbered from 0, and this is the one that's being filled.
-pub fn Bin.open_sack(self) -> Size { @sacked.size / sack_size }
+pub fn Bin.open_sack(self) -> Size { @sack_starts.size - 1 }
+
+// How many grains had left when a sack was closed, or have so far if it's being filled.
+pub fn Bin.sack_end(self, number: Size) -> Size { @sack_starts.get(number + 1) else @sacked.size }
 
 pub fn Bin.sack(self, number: Size) -> [Serial] {
   require number <= @open_sack()
 
   // The sacks share out the grains that have left, and each of those belongs to just one.
-  claim result.size == min(sack_size, @sacked.size - number * sack_size)
-  claim every place, serial in @sacked {
-    if place / sack_size == number { result[place % sack_size] == serial }
-  }
+  spec start = @sack_starts[number]
+  claim result.size == @sack_end(number) - start
+  claim every place in start..@sack_end(number) { result[place - start] == @sacked[place] }
 
-  @sacked[number * sack_size..min((number + 1) * sack_size, @sacked.size)]
+  @sacked[@sack_starts[number]..@sack_end(number)]
 }
 
 pub fn Bin.old_in_sack(self, number: Size) -> Size {
   require number <= @open_sack()
-  claim result == count_old(self, number * 400, min(number * 400 + 400, @sacked.size))
+  claim result == count_old(self, @sack_starts[number], @sack_end(number))
 
-  first = number * sack_size
-  @ages.was_old[first..first + @sack(number).size].count(is_old => is_old)
+  @ages.was_old[@sack_starts[number]..@sack_end(number)].count(is_old => is_old)
 }
 
 pub fn Bin.is_stagnant(self, cell: Cell) -> Bool {
@@ -316,10 +320,23 @@ pub fn Bin.release(edit self, cell: Cell) -> Bool {
   proof grains_are_distinct(self)
   @history = proof_only(@history + [@contents])
   @sacked.push(serial)
+  if @sacked.size - @sack_starts[@sack_starts.size - 1] == sack_size {
+    @sack_starts.push(@sacked.size)
+  }
+
   @ages.note_leaving(@labels[serial])
   @contents[cell] = :gap
   @still_since[cell] = @sacked.size
   @stirs += 1
+  true
+}
+
+pub fn Bin.can_tie_off(self) -> Bool { @sack_starts[@open_sack()] < @sacked.size }
+
+// Closes the open sack with the grains that it has. It returns false if it has none.
+pub fn Bin.tie_off(edit self) -> Bool {
+  if not @can_tie_off() { return false }
+  @sack_starts.push(@sacked.size)
   true
 }
 

@@ -51,6 +51,48 @@ test "a sack takes 400 grains, and the next one takes the rest" {
   expect bin.sack(0) == List.filled_by(400, serial => serial) and bin.sack(1) == [400, 401]
 }
 
+test "a sack that's tied off at 399 keeps them, and the 400th grain is the first in the next" {
+  var bin = Bin()
+  bin.set_open(true)
+  run_through(edit bin, 399)
+  expect bin.tie_off() and bin.open_sack() == 1 and bin.sack(1).is_empty()
+  run_through(edit bin, 1)
+  expect bin.sack(0) == List.filled_by(399, serial => serial) and bin.sack(1) == [399]
+}
+
+test "an empty sack can't be tied off, whether it's the first or follows a full or a short one" {
+  var bin = Bin()
+  bin.set_open(true)
+  expect not bin.tie_off() and bin.open_sack() == 0
+  run_through(edit bin, 400)
+  expect not bin.tie_off() and bin.open_sack() == 1
+  run_through(edit bin, 1)
+  expect bin.tie_off()
+  expect not bin.tie_off() and bin.open_sack() == 2
+}
+
+type Few = Int where 0 <= it <= 6
+type Runs = List<Few> where it.size <= 6
+
+test "wherever sacks are tied off, they hold what plain lists of grains would" (runs: Runs) {
+  var bin = Bin(), closed = List<List<Int>>(), open = List<Int>()
+  bin.set_open(true)
+  for run in runs {
+    for _ in 0..[0, 1, 150, 399, 400, 401, 800][run] {
+      open.push(bin.labels.size)
+      run_through(edit bin, 1)
+      if open.size == 400 { closed.push(replace(edit open, [])) }
+    }
+
+    expect bin.can_tie_off() == (open.size > 0)
+    _ = bin.tie_off()
+    if open.size > 0 { closed.push(replace(edit open, [])) }
+  }
+
+  expect bin.open_sack() == closed.size and bin.sack(closed.size).is_empty()
+  for number, grains in closed { expect bin.sack(number) == grains }
+}
+
 test "a grain is stagnant after three sacks have filled without it moving, until it moves" {
   var bin = Bin()
   bin.set_open(true)

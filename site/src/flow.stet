@@ -27,7 +27,7 @@ pub data Departure { tick: Int = 0, cell: Cell = 0 }
 
 // - `changed_at` has the tick at which each cell last changed, and `partners` the cell that it
 //   traded with then.
-// - `departures` has the latest grain's for each place in a sack.
+// - `departures` has those of the last `sack_size` grains to leave, in a ring.
 // - `gap_lanes` has the lane of the gap in each cell.
 // - `roughness` is that of the walls.
 // - `layout` is only for the proofs. It's what the flow was last told to follow.
@@ -35,7 +35,7 @@ pub type Flow {
   pub readonly tick: Int = 0,
   pub readonly changed_at: List<Int> = List.filled(cell_count, -1000),
   pub readonly partners: List<Cell> = List.filled(cell_count, 0),
-  pub readonly departures: List<Departure> = List.filled(sack_size, Departure {}),
+  departures: List<Departure> = List.filled(sack_size, Departure {}),
   lanes: Lanes,
   gap_lanes: List<F32>,
   next_lane: F32 = 0.5,
@@ -95,7 +95,7 @@ pub fn Flow.drain(edit self, edit bin: Bin) {
   claim keeps_records(old bin, bin) and bin.labels == old bin.labels
   claim have_same_walls(old bin, bin)
   claim old bin.is_open or bin.sacked == old bin.sacked
-  claim bin.sacked.size <= (old bin.open_sack() + 1) * sack_size
+  claim bin.sacked.size <= old bin.sack_starts[bin.open_sack()] + sack_size
 
   sack = bin.open_sack()
   for cell in row_start(outlet_row)..row_start(outlet_row + 1) {
@@ -107,6 +107,9 @@ pub fn Flow.drain(edit self, edit bin: Bin) {
     }
   }
 }
+
+// `place` is a grain's among all that have left, and has to be one of the last `sack_size`.
+pub fn Flow.departure_of(self, place: Size) -> Departure { @departures[place % sack_size] }
 
 // A random number for this tick and cell. Each use has its own `purpose`, from 0 to 3.
 fn Flow.luck(self, cell: Cell, purpose: Int) -> F32 {

@@ -1,7 +1,7 @@
 // The whole working mill, with nothing in it about how it's drawn or controlled.
 import shading { noise, vec2 }
 import ./belt { Belt, changing_ticks }
-import ./bin { Bin, Delivery, Serial, have_same_grain, keeps_records, patience, sack_size }
+import ./bin { Bin, Delivery, Serial, have_same_grain, keeps_records, patience }
 import ./cart { Cart, Load, cartload }
 import ./crops { Crop }
 import ./design { Design, approach, outlet_y }
@@ -144,7 +144,7 @@ pub fn Mill.step(edit self, settings: Settings) {
   claim if not settings.is_open { @bin.sacked == old @bin.sacked }
 
   // No tick runs past the end of a sack, so a trial ends with just 24 of them.
-  claim @bin.sacked.size <= (old @bin.open_sack() + 1) * 400
+  claim @bin.sacked.size <= old @bin.sack_starts[@bin.open_sack()] + 400
 
   // The roughness that's asked for is built at once, whatever else has to wait.
   claim @design.roughness == settings.design.roughness
@@ -261,7 +261,7 @@ pub fn Mill.belt(self, now: F64) -> Belt {
 
 // The grains in the sacks that can be seen, with the one that's being filled.
 pub fn Mill.sacked_in_view(self) -> [Serial] {
-  @bin.sacked[@belt(F64(@flow.tick)).first_in_view() * sack_size..]
+  @bin.sacked[@bin.sack_starts[@belt(F64(@flow.tick)).first_in_view()]..]
 }
 
 // The gate shuts by itself while the sacks are changed.
@@ -275,7 +275,7 @@ fn Mill.fill_sack(edit self, is_wanted: Bool) {
   })
 
   claim @bin.labels == old @bin.labels and (is_wanted or @bin.sacked == old @bin.sacked)
-  claim @bin.sacked.size <= (old @bin.open_sack() + 1) * 400
+  claim @bin.sacked.size <= old @bin.sack_starts[@bin.open_sack()] + 400
 
   sack = @bin.open_sack()
   is_running = is_wanted and @flow.tick - @sack_filled_at >= changing_ticks

@@ -23,8 +23,9 @@ fn place_of(slot: u32) -> Vec2 {
 
 // How far a grain has fallen, from 0 to 1. Only the latest sackful can still be in the air.
 fn fall_of(mill: Mill, look: Look, sack: Size, slot: Size) -> F32 {
-  if mill.bin.sacked.size - (sack * sack_size + slot) > sack_size { return 1 }
-  saturate(F32(look.tick - F64(mill.flow.departures[slot].tick)) / landing_ticks)
+  place = mill.bin.sack_starts[sack] + slot
+  if mill.bin.sacked.size - place > sack_size { return 1 }
+  saturate(F32(look.tick - F64(mill.flow.departure_of(place).tick)) / landing_ticks)
 }
 
 pub fn falling(mill: Mill, belt: Belt, look: Look) -> List<Kernel> {
@@ -33,7 +34,7 @@ pub fn falling(mill: Mill, belt: Belt, look: Look) -> List<Kernel> {
     for slot, serial in mill.bin.sack(sack) {
       fall = fall_of(mill, look, sack, slot)
       if fall == 1 { continue }
-      from = center_of(mill.flow.departures[slot].cell)
+      from = center_of(mill.flow.departure_of(mill.bin.sack_starts[sack] + slot).cell)
       to = belt.place_of(sack) + place_of(u32(slot))
       at = vec2(mix(from.x, to.x, fall.powi(6)), mix(from.y, to.y, fall * (0.5 + 0.5 * fall)))
       stream.push(Kernel.of(mill, look, serial, at))

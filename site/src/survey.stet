@@ -73,8 +73,8 @@ pub fn Survey.of(mill: Mill) -> Survey {
     result.stocks[k - 1].delivery < result.stocks[k].delivery
   }
 
-  // The blend is that of the latest full sack.
-  claim (result.last_blend is none) == (mill.bin.sacked.size < 400)
+  // The blend is that of the latest sack to be closed, whether it's full or short.
+  claim (result.last_blend is none) == (mill.bin.open_sack() == 0)
   claim if result.last_blend is some(blend) {
     blend.sack == mill.bin.open_sack() - 1 and counts_sack(blend, mill.bin)
   }
