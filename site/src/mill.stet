@@ -199,6 +199,11 @@ pub fn Mill.order(edit self, crop: Crop) {
   if @waiting.size < most_waiting { @waiting.push(crop) }
 }
 
+// Closes the sack that's being filled, unless it's empty. The sacks are then changed as usual.
+pub fn Mill.tie_off(edit self) {
+  if @bin.tie_off() { @sack_filled_at = @flow.tick }
+}
+
 fn Mill.start_delivery(edit self, crop: Crop, is_by_hand: Bool = false) {
   proved require @cart.load is none or (is_by_hand and not @cart.is_held())
 
