@@ -1,5 +1,5 @@
-// Where the sacks are. A belt carries each full one to the left, and whenever it has lined up a row
-// of them, a hoist raises all the rows. So the rack reads like a page, from oldest to newest.
+// Where the sacks are. A belt carries each closed one to the left, and whenever it has lined up a
+// row of them, a hoist raises all the rows. So the rack reads like a page, from oldest to newest.
 import shading { Vec2, smoothstep, vec2 }
 
 pub const belt_y: F32 = 168
@@ -11,13 +11,14 @@ pub const shelf_count = 7
 // This many places on the belt are under the bin, between the spout and the rack.
 const places_in_transit = 2
 
-// After a sack fills, its last grains land, the belt moves on, and then the hoist may rise. These
+// After a sack closes, its last grains land, the belt moves on, and then the hoist may rise. These
 // are the ticks at which each of those ends.
 pub const landing_ticks = 14
 pub const changing_ticks = 44
-const hoisting_ticks = 110
+pub const hoisting_ticks = 110
 
-// `ticks_since_filled` is the time since the sack before `open_sack` was filled.
+// `ticks_since_filled` is the time since the sack before `open_sack` was filled or tied off. It's
+// negative while a short one waits for the change of sacks before its own to run its course.
 pub data Belt { open_sack: Size, ticks_since_filled: F32 }
 
 // How many places the belt still has to move to bring the open sack under the spout.
@@ -27,10 +28,27 @@ pub fn Belt.lag(self) -> F32 {
 
 fn rows_hoisted(open_sack: Int) -> Int { max(open_sack - places_in_transit, 0) / sacks_in_a_row }
 
+// The change of sacks before this one. It ends just as a sack that had to wait gets its turn.
+fn Belt.change_before(self) -> Belt {
+  Belt {
+    open_sack: max(@open_sack - 1, 0),
+    ticks_since_filled: @ticks_since_filled + hoisting_ticks,
+  }
+}
+
 // How many shelves the hoist still has to rise.
-pub fn Belt.hoist_lag(self) -> F32 {
+pub fn Belt.hoist_lag(self) -> F32 { @change_before().rise_left() + @rise_left() }
+
+fn Belt.rise_left(self) -> F32 {
   if rows_hoisted(@open_sack) == rows_hoisted(@open_sack - 1) { return 0 }
   smoothstep(hoisting_ticks, changing_ticks, @ticks_since_filled)
+}
+
+// How far a sack has been stood up to wait its turn, from 0 to 1.
+pub fn Belt.unfolded(self, sack: Size) -> F32 {
+  if sack < @open_sack { return 1 }
+  change = if sack == @open_sack { @change_before() } else { self }
+  smoothstep(changing_ticks, changing_ticks * 2, change.ticks_since_filled)
 }
 
 // Earlier sacks have gone up through the ceiling, as the top shelf has once the hoist stops.

@@ -1,6 +1,6 @@
 // The whole working mill, with nothing in it about how it's drawn or controlled.
 import shading { noise, vec2 }
-import ./belt { Belt, changing_ticks }
+import ./belt { Belt, changing_ticks, hoisting_ticks }
 import ./bin { Bin, Delivery, Serial, have_same_grain, keeps_records, patience }
 import ./cart { Cart, Load, cartload }
 import ./crops { Crop }
@@ -199,9 +199,10 @@ pub fn Mill.order(edit self, crop: Crop) {
   if @waiting.size < most_waiting { @waiting.push(crop) }
 }
 
-// Closes the sack that's being filled, unless it's empty. The sacks are then changed as usual.
+// Closes the sack that's being filled, unless it's empty. The hoist may still be rising from the
+// last one, so the belt waits for that, or it would run a sack into the row that's being lifted.
 pub fn Mill.tie_off(edit self) {
-  if @bin.tie_off() { @sack_filled_at = @flow.tick }
+  if @bin.tie_off() { @sack_filled_at = max(@flow.tick, @sack_filled_at + hoisting_ticks) }
 }
 
 fn Mill.start_delivery(edit self, crop: Crop, is_by_hand: Bool = false) {

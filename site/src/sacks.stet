@@ -2,7 +2,7 @@
 import gpu
 import graphics { RenderPass }
 import shading { Quad, Rgb, Rgba, Vec2, mix, noise, rgb, sin, smoothstep, vec2 }
-import ./belt { Belt, changing_ticks }
+import ./belt { Belt }
 import ./bin { Bin }
 import ./stage { Stage, box_distance }
 import ./stencil
@@ -21,13 +21,7 @@ pub data Sack { base: Vec2, number: u32, old_grains: u32, unfolded: F32, tied: F
 pub fn in_view(belt: Belt, bin: Bin) -> List<Sack> {
   var sacks = List<Sack>()
   for sack in belt.first_in_view()..=belt.open_sack + 1 {
-    base = belt.place_of(sack)
-    unfolded = if sack > belt.open_sack {
-      smoothstep(changing_ticks, changing_ticks * 2, belt.ticks_since_filled)
-    } else {
-      1
-    }
-
+    (base, unfolded) = (belt.place_of(sack), belt.unfolded(sack))
     if unfolded > 0 {
       sacks.push(Sack {
         base,

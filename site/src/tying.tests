@@ -4,6 +4,7 @@ import ./design { Design }
 import ./helpers { run_until_sacked }
 import ./inspection
 import ./mill { Mill, Settings }
+import ./sacks
 import ./survey { Share, Survey, share_text }
 
 fn read_sack(mill: Mill, number: Size) -> Text? {
@@ -123,4 +124,28 @@ test "short sacks don't hurry the stagnant share, which still waits for 1,200 gr
 
   run_until_sacked(edit mill, 1200)
   expect Survey.of(mill).stagnant > 0 and Survey.of(mill).stagnant_percent() is not none
+}
+
+// The sixth and the tenth sacks set the hoist going, and it's still rising as the next one begins.
+test "no sack jumps or runs into another, though each is tied off at its first grains" {
+  set_time_limit(3m)
+  var mill = Mill.stocked(Design(35, 0.5))
+  while mill.bin.open_sack() < 36 {
+    now = F64(mill.flow.tick)
+    before = sacks.in_view(mill.belt(now), mill.bin)
+    mill.tie_off()
+    after = sacks.in_view(mill.belt(now), mill.bin)
+    expect after.map(sack => (sack.number, sack.base, sack.unfolded))
+      == before.map(sack => (sack.number, sack.base, sack.unfolded))
+    for k, later in after {
+      for earlier in after[..k] {
+        apart = (later.base - earlier.base).abs()
+        expect apart.x > 22 or apart.y > 28
+      }
+    }
+
+    mill.step(Settings { design: mill.design })
+    expect not mill.has_run_dry() and mill.flow.tick < 36 * 111
+    expect not mill.bin.can_tie_off() or mill.belt(F64(mill.flow.tick)).lag() == 0
+  }
 }
