@@ -226,6 +226,11 @@ pub fn Bin.sack(self, number: Size) -> [Serial] {
   @sacked[@sack_starts[number]..@sack_end(number)]
 }
 
+// Whether a sack was tied off before it was full.
+pub fn Bin.is_short(self, number: Size) -> Bool {
+  number < @open_sack() and @sack(number).size < sack_size
+}
+
 pub fn Bin.old_in_sack(self, number: Size) -> Size {
   require number <= @open_sack()
   claim result == count_old(self, @sack_starts[number], @sack_end(number))

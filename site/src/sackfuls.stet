@@ -21,10 +21,11 @@ fn place_of(slot: u32) -> Vec2 {
   vec2(x * 0.9, -1.6 - F32(row) * 0.66 + x * x * 0.006)
 }
 
-// How far a grain has fallen, from 0 to 1. Only the latest sackful can still be in the air.
+// How far a grain has fallen, from 0 to 1. Only the latest sackful can still be in the air, and
+// nothing falls into a sack that has been tied off.
 fn fall_of(mill: Mill, look: Look, sack: Size, slot: Size) -> F32 {
   place = mill.bin.sack_starts[sack] + slot
-  if mill.bin.sacked.size - place > sack_size { return 1 }
+  if mill.bin.sacked.size - place > sack_size or mill.bin.is_short(sack) { return 1 }
   saturate(F32(look.tick - F64(mill.flow.departure_of(place).tick)) / landing_ticks)
 }
 

@@ -1,5 +1,5 @@
 import ./design { Design }
-import ./helpers { count_old_plainly }
+import ./helpers { count_old_plainly, run_until_sacked }
 import ./inspection
 import ./mill { Settings }
 
@@ -52,5 +52,32 @@ test "when the first sacks are out of sight, the rest still show and name their 
       words
         == "Sack {number + 1} has 400 grains from {Set.of(labels).size.with_noun("delivery", "deliveries")}, with {most} of No. {label + 1}, {mill.crops[label].label}. {old_grains} are old."
     })
+  }
+}
+
+test "a short sack is drawn tied at once, with just its own grains, and only the next has a stream" {
+  set_time_limit(2m)
+  var mill = Mill.stocked(Design(35, 0.5))
+  run_until_sacked(edit mill, 100)
+  short = mill.bin.sacked.size
+  mill.tie_off()
+  for _ in 0..each(0, 100) { mill.step(Settings { design: mill.design }) }
+  look = Look { tick: F64(mill.flow.tick), seconds: 0, marks_stagnant: true, followed: 1 }
+  belt = mill.belt(look.tick)
+  in_view = sacks.in_view(belt, mill.bin)
+  expect in_view[0].tied == 1 and in_view[1].tied == 0
+
+  landed = settled(mill, belt, look).map(grain => unpack(grain, in_view))
+  stream = falling(mill, belt, look)
+  expect stream.is_empty() == mill.bin.sack(1).is_empty() and stream.size < 14 * 3
+  expect stream.all(kernel => kernel.at.x.abs() < 8.1 and 136 < kernel.at.y < 167)
+  expect (landed + stream).map(kernel => kernel.crop)
+    == mill.bin.sacked.map(serial => mill.crop_of(serial))
+  expect (landed + stream).all(kernel => (kernel.shine == 1) == (kernel.crop == :maize))
+
+  // A full sack is heaped 16 high.
+  for k, kernel in landed {
+    offset = kernel.at - belt.place_of(Int(k >= short))
+    expect offset.x.abs() < 8.1 and -5.5 < offset.y < -1
   }
 }

@@ -15,7 +15,8 @@ const red_ink: Rgb = rgb(0.3, 0.012, 0.006)
 const tag_knot: Vec2 = vec2(2.4, -23.5)
 
 // `unfolded` goes from 0 to 1 as a sack is stood up to wait its turn, and `tied` as its neck is
-// gathered on its way from the spout. It wears a tag if it has any `old_grains`.
+// gathered on its way from the spout, or at once if it's tied off. It wears a tag if it has any
+// `old_grains`.
 pub data Sack { base: Vec2, number: u32, old_grains: u32, unfolded: F32, tied: F32 }
 
 pub fn in_view(belt: Belt, bin: Bin) -> List<Sack> {
@@ -28,7 +29,7 @@ pub fn in_view(belt: Belt, bin: Bin) -> List<Sack> {
         number: u32.wrap(sack + 1),
         old_grains: if sack > belt.open_sack { 0 } else { u32(bin.old_in_sack(sack)) },
         unfolded,
-        tied: smoothstep(-4, -20, base.x),
+        tied: if bin.is_short(sack) { 1 } else { smoothstep(-4, -20, base.x) },
       })
     }
   }
