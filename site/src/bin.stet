@@ -231,6 +231,8 @@ pub fn Bin.is_short(self, number: Size) -> Bool {
   number < @open_sack() and @sack(number).size < sack_size
 }
 
+pub fn Bin.has_short_sack(self) -> Bool { @sack_starts[@open_sack()] < @open_sack() * sack_size }
+
 pub fn Bin.old_in_sack(self, number: Size) -> Size {
   require number <= @open_sack()
   claim result == count_old(self, @sack_starts[number], @sack_end(number))

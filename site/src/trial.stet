@@ -39,7 +39,10 @@ pub fn Trial.heed(edit self, settings: Settings) {
 
 // Looks at the mill after a tick, in which it had these settings. The last tick gives an entry.
 pub fn Trial.watch(edit self, mill: Mill, settings: Settings) -> Entry? {
-  spec is_on = old @progress == :running and settings == old @settings and not mill.has_run_dry()
+  spec is_on = old @progress == :running
+    and settings == old @settings
+    and not mill.has_run_dry()
+    and not mill.bin.has_short_sack()
   claim (result is not none) == (is_on and mill.bin.sacked.size >= 9600)
   claim (@progress == :running) == (is_on and result is none)
   claim if old @progress == :running { (@progress == :finished) == (result is not none) }
@@ -52,7 +55,7 @@ pub fn Trial.watch(edit self, mill: Mill, settings: Settings) -> Entry? {
   }
 
   @heed(settings)
-  if mill.has_run_dry() { @call_off() }
+  if mill.has_run_dry() or mill.bin.has_short_sack() { @call_off() }
   if @progress != :running { return none }
   @sacks = mill.bin.open_sack()
   if @sacks < trial_sacks { return none }

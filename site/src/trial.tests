@@ -1,5 +1,5 @@
 import ./book { Book }
-import ./helpers { Touch, count_old_plainly, design_after }
+import ./helpers { Touch, count_old_plainly, design_after, run_until_sacked }
 import ./survey { share_text }
 
 // Runs until the trial is over, and returns any entry.
@@ -84,6 +84,15 @@ test "a change to any setting calls a trial off, and undoing it doesn't help" {
   trial.heed(settings)
   expect trial.watch(Mill.empty(settings.design), settings) is none
     and trial.progress == :called_off
+}
+
+test "a short sack calls a trial off, even if it's the 24th" {
+  set_time_limit(3m)
+  var trial = Trial(Design(35, 0.5), 35), mill = Mill.stocked(Design(35, 0.5))
+  run_until_sacked(edit mill, each(1, 9590))
+  expect trial.watch(mill, copy trial.settings) is none and trial.progress == :running
+  mill.tie_off()
+  expect run_out(edit trial, edit mill) is none and trial.progress == :called_off
 }
 
 // No bin is known that runs dry while carts come, so this one is quietly kept from having any.
