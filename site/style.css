@@ -26,8 +26,9 @@ aside hgroup p { margin: 0.1rem 0 0; color: var(--muted-foreground); }
 aside section { display: grid; gap: 0.55rem; margin-top: 0.8rem; padding-top: 0.8rem; border-top: 1px solid #32281e; }
 aside p { margin: 0; }
 .pair { display: grid; grid-template-columns: 1fr auto auto; gap: 0.4rem; }
-.segmented { display: flex; width: 100%; }
-.segmented button { flex: 1; }
+.tying { display: flex; flex-wrap: wrap; gap: 0.4rem; }
+.segmented { display: flex; flex: 1 0 12rem; }
+.segmented button { flex: auto; padding-inline: 0.3rem; }
 .slider { display: grid; grid-template-columns: 5.2rem minmax(0, 1fr) 6.6rem; align-items: center; gap: 0.5rem; }
 .slider > * { grid-column: auto; }
 .slider span { text-align: right; font-weight: normal; white-space: nowrap; }

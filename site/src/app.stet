@@ -68,6 +68,7 @@ task play {
     }
 
     controls.set_waiting(mill.waiting.size)
+    controls.set_can_tie_off(mill.bin.can_tie_off())
 
     // The miller mustn't call the outlet dry while grain is seen to fall, so that news can't wait.
     if now - last_survey >= survey_interval or mill.has_run_dry() != @latest.has_run_dry {
@@ -112,10 +113,11 @@ fn take_stock(mill: Mill) {
 
 fn carry_out(edit mill: Mill, order: Order) {
   // Only starting again throws the bin away.
-  claim if order is :deliver(_) { Bin.new never called }
+  claim if order is :deliver(_) | :tie_off { Bin.new never called }
 
   match order {
     :deliver(crop) => mill.order(crop)
+    :tie_off => mill.tie_off()
     :start_stocked => mill = Mill.stocked(controls.settings.design)
     :start_empty => mill = Mill.empty(controls.settings.design)
   }

@@ -18,7 +18,7 @@ pub table Speed | label: Str | ticks_a_second: F64 {
 }
 
 // Something for the mill to do once.
-pub type Order = deliver(Crop) | start_stocked | start_empty
+pub type Order = deliver(Crop) | tie_off | start_stocked | start_empty
 
 pub var settings = Settings { design: Design(first_slope, 0.5), wants_carts: true }
 pub var speed = Speed.steady
@@ -34,6 +34,9 @@ var orders: List<Order> = []
 
 // How many deliveries wait for the cart, with any that the mill hasn't been handed yet.
 pub var waiting = 0
+
+// Whether the sack that's being filled has any grain, and will once the mill has had its orders.
+pub var can_tie_off = false
 
 // The latest trial, even if it's over.
 pub var trial: Trial? = none
@@ -105,9 +108,17 @@ pub fn deliver(crop: Crop) {
 
 pub fn set_waiting(count: Int) { @waiting = count }
 
+pub fn tie_off() {
+  @can_tie_off = false
+  place(:tie_off)
+}
+
+pub fn set_can_tie_off(has_grain: Bool) { @can_tie_off = has_grain }
+
 pub fn start_stocked() {
   @followed = none
   @waiting = 0
+  @can_tie_off = false
   place(:start_stocked)
 }
 
@@ -116,6 +127,7 @@ pub fn start_empty() {
   adjust(it => it = Settings { design: it.design, is_open: false })
   @followed = none
   @waiting = 0
+  @can_tie_off = false
   place(:start_empty)
 }
 

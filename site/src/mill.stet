@@ -202,7 +202,9 @@ pub fn Mill.order(edit self, crop: Crop) {
 // Closes the sack that's being filled, unless it's empty. The hoist may still be rising from the
 // last one, so the belt waits for that, or it would run a sack into the row that's being lifted.
 pub fn Mill.tie_off(edit self) {
-  if @bin.tie_off() { @sack_filled_at = max(@flow.tick, @sack_filled_at + hoisting_ticks) }
+  if @bin.tie_off() {
+    @sack_filled_at = max(@flow.tick, @sack_filled_at + hoisting_ticks)
+  }
 }
 
 fn Mill.start_delivery(edit self, crop: Crop, is_by_hand: Bool = false) {

@@ -57,12 +57,17 @@ view Running() {
         <Icon name={icons.rotate_ccw}/>"Empty"
       </button>
     </div>
-    <div class="segmented" role="group" aria-label="Speed">
-      for speed in Speed.all {
-        <button aria-pressed={controls.speed == speed} on.click={controls.set_speed(speed)}>
-          {speed.label}
-        </button>
-      }
+    <div class="tying">
+      <button disabled={not controls.can_tie_off} on.click={controls.tie_off()}>
+        "Tie off the sack"
+      </button>
+      <div class="segmented" role="group" aria-label="Speed">
+        for speed in Speed.all {
+          <button aria-pressed={controls.speed == speed} on.click={controls.set_speed(speed)}>
+            {speed.label}
+          </button>
+        }
+      </div>
     </div>
   </section>
 }

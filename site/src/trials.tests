@@ -125,6 +125,25 @@ test "a trial that's called off never enters the book, though the mill runs on p
   expect news(tab) == "Trial called off." and kept_figures(tab).is_empty()
 }
 
+test "tying off a sack calls a trial off at once, and takes nothing from one that has finished" {
+  set_time_limit(12m)
+  tab = open_undrawn()
+  for control in ["Fast", "Try this bin"] { tab.click(control) }
+  sacks = each(23, 24)
+  wait_for_count(tab, sacks)
+  expect becomes_true(1s, () => not tab.is_disabled("Tie off the sack"))
+  for control in ["Pause", "Tie off the sack"] { tab.click(control) }
+  expect news(tab) == if sacks == 24 { "Trial: 24 of 24 sacks" } else { "Trial called off." }
+  tab.click("Fast")
+  wait_for_sack(tab, 26)
+  expect kept_figures(tab).size == Int(sacks == 24)
+
+  // The next trial owes nothing to the short sack.
+  tab.click("Try this bin")
+  wait_for_count(tab, 24)
+  expect kept_figures(tab) == [(11_754, 1129, 50)]
+}
+
 test "trying a bin during a trial, or during a pour, begins afresh" {
   set_time_limit(12m)
   tab = open_undrawn()

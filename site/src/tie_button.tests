@@ -1,0 +1,142 @@
+// "Tie off the sack", as it's pressed and read on the page.
+import shading { vec2 }
+import test_tabs { BrowserTab, becomes_true, css, wait }
+import ./looking {
+  brightness_at, color_at, colors_along, crop_at, open_mill, open_undrawn, point_at, watch_for,
+}
+
+with test_tabs
+
+const tie = "Tie off the sack"
+
+fn in_sacks(tab: BrowserTab) -> Int {
+  tab.texts(css(".figures dd"))[2].replace(",", "").to_int() else panic("it's a number")
+}
+
+fn oldest(tab: BrowserTab) -> Text { tab.texts(css(".oldest")).join("") }
+
+// The ledger lags, so the last few grains are let out a tick at a time, with a pause to read it.
+fn pause_at(tab: BrowserTab, grains: Int) {
+  tab.set_frame_rate(25)
+  loop {
+    tab.click("Pause")
+    wait(300ms)
+    left = grains - in_sacks(tab)
+    if left <= 0 { break }
+    tab.click(if left > 40 { "Fast" } else { "Slow" })
+    wait(40ms * max(left / (if left > 40 { 25 } else { 5 }), 1))
+  }
+
+  tab.set_frame_rate(10)
+  expect in_sacks(tab) == grains
+}
+
+fn read_sack_at(tab: BrowserTab, x: F32, y: F32) -> Text {
+  point_at(tab, x, y)
+  wait(400ms)
+  tab.texts(css(".hint")).join("")
+}
+
+test "the last sack of a bin is tied off, and the next harvest leaves it as it was" {
+  set_time_limit(12m)
+  tab = open_undrawn()
+  tab.type("Hopper", "55")
+  tab.type("Roughness", "0")
+  for control in ["Carts keep coming", "Start again, full", "Fast"] { tab.click(control) }
+  expect becomes_true(60s, () => in_sacks(tab) == 9966)
+  tab.click(tie)
+  wait(1s)
+  words = "Sack 25 has 366 grains from 5 deliveries, with 253 of No. 6, oats. 112 are old."
+  expect read_sack_at(tab, -22.5, 160) == words
+  expect oldest(tab) == "Oldest in sack 25: 69 grains of No. 1, red wheat"
+  expect tab.count(css(".blend .swatch")) == 5
+  expect tab.is_visible("Shut the outlet") and not tab.is_checked("Carts keep coming")
+  expect tab.attribute("Fast", "aria-pressed") == "true"
+
+  tab.click("Deliver durum")
+  expect becomes_true(20s, () => in_sacks(tab) == 11_566)
+  wait(1s)
+  expect read_sack_at(tab, -112.5, 160) == words
+  expect oldest(tab) == "Oldest in sack 29: 400 grains of No. 7, durum"
+  expect read_sack_at(tab, 0, 160) == "Sack 30 is empty." and tab.is_disabled(tie)
+}
+
+test "a sack is tied off within a pause, and starting again forgets it" {
+  set_time_limit(12m)
+  tab = open_undrawn()
+  pause_at(tab, 6150)
+  tab.click(tie)
+  expect tab.is_disabled(tie)
+  expect read_sack_at(tab, 0, 160)
+    == "Sack 16 has 150 grains from 9 deliveries, with 88 of No. 8, teal barley. 32 are old."
+  expect oldest(tab) == "Oldest in sack 16: 1 grain of No. 1, red wheat"
+  expect in_sacks(tab) == 6150 and tab.texts(css(".old-share dd")) == ["8.5%"]
+  expect tab.is_disabled(tie) and tab.attribute("Pause", "aria-pressed") == "true"
+  expect tab.is_visible("Shut the outlet") and tab.is_checked("Carts keep coming")
+
+  pause_at(tab, 6550)
+  expect oldest(tab).starts_with("Oldest in sack 17:")
+
+  tab.click("Start again, full")
+  expect read_sack_at(tab, 0, 160) == "Sack 1 is empty."
+  pause_at(tab, 6400)
+  words = read_sack_at(tab, 0, 160)
+  expect words.starts_with("Sack 16 has 400 grains") and words.ends_with(" 80 are old.")
+}
+
+test "the button is disabled just while the sack that's being filled is empty" {
+  set_time_limit(5m)
+  tab = open_undrawn()
+  for control in ["Pause", "Start again, full"] { tab.click(control) }
+  for (grains, is_empty) in [(0, true), (399, false), (400, true)] {
+    pause_at(tab, grains)
+    expect tab.is_disabled(tie) == is_empty
+  }
+
+  // No frame comes between starting again and this reading.
+  tab.click("Steady")
+  expect becomes_true(1s, () => not tab.is_disabled(tie))
+  tab.click(each("Start again, full", "Start again, empty", "Try this bin"))
+  expect tab.is_disabled(tie)
+}
+
+fn has_cord(tab: BrowserTab, x: F32) -> Bool {
+  color = color_at(tab, x, 145)
+  color.r > 120 and color.r > color.g + 60
+}
+
+fn has_tag(tab: BrowserTab, x: F32) -> Bool {
+  colors_along(tab, vec2(x + 4.5, 142.3), vec2(x + 4.5, 146.7), 12).any(color => color.z > 160)
+}
+
+test "behind a shut outlet, a short sack goes along the belt tied and a quarter full" {
+  set_time_limit(12m)
+  tab = open_mill()
+  tab.set_gpu_drawing(false)
+  pause_at(tab, 2100)
+  for control in ["Shut the outlet", "Steady"] { tab.click(control) }
+  watch_for(tab, 1s)
+  expect not has_cord(tab, 0) and crop_at(tab, -135, 131) is none
+  tab.click(tie)
+  watch_for(tab, 2s)
+  expect tab.is_visible("Open the outlet") and in_sacks(tab) == 2100
+  expect has_cord(tab, -22.5) and not has_tag(tab, -22.5)
+  expect brightness_at(tab, -22.5, 165) > 90 and brightness_at(tab, -22.5, 161) < 90
+  expect crop_at(tab, -135, 131) == :red_wheat
+  expect not has_cord(tab, 0) and brightness_at(tab, 0, 165) < 90
+
+  // It's picked out like any other, and gets a tag only if it has old grain, as the next one does.
+  bright = brightness_at(tab, -22.5, 165)
+  tab.click("No. 7, durum")
+  watch_for(tab, 0s)
+  expect brightness_at(tab, -22.5, 165) < bright / 2
+  tab.set_gpu_drawing(false)
+  tab.click("Open the outlet")
+  pause_at(tab, 2500)
+  expect oldest(tab).starts_with("Oldest in sack 7:")
+  tab.click("Steady")
+  wait(2s)
+  for control in [tie, "Shut the outlet"] { tab.click(control) }
+  watch_for(tab, 2s)
+  expect has_tag(tab, -22.5) and has_tag(tab, -45) and not has_tag(tab, -67.5)
+}
