@@ -20,6 +20,10 @@ import ./survey { Survey }
 claim never uses Bin.release except [Mill.step]
 claim never uses Bin.pour except [Mill.step, Mill.stocked]
 
+// No sack is closed short unless the person orders it.
+claim never uses Bin.tie_off except [Mill.tie_off]
+claim never uses Mill.tie_off except [carry_out]
+
 // The book changes only as a trial ends, or as the person strikes one out.
 claim never uses Book.enter except [controls.watch_trial]
 claim never uses Book.strike_out except [controls.strike_out]
@@ -114,6 +118,7 @@ fn take_stock(mill: Mill) {
 fn carry_out(edit mill: Mill, order: Order) {
   // Only starting again throws the bin away.
   claim if order is :deliver(_) | :tie_off { Bin.new never called }
+  claim if order is not :tie_off { Mill.tie_off never called }
 
   match order {
     :deliver(crop) => mill.order(crop)

@@ -60,6 +60,13 @@ pub type Bin {
       == @labels.count_of(delivery)
   }
   claim every delivery: Delivery { (@poured.get(delivery) else 0) == @labels.count_of(delivery) }
+  // The sacks share out the grains that have left. None is closed empty or with more than 400, and
+  // the open one has room for another.
+  claim @sack_starts[0] == 0 and 0 <= @sacked.size - @sack_starts[@sack_starts.size - 1] < 400
+  claim every next in 1..@sack_starts.size {
+    1 <= @sack_starts[next] - @sack_starts[next - 1] <= 400
+  }
+  claim every number, start in @sack_starts { start <= @sacked.size and start <= number * 400 }
   // Old grain is counted from the labels of the grains that have left, in the order that they did.
   claim @ages.order.size == @sacked.size and are_labels_of(@ages.order, @sacked, @labels)
   claim every cell in 0..cell_count {
@@ -73,6 +80,7 @@ pub type Bin {
   }
   claim every method { keeps_records(old self, self) }
   claim every method except [pour] { @labels == old @labels }
+  claim every method except [release, tie_off] { @sack_starts == old @sack_starts }
   claim every method except [set_wall] { have_same_walls(old self, self) }
   claim every method { moves_only_into_adjacent_gaps(old self, self) }
   claim every method { leaves_only_by_the_outlet(old self, self) }
@@ -105,17 +113,26 @@ pub spec fn count_old(bin: Bin, from: Int, to: Int) -> Int {
   range_list(from, to).count(place => is_old_after(bin.ages.order[..place], bin.ages.order[place]))
 }
 
-// No label is ever changed, and no grain comes out of its sack.
+// No label is ever changed, no grain comes out of its sack, and no sack is opened again.
 pub spec fn keeps_records(before: Bin, after: Bin) -> Bool {
   after.labels.size >= before.labels.size
     and after.labels[..before.labels.size] == before.labels
     and after.sacked.size >= before.sacked.size
     and after.sacked[..before.sacked.size] == before.sacked
+    and after.sack_starts.starts_with(before.sack_starts)
 }
 
-// No grain came or went.
+// So a sack that's closed, whether full or tied off, never takes or loses a grain.
+pub proof fn closed_sacks_stay(before: Bin, after: Bin, number: Size) {
+  require keeps_records(before, after) and number < before.open_sack()
+  claim number < after.open_sack() and after.sack(number) == before.sack(number)
+}
+
+// No grain came or went, and no sack was closed.
 pub spec fn have_same_grain(before: Bin, after: Bin) -> Bool {
-  after.labels == before.labels and after.sacked == before.sacked
+  after.labels == before.labels
+    and after.sacked == before.sacked
+    and after.sack_starts == before.sack_starts
 }
 
 pub spec fn have_same_walls(before: Bin, after: Bin) -> Bool {
@@ -222,6 +239,7 @@ pub fn Bin.sack(self, number: Size) -> [Serial] {
   spec start = @sack_starts[number]
   claim result.size == @sack_end(number) - start
   claim every place in start..@sack_end(number) { result[place - start] == @sacked[place] }
+  claim if number < @open_sack() { 1 <= result.size <= 400 } else { result.size < 400 }
 
   @sacked[@sack_starts[number]..@sack_end(number)]
 }
@@ -231,7 +249,21 @@ pub fn Bin.is_short(self, number: Size) -> Bool {
   number < @open_sack() and @sack(number).size < sack_size
 }
 
-pub fn Bin.has_short_sack(self) -> Bool { @sack_starts[@open_sack()] < @open_sack() * sack_size }
+pub fn Bin.has_short_sack(self) -> Bool {
+  claim result == any number in 0..@open_sack() { @sack(number).size < 400 }
+
+  proof shortfall_shows(self, @open_sack())
+  @sack_starts[@open_sack()] < @open_sack() * sack_size
+}
+
+// No sack holds extra, so none can make up for a short one.
+proof fn shortfall_shows(bin: Bin, sacks: Size) {
+  require sacks <= bin.open_sack()
+  claim (bin.sack_starts[sacks] < sacks * 400)
+    == any number in 0..sacks { bin.sack(number).size < 400 }
+
+  if sacks > 0 { shortfall_shows(bin, sacks - 1) }
+}
 
 pub fn Bin.old_in_sack(self, number: Size) -> Size {
   require number <= @open_sack()
@@ -322,6 +354,11 @@ pub fn Bin.release(edit self, cell: Cell) -> Bool {
     (old @contents)[cell] is :grain(serial) and @sacked == old @sacked + [serial]
   }
 
+  // A sack closes by itself at its 400th grain, and no sooner.
+  spec is_filled = result and old @sack(@open_sack()).size == 399
+  claim @sack_starts
+    == (if is_filled { old @sack_starts + [@sacked.size] } else { old @sack_starts })
+
   if not @is_open or row_of(cell) != outlet_row { return false }
   :grain(serial) = @contents[cell] else return false
   proof grains_are_distinct(self)
@@ -338,10 +375,19 @@ pub fn Bin.release(edit self, cell: Cell) -> Bool {
   true
 }
 
-pub fn Bin.can_tie_off(self) -> Bool { @sack_starts[@open_sack()] < @sacked.size }
+pub fn Bin.can_tie_off(self) -> Bool {
+  claim result == (@sack(@open_sack()).size > 0)
+
+  @sack_starts[@open_sack()] < @sacked.size
+}
 
 // Closes the open sack with the grains that it has. It returns false if it has none.
 pub fn Bin.tie_off(edit self) -> Bool {
+  claim result == old @can_tie_off()
+  claim identical(self, Bin { ..old self, sack_starts: @sack_starts })
+  claim @sack_starts == (if result { old @sack_starts + [@sacked.size] } else { old @sack_starts })
+
+  proof grains_are_distinct(self)
   if not @can_tie_off() { return false }
   @sack_starts.push(@sacked.size)
   true

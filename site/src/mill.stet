@@ -202,6 +202,16 @@ pub fn Mill.order(edit self, crop: Crop) {
 // Closes the sack that's being filled, unless it's empty. The hoist may still be rising from the
 // last one, so the belt waits for that, or it would run a sack into the row that's being lifted.
 pub fn Mill.tie_off(edit self) {
+  spec sack = old @bin.open_sack()
+  claim @bin.open_sack() == sack + Int(old @bin.can_tie_off())
+  claim @bin.sack(sack) == old @bin.sack(sack) and @bin.sack(@bin.open_sack()).is_empty()
+
+  // It leaves the grain, the outlet, the cart and the orders alone.
+  claim identical(self, Mill { ..old self, bin: @bin, sack_filled_at: @sack_filled_at })
+  claim @bin.contents == old @bin.contents
+    and @bin.sacked == old @bin.sacked
+    and @bin.is_open == old @bin.is_open
+
   if @bin.tie_off() {
     @sack_filled_at = max(@flow.tick, @sack_filled_at + hoisting_ticks)
   }
@@ -251,7 +261,11 @@ pub fn Mill.crop_of(self, serial: Serial) -> Crop { @crops[@bin.labels[serial]] 
 // Rebuilding stirs the grain, so a design can't be judged until the outlet has run for a while.
 pub fn Mill.has_run_enough(self) -> Bool {
   claim result == (@bin.sacked.size >= @sacked_when_built + 1200)
-  claim if result { @bin.open_sack() >= @sacked_when_built / 400 + 3 }
+
+  // At least three sacks have been closed since.
+  claim if result {
+    @bin.open_sack() >= 3 and @bin.sack_starts[@bin.open_sack() - 2] > @sacked_when_built
+  }
 
   @bin.sacked.size - @sacked_when_built >= patience
 }
