@@ -101,6 +101,8 @@ cart or a moving wall asks it to do:
 - Every grain that was poured is in exactly one cell of the bin or one place in one sack, and there
   are no other grains.
 - A grain's delivery label never changes, and a grain never comes out of its sack.
+- A sack that's closed, whether full or tied off, never takes or loses a grain. None is closed empty, or
+  with more than 400. One closes by itself just at its 400th grain, and can be tied off just if it has any.
 - Each move within the bin is into a gap that the grain touches. A wall is never built over a grain.
 - Grain leaves only from the bottom row, and only while the outlet is open.
 - A grain is stagnant if it lay in the same cell, without moving, while the outlet let out the last
@@ -122,14 +124,17 @@ A rolling grain, or one that a wall lifts, can make several such moves in a tick
 - The walls that hold the grain are those of the design that's built, and the flow goes by those
   walls and their roughness. A new roughness is built at the next tick, whatever else waits.
 - No tick runs past the end of a sack.
+- Tying off closes the sack with just the grains that it has, and the next starts empty. It leaves the
+  grain, the outlet, the cart and the orders alone. Nothing but an order to tie off closes a sack short.
 
 **What it reports,** in survey, inspection, opinion and kernels:
 - The ledger's totals, each delivery's three counts and a sack's blend are what a plain count of the
   bin and the sacks would give. The stagnant share is the nearest whole percentage.
+- The blend in the ledger is that of the latest sack to be closed, full or short.
 - A delivery is marked old just if it's old and has grain in the bin. A share of old grain is worked out
   to the nearest tenth of a percent, halves up.
 - The deliveries that it counts are just those with grain in the bin or in a sack in view, in order.
-- There's no stagnant share until three sacks have filled since the built design last changed.
+- There's no stagnant share until 1,200 grains have left since the built design last changed.
 - The miller is pleased just when no more than 2% is stagnant and no more than half is new, in a bin
   that has grain, has run for that long, has its outlet open and not dry, and has no walls waiting.
 - He says that the outlet has run dry just when it has, and is then puzzled. The ticks are timed by
@@ -140,7 +145,8 @@ A rolling grain, or one that a wall lifts, can make several such moves in a tick
 
 **Trials and the book,** in trial and book:
 - A trial gives an entry once, at the first tick that it sees with 24 sacks full, and only if it has seen
-  no other settings and no dry outlet, and hasn't been called off. Nothing revives one that's over.
+  no other settings, no dry outlet and no short sack, and hasn't been called off. Nothing revives one
+  that's over.
 - The entry has the design that the trial began with, the grains that the mill was stocked with, and a
   plain count of the old grains in its sacks.
 - The book has at most eight entries, and no two for the same bin. It takes a new bin just if it has
@@ -160,6 +166,10 @@ wait, and the rest of the cart's load.
   lens shows, and which cell or sack is under it. Generated shapes test that no walls or cone seal
   the bin, and that asking for a wider cone never gives a narrower one. Four examples test that grain
   runs past a low, wide cone.
+- **Tying off, as it's seen.** Tests cover the button, when it's disabled, and that it changes no other
+  control. They also cover how a short sack is drawn, tagged and picked out, and that no sack jumps or
+  runs into another when each is tied off at its first grains. That the mill runs as it did without the
+  button is only tested, by the figures of eight bins.
 - **That a trial is fair.** Tests cover the page starting a fresh mill for it, showing it every tick, and
   telling it of every change and order. So too that a bin gets the same figures whatever the speed and
   whatever came before, and an entry's stagnant share. No bin has been found that runs dry while carts
