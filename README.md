@@ -96,34 +96,37 @@ highlighted.
   about 30 grains wide holds so little that he's seldom pleased with it while carts come.
 
 ## The rules, and what's proved
+Each rule in this section is proved. A *tick* is one step of the mill, and Steady runs 90 a second. The
+proofs don't cover the controls, the picture or the saving of the book, as the next section says.
+
 **The bin.** Only site/src/bin.stet can place or move a grain, so these hold whatever the flow, the
 cart or a moving wall asks it to do:
 - Every grain that was poured is in exactly one cell of the bin or one place in one sack, and there
   are no other grains.
 - A grain's delivery label never changes, and a grain never comes out of its sack.
 - A sack that's closed, whether full or tied off, never takes or loses a grain. None is closed empty, or
-  with more than 400. One closes by itself just at its 400th grain, and can be tied off just if it has any.
+  with more than 400. A sack closes by itself at its 400th grain, and can be tied off from its first.
 - Each move within the bin is into a gap that the grain touches. A wall is never built over a grain.
 - Grain leaves only from the bottom row, and only while the outlet is open.
 - A grain is stagnant if it lay in the same cell, without moving, while the outlet let out the last
   1,200 grains, and only then. So waiting behind a shut outlet marks nothing.
-- A grain is counted as old just if 1,600 grains of later deliveries left before it. The count for each
-  sack, and for all of them, is what a plain count in the order of leaving would give.
+- A grain is counted as old if at least 1,600 grains of later deliveries left before it, and only then.
+  The count for each sack, and for all of them, is what a plain count in the order of leaving would give.
 
 A rolling grain, or one that a wall lifts, can make several such moves in a tick.
 
 **The mill,** in mill.stet, at every tick:
-- It keeps the same bin, and each delivery keeps its crop.
+- It never swaps its bin for a new one, and each delivery keeps its crop.
 - Once it's told that the outlet is shut, nothing leaves, even while the gate is still closing.
 - New grain comes in only by the top row, apart from the layers that a new bin starts with. The page
   has no other way to add grain or to let it out.
 - Each cartload and each pour by hand is a new delivery, even a pour that interrupts a load. A grain
   gets the label of the load that it came from, and deliveries are numbered as they set off.
-- No grain of a cartload is thrown away: what it has poured and what's still to come make 1,600,
-  under one number. When the hand lets go, the cart has that load again, and no order has set off.
-- The walls that hold the grain are those of the design that's built, and the flow goes by those
-  walls and their roughness. A new roughness is built at the next tick, whatever else waits.
-- No tick runs past the end of a sack.
+- Once a cartload has set off, none of it is thrown away: what it has poured and what's still to come
+  make 1,600, under one number. After a pour by hand, the cart goes back to it ahead of any order.
+- The grain is held by the walls and cone that have been built so far, and the flow goes by those and
+  their roughness. A new roughness is built at the next tick, whatever else waits.
+- Once a sack is full, no more grain leaves in that tick. So a trial never counts part of a 25th sack.
 - Tying off closes the sack with just the grains that it has, and the next starts empty. It leaves the
   grain, the outlet, the cart and the orders alone. Nothing but an order to tie off closes a sack short.
 
@@ -133,24 +136,22 @@ A rolling grain, or one that a wall lifts, can make several such moves in a tick
 - The blend in the ledger is that of the latest sack to be closed, full or short.
 - A delivery is marked old just if it's old and has grain in the bin. A share of old grain is worked out
   to the nearest tenth of a percent, halves up.
-- The deliveries that it counts are just those with grain in the bin or in a sack in view, in order.
-- There's no stagnant share until 1,200 grains have left since the built design last changed.
+- The ledger's rows are chosen from just the deliveries with grain in the bin or in a sack in view.
+- There's no stagnant share until 1,200 grains have left since the bin was last rebuilt.
 - The miller is pleased just when no more than 2% is stagnant and no more than half is new, in a bin
   that has grain, has run for that long, has its outlet open and not dry, and has no walls waiting.
-- He says that the outlet has run dry just when it has, and is then puzzled. The ticks are timed by
-  the bin's count of stirs, which goes up just when a grain comes in, moves or leaves.
+- He says that the outlet has run dry just when it has, and is then puzzled.
 - The lens gives a grain's own number, delivery and crop, and calls it stagnant just if it is.
 - The list of kernels to draw has each grain in the bin once, with its delivery's crop. While
   hatching is on, just the stagnant ones are marked for it.
 
 **Trials and the book,** in trial and book:
-- A trial gives an entry once, at the first tick that it sees with 24 sacks full, and only if it has seen
-  no other settings, no dry outlet and no short sack, and hasn't been called off. Nothing revives one
-  that's over.
-- The entry has the design that the trial began with, the grains that the mill was stocked with, and a
-  plain count of the old grains in its sacks.
+- A trial gives one entry, as soon as it sees 24 sacks full. It gives none if it has been called off, or
+  has seen a changed setting, a dry outlet or a short sack. Nothing revives one that's over.
+- The entry has the bin that was tried, how many grains it started with, and a plain count of the old
+  grains in its sacks.
 - The book has at most eight entries, and no two for the same bin. It takes a new bin just if it has
-  room, and only striking out removes an entry. That removes just the one for that bin.
+  room. Entering one changes no other, and striking one out removes no other.
 - It ranks every entry once: by fewest old grains, then by most held, and then by the earlier entry.
 
 Starting again makes a new bin, and the old one's grain and sacks go with it. So do any orders that
@@ -164,8 +165,9 @@ wait, and the rest of the cart's load.
   that was tuned by eye, and is no guide to building a real bin.
 - **Shapes.** Tests cover which cells a design makes into wall, which sacks are in view, where the
   lens shows, and which cell or sack is under it. Generated shapes test that no walls or cone seal
-  the bin, and that asking for a wider cone never gives a narrower one. Four examples test that grain
-  runs past a low, wide cone.
+  the bin. Asking for a wider cone should never give a narrower one, but that's tested only for a cone
+  that stays in its place, and it can fail for one near the top (see REVIEWS.md). Four examples test
+  that grain runs past a low, wide cone.
 - **Tying off, as it's seen.** Tests cover the button, when it's disabled, and that it changes no other
   control. They also cover how a short sack is drawn, tagged and picked out, and that no sack jumps or
   runs into another when each is tied off at its first grains. That the mill runs as it did without the
@@ -174,9 +176,11 @@ wait, and the rest of the cart's load.
   telling it of every change and order. So too that a bin gets the same figures whatever the speed and
   whatever came before, and an entry's stagnant share. No bin has been found that runs dry while carts
   come, so that's tested on a mill that's kept from having any.
-- **Keeping the book.** Tests cover which bins count as the same, which ones the controls could have
-  made, reading generated bins back exactly, damaged books, a second tab and full storage. They also
-  cover Use, the highlight, the rows as they're shown, and the book on a phone.
+- **Keeping the book.** That a trial's entry is saved, and is still there after a reload, is only tested.
+  If one saved entry is damaged, the whole book starts empty. Tests cover which bins count as the same,
+  which ones the controls could have made, reading generated bins back exactly, damaged books, a second
+  tab and full storage. They also cover Use, the highlight, the rows as they're shown, and the book on a
+  phone.
 - **The page.** The proofs begin with the settings that the mill is given, and end with the values
   that it reports. Tests cover the controls and their readings, the count of waiting orders, two
   fingers at once, the page keeping one mill until it's started again, the ledger as it's shown and
