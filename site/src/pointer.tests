@@ -3,7 +3,8 @@ import test_tabs { BrowserTab, css, wait }
 import ./design { Design }
 import ./lattice { center_of, row_start }
 import ./looking {
-  color_at, colors_along, crop_at, drag, open_mill, open_undrawn, pixel_of, point_at, watch_for,
+  color_at, colors_along, crop_at, drag, kept_figures, news, open_mill, open_undrawn, pixel_of,
+  point_at, wait_for_count, watch_for,
 }
 import ./mill { Mill }
 
@@ -156,4 +157,68 @@ test "grain can be read all across the bin, whatever else could be pressed there
       expect tab.has_text(css(".hint"), "Grain {(serial + 1).with_commas()} came in")
     }
   }
+}
+
+// ## Presses that slip
+
+type Tool = mouse | finger
+
+// These go by the canvas's pixels.
+fn put_down(tab: BrowserTab, tool: Tool, pixel: Vec2) {
+  if tool == :finger { return tab.finger_down(css("canvas"), pixel.x, pixel.y) }
+  tab.point_at(css("canvas"), pixel.x, pixel.y)
+  tab.pointer_down()
+}
+
+fn move_to(tab: BrowserTab, tool: Tool, pixel: Vec2) {
+  match tool {
+    :mouse => tab.point_at(css("canvas"), pixel.x, pixel.y)
+    :finger => tab.finger_move(css("canvas"), pixel.x, pixel.y)
+  }
+}
+
+fn lift(tab: BrowserTab, tool: Tool) {
+  if tool == :finger { tab.finger_up() } else { tab.pointer_up() }
+}
+
+// The first bin is on trial, in a pause. With no GPU at all, a notice would cover some of its
+// grain.
+fn open_trial(width: Int) -> BrowserTab {
+  tab = open_mill()
+  tab.set_gpu_drawing(false)
+  tab.resize(width, 800)
+  for control in ["Pause", "Try this bin"] { tab.click(control) }
+  wait(200ms)
+  tab
+}
+
+fn hopper_reading(tab: BrowserTab) -> Text { tab.texts(css(".slider span"))[0] }
+
+test "a press on the grain beside a wall reads it, and a slip of 9 pixels disturbs no trial" {
+  set_time_limit(12m)
+  (tab, tool) = (open_trial(each(1130, 390)), each(Tool.finger, Tool.mouse))
+  pixel = pixel_of(tab, -46.5, 67)
+  put_down(tab, tool, pixel)
+  wait(400ms)
+  expect tab.texts(css(".hint")) == ["Grain 6,762 came in delivery No. 4, green spelt."]
+  move_to(tab, tool, pixel + vec2(9, 0))
+  lift(tab, tool)
+  expect hopper_reading(tab) == "35°"
+  tab.click("Fast")
+  wait_for_count(tab, 24)
+  expect kept_figures(tab) == [(11_754, 1129, 50)]
+}
+
+test "a press beside a wall draws once it has moved 11 pixels, and one from the middle never does" {
+  set_time_limit(12m)
+  (tab, tool) = (open_trial(1130), each(Tool.finger, Tool.mouse))
+  put_down(tab, tool, pixel_of(tab, 0, 67))
+  move_to(tab, tool, pixel_of(tab, -48, 67))
+  lift(tab, tool)
+  expect hopper_reading(tab) == "35°" and news(tab) == "Trial: 0 of 24 sacks"
+
+  pixel = pixel_of(tab, -46.5, 67)
+  put_down(tab, tool, pixel)
+  move_to(tab, tool, pixel + vec2(11, 0))
+  expect hopper_reading(tab) == "drawn by hand" and news(tab) == "Trial called off."
 }

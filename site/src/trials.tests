@@ -1,26 +1,14 @@
 import json
 import shading { vec2 }
 import test_tabs { BrowserTab, becomes_true, css, wait }
-import ./book { Book, read_book }
+import ./book { Book }
 import ./helpers { Touch, design_after }
-import ./looking { color_at, drag, open_mill, open_undrawn, point_at, wait_for_sack, watch_for }
+import ./looking {
+  color_at, drag, kept_book, kept_figures, news, open_mill, open_undrawn, point_at, wait_for_count,
+  wait_for_sack, watch_for,
+}
 
 with test_tabs
-
-fn news(tab: BrowserTab) -> Text { tab.texts(css(".trial")).join("") }
-
-fn wait_for_count(tab: BrowserTab, sacks: Int) {
-  expect becomes_true(90s, () => news(tab) == "Trial: {sacks} of 24 sacks")
-}
-
-fn kept_book(tab: BrowserTab) -> Book {
-  text = tab.stored(:local, "book") else return Book()
-  read_book(text) else panic("the page saved a book that it can't read")
-}
-
-fn kept_figures(tab: BrowserTab) -> List<(Int, Int, Int?)> {
-  kept_book(tab).entries.map(entry => (entry.held, entry.old_grains, entry.stagnant_percent))
-}
 
 fn pour_by_hand(tab: BrowserTab, time: Duration) {
   point_at(tab, 0, -10)
