@@ -1,7 +1,8 @@
+import random
 import shading { Vec2, vec2 }
 import test_tabs { BrowserTab, css, wait }
 import ./design { Design }
-import ./lattice { center_of, row_start }
+import ./lattice { Side, cell_count, center_of, neighbor, row_start }
 import ./looking {
   color_at, colors_along, crop_at, drag, kept_figures, news, open_mill, open_undrawn, pixel_of,
   point_at, wait_for_count, watch_for,
@@ -221,4 +222,59 @@ test "a press beside a wall draws once it has moved 11 pixels, and one from the 
   put_down(tab, tool, pixel)
   move_to(tab, tool, pixel + vec2(11, 0))
   expect hopper_reading(tab) == "drawn by hand" and news(tab) == "Trial called off."
+}
+
+// The grains that touch a wall or the cone. Those in the spout lie on the gate, which is a button.
+fn outermost_grains(design: Design) -> List<Vec2> {
+  bin = Mill.stocked(design).bin
+  List
+    .filled_by(cell_count, cell => cell)
+    .filter(
+      cell => bin.has_grain(cell) and Side.all.any(side => bin.has_wall(neighbor(cell, side)))
+    )
+    .map(cell => center_of(cell))
+    .filter(at => at.y < 133)
+}
+
+fn offset_within(edit rng: random.Rng, reach: F32) -> Vec2 {
+  angle = F32(rng.float()) * 6.28
+  vec2(angle.cos(), angle.sin()) * reach * F32(rng.float()).sqrt()
+}
+
+// What a mouse that isn't pressed reads at a pixel, if there's a grain.
+fn label_at(tab: BrowserTab, pixel: Vec2) -> Text? {
+  move_to(tab, :mouse, pixel)
+  wait(300ms)
+  tab.texts(css(".hint")).first_where(words => words.starts_with("Grain "))
+}
+
+test "a press on any grain reads as pointing does, however it wobbles, and the trial runs on" {
+  set_time_limit(12m)
+  (width, tool, slope) = [(1130, Tool.mouse, 35), (390, Tool.finger, 55)][each(0..2)]
+  tab = open_trial(width)
+  tab.type("Hopper", "{slope}")
+  tab.type("Cone", "20")
+  tab.click("Try this bin")
+  var rng = random.new(width), design = Design(F32(slope), 0.5), labels_read = 0
+  design.set_cone(design.cone.base, 20)
+  grains = outermost_grains(design)
+  for _ in 0..60 {
+    place = grains[rng.below(grains.size)] + offset_within(edit rng, 0.5)
+    start = pixel_of(tab, place.x, place.y)
+    if label_at(tab, start) is none { continue }
+    path = List.filled_by(3, _ => start + offset_within(edit rng, 9.9))
+    label = label_at(tab, path[2])
+    put_down(tab, tool, start)
+    for pixel in path { move_to(tab, tool, pixel) }
+    wait(300ms)
+    expect news(tab) == "Trial: 0 of 24 sacks"
+    if label is some(words) {
+      expect tab.texts(css(".hint")) == [words]
+      labels_read += 1
+    }
+
+    lift(tab, tool)
+  }
+
+  expect labels_read >= 15
 }
