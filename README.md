@@ -24,12 +24,16 @@ together.
   Six orders can wait besides. The panel says how many do, and disables its buttons while six wait.
   Ten colors go round, so a delivery's label is its number. A cart that finds no room goes on to and
   fro until it has poured the rest.
-- **Point at grain or a sack** to magnify it and read its label.
+- **Point at grain or a sack** to magnify it and read its label, or put a finger on it.
 - **Click a delivery in the ledger** to pick it out, in the bin and in every sack. One that has all
   left keeps its row until the last sack with any of it has been hoisted through the ceiling. Such
   rows are extra, and never push out a delivery that has grain in the bin.
 - **Open and shut the outlet,** change the speed, or start again with a new bin, full or empty.
 - **Tie off the sack** that's being filled, and start a clean one.
+
+A press catches a wall from the grain beside it too, so it draws nothing until it has moved 10 pixels
+on the screen from where it went down. Until then, the lens reads any grain under it. After that it
+draws from where it went down, even if it comes back. That goes for a finger and a mouse alike.
 
 The picture follows one finger at a time, and ignores any others until that one is lifted.
 
@@ -182,8 +186,8 @@ wait, and the rest of the cart's load.
   tab and full storage. They also cover Use, the highlight, the rows as they're shown, and the book on a
   phone.
 - **The page.** The proofs begin with the settings that the mill is given, and end with the values
-  that it reports. Tests cover the controls and their readings, the count of waiting orders, two
-  fingers at once, the page keeping one mill until it's started again, the ledger as it's shown and
+  that it reports. Tests cover the controls and their readings, the count of waiting orders, presses
+  that slip on the grain, two fingers at once, the page keeping one mill until it's started again, the ledger as it's shown and
   which rows it lists, how a share is written, the miller's words and the count in them, and the
   lens's words for a sack.
 - **The picture.** Tests check where each kernel is put, in the bin and in the sacks. Others open the

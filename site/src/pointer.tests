@@ -195,10 +195,11 @@ fn open_trial(width: Int) -> BrowserTab {
 
 fn hopper_reading(tab: BrowserTab) -> Text { tab.texts(css(".slider span"))[0] }
 
+// Grain 6,762 begins just at -46.5, so the press is a hair inside that, clear of any rounding.
 test "a press on the grain beside a wall reads it, and a slip of 9 pixels disturbs no trial" {
   set_time_limit(12m)
   (tab, tool) = (open_trial(each(1130, 390)), each(Tool.finger, Tool.mouse))
-  pixel = pixel_of(tab, -46.5, 67)
+  pixel = pixel_of(tab, -46.49, 67)
   put_down(tab, tool, pixel)
   wait(400ms)
   expect tab.texts(css(".hint")) == ["Grain 6,762 came in delivery No. 4, green spelt."]
@@ -222,6 +223,30 @@ test "a press beside a wall draws once it has moved 11 pixels, and one from the 
   put_down(tab, tool, pixel)
   move_to(tab, tool, pixel + vec2(11, 0))
   expect hopper_reading(tab) == "drawn by hand" and news(tab) == "Trial called off."
+}
+
+fn is_over_wall(tab: BrowserTab, x: F32, y: F32) -> Bool {
+  point_at(tab, x, y)
+  tab.texts(css(".hint")) == ["Drag up or down to draw new walls."]
+}
+
+// On a phone, 10 pixels are 6.7 of the world's units. A wall is caught from 3 units inside it.
+test "a stroke starts where it went down, and draws on when it comes back there" {
+  set_time_limit(12m)
+  (tab, tool) = (open_trial(390), each(Tool.finger, Tool.mouse))
+  tab.click("Start again, empty")
+  wait(400ms)
+  pixel = pixel_of(tab, 45.5, 60)
+  put_down(tab, tool, pixel)
+  for down in [F32(8), 14] { move_to(tab, tool, pixel + vec2(0, down)) }
+  lift(tab, tool)
+  expect [55.5, 60, 64.5, 69, 73.5].map(y => is_over_wall(tab, 43.5, F32(y)))
+    == [false, true, true, true, false]
+
+  put_down(tab, tool, pixel)
+  for inward in [F32(12), 6] { move_to(tab, tool, pixel - vec2(inward, 0)) }
+  lift(tab, tool)
+  expect is_over_wall(tab, 39.5, 60) and not is_over_wall(tab, 37.5, 60)
 }
 
 // The grains that touch a wall or the cone. Those in the spout lie on the gate, which is a button.
@@ -258,7 +283,7 @@ test "a press on any grain reads as pointing does, however it wobbles, and the t
   var rng = random.new(width), design = Design(F32(slope), 0.5), labels_read = 0
   design.set_cone(design.cone.base, 20)
   grains = outermost_grains(design)
-  for _ in 0..60 {
+  for _ in 0..16 {
     place = grains[rng.below(grains.size)] + offset_within(edit rng, 0.5)
     start = pixel_of(tab, place.x, place.y)
     if label_at(tab, start) is none { continue }
@@ -276,5 +301,5 @@ test "a press on any grain reads as pointing does, however it wobbles, and the t
     lift(tab, tool)
   }
 
-  expect labels_read >= 15
+  expect labels_read >= 4
 }

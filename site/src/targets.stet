@@ -1,7 +1,8 @@
 // What there is to take hold of in the picture.
 import shading { Vec2, vec2 }
 import ./belt { belt_y }
-import ./design { Design, outlet_y, widest }
+import ./design { Cone, Design, outlet_y, widest }
+import ./lattice { cell_at, center_of }
 import ./stage { ceiling_y }
 
 pub table Target | hint: Str                                       | cursor: Literal {
@@ -31,8 +32,13 @@ pub fn target_at(design: Design, at: Vec2) -> Target {
   }
 
   if at.x > posts_x { return :nothing }
-  if design.fitted_cone().covers(at) { return :cone }
+  if catches(design.fitted_cone(), at) { return :cone }
   if at.x.abs() > design.half_width_at(at.y) - wall_margin { :wall } else { :grain }
+}
+
+// The cone's edge laps over the grains beside it, and a press on one of those only reads it.
+fn catches(cone: Cone, at: Vec2) -> Bool {
+  cone.covers(at) and cell_at(at) is some(cell) and cone.covers(center_of(cell))
 }
 
 test "each part of the picture has its target" {
