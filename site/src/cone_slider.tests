@@ -1,0 +1,68 @@
+// The Cone slider, as it's moved and read on the page.
+import shading { vec2 }
+import test_tabs { BrowserTab, css }
+import ./looking { drag, open_undrawn, point_at }
+
+with test_tabs
+
+fn width(tab: BrowserTab) -> Int {
+  reading = tab.texts(css(".slider span"))[2]
+  reading.strip_suffix(" grains wide")?.to_int() else panic("there's a cone")
+}
+
+fn widths_at(tab: BrowserTab, notches: [Int]) -> List<Int> {
+  var widths = List<Int>()
+  for notch in notches {
+    tab.type("Cone", "{notch}")
+    widths.push(width(tab))
+  }
+
+  widths
+}
+
+fn open_with_cone_at_top(slope: Int) -> BrowserTab {
+  tab = open_undrawn()
+  tab.click("Start again, empty")
+  tab.type("Hopper", "{slope}")
+  tab.type("Cone", "10")
+  drag(tab, vec2(0, 100), vec2(0, 10))
+  tab
+}
+
+fn draw_waist(tab: BrowserTab) {
+  point_at(tab, 48, 60)
+  tab.pointer_down()
+  for y in [F32(60), 64.5] { point_at(tab, 0, y) }
+  tab.pointer_up()
+}
+
+test "a cone over a waist never narrows as its slider goes up, and comes back as it was" {
+  set_time_limit(5m)
+  tab = open_with_cone_at_top(35)
+  draw_waist(tab)
+  expect widths_at(tab, [22, 23, 24, 25, 26, 27, 28, 29, 30]) == List.filled(9, 44)
+  expect widths_at(tab, [22, 10]) == [44, 20]
+}
+
+test "nor does a cone at the top of a steep bin" {
+  set_time_limit(5m)
+  tab = open_with_cone_at_top(70)
+  expect widths_at(tab, [25, 26, 27, 28, 29, 30, 26, 25]) == [50, 52, 52, 52, 52, 52, 52, 50]
+}
+
+// This was saved when the slider pushed that cone down, until there was room for just 49 grains.
+const old_book = `{"entries":[{"design":{"half_widths":[5.2,5.2,6.8378654,8.475731,10.113596,11.751461,13.389327,15.027192,16.665058,18.302923,19.940788,21.578655,23.216518,24.854385,26.492249,28.130116,29.767982,31.405846,33.043713,34.681576,36.319443,37.95731,39.595173,41.23304,42.870907,44.50877,46.146637,47.7845,48.2,48.2,48.2],"roughness":0.5,"cone":{"base":{"x":0,"y":63},"radius":30}},"slope":70,"held":5465,"old_grains":222,"stagnant_percent":0}]}`
+
+test "an older book keeps its cone, and Use gives that very one" {
+  set_time_limit(5m)
+  tab = open_undrawn()
+  tab.store(:local, "book", old_book)
+  tab.reload()
+  name = "70°, roughness 50, cone 49 wide"
+  expect tab.texts(css(".book td"))[1..5] == [name, "5,465", "222 (2.3%)", "0%"]
+  expect widths_at(tab, [5]) == [10]
+  tab.click("Use {name}")
+  expect tab.value("Cone") == "30" and width(tab) == 49
+  expect widths_at(tab, [26, 10, 30]) == [49, 20, 49]
+  expect tab.count(css(`.book tr[aria-current="true"]`)) == 1
+}
