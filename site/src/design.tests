@@ -1,4 +1,4 @@
-import ./helpers { Touch, design_after }
+import ./helpers { Radius, Touch, design_after }
 
 fn is_near(a: F32, b: F32) -> Bool { (a - b).abs() < 0.01 }
 
@@ -74,6 +74,44 @@ test "asking for a wider cone never gives a narrower one, or more than was asked
     expect widest_yet <= design.fitted_cone().radius <= F32(radius)
     widest_yet = design.fitted_cone().radius
   }
+}
+
+// The slider is moved at will, and then through every notch.
+test "wherever the cone stands, each notch gives one width, and a higher one never gives less" (
+  placing: (Radius, u8, u8),
+  then: List<Touch>,
+  notches: List<Radius>,
+) {
+  set_time_limit(2m)
+  var touches: List<Touch> = [:cone(placing.0), :drag_cone(placing.1, placing.2)] + then
+  start = design_after(touches).0
+  var seen: List<(Int, F32)> = [(start.cone_radius(), start.fitted_cone().radius)]
+  for notch in notches + List.filled_by(31, k => k) {
+    touches.push(:cone(notch))
+    (design, slope) = design_after(touches)
+    cone = design.fitted_cone()
+    expect design.cone_radius() == notch and cone.radius <= F32(notch)
+    expect design.could_be_made(slope) and cone.apex().y > 11.99
+    for (other, radius) in seen {
+      expect (other > notch or radius <= cone.radius) and (other < notch or radius >= cone.radius)
+    }
+
+    seen.push((notch, cone.radius))
+  }
+}
+
+test "a higher notch gives no less than a cone of that size would get, if it were put there" (
+  touches: List<Touch>,
+  place: (u8, u8),
+  notch: Radius,
+) {
+  placing = touches + [:drag_cone(place.0, place.1)]
+  var put_there = design_after(placing).0
+  if notch <= put_there.cone_radius() { return }
+  put_there = Design { ..Design(35, 0.5), half_widths: put_there.half_widths, cone: put_there.cone }
+  put_there.set_cone(copy put_there.cone.base, F32(notch))
+  expect design_after(placing + [:cone(notch)]).0.fitted_cone().radius
+    >= put_there.fitted_cone().radius
 }
 
 test "whatever the controls ask for could be made" (touches: List<Touch>) {
