@@ -19,6 +19,11 @@ together.
   reads the width that there's room for in the walls that you asked for. While those wait, the cone
   shrinks, grows and moves within the walls that stand. It waits to grow if that would leave the bin
   over 88% full, and to move only if the grain wouldn't fit at all.
+- **Moving the cone's slider up never narrows it,** and sliding back gives the width that it had there.
+  A growing cone moves in from the wall and down from the rim, but stays as it is if that would narrow
+  it, and grows later if a drag or new walls make room. Dragging it, changing the walls or using an entry
+  gives the slider a new place to go by. Below the notch that it had then, the cone shrinks where it
+  stands. So one that the walls have squeezed out comes back only at a higher notch, or with wider walls.
 - **Hold above the bin** to pour by hand, or click a colored kernel to order a cartload. The hand
   comes first. When it lets go, the cart pours the rest of the load that it had, ahead of any order.
   Six orders can wait besides. The panel says how many do, and disables its buttons while six wait.
@@ -169,9 +174,8 @@ wait, and the rest of the cart's load.
   that was tuned by eye, and is no guide to building a real bin.
 - **Shapes.** Tests cover which cells a design makes into wall, which sacks are in view, where the
   lens shows, and which cell or sack is under it. Generated shapes test that no walls or cone seal
-  the bin. Asking for a wider cone should never give a narrower one, but that's tested only for a cone
-  that stays in its place, and it can fail for one near the top (see REVIEWS.md). Four examples test
-  that grain runs past a low, wide cone.
+  the bin. They also test that each notch of the cone's slider gives one width, under the rim, and that a
+  higher notch never gives less. Four examples test that grain runs past a low, wide cone.
 - **Tying off, as it's seen.** Tests cover the button, when it's disabled, and that it changes no other
   control. They also cover how a short sack is drawn, tagged and picked out, and that no sack jumps or
   runs into another when each is tied off at its first grains. That the mill runs as it did without the
@@ -182,9 +186,9 @@ wait, and the rest of the cart's load.
   come, so that's tested on a mill that's kept from having any.
 - **Keeping the book.** That a trial's entry is saved, and is still there after a reload, is only tested.
   If one saved entry is damaged, the whole book starts empty. Tests cover which bins count as the same,
-  which ones the controls could have made, reading generated bins back exactly, damaged books, a second
-  tab and full storage. They also cover Use, the highlight, the rows as they're shown, and the book on a
-  phone.
+  which ones the controls could have made, reading generated bins back exactly, an older book, damaged
+  books, a second tab and full storage. They also cover Use, the highlight, the rows as they're shown,
+  and the book on a phone.
 - **The page.** The proofs begin with the settings that the mill is given, and end with the values
   that it reports. Tests cover the controls and their readings, the count of waiting orders, presses
   that slip on the grain, two fingers at once, the page keeping one mill until it's started again, the ledger as it's shown and

@@ -62,6 +62,9 @@ test "a book can't be read if any entry is one that no trial could have made" {
     (`"roughness":0.5`, `"roughness":2`),
     (`"radius":0`, `"radius":31`),
     (`"radius":0`, `"radius":-1`),
+    (`"spare_notches":0`, `"spare_notches":31`),
+    (`"spare_notches":0`, `"spare_notches":-1`),
+    (`"radius":0`, `"radius":3e38`),
     (`"y":104.5`, `"y":3e38`),
     (`"x":0`, `"x":-3e38`),
     (`"held":9000`, `"held":-1`),

@@ -1,7 +1,7 @@
 // The Cone slider, as it's moved and read on the page.
 import shading { vec2 }
 import test_tabs { BrowserTab, css }
-import ./looking { drag, open_undrawn, point_at }
+import ./looking { drag, open_undrawn, point_at, wait_for_count }
 
 with test_tabs
 
@@ -48,6 +48,32 @@ test "nor does a cone at the top of a steep bin" {
   set_time_limit(5m)
   tab = open_with_cone_at_top(70)
   expect widths_at(tab, [25, 26, 27, 28, 29, 30, 26, 25]) == [50, 52, 52, 52, 52, 52, 52, 50]
+}
+
+test "a cone that was kept from growing is dragged from where it is, and grows once there's room" {
+  set_time_limit(5m)
+  tab = open_with_cone_at_top(35)
+  draw_waist(tab)
+  expect widths_at(tab, [30]) == [44]
+
+  // Off the middle, it has a little less room over the waist.
+  drag(tab, vec2(0, 30), vec2(1, 30))
+  expect width(tab) == 43
+  tab.type("Hopper", "36")
+  expect tab.value("Cone") == "30" and width(tab) == 60
+  expect widths_at(tab, [22, 30]) == [44, 60]
+}
+
+test "such a cone is entered in the book, and Use puts its slider back" {
+  set_time_limit(12m)
+  tab = open_with_cone_at_top(70)
+  tab.type("Cone", "30")
+  for control in ["Fast", "Try this bin"] { tab.click(control) }
+  wait_for_count(tab, 24)
+  tab.reload()
+  tab.click("Use 70°, roughness 50, cone 52 wide")
+  expect tab.value("Cone") == "30" and width(tab) == 52
+  expect widths_at(tab, [28, 20, 30]) == [52, 40, 52]
 }
 
 // This was saved when the slider pushed that cone down, until there was room for just 49 grains.

@@ -30,6 +30,9 @@ pub var followed: Delivery? = none
 // The hopper's slope in degrees, as it was last set.
 pub var slope = first_slope
 
+// The design as it was before the cone's slider was moved, until something else reshapes it.
+var slid_from: Design? = none
+
 var orders: List<Order> = []
 
 // How many deliveries wait for the cart, with any that the mill hasn't been handed yet.
@@ -75,28 +78,35 @@ fn place(order: Order) {
   @orders.push(order)
 }
 
+// Changes the walls, or puts the cone somewhere. The cone's slider goes on from there.
+fn reshape(change: fn(edit Design)) {
+  @slid_from = none
+  adjust(it => change(edit it.design))
+}
+
 pub fn toggle_outlet() { adjust(it => it.is_open = not it.is_open) }
 
 pub fn set_wants_carts(is_on: Bool) { adjust(it => it.wants_carts = is_on) }
 
 pub fn set_slope(degrees: Int) {
   @slope = degrees
-  adjust(it => it.design.set_slope(F32(degrees)))
+  reshape(it => it.set_slope(F32(degrees)))
 }
 
 pub fn set_roughness(percent: Int) { adjust(it => it.design.roughness = F32(percent) / 100) }
 
 pub fn set_cone_radius(radius: Int) {
-  base = copy @settings.design.cone.base
-  adjust(it => it.design.set_cone(base, F32(radius)))
+  start = copy (@slid_from else @settings.design)
+  adjust(it => it.design.slide_cone(start, radius))
+  @slid_from = start
 }
 
 pub fn move_cone(base: Vec2) {
   radius = @settings.design.cone.radius
-  adjust(it => it.design.set_cone(base, radius))
+  reshape(it => it.set_cone(base, radius))
 }
 
-pub fn draw_wall(from: Vec2, to: Vec2) { adjust(it => it.design.draw_wall(from, to)) }
+pub fn draw_wall(from: Vec2, to: Vec2) { reshape(it => it.draw_wall(from, to)) }
 
 pub fn set_hand(x: F32?) { adjust(it => it.hand = x) }
 
@@ -153,7 +163,7 @@ pub fn use_entry(entry: Entry) {
   // Moving a cone that isn't there would call off a trial of this very bin.
   has_no_cone = entry.design.cone.radius == 0 and @settings.design.cone.radius == 0
   if has_no_cone and entry.design.is_same_bin_as(@settings.design) { return }
-  adjust(it => it.design = copy entry.design)
+  reshape(it => it = copy entry.design)
 }
 
 pub fn strike_out(entry: Entry) { @kept.change(it => it.strike_out(entry.design)) }

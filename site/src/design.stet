@@ -41,11 +41,13 @@ pub fn Cone.covers(self, point: Vec2) -> Bool {
 }
 
 // `roughness` runs from 0 for polished steel to 1 for split logs. `cone` is the one that's asked
-// for, and `fitted_cone` says how much of it there's room for.
+// for, and `fitted_cone` says how much of it there's room for. The cone's slider stands
+// `spare_notches` above its radius, if growing by those would have made it narrower.
 pub type Design {
   pub readonly half_widths: List<F32>,
   pub roughness: F32,
   pub readonly cone: Cone = Cone { base: vec2(0, outlet_y - 32), radius: 0 },
+  pub readonly spare_notches: Int = 0,
 } where half_widths.size == knot_count
 
 pub Design is Json
@@ -112,7 +114,9 @@ pub fn Design.is_hand_drawn(self, slope: Int) -> Bool { @half_widths != hopper(F
 
 pub fn Design.roughness_percent(self) -> Int { (@roughness * 100).round().to_int_clamped(0, 100) }
 
-pub fn Design.cone_radius(self) -> Int { @cone.radius.round().to_int_clamped() }
+pub fn Design.cone_radius(self) -> Int {
+  (@cone.radius + F32(@spare_notches)).round().to_int_clamped()
+}
 
 pub fn Design.cone_width(self) -> Int { (2 * @fitted_cone().radius).round().to_int_clamped() }
 
@@ -136,8 +140,8 @@ pub fn Design.could_be_made(self, slope: Int) -> Bool {
 
   // The walls may have been at their widest when the cone was placed, give or take rounding.
   @roughness == F32(@roughness_percent()) / 100
-    and 0 <= @cone_radius() <= largest_cone_radius
-    and @cone.radius == F32(@cone_radius())
+    and 0 <= @spare_notches <= @cone_radius() <= largest_cone_radius
+    and @cone.radius == F32(@cone_radius() - @spare_notches)
     and @cone.base.y == cone_height_near(@cone.base.y, @cone.radius)
     and @cone.base.x.abs() <= widest - cone_clearance - @cone.radius + 0.001
 }
@@ -148,7 +152,10 @@ fn cone_height_near(y: F32, radius: F32) -> F32 {
 
 // ## Changes
 
-pub fn Design.set_slope(edit self, slope: F32) { @half_widths = hopper(slope) }
+pub fn Design.set_slope(edit self, slope: F32) {
+  @half_widths = hopper(slope)
+  @grow_cone(@spare_notches)
+}
 
 // Redraws the walls along a stroke of the pen, on whichever side that is.
 pub fn Design.draw_wall(edit self, from: Vec2, to: Vec2) {
@@ -160,13 +167,38 @@ pub fn Design.draw_wall(edit self, from: Vec2, to: Vec2) {
       @half_widths[knot] = clamp(mix(from.x, to.x, along).abs(), narrowest_drawn, widest)
     }
   }
+
+  @grow_cone(@spare_notches)
 }
 
-// Puts the cone as near as it can go, below the rim and above the spout.
 pub fn Design.set_cone(edit self, base: Vec2, radius: F32) {
+  @cone = @cone_near(base, radius)
+  @grow_cone(@spare_notches)
+}
+
+// A cone that's as near as it can go, below the rim and above the spout.
+fn Design.cone_near(self, base: Vec2, radius: F32) -> Cone {
   y = cone_height_near(base.y, radius)
   reach = max(@half_width_at(y) - cone_clearance - radius, 0)
-  @cone = Cone { base: vec2(clamp(base.x, -reach, reach), y), radius }
+  Cone { base: vec2(clamp(base.x, -reach, reach), y), radius }
+}
+
+// Moves the cone's slider to a notch. It goes by the design as it was at the `start`, before the
+// slider was first moved, so each notch gives the same cone whenever it's come back to.
+pub fn Design.slide_cone(edit self, start: Design, notch: Int) {
+  @cone = Cone { ..start.cone, radius: min(start.cone.radius, F32(notch)) }
+  @spare_notches = notch - @cone.radius.to_int_clamped()
+  @grow_cone(notch - start.cone_radius())
+}
+
+// Tries to grow the cone into its last few spare notches. That may push it down from the rim to
+// where there's less room, so it takes whichever leaves it widest, and the rest stay spare.
+fn Design.grow_cone(edit self, notches: Int) {
+  (base, last) = (copy @cone.base, @cone_radius())
+  for notch in last - notches + 1..=last {
+    grown = Design { ..self, cone: @cone_near(base, F32(notch)), spare_notches: last - notch }
+    if grown.fitted_cone().radius >= @fitted_cone().radius { self = grown }
+  }
 }
 
 // This design, with no part moved more than `step` toward another.
@@ -184,6 +216,7 @@ pub fn Design.toward(self, goal: Design, step: F32) -> Design {
       ),
       radius: approach(@cone.radius, goal.cone.radius, step / 2),
     },
+    spare_notches: goal.spare_notches,
   }
 }
 

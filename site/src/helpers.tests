@@ -71,7 +71,7 @@ fn place_at(across: u8, down: u8) -> Vec2 { vec2(F32(across) * 0.47 - 60, F32(do
 
 // The design that these touches leave, and where they leave the hopper's slider.
 pub fn design_after(touches: [Touch]) -> (Design, Int) {
-  var design = Design(35, 0.5), slope = 35
+  var design = Design(35, 0.5), slope = 35, slid_from = design
   for touch in touches {
     cone = copy design.cone
     match touch {
@@ -80,10 +80,12 @@ pub fn design_after(touches: [Touch]) -> (Design, Int) {
         design.set_slope(F32(degrees))
       }
       :roughness(percent) => design.roughness = F32(percent) / 100
-      :cone(radius) => design.set_cone(cone.base, F32(radius))
+      :cone(radius) => design.slide_cone(slid_from, radius)
       :drag_cone(x, y) => design.set_cone(place_at(x, y), cone.radius)
       :stroke(x, y, to_x, to_y) => design.draw_wall(place_at(x, y), place_at(to_x, to_y))
     }
+
+    if touch is not :cone(_) | :roughness(_) { slid_from = design }
   }
 
   (design, slope)

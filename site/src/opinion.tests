@@ -1,6 +1,7 @@
 import random
 import shading { vec2 }
 import ./crops { Crop }
+import ./helpers { design_after }
 import ./mill { Mill }
 import ./survey { Stock }
 
@@ -93,6 +94,10 @@ test "he suggests a wider cone only if there's room for one" {
   design.set_cone(vec2(0, 104.5), 10)
   expect idea(design) == "A wider cone, or steeper walls?"
   design.set_cone(vec2(0, 104.5), 20)
+  expect idea(design) == "There's no room for a wider cone. Should I move it?"
+
+  // This one fits, but its slider asks for more.
+  design = design_after([:slope(70), :cone(10), :drag_cone(128, 0), :cone(30)]).0
   expect idea(design) == "There's no room for a wider cone. Should I move it?"
 }
 
