@@ -257,6 +257,20 @@ test "using another entry calls a trial off, and using the trial's own doesn't" 
   expect news(tab) == "Trial called off." and rows(tab) == before
 }
 
+test "using the trial's own entry doesn't call it off, whichever notch gave that cone" {
+  set_time_limit(5m)
+  tab = open_with(text_of([entry_of([:slope(70), :cone(30)], 6600, 0, 0)]))
+  name = "70°, roughness 50, cone 18 wide"
+  tab.type("Hopper", "70")
+  tab.type("Cone", "20")
+  for control in ["Try this bin", "Use {name}"] { tab.click(control) }
+  expect highlighted(tab) == [name] and news(tab) == "Trial: 0 of 24 sacks"
+
+  // With no trial to disturb, it puts the slider back.
+  for control in ["Start again, full", "Use {name}"] { tab.click(control) }
+  expect tab.value("Cone") == "30"
+}
+
 test "a bin that's drawn by hand outlasts a reload, and is asked for again exactly" {
   set_time_limit(20m)
   tab = open_undrawn()
