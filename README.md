@@ -89,7 +89,8 @@ highlighted.
   they have the same walls, roughness and cone, in the same place. The cone that counts is the one
   there's room for, and where a cone stood before it was taken out makes no difference.
 - **Use** asks for an entry's bin again, exactly, and puts the sliders back. The bin changes around the
-  grain, and waits if it's too full. **Strike out** removes an entry.
+  grain, and waits if it's too full. During a trial of that same bin, it leaves the bin and its cone's
+  slider alone. **Strike out** removes an entry.
 - **The book holds eight,** and drops none by itself. When it's full, no other bin can be tried, and
   the panel says so while you ask for one. Tabs share the book, so if another fills it during a trial,
   that trial isn't entered.

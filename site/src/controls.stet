@@ -160,9 +160,10 @@ pub fn watch_trial(mill: Mill) {
 pub fn use_entry(entry: Entry) {
   @slope = entry.slope
 
-  // Moving a cone that isn't there would call off a trial of this very bin.
+  // Asking for this very bin in another way would call off its trial, or move a cone that isn't there.
   has_no_cone = entry.design.cone.radius == 0 and @settings.design.cone.radius == 0
-  if has_no_cone and entry.design.is_same_bin_as(@settings.design) { return }
+  is_on_trial = @trial?.progress == :running
+  if (is_on_trial or has_no_cone) and entry.design.is_same_bin_as(@settings.design) { return }
   reshape(it => it = copy entry.design)
 }
 
