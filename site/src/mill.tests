@@ -80,6 +80,18 @@ test "walls that would crush the grain wait until enough of it has left" {
   expect not mill.is_cramped and mill.design == Design(68, 0)
 }
 
+test "a full bin with a narrow neck takes any walls that have room, behind a shut outlet" {
+  set_time_limit(60s)
+  var necked = Design(35, 0.5)
+  necked.draw_wall(vec2(0, 0), vec2(0, 25))
+  slope = each(40, 45, 50, 55, 70)
+  var mill = Mill.stocked(necked)
+  design = Design(F32(slope), 0.5)
+  run(edit mill, Settings { design, is_open: false }, 5 * 90)
+  expect (mill.design == design) == (slope != 70) and mill.is_cramped == (slope == 70)
+  expect mill.bin.grain_count() == 11_747
+}
+
 test "steel is built and the cone is taken out, while the walls wait behind a shut outlet" {
   set_time_limit(60s)
   var design = Design(35, 0.5)

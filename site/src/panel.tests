@@ -103,6 +103,27 @@ test "the cone is as wide as its slider says, whatever the walls round it" {
   expect not is_over_cone(tab, 25, 104) and tab.texts(css(".slider span"))[2] == "no room"
 }
 
+test "walls that have room are built at one step of the slider, and the miller doesn't blame them" {
+  set_time_limit(5m)
+  tab = open_undrawn()
+  tab.click("Shut the outlet")
+  point_at(tab, 48, 25)
+  tab.pointer_down()
+  for y in [F32(25), 0] { point_at(tab, 0, y) }
+  tab.pointer_up()
+  tab.click("Start again, full")
+  wait(500ms)
+  for (slope, words) in [
+    (45, "Nothing will move until I open the outlet."),
+    (70, "It's too full for those walls. They'll follow as it drains."),
+  ] {
+    tab.type("Hopper", "{slope}")
+    wait(5s)
+    expect tab.texts(css(".remark")) == [words]
+    expect tab.texts(css(".figures dd"))[..3] == ["11,747", "11,747", "0"]
+  }
+}
+
 fn expect_waiting(tab: BrowserTab, count: Int) {
   expect tab.count(css(".crops button[disabled]")) == (if count == 6 { 10 } else { 0 })
   expect tab.texts(css(".waiting")).join("") == (if count == 0 { "" } else { "{count} waiting" })
