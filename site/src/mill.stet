@@ -150,6 +150,11 @@ pub fn Mill.step(edit self, settings: Settings) {
   claim @design.roughness == settings.design.roughness
     or identical(@design.roughness, settings.design.roughness)
 
+  // A bin that the grain would fill to 88% or less never waits.
+  claim if 100 * old @bin.grain_count() <= 88 * room_within(fitter.blueprint(settings.design)) {
+    not @is_cramped
+  }
+
   // If no change is asked for, the count toward `has_run_enough` goes on.
   claim if old @design == settings.design { @sacked_when_built == old @sacked_when_built }
 
@@ -314,6 +319,9 @@ fn Mill.rebuild_toward(edit self, goal: Design) {
   claim have_same_grain(old @bin, @bin) and @still_ticks == old @still_ticks
   claim @design.roughness == goal.roughness or identical(@design.roughness, goal.roughness)
   claim if old @design == goal { @sacked_when_built == old @sacked_when_built }
+  claim if 100 * old @bin.grain_count() <= 88 * room_within(fitter.blueprint(goal)) {
+    not @is_cramped
+  }
 
   @is_cramped = false
   if @design == goal { return }

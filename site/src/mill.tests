@@ -323,6 +323,36 @@ test "however full the bin, the roughness is built at once, and the cone waits o
   }
 }
 
+fn room_of(design: Design) -> Int { fitter.blueprint(design).count(is_wall => not is_wall) }
+
+fn any_design(edit rng: random.Rng) -> Design {
+  var design = Design(F32(rng.between(5, 70)), 0.5)
+  place_cone(edit design, edit rng)
+  for _ in 0..rng.below(4) { alter(edit design, edit rng) }
+  design
+}
+
+// The bin that stands has less room, so it's over 88% full, and often full to the last cell.
+test "any bin that the grain fills to 88% or less is built within five seconds, whatever stands" {
+  set_time_limit(3m)
+  var rng = random.new(each(0..24))
+  designs = [any_design(edit rng), any_design(edit rng)].sorted_by(room_of)
+  (standing, design) = (designs[0], designs[1])
+  grains = min(room_of(standing), room_of(design) * 88 / 100)
+  var mill = Mill.empty(standing)
+  mill.crops.push(:oats)
+  for cell in reverse 0..cell_count {
+    if mill.bin.grain_count() < grains { _ = mill.bin.pour(cell, 0) }
+  }
+
+  while mill.design != design {
+    mill.step(Settings { design, is_open: false })
+    expect not mill.is_cramped and mill.flow.tick <= 5 * 90
+  }
+
+  expect mill.bin.grain_count() == grains
+}
+
 test "walls can close in under a cone that's just above a ledge" {
   var design = Design(35, 0.5)
   design.set_cone(vec2(0, 81), 15)
