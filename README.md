@@ -12,8 +12,10 @@ together.
 
 ## What you can do
 - **Drag a wall** to draw a new bin, or use the sliders for the hopper's slope and the walls'
-  roughness. The walls move with the grain still inside, and wait if it's too full. A new
-  roughness is always built at once.
+  roughness. The walls move with the grain still inside. If it would fill no more than 88% of the bin
+  that you ask for, cone and all, that bin is built with no grain leaving, whatever stands now. Walls
+  move out and the cone shrinks first, if need be. Fuller than that, the walls may wait until some has
+  left. A new roughness is always built at once.
 - **Put in a cone** with its slider, and drag it about. It shrinks where it would plug the bin,
   whether against the walls beside it or over a ledge or a flat hopper below it. The slider
   reads the width that there's room for in the walls that you asked for. While those wait, the cone
@@ -136,6 +138,8 @@ A rolling grain, or one that a wall lifts, can make several such moves in a tick
   make 1,600, under one number. After a pour by hand, the cart goes back to it ahead of any order.
 - The grain is held by the walls and cone that have been built so far, and the flow goes by those and
   their roughness. A new roughness is built at the next tick, whatever else waits.
+- Nothing waits as too full while the grain would fill no more than 88% of the bin that's asked for.
+  That each step on the way has room is checked as it's built, and that the walls arrive is only tested.
 - Once a sack is full, no more grain leaves in that tick. So a trial never counts part of a 25th sack.
 - Tying off closes the sack with just the grains that it has, and the next starts empty. It leaves the
   grain, the outlet, the cart and the orders alone. Nothing but an order to tie off closes a sack short.
@@ -170,7 +174,8 @@ wait, and the rest of the cart's load.
 ## Where the proofs stop, and what's only tested
 - **That anything happens.** A mill in which no grain moved would keep every rule above. Tests cover
   the outlet running, the cart bringing whole loads of the crop that's ordered, past any ledge, and
-  walls reaching the design that's asked for. When walls or a cone have to wait is only tested too.
+  walls reaching the design that's asked for, within five seconds if it has room. When walls or a cone
+  have to wait, in a bin that's fuller than that, is only tested too.
 - **How the grain flows:** funnels, level layers, rough walls, the cone and heaps. It's a toy model
   that was tuned by eye, and is no guide to building a real bin.
 - **Shapes.** Tests cover which cells a design makes into wall, which sacks are in view, where the

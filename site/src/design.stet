@@ -220,6 +220,17 @@ pub fn Design.toward(self, goal: Design, step: F32) -> Design {
   }
 }
 
+// A step of `toward` that first makes room: walls move out and the cone shrinks, before anything
+// closes in, grows or moves. Until then it loses no room. From then on it has as much as the goal,
+// but for the few cells more that a cone may cover in another place.
+pub fn Design.roomily_toward(self, goal: Design, step: F32) -> Design {
+  (start, end) = (@with_cone_no_wider_than(self), goal.with_cone_no_wider_than(goal))
+  half_widths = List.filled_by(knot_count, k => max(@half_widths[k], goal.half_widths[k]))
+  cone = start.with_cone_no_wider_than(end).cone
+  has_made_room = half_widths == start.half_widths and cone == start.cone
+  start.toward(if has_made_room { end } else { Design { ..end, half_widths, cone } }, step)
+}
+
 pub fn Design.with_walls_of(self, other: Design) -> Design {
   Design { ..self, half_widths: other.half_widths }
 }

@@ -17,8 +17,8 @@ const stocked_height: F32 = 110
 const building_speed: F32 = 0.8
 const gate_speed: F32 = 0.09
 
-// Walls won't close in on grain that would fill more than this share of the bin.
-const tightest_fit: F32 = 0.88
+// Walls won't close in on grain that would fill more than this percentage of the bin.
+const tightest_fit = 88
 
 // A cart is sent for when its load would leave the bin no fuller than this.
 const usual_fill: F32 = 0.82
@@ -312,8 +312,9 @@ fn Mill.fill_sack(edit self, is_wanted: Bool) {
   if @bin.open_sack() != sack { @sack_filled_at = @flow.tick }
 }
 
-// If the bin is too full for a whole step, the walls wait. Failing that, so does the cone's growth,
-// and then its move. The roughness takes no room, and never waits.
+// If the bin is too full for a whole step but the goal has room, it goes there by a roomier way.
+// Otherwise the walls wait. Failing that, so does the cone's growth, and then its move. The
+// roughness takes no room, and never waits.
 fn Mill.rebuild_toward(edit self, goal: Design) {
   claim identical(@cart, old @cart) and @crops == old @crops and @waiting == old @waiting
   claim have_same_grain(old @bin, @bin) and @still_ticks == old @still_ticks
@@ -327,6 +328,12 @@ fn Mill.rebuild_toward(edit self, goal: Design) {
   if @design == goal { return }
   whole = @design.toward(goal, building_speed)
   if @build_if_room(whole) { return }
+
+  if @fits_in(room_within(fitter.blueprint(goal)), tightest_fit) {
+    roomier = @design.roomily_toward(goal, building_speed)
+    @build(roomier, fitter.blueprint(roomier))
+    return
+  }
 
   @is_cramped = true
   cone_only = whole.with_walls_of(@design)
@@ -351,10 +358,13 @@ fn Mill.build_if_room(edit self, next: Design) -> Bool {
     room < @room
   }
 
-  fullest: F32 = if takes_room { tightest_fit } else { 1 }
-  if F32(@bin.grain_count()) > F32(room) * fullest { return false }
+  if not @fits_in(room, if takes_room { tightest_fit } else { 100 }) { return false }
   @build(next, blueprint)
   true
+}
+
+fn Mill.fits_in(self, room: Size, percent: Int) -> Bool {
+  100 * @bin.grain_count() <= percent * room
 }
 
 fn Mill.build(edit self, next: Design, blueprint: [Bool]) {
