@@ -303,3 +303,47 @@ test "a press on any grain reads as pointing does, however it wobbles, and the t
 
   expect labels_read >= 4
 }
+
+// ## Pours that a button ends
+
+fn poured(tab: BrowserTab) -> Text { tab.texts(css(".figures dd"))[0] }
+
+fn start_pouring(tab: BrowserTab) {
+  point_at(tab, 0, -10)
+  tab.pointer_down()
+  wait(1s)
+}
+
+test "a pour that a trial ends stays ended as the mouse moves" {
+  set_time_limit(12m)
+  tab = open_undrawn()
+  start_pouring(tab)
+  tab.press_in("Try this bin", "enter")
+  for x in [F32(1), -20, 30] {
+    point_at(tab, x, -10)
+    wait(300ms)
+  }
+
+  tab.press_in("Fast", "enter")
+  wait_for_count(tab, 24)
+  expect kept_figures(tab) == [(11_754, 1129, 50)]
+
+  // A new press pours again, which a new trial shows.
+  tab.pointer_up()
+  tab.click("Try this bin")
+  start_pouring(tab)
+  expect news(tab) == "Trial called off."
+}
+
+test "nor does moving pour into a bin that was emptied during a pour" {
+  set_time_limit(5m)
+  tab = open_undrawn()
+  start_pouring(tab)
+  tab.press_in("Start again, empty", "enter")
+  point_at(tab, 1, -10)
+  wait(3s)
+  expect poured(tab) == "0"
+  tab.pointer_up()
+  start_pouring(tab)
+  expect poured(tab) != "0" and tab.texts(css(".follow")) == ["No. 1, red wheat"]
+}
