@@ -347,3 +347,49 @@ test "nor does moving pour into a bin that was emptied during a pour" {
   start_pouring(tab)
   expect poured(tab) != "0" and tab.texts(css(".follow")) == ["No. 1, red wheat"]
 }
+
+// An emptied bin gets no carts, so its ledger shows any pouring. On trial, the trial's news does.
+test "the hand pours from a press until it's lifted or a button ends it, and at no other time" {
+  set_time_limit(12m)
+  (tab, tool) = (open_undrawn(), each(Tool.mouse, Tool.finger))
+  var rng = random.new(Int(tool)), is_down = false, is_pouring = false, trial_news: Text? = none
+  var moves_after_an_end = 0
+  tab.click("Start again, empty")
+  for _ in 0..30 {
+    pixel = pixel_of(tab, F32(rng.between(-40, 40)), -10)
+    match (rng.below(6), is_down) {
+      (0, _) => {
+        tab.press_in("Try this bin", "enter")
+        (is_pouring, trial_news) = (false, "Trial: ")
+      }
+      (1, _) => {
+        tab.press_in("Start again, empty", "enter")
+        (is_pouring, trial_news) = (false, none)
+      }
+      (_, false) => {
+        put_down(tab, tool, pixel)
+        (is_down, is_pouring) = (true, true)
+        if trial_news is not none { trial_news = "Trial called off." }
+      }
+      (2, true) => {
+        lift(tab, tool)
+        (is_down, is_pouring) = (false, false)
+      }
+      (_, true) => {
+        move_to(tab, tool, pixel)
+        moves_after_an_end += Int(not is_pouring)
+      }
+    }
+
+    if trial_news is some(words) {
+      expect news(tab).starts_with(words)
+    } else {
+      wait(600ms)
+      before = poured(tab)
+      wait(400ms)
+      expect (poured(tab) != before) == is_pouring
+    }
+  }
+
+  expect moves_after_an_end >= 3
+}
