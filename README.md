@@ -30,7 +30,8 @@ together.
   comes first. When it lets go, the cart pours the rest of the load that it had, ahead of any order.
   Six orders can wait besides. The panel says how many do, and disables its buttons while six wait.
   Ten colors go round, so a delivery's label is its number. A cart that finds no room goes on to and
-  fro until it has poured the rest.
+  fro until it has poured the rest. Trying a bin or starting again, empty, ends a pour by hand, and
+  nothing more is poured by hand until you let go and press again.
 - **Point at grain or a sack** to magnify it and read its label, or put a finger on it.
 - **Click a delivery in the ledger** to pick it out, in the bin and in every sack. One that has all
   left keeps its row until the last sack with any of it has been hoisted through the ceiling. Such
@@ -80,8 +81,7 @@ Before then, it's called off if you change the walls, roughness or cone, shut th
 carts, order, pour or start again, even if you undo that within one pause, or if the outlet runs dry.
 Tying off a sack calls it off too, since an entry tells of 24 full sacks that nothing disturbed.
 The book is then untouched, and the panel says so until the next trial. Speed, pausing, hatching, the
-lens and picking out don't disturb it. Trying a bin during a trial begins afresh, and trying one while
-you pour by hand ends the pour.
+lens and picking out don't disturb it. Trying a bin during a trial begins afresh.
 
 An entry has the bin's outline, slope, roughness and cone, the grains that it started with, its old
 grains, and its stagnant share at that last tick. Fewest old grains comes first. Ties go to the bin
@@ -197,7 +197,7 @@ wait, and the rest of the cart's load.
   and the book on a phone.
 - **The page.** The proofs begin with the settings that the mill is given, and end with the values
   that it reports. Tests cover the controls and their readings, the count of waiting orders, presses
-  that slip on the grain, two fingers at once, the page keeping one mill until it's started again, the ledger as it's shown and
+  that slip on the grain, pours that a button ends, two fingers at once, the page keeping one mill until it's started again, the ledger as it's shown and
   which rows it lists, how a share is written, the miller's words and the count in them, and the
   lens's words for a sack.
 - **The picture.** Tests check where each kernel is put, in the bin and in the sacks. Others open the

@@ -110,6 +110,11 @@ pub fn draw_wall(from: Vec2, to: Vec2) { reshape(it => it.draw_wall(from, to)) }
 
 pub fn set_hand(x: F32?) { adjust(it => it.hand = x) }
 
+// A button may have ended the pour while the pointer was still held, and moving starts no other.
+pub fn move_hand(x: F32) {
+  if @settings.hand is not none { set_hand(x) }
+}
+
 pub fn deliver(crop: Crop) {
   if not @can_deliver { return }
   place(:deliver(crop))

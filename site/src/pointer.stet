@@ -76,7 +76,7 @@ pub fn move(event: PointerEvent) {
     match held.target {
       :wall => draw_to(place, screen_pixel_of(event))
       :cone => controls.move_cone(place + @to_cone)
-      :cart => controls.set_hand(place.x)
+      :cart => controls.move_hand(place.x)
       else => {}
     }
   }

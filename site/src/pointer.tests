@@ -1,6 +1,6 @@
 import random
 import shading { Vec2, vec2 }
-import test_tabs { BrowserTab, css, wait }
+import test_tabs { BrowserTab, css, role, wait }
 import ./design { Design }
 import ./lattice { Side, cell_count, center_of, neighbor, row_start }
 import ./looking {
@@ -357,13 +357,13 @@ test "the hand pours from a press until it's lifted or a button ends it, and at 
   tab.click("Start again, empty")
   for _ in 0..30 {
     pixel = pixel_of(tab, F32(rng.between(-40, 40)), -10)
-    match (rng.below(6), is_down) {
+    match (rng.below(4), is_down) {
       (0, _) => {
         tab.press_in("Try this bin", "enter")
         (is_pouring, trial_news) = (false, "Trial: ")
       }
       (1, _) => {
-        tab.press_in("Start again, empty", "enter")
+        tab.press_in(role(:button, "Start again, empty"), "enter")
         (is_pouring, trial_news) = (false, none)
       }
       (_, false) => {
@@ -371,14 +371,15 @@ test "the hand pours from a press until it's lifted or a button ends it, and at 
         (is_down, is_pouring) = (true, true)
         if trial_news is not none { trial_news = "Trial called off." }
       }
-      (2, true) => {
+      (_, true) => {
         lift(tab, tool)
         (is_down, is_pouring) = (false, false)
       }
-      (_, true) => {
-        move_to(tab, tool, pixel)
-        moves_after_an_end += Int(not is_pouring)
-      }
+    }
+
+    if is_down {
+      move_to(tab, tool, pixel + vec2(F32(rng.between(1, 30)), 0))
+      moves_after_an_end += Int(not is_pouring)
     }
 
     if trial_news is some(words) {
