@@ -2,7 +2,8 @@
 import shading { vec2 }
 import test_tabs { BrowserTab, becomes_true, css, wait }
 import ./looking {
-  brightness_at, color_at, colors_along, crop_at, open_mill, open_undrawn, point_at, watch_for,
+  brightness_at, color_at, colors_along, crop_at, news, open_mill, open_undrawn, point_at,
+  wait_for_sack, watch_for,
 }
 
 with test_tabs
@@ -98,6 +99,35 @@ test "the button is disabled just while the sack that's being filled is empty" {
   expect becomes_true(1s, () => not tab.is_disabled(tie))
   tab.click(each("Start again, full", "Start again, empty", "Try this bin"))
   expect tab.is_disabled(tie)
+}
+
+test "the button keeps the keyboard as a sack fills, and as Enter ties off the next two" {
+  set_time_limit(5m)
+  tab = open_undrawn()
+  tab.click("Start again, full")
+  wait(500ms)
+  for _ in 0..2 { tab.press("tab") }
+  expect tab.is_focused(tie) and oldest(tab) == ""
+  wait_for_sack(tab, 1)
+  for sack in 2..=3 {
+    expect becomes_true(3s, () => not tab.is_disabled(tie))
+    tab.press("enter")
+    wait(300ms)
+    expect oldest(tab).starts_with("Oldest in sack {sack}:") and tab.is_focused(tie)
+  }
+
+  expect in_sacks(tab) < 600
+}
+
+test "while the sack is empty, Enter closes nothing and a trial runs on" {
+  set_time_limit(5m)
+  tab = open_undrawn()
+  tab.click("Try this bin")
+  pause_at(tab, 400)
+  tab.press_in(tie, "enter")
+  wait(300ms)
+  expect tab.is_focused(tie) and tab.is_disabled(tie)
+  expect oldest(tab).starts_with("Oldest in sack 1:") and news(tab) == "Trial: 1 of 24 sacks"
 }
 
 fn has_cord(tab: BrowserTab, x: F32) -> Bool {
