@@ -107,13 +107,15 @@ test "the page fits a phone, where the lens is held clear of the finger" {
   expect crop_at(tab, -24, 34) == :oats
 }
 
-test "no mix of controls makes the page panic" {
+// A browser takes the focus from anything that's `:disabled`.
+test "no mix of controls makes the page panic, or puts one out of the keyboard's reach" {
   set_time_limit(5m)
   tab = test_tabs.open_blank_tab()
   tab.set_frame_rate(10)
   tab.visit("/")
   for _ in 0..12 {
     tab.run_random_steps(4)
+    expect tab.count(css(":disabled")) == 0
     wait(300ms)
   }
 

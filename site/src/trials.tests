@@ -1,6 +1,6 @@
 import json
 import shading { vec2 }
-import test_tabs { BrowserTab, becomes_true, css, wait }
+import test_tabs { BrowserTab, becomes_true, css, role, wait }
 import ./book { Book }
 import ./helpers { Touch, design_after }
 import ./looking {
@@ -232,6 +232,29 @@ test "the eighth trial fills the book, and then only its own bins can be tried" 
   expect news(tab) == "Trial: 0 of 24 sacks"
   tab.reload()
   expect rows(tab).size == 7 and not rows(tab).any(row => row.starts_with("45°"))
+}
+
+// Each kind of button that can be disabled is, while it has the focus.
+test "no button loses the keyboard by being disabled, and Enter on one then does nothing" {
+  set_time_limit(5m)
+  tab = open_undrawn()
+  wait(500ms)
+  tab.click("Pause")
+  button = ["Tie off the sack", "Deliver oats", "Try this bin"][each(0..3)]
+  tab.focus(role(:button, button))
+  if button == "Try this bin" {
+    tab.store(:local, "book", text_of(List.filled_by(8, k => entry_of([:slope(5 + k)], 1, 0, 0))))
+  } else {
+    for _ in 0..(if button == "Deliver oats" { 6 } else { 1 }) { tab.press("enter") }
+  }
+
+  wait(1s)
+  expect tab.is_disabled(role(:button, button)) and tab.is_focused(role(:button, button))
+  expect tab.count(css(":disabled")) == 0
+  shown = tab.texts(css("aside"))
+  tab.press("enter")
+  wait(1s)
+  expect tab.texts(css("aside")) == shown and tab.is_focused(role(:button, button))
 }
 
 test "using another entry calls a trial off, and using the trial's own doesn't" {
