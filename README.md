@@ -45,6 +45,8 @@ draws from where it went down, even if it comes back. That goes for a finger and
 
 The picture follows one finger at a time, and ignores any others until that one is lifted.
 
+A button that's disabled looks it, is announced so and does nothing, but keeps the keyboard's focus.
+
 The miller is pleased when no more than 2% of the bin is stagnant, before any rounding. He gives
 no figure until 1,200 grains, or three full sacks, have left since the bin was last changed. Grain that
 came in during the last 1,200 can't be stagnant yet, so he gives no good news while over half is that
@@ -182,10 +184,10 @@ wait, and the rest of the cart's load.
   lens shows, and which cell or sack is under it. Generated shapes test that no walls or cone seal
   the bin. They also test that each notch of the cone's slider gives one width, under the rim, and that a
   higher notch never gives less. Four examples test that grain runs past a low, wide cone.
-- **Tying off, as it's seen.** Tests cover the button, when it's disabled, and that it changes no other
-  control. They also cover how a short sack is drawn, tagged and picked out, and that no sack jumps or
-  runs into another when each is tied off at its first grains. That the mill runs as it did without the
-  button is only tested, by the figures of eight bins.
+- **Tying off, as it's seen.** Tests cover the button, when it's disabled, that it keeps the focus, and
+  that it changes no other control. They also cover how a short sack is drawn, tagged and picked out, and
+  that no sack jumps or runs into another when each is tied off at its first grains. That the mill runs as
+  it did without the button is only tested, by the figures of eight bins.
 - **That a trial is fair.** Tests cover the page starting a fresh mill for it, showing it every tick, and
   telling it of every change and order. So too that a bin gets the same figures whatever the speed and
   whatever came before, and an entry's stagnant share. No bin has been found that runs dry while carts

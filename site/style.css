@@ -34,7 +34,7 @@ aside p { margin: 0; }
 .slider span { text-align: right; font-weight: normal; white-space: nowrap; }
 .crops, .switches { display: flex; flex-wrap: wrap; align-items: center; justify-content: space-between; }
 .crops button { width: auto; padding: 0.35rem 0.1rem; font-size: 1.4rem; line-height: 0; }
-.crops button:enabled:hover .swatch { scale: 1.2; }
+.crops button:not([aria-disabled="true"]):hover .swatch { scale: 1.2; }
 /* It keeps its room while it's empty, so the buttons don't shift between quick clicks. */
 .waiting { width: 3.6rem; font-size: 0.75rem; text-align: right; white-space: nowrap; }
 

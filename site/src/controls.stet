@@ -124,6 +124,7 @@ pub fn deliver(crop: Crop) {
 pub fn set_waiting(count: Int) { @waiting = count }
 
 pub fn tie_off() {
+  if not @can_tie_off { return }
   @can_tie_off = false
   place(:tie_off)
 }
@@ -165,7 +166,8 @@ pub fn watch_trial(mill: Mill) {
 pub fn use_entry(entry: Entry) {
   @slope = entry.slope
 
-  // Asking for this very bin in another way would call off its trial, or move a cone that isn't there.
+  // Asking for this very bin in another way would call off its trial, or move a cone that isn't
+  // there.
   has_no_cone = entry.design.cone.radius == 0 and @settings.design.cone.radius == 0
   is_on_trial = @trial?.progress == :running
   if (is_on_trial or has_no_cone) and entry.design.is_same_bin_as(@settings.design) { return }

@@ -21,6 +21,8 @@ fn cone_reading(wanted_radius: Int, width: Int) -> Text {
   if width == 0 { "no room" } else { "{width.with_noun("grain", "grains")} wide" }
 }
 
+// A button that can't be used is only marked so, since `disabled` would take the keyboard's focus
+// from it. It still gets presses, which the controls ignore.
 pub view Panel(survey: Survey) {
   <aside>
     <hgroup>
@@ -58,7 +60,7 @@ view Running() {
       </button>
     </div>
     <div class="tying">
-      <button disabled={not controls.can_tie_off} on.click={controls.tie_off()}>
+      <button aria-disabled={not controls.can_tie_off} on.click={controls.tie_off()}>
         "Tie off the sack"
       </button>
       <div class="segmented" role="group" aria-label="Speed">
@@ -126,7 +128,7 @@ view Delivering() {
           class="plain"
           aria-label="Deliver {crop.label}"
           data-tip="Deliver {crop.label}"
-          disabled={not controls.can_deliver}
+          aria-disabled={not controls.can_deliver}
           on.click={controls.deliver(crop)}
         >
           <Swatch crop={crop}/>

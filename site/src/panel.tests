@@ -125,7 +125,7 @@ test "walls that have room are built at one step of the slider, and the miller d
 }
 
 fn expect_waiting(tab: BrowserTab, count: Int) {
-  expect tab.count(css(".crops button[disabled]")) == (if count == 6 { 10 } else { 0 })
+  expect tab.count(css(`.crops button[aria-disabled="true"]`)) == (if count == 6 { 10 } else { 0 })
   expect tab.texts(css(".waiting")).join("") == (if count == 0 { "" } else { "{count} waiting" })
 }
 

@@ -9,7 +9,7 @@ import ./survey { share_text }
 pub view Trials() {
   <section aria-label="Trials">
     <div class="trying">
-      <button disabled={not controls.can_try} on.click={controls.start_trial()}>
+      <button aria-disabled={not controls.can_try} on.click={controls.start_trial()}>
         "Try this bin"
       </button>
       <div role="status">
