@@ -106,6 +106,9 @@ highlighted.
   an entry replaces it, with no undo, and a reload loses it along with the grain.
 - **The picture needs a pointer.** Without one, nobody can draw a wall, move the cone, pour by hand,
   or read a grain or a sack.
+- **Two strips of the bin are also controls.** A press in the spout's last three rows works the gate,
+  and one in the top seven rows pours, so either calls a trial off. Only pointing with a mouse reads the
+  grain there.
 - **Half is the limit for new grain.** That stops a refill from pleasing the miller. But a bin under
   about 30 grains wide holds so little that he's seldom pleased with it while carts come.
 
@@ -141,7 +144,8 @@ A rolling grain, or one that a wall lifts, can make several such moves in a tick
 - The grain is held by the walls and cone that have been built so far, and the flow goes by those and
   their roughness. A new roughness is built at the next tick, whatever else waits.
 - Nothing waits as too full while the grain would fill no more than 88% of the bin that's asked for.
-  That each step on the way has room is checked as it's built, and that the walls arrive is only tested.
+  That each step on the way has room is checked as it's built. That the walls arrive, and how much room
+  a design has, are only tested.
 - Once a sack is full, no more grain leaves in that tick. So a trial never counts part of a 25th sack.
 - Tying off closes the sack with just the grains that it has, and the next starts empty. It leaves the
   grain, the outlet, the cart and the orders alone. Nothing but an order to tie off closes a sack short.
@@ -199,9 +203,9 @@ wait, and the rest of the cart's load.
   and the book on a phone.
 - **The page.** The proofs begin with the settings that the mill is given, and end with the values
   that it reports. Tests cover the controls and their readings, the count of waiting orders, presses
-  that slip on the grain, pours that a button ends, two fingers at once, the page keeping one mill until it's started again, the ledger as it's shown and
-  which rows it lists, how a share is written, the miller's words and the count in them, and the
-  lens's words for a sack.
+  that slip on the grain, pours that a button ends, two fingers at once, the page keeping one mill until
+  it's started again, the ledger as it's shown and which rows it lists, how a share is written, the
+  miller's words and the count in them, and the lens's words for a sack.
 - **The picture.** Tests check where each kernel is put, in the bin and in the sacks. Others open the
   page with a GPU, and look for the layers, gaps, dulled stagnant grain, walls, cone, chalk, cart,
   sacks, tags, lens and miller. It has only been seen on Chromium's software GPU.

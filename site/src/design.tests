@@ -108,7 +108,7 @@ test "a higher notch gives no less than a cone of that size would get, if it wer
   placing = touches + [:drag_cone(place.0, place.1)]
   var put_there = design_after(placing).0
   if notch <= put_there.cone_radius() { return }
-  put_there = Design { ..Design(35, 0.5), half_widths: put_there.half_widths, cone: put_there.cone }
+  put_there.spare_notches = 0
   put_there.set_cone(copy put_there.cone.base, F32(notch))
   expect design_after(placing + [:cone(notch)]).0.fitted_cone().radius
     >= put_there.fitted_cone().radius

@@ -325,6 +325,8 @@ test "however full the bin, the roughness is built at once, and the cone waits o
 
 fn room_of(design: Design) -> Int { fitter.blueprint(design).count(is_wall => not is_wall) }
 
+expect [55, 70].map(slope => room_of(Design(F32(slope), 0.5))) == [13_473, 10_211]
+
 fn any_design(edit rng: random.Rng) -> Design {
   var design = Design(F32(rng.between(5, 70)), 0.5)
   place_cone(edit design, edit rng)
