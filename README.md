@@ -111,6 +111,12 @@ highlighted.
   grain there.
 - **Half is the limit for new grain.** That stops a refill from pleasing the miller. But a bin under
   about 30 grains wide holds so little that he's seldom pleased with it while carts come.
+- **The miller blames the walls when only the cone waits.** He says "It's too full for those walls."
+  even if you asked for none.
+- **Moving the cone in a brimful bin stirs up the stagnant grain,** even far from the cone.
+- **A load that a long pour by hand interrupts keeps its lower number.** It comes in last, yet all of it
+  can count as old.
+- **"Strike out" can't be undone.**
 
 ## The rules, and what's proved
 Each rule in this section is proved. A *tick* is one step of the mill, and Steady runs 90 a second. The
