@@ -1,9 +1,8 @@
 import shading { vec2 }
 import test_tabs { css, open_tab, wait }
 import ./belt { Belt }
-import ./looking {
-  brightness_at, color_at, colors_along, crop_at, open_mill, wait_for_sack, watch_for,
-}
+import ./looking { brightness_at, color_at, colors_along, crop_at, open_mill, watch_for }
+import ./reading { wait_for_sack }
 
 with test_tabs
 

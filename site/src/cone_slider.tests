@@ -1,20 +1,16 @@
 // The Cone slider, as it's moved and read on the page.
 import shading { vec2 }
 import test_tabs { BrowserTab, css }
-import ./looking { drag, open_undrawn, point_at, wait_for_count }
+import ./looking { drag, open_undrawn, point_at }
+import ./reading { cone_width, wait_for_count }
 
 with test_tabs
-
-fn width(tab: BrowserTab) -> Int {
-  reading = tab.texts(css(".slider span"))[2]
-  reading.strip_suffix(" grains wide")?.to_int() else panic("there's a cone")
-}
 
 fn widths_at(tab: BrowserTab, notches: [Int]) -> List<Int> {
   var widths = List<Int>()
   for notch in notches {
     tab.type("Cone", "{notch}")
-    widths.push(width(tab))
+    widths.push(cone_width(tab))
   }
 
   widths
@@ -58,9 +54,9 @@ test "a cone that was kept from growing is dragged from where it is, and grows o
 
   // Off the middle, it has a little less room over the waist.
   drag(tab, vec2(0, 30), vec2(1, 30))
-  expect width(tab) == 43
+  expect cone_width(tab) == 43
   tab.type("Hopper", "36")
-  expect tab.value("Cone") == "30" and width(tab) == 60
+  expect tab.value("Cone") == "30" and cone_width(tab) == 60
   expect widths_at(tab, [22, 30]) == [44, 60]
 }
 
@@ -72,7 +68,7 @@ test "such a cone is entered in the book, and Use puts its slider back" {
   wait_for_count(tab, 24)
   tab.reload()
   tab.click("Use 70°, roughness 50, cone 52 wide")
-  expect tab.value("Cone") == "30" and width(tab) == 52
+  expect tab.value("Cone") == "30" and cone_width(tab) == 52
   expect widths_at(tab, [28, 20, 30]) == [52, 40, 52]
 }
 
@@ -88,7 +84,7 @@ test "an older book keeps its cone, and Use gives that very one" {
   expect tab.texts(css(".book td"))[1..5] == [name, "5,465", "222 (2.3%)", "0%"]
   expect widths_at(tab, [5]) == [10]
   tab.click("Use {name}")
-  expect tab.value("Cone") == "30" and width(tab) == 49
+  expect tab.value("Cone") == "30" and cone_width(tab) == 49
   expect widths_at(tab, [26, 10, 30]) == [49, 20, 49]
   expect tab.count(css(`.book tr[aria-current="true"]`)) == 1
 }

@@ -1,7 +1,6 @@
 import test_tabs { BrowserTab, css, wait }
-import ./looking {
-  brightness_at, crop_at, open_mill, open_undrawn, point_at, wait_for_sack, watch_for,
-}
+import ./looking { brightness_at, crop_at, open_mill, open_undrawn, point_at, watch_for }
+import ./reading { figures, wait_for_sack }
 
 with test_tabs
 
@@ -11,14 +10,14 @@ test "the ledger follows two deliveries from the cart into the sacks" {
   tab.click("Start again, empty")
   tab.click("Fast")
   wait(1s)
-  expect tab.texts(css(".figures dd")) == ["0", "0", "0", "–", "–"]
-    and tab.is_visible("The bin is empty.")
+  expect figures(tab).counts() == (0, 0, 0) and figures(tab).shares() == ("–", "–")
+  expect tab.is_visible("The bin is empty.")
   for crop in ["oats", "maize"] {
     tab.click("Deliver {crop}")
     wait(3s)
   }
 
-  expect tab.texts(css(".figures dd")) == ["3,200", "3,200", "0", "–", "–"]
+  expect figures(tab).counts() == (3200, 3200, 0) and figures(tab).shares() == ("–", "–")
   expect tab.texts(css("tbody td"))
     == ["No. 1, oats", "1600", "0", "0", "No. 2, maize", "1600", "0", "0"]
   expect tab.is_visible("No sack is full yet.")
@@ -34,7 +33,7 @@ test "the ledger follows two deliveries from the cart into the sacks" {
   wait(9s)
 
   // A few oats cling to the hopper until all the maize has gone, and so are old.
-  expect tab.texts(css(".figures dd")) == ["3,200", "0", "3,200", "–", "0.4%"]
+  expect figures(tab).counts() == (3200, 0, 3200) and figures(tab).shares() == ("–", "0.4%")
 }
 
 fn pour_by_hand(tab: BrowserTab) {
@@ -61,12 +60,6 @@ test "an order arrives whole, though it's twice interrupted by hand" {
   expect rows[0][1..] == ["1600", "0", "0"]
 }
 
-// The ledger's counts of the grain that's been poured, that's in the bin and that's in sacks.
-fn totals(tab: BrowserTab) -> List<Int> {
-  tab.texts(css(".figures dd"))[..3]
-    .map(text => { text.replace(",", "").to_int() else panic("it's a number") })
-}
-
 // The claims end at the mill, so this covers the page that holds it and hands it the controls.
 test "with the outlet shut, no control but starting again takes grain from the bin or the sacks" {
   set_time_limit(5m)
@@ -75,23 +68,23 @@ test "with the outlet shut, no control but starting again takes grain from the b
   wait(1s)
   tab.click("Shut the outlet")
   wait(500ms)
-  before = totals(tab)
-  expect before[2] > 0 and before[0] == before[1] + before[2]
+  (poured, in_bin, in_sacks) = figures(tab).counts()
+  expect in_sacks > 0 and poured == in_bin + in_sacks
   for (slider, amount) in [("Hopper", "45"), ("Roughness", "10"), ("Cone", "8")] {
     tab.type(slider, amount)
     wait(500ms)
-    expect totals(tab) == before
+    expect figures(tab).counts() == (poured, in_bin, in_sacks)
   }
 
   for control in ["Pause", "Slow", "Hatch stagnant", "No. 2, maize", "Fast"] {
     tab.click(control)
     wait(500ms)
-    expect totals(tab) == before
+    expect figures(tab).counts() == (poured, in_bin, in_sacks)
   }
 
   tab.click("Deliver oats")
   wait(3s)
-  expect totals(tab) == [before[0] + 1600, before[1] + 1600, before[2]]
+  expect figures(tab).counts() == (poured + 1600, in_bin + 1600, in_sacks)
 }
 
 test "about half of the first bin turns out to be stagnant" {
@@ -99,14 +92,13 @@ test "about half of the first bin turns out to be stagnant" {
   tab = open_undrawn()
   tab.click("Fast")
   wait(4s)
-  percent =
-    tab.texts(css(".stagnant dd"))[0].strip_suffix("%")?.to_int() else panic("there's no figure")
+  percent = figures(tab).stagnant.strip_suffix("%")?.to_int() else panic("there's no figure")
   expect 45 <= percent <= 60
 
   // No delivery has all left yet, so the columns add up to the figures above them.
   rows = tab.texts(css("tbody td")).chunks(4).list()
   sums = [1, 2, 3].map(k => rows.sum(row => row[k].to_int() else panic("it's a number")))
-  expect totals(tab) == [sums[0] + sums[2], sums[0], sums[2]]
+  expect figures(tab).counts() == (sums[0] + sums[2], sums[0], sums[2])
   expect (100.0 * F64(sums[1]) / F64(sums[0])).round() == F64(percent)
 }
 
@@ -118,7 +110,7 @@ test "the rows and the line below them account for all the grain in the bin" {
   wait(500ms)
   cells = tab.texts(css("tbody td"))
   expect cells.size == 12 * 4
-  in_bin = tab.texts(css(".figures dd"))[1].replace(",", "").to_int() else panic("it's a number")
+  in_bin = figures(tab).in_bin
   listed = cells.chunks(4).list().sum(row => row[1].to_int() else panic("it's a number"))
   expect tab.texts(css(".unlisted"))
     == ["And {in_bin - listed} grains from 2 deliveries in between."]
@@ -179,16 +171,16 @@ test "the ledger gives the old grains' share of the sacks, and marks the deliver
   tab.click("Pause")
   tab.click("Start again, full")
   wait(500ms)
-  expect tab.texts(css(".old-share dd")) == ["–"]
+  expect figures(tab).old_in_sacks == "–"
   tab.click("Fast")
   wait_for_sack(tab, 4)
-  expect tab.texts(css(".old-share dd")) == ["0.0%"] and marked_old(tab).is_empty()
+  expect figures(tab).old_in_sacks == "0.0%" and marked_old(tab).is_empty()
 
   // It's slowed down, so that the ledger is read before the next sack begins.
   wait_for_sack(tab, 23)
   tab.click("Slow")
   wait_for_sack(tab, 24)
-  expect totals(tab)[2] == 9600 and tab.texts(css(".old-share dd")) == ["11.8%"]
+  expect figures(tab).in_sacks == 9600 and figures(tab).old_in_sacks == "11.8%"
   expect marked_old(tab).map(name => copy name.cut(',').0) == List.filled_by(8, k => "No. {k + 1}")
   expect tab.texts(css(".old")) == List.filled(8, "old")
 }

@@ -1,7 +1,6 @@
 // Helpers for tests that open the page and look at its picture. Places are in the world's units.
 import shading { Vec2, Vec3, vec2, vec3 }
-import test_tabs { BrowserTab, TestColor, becomes_true, css, open_blank_tab, wait }
-import ./book { Book, read_book }
+import test_tabs { BrowserTab, TestColor, css, open_blank_tab, wait }
 import ./crops { Crop }
 import ./stage { Stage }
 
@@ -29,29 +28,6 @@ pub fn watch_for(tab: BrowserTab, time: Duration) {
   wait(time)
   tab.set_gpu_drawing(true)
   wait(200ms)
-}
-
-pub fn wait_for_sack(tab: BrowserTab, number: Int) {
-  expect becomes_true(
-    30s,
-    () => tab.texts(css(".oldest")).any(line => line.contains("sack {number}:")),
-  )
-}
-
-// What the panel says of the latest trial.
-pub fn news(tab: BrowserTab) -> Text { tab.texts(css(".trial")).join("") }
-
-pub fn wait_for_count(tab: BrowserTab, sacks: Int) {
-  expect becomes_true(90s, () => news(tab) == "Trial: {sacks} of 24 sacks")
-}
-
-pub fn kept_book(tab: BrowserTab) -> Book {
-  text = tab.stored(:local, "book") else return Book()
-  read_book(text) else panic("the page saved a book that it can't read")
-}
-
-pub fn kept_figures(tab: BrowserTab) -> List<(Int, Int, Int?)> {
-  kept_book(tab).entries.map(entry => (entry.held, entry.old_grains, entry.stagnant_percent))
 }
 
 fn stage_of(tab: BrowserTab) -> Stage {

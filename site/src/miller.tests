@@ -1,5 +1,6 @@
 import test_tabs { css, wait }
 import ./looking { color_at, open_mill, open_undrawn, watch_for }
+import ./reading { figures }
 
 with test_tabs
 
@@ -41,8 +42,8 @@ test "the miller says that the outlet is dry two seconds after it's opened, with
   tab.click("Open the outlet")
   wait(6s)
   tab.click("Steady")
-  [_, in_bin, _, stagnant, _] = tab.texts(css(".figures dd")) else panic("there are five figures")
-  expect stagnant == "–"
+  in_bin = figures(tab).in_bin.with_commas()
+  expect figures(tab).stagnant == "–"
 
   // Each time falls differently among the ledger's updates.
   for shut_for in [300ms, 400ms, 500ms] {

@@ -4,20 +4,21 @@ import test_tabs { BrowserTab, becomes_true, css, wait }
 import ./looking {
   brightness_at, color_at, crop_at, drag, open_mill, open_undrawn, point_at, watch_for,
 }
+import ./reading { Readings, cone_width, figures, readings }
 
 with test_tabs
 
 test "the sliders rebuild the bin in steel, and put a copper cone in it" {
   set_time_limit(12m)
   tab = open_mill()
-  expect tab.texts(css(".slider span")) == ["35°", "sawn boards", "none"]
+  expect readings(tab) == Readings { hopper: "35°", roughness: "sawn boards", cone: "none" }
   tab.click("Shut the outlet")
   tab.click("Start again, empty")
   tab.type("Hopper", "60")
   tab.type("Roughness", "0")
   tab.type("Cone", "10")
   watch_for(tab, 1s)
-  expect tab.texts(css(".slider span")) == ["60°", "steel", "20 grains wide"]
+  expect readings(tab) == Readings { hopper: "60°", roughness: "steel", cone: "20 grains wide" }
   (wall, old_wall, cone) = (color_at(tab, 25, 100), color_at(tab, 37, 112), color_at(tab, -2, 99))
   expect wall.b > 110 and wall.b >= wall.r and old_wall.r < 100
   expect cone.r > 130 and cone.r > cone.b + 60 and color_at(tab, -2, 82).r < 60
@@ -70,7 +71,7 @@ test "the cone's slider gives the width that there's room for" {
   tab = open_undrawn()
   tab.type("Cone", "30")
   tab.type("Hopper", "70")
-  expect tab.texts(css(".slider span"))[2] == "18 grains wide"
+  expect readings(tab).cone == "18 grains wide"
 }
 
 // The pointer tells where the cone is, by offering to drag it.
@@ -87,8 +88,7 @@ test "the cone is as wide as its slider says, whatever the walls round it" {
     tab.type("Cone", "{radius}")
     for slope in [5, 45, 60, 70] {
       tab.type("Hopper", "{slope}")
-      reading = tab.texts(css(".slider span"))[2]
-      width = reading.strip_suffix(" grains wide")?.to_int() else panic("there's a cone")
+      width = cone_width(tab)
       expect is_over_cone(tab, F32(width) / 2 - 1, 104)
       expect not is_over_cone(tab, F32(width) / 2 + 1, 104)
     }
@@ -100,7 +100,7 @@ test "the cone is as wide as its slider says, whatever the walls round it" {
   drag(tab, vec2(0, 100), vec2(25, 100))
   expect is_over_cone(tab, 25, 104)
   tab.type("Hopper", "55")
-  expect not is_over_cone(tab, 25, 104) and tab.texts(css(".slider span"))[2] == "no room"
+  expect not is_over_cone(tab, 25, 104) and readings(tab).cone == "no room"
 }
 
 test "walls that have room are built at one step of the slider, and the miller doesn't blame them" {
@@ -120,7 +120,7 @@ test "walls that have room are built at one step of the slider, and the miller d
     tab.type("Hopper", "{slope}")
     wait(5s)
     expect tab.texts(css(".remark")) == [words]
-    expect tab.texts(css(".figures dd"))[..3] == ["11,747", "11,747", "0"]
+    expect figures(tab).counts() == (11_747, 11_747, 0)
   }
 }
 

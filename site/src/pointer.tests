@@ -4,10 +4,12 @@ import test_tabs { BrowserTab, css, role, wait }
 import ./design { Design }
 import ./lattice { Side, cell_count, center_of, neighbor, row_start }
 import ./looking {
-  color_at, colors_along, crop_at, drag, kept_figures, news, open_mill, open_undrawn, pixel_of,
-  point_at, wait_for_count, watch_for,
+  color_at, colors_along, crop_at, drag, open_mill, open_undrawn, pixel_of, point_at, watch_for,
 }
 import ./mill { Mill }
+import ./reading {
+  Figures, Figures, Figures, Readings, figures, kept_figures, news, readings, wait_for_count,
+}
 
 with test_tabs
 
@@ -17,7 +19,7 @@ test "a drag from a wall is chalked on both sides, and then built" {
   tab.click("Start again, empty")
   tab.click("Pause")
   drag(tab, vec2(48, 15), vec2(20, 60))
-  expect tab.texts(css(".slider span"))[0] == "drawn by hand"
+  expect readings(tab).hopper == "drawn by hand"
   watch_for(tab, 0s)
   expect colors_along(tab, vec2(-28.4, 46.5), vec2(-39.6, 28.5), 20).count(color => color.z > 200)
     > 6
@@ -86,14 +88,16 @@ test "a finger on the grain doesn't draw a wall when another is resting on one" 
   touch(tab, vec2(0, 40), 1)
   touch(tab, vec2(50, 100), 2)
   slide(tab, vec2(3, 43), 1)
-  expect tab.texts(css(".slider span"))[0] == "35°"
+  expect readings(tab).hopper == "35°"
 }
 
 // A place on the grain, on a wall, on the cone, above the bin and on the gate.
 const grips: [Vec2] = [vec2(0, 40), vec2(50, 60), vec2(0, 100), vec2(-20, -10), vec2(0, 138)]
 
+data Outcome { readings: Readings, figures: Figures, outlet_button: List<Text>, hints: List<Text> }
+
 // Drags a finger in an empty bin, while another may come and go, and says what became of the mill.
-fn outcome_of_drag(grip: Vec2, other: Vec2?) -> List<Text> {
+fn outcome_of_drag(grip: Vec2, other: Vec2?) -> Outcome {
   tab = open_undrawn()
   tab.click("Start again, empty")
   tab.type("Cone", "10")
@@ -107,13 +111,18 @@ fn outcome_of_drag(grip: Vec2, other: Vec2?) -> List<Text> {
   slide(tab, grip + vec2(-20, -15), 1)
   wait(1s)
   tab.finger_up()
-  var seen = tab.texts(css(".slider span, .primary, .figures dd"))
+  var seen = Outcome {
+    readings: readings(tab),
+    figures: figures(tab),
+    outlet_button: tab.texts(css(".primary")),
+    hints: [],
+  }
 
   // The hints tell where the walls and the cone have ended up.
   tab.click("Start again, empty")
   for (x, y) in [(35, 46), (35, 69), (0, 100), (-20, 85)] {
     point_at(tab, F32(x), F32(y))
-    seen.extend(tab.texts(css(".hint")))
+    seen.hints.extend(tab.texts(css(".hint")))
   }
 
   tab.close()
@@ -193,8 +202,6 @@ fn open_trial(width: Int) -> BrowserTab {
   tab
 }
 
-fn hopper_reading(tab: BrowserTab) -> Text { tab.texts(css(".slider span"))[0] }
-
 // Grain 6,762 begins just at -46.5, so the press is a hair inside that, clear of any rounding.
 test "a press on the grain beside a wall reads it, and a slip of 9 pixels disturbs no trial" {
   set_time_limit(12m)
@@ -205,7 +212,7 @@ test "a press on the grain beside a wall reads it, and a slip of 9 pixels distur
   expect tab.texts(css(".hint")) == ["Grain 6,762 came in delivery No. 4, green spelt."]
   move_to(tab, tool, pixel + vec2(9, 0))
   lift(tab, tool)
-  expect hopper_reading(tab) == "35°"
+  expect readings(tab).hopper == "35°"
   tab.click("Fast")
   wait_for_count(tab, 24)
   expect kept_figures(tab) == [(11_754, 1129, 50)]
@@ -217,12 +224,12 @@ test "a press beside a wall draws once it has moved 11 pixels, and one from the 
   put_down(tab, tool, pixel_of(tab, 0, 67))
   move_to(tab, tool, pixel_of(tab, -48, 67))
   lift(tab, tool)
-  expect hopper_reading(tab) == "35°" and news(tab) == "Trial: 0 of 24 sacks"
+  expect readings(tab).hopper == "35°" and news(tab) == "Trial: 0 of 24 sacks"
 
   pixel = pixel_of(tab, -46.5, 67)
   put_down(tab, tool, pixel)
   move_to(tab, tool, pixel + vec2(11, 0))
-  expect hopper_reading(tab) == "drawn by hand" and news(tab) == "Trial called off."
+  expect readings(tab).hopper == "drawn by hand" and news(tab) == "Trial called off."
 }
 
 fn is_over_wall(tab: BrowserTab, x: F32, y: F32) -> Bool {
@@ -306,8 +313,6 @@ test "a press on any grain reads as pointing does, however it wobbles, and the t
 
 // ## Pours that a button ends
 
-fn poured(tab: BrowserTab) -> Text { tab.texts(css(".figures dd"))[0] }
-
 fn start_pouring(tab: BrowserTab) {
   point_at(tab, 0, -10)
   tab.pointer_down()
@@ -342,10 +347,10 @@ test "nor does moving pour into a bin that was emptied during a pour" {
   tab.press_in("Start again, empty", "enter")
   point_at(tab, 1, -10)
   wait(3s)
-  expect poured(tab) == "0"
+  expect figures(tab).poured == 0
   tab.pointer_up()
   start_pouring(tab)
-  expect poured(tab) != "0" and tab.texts(css(".follow")) == ["No. 1, red wheat"]
+  expect figures(tab).poured != 0 and tab.texts(css(".follow")) == ["No. 1, red wheat"]
 }
 
 // An emptied bin gets no carts, so its ledger shows any pouring. On trial, the trial's news does.
@@ -386,9 +391,9 @@ test "the hand pours from a press until it's lifted or a button ends it, and at 
       expect news(tab).starts_with(words)
     } else {
       wait(600ms)
-      before = poured(tab)
+      before = figures(tab).poured
       wait(400ms)
-      expect (poured(tab) != before) == is_pouring
+      expect (figures(tab).poured != before) == is_pouring
     }
   }
 

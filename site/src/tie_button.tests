@@ -2,17 +2,13 @@
 import shading { vec2 }
 import test_tabs { BrowserTab, becomes_true, css, wait }
 import ./looking {
-  brightness_at, color_at, colors_along, crop_at, news, open_mill, open_undrawn, point_at,
-  wait_for_sack, watch_for,
+  brightness_at, color_at, colors_along, crop_at, open_mill, open_undrawn, point_at, watch_for,
 }
+import ./reading { figures, news, wait_for_sack }
 
 with test_tabs
 
 const tie = "Tie off the sack"
-
-fn in_sacks(tab: BrowserTab) -> Int {
-  tab.texts(css(".figures dd"))[2].replace(",", "").to_int() else panic("it's a number")
-}
 
 fn oldest(tab: BrowserTab) -> Text { tab.texts(css(".oldest")).join("") }
 
@@ -22,14 +18,14 @@ fn pause_at(tab: BrowserTab, grains: Int) {
   loop {
     tab.click("Pause")
     wait(300ms)
-    left = grains - in_sacks(tab)
+    left = grains - figures(tab).in_sacks
     if left <= 0 { break }
     tab.click(if left > 40 { "Fast" } else { "Slow" })
     wait(40ms * max(left / (if left > 40 { 25 } else { 5 }), 1))
   }
 
   tab.set_frame_rate(10)
-  expect in_sacks(tab) == grains
+  expect figures(tab).in_sacks == grains
 }
 
 fn read_sack_at(tab: BrowserTab, x: F32, y: F32) -> Text {
@@ -44,7 +40,7 @@ test "the last sack of a bin is tied off, and the next harvest leaves it as it w
   tab.type("Hopper", "55")
   tab.type("Roughness", "0")
   for control in ["Carts keep coming", "Start again, full", "Fast"] { tab.click(control) }
-  expect becomes_true(60s, () => in_sacks(tab) == 9966)
+  expect becomes_true(60s, () => figures(tab).in_sacks == 9966)
   tab.click(tie)
   wait(1s)
   words = "Sack 25 has 366 grains from 5 deliveries, with 253 of No. 6, oats. 112 are old."
@@ -55,7 +51,7 @@ test "the last sack of a bin is tied off, and the next harvest leaves it as it w
   expect tab.attribute("Fast", "aria-pressed") == "true"
 
   tab.click("Deliver durum")
-  expect becomes_true(20s, () => in_sacks(tab) == 11_566)
+  expect becomes_true(20s, () => figures(tab).in_sacks == 11_566)
   wait(1s)
   expect read_sack_at(tab, -112.5, 160) == words
   expect oldest(tab) == "Oldest in sack 29: 400 grains of No. 7, durum"
@@ -71,7 +67,7 @@ test "a sack is tied off within a pause, and starting again forgets it" {
   expect read_sack_at(tab, 0, 160)
     == "Sack 16 has 150 grains from 9 deliveries, with 88 of No. 8, teal barley. 32 are old."
   expect oldest(tab) == "Oldest in sack 16: 1 grain of No. 1, red wheat"
-  expect in_sacks(tab) == 6150 and tab.texts(css(".old-share dd")) == ["8.5%"]
+  expect figures(tab).in_sacks == 6150 and figures(tab).old_in_sacks == "8.5%"
   expect tab.is_disabled(tie) and tab.attribute("Pause", "aria-pressed") == "true"
   expect tab.is_visible("Shut the outlet") and tab.is_checked("Carts keep coming")
 
@@ -116,7 +112,7 @@ test "the button keeps the keyboard as a sack fills, and as Enter ties off the n
     expect oldest(tab).starts_with("Oldest in sack {sack}:") and tab.is_focused(tie)
   }
 
-  expect in_sacks(tab) < 600
+  expect figures(tab).in_sacks < 600
 }
 
 test "while the sack is empty, Enter closes nothing and a trial runs on" {
@@ -149,7 +145,7 @@ test "behind a shut outlet, a short sack goes along the belt tied and a quarter 
   expect not has_cord(tab, 0) and crop_at(tab, -135, 131) is none
   tab.click(tie)
   watch_for(tab, 2s)
-  expect tab.is_visible("Open the outlet") and in_sacks(tab) == 2100
+  expect tab.is_visible("Open the outlet") and figures(tab).in_sacks == 2100
   expect has_cord(tab, -22.5) and not has_tag(tab, -22.5)
   expect brightness_at(tab, -22.5, 165) > 90 and brightness_at(tab, -22.5, 161) < 90
   expect crop_at(tab, -135, 131) == :red_wheat

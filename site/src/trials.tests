@@ -3,9 +3,9 @@ import shading { vec2 }
 import test_tabs { BrowserTab, becomes_true, css, role, wait }
 import ./book { Book }
 import ./helpers { Touch, design_after }
-import ./looking {
-  color_at, drag, kept_book, kept_figures, news, open_mill, open_undrawn, point_at, wait_for_count,
-  wait_for_sack, watch_for,
+import ./looking { color_at, drag, open_mill, open_undrawn, point_at, watch_for }
+import ./reading {
+  Readings, figures, kept_book, kept_figures, news, readings, wait_for_count, wait_for_sack,
 }
 
 with test_tabs
@@ -192,8 +192,8 @@ fn highlighted(tab: BrowserTab) -> List<Text> {
   tab.texts(css(`.book tr[aria-current="true"] td:nth-child(2)`))
 }
 
-fn sliders(tab: BrowserTab) -> List<Text> {
-  ["Hopper", "Roughness", "Cone"].map(slider => tab.value(slider)) + tab.texts(css(".slider span"))
+fn notches(tab: BrowserTab) -> List<Text> {
+  ["Hopper", "Roughness", "Cone"].map(slider => tab.value(slider))
 }
 
 const full_notice = "The book is full. Strike out a trial first."
@@ -302,8 +302,8 @@ test "a bin that's drawn by hand outlasts a reload, and is asked for again exact
   drag(tab, vec2(48, 15), vec2(31, 60))
   tab.type("Cone", "8")
   drag(tab, vec2(0, 100), vec2(-11, 87))
-  readings = sliders(tab)
-  expect readings == ["50", "33", "8", "drawn by hand", "planed pine", "16 grains wide"]
+  asked_for = Readings { hopper: "drawn by hand", roughness: "planed pine", cone: "16 grains wide" }
+  expect notches(tab) == ["50", "33", "8"] and readings(tab) == asked_for
   for control in ["Fast", "Try this bin"] { tab.click(control) }
   wait_for_count(tab, 24)
   (entered, kept) = (rows(tab), kept_book(tab).entries)
@@ -322,7 +322,8 @@ test "a bin that's drawn by hand outlasts a reload, and is asked for again exact
 
   name = "drawn by hand, roughness 33, cone 16 wide"
   tab.click("Use {name}")
-  expect sliders(tab) == readings and highlighted(tab) == [name]
+  expect notches(tab) == ["50", "33", "8"] and readings(tab) == asked_for
+  expect highlighted(tab) == [name]
 
   // One run strikes it out, so that the second trial has to write down just the same bin and
   // figures.
@@ -344,10 +345,11 @@ test "an entry that's used in a full bin gets its steel at once, and its walls w
   wood = color_at(tab, 49.5, 15)
   tab.click("Use 70°, roughness 0, no cone")
   watch_for(tab, 2s)
-  expect sliders(tab) == ["70", "0", "0", "70°", "steel", "none"]
+  expect notches(tab) == ["70", "0", "0"]
+  expect readings(tab) == Readings { hopper: "70°", roughness: "steel", cone: "none" }
   expect tab.texts(css(".remark"))
     == ["It's too full for those walls. They'll follow as it drains."]
-  expect tab.texts(css(".figures dd"))[..3] == ["11,754", "11,754", "0"]
+  expect figures(tab).counts() == (11_754, 11_754, 0)
   steel = color_at(tab, 49.5, 15)
   expect wood.r > wood.b + 40 and steel.b > 110 and steel.b >= steel.r - 20
 }
