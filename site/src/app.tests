@@ -1,7 +1,8 @@
 import shading { vec2 }
 import test_tabs { css, open_tab, wait }
 import ./belt { Belt }
-import ./looking { brightness_at, color_at, colors_along, crop_at, open_mill, watch_for }
+import ./gestures { lift, put_down }
+import ./looking { brightness_at, color_at, colors_along, crop_at, open_mill, pixel_of, watch_for }
 import ./reading { wait_for_sack }
 
 with test_tabs
@@ -97,11 +98,10 @@ test "the page fits a phone, where the lens is held clear of the finger" {
   expect not tab.overflows_horizontally(css("html"))
     and not tab.overflows_horizontally(css("aside"))
   expect crop_at(tab, -24, 34) == :oats
-  finger = looking.pixel_of(tab, -24, 67)
-  tab.finger_down(css("canvas"), finger.x, finger.y)
+  put_down(tab, :finger, pixel_of(tab, vec2(-24, 67)))
   watch_for(tab, 0s)
   expect crop_at(tab, -24, 34) == :green_spelt
-  tab.finger_up()
+  lift(tab, :finger)
   watch_for(tab, 0s)
   expect crop_at(tab, -24, 34) == :oats
 }

@@ -1,7 +1,8 @@
 // The Cone slider, as it's moved and read on the page.
 import shading { vec2 }
 import test_tabs { BrowserTab, css }
-import ./looking { drag, open_undrawn, point_at }
+import ./gestures { drag, point_at }
+import ./looking { open_undrawn }
 import ./reading { cone_width, wait_for_count }
 
 with test_tabs

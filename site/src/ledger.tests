@@ -1,5 +1,6 @@
 import test_tabs { BrowserTab, css, wait }
-import ./looking { brightness_at, crop_at, open_mill, open_undrawn, point_at, watch_for }
+import ./gestures { pour_by_hand }
+import ./looking { brightness_at, crop_at, open_mill, open_undrawn, watch_for }
 import ./reading { figures, wait_for_sack }
 
 with test_tabs
@@ -36,14 +37,6 @@ test "the ledger follows two deliveries from the cart into the sacks" {
   expect figures(tab).counts() == (3200, 0, 3200) and figures(tab).shares() == ("–", "0.4%")
 }
 
-fn pour_by_hand(tab: BrowserTab) {
-  point_at(tab, 0, -10)
-  tab.pointer_down()
-  wait(600ms)
-  tab.pointer_up()
-  wait(200ms)
-}
-
 test "an order arrives whole, though it's twice interrupted by hand" {
   set_time_limit(5m)
   tab = open_undrawn()
@@ -51,7 +44,8 @@ test "an order arrives whole, though it's twice interrupted by hand" {
   tab.click("Deliver oats")
   for _ in 0..2 {
     wait(1s)
-    pour_by_hand(tab)
+    pour_by_hand(tab, 600ms)
+    wait(200ms)
   }
 
   wait(7s)
@@ -106,7 +100,11 @@ test "the rows and the line below them account for all the grain in the bin" {
   set_time_limit(5m)
   tab = open_undrawn()
   tab.click("Shut the outlet")
-  for _ in 0..8 { pour_by_hand(tab) }
+  for _ in 0..8 {
+    pour_by_hand(tab, 600ms)
+    wait(200ms)
+  }
+
   wait(500ms)
   cells = tab.texts(css("tbody td"))
   expect cells.size == 12 * 4

@@ -35,22 +35,10 @@ fn stage_of(tab: BrowserTab) -> Stage {
   Stage(F32(canvas.width), F32(canvas.height))
 }
 
-pub fn pixel_of(tab: BrowserTab, x: F32, y: F32) -> Vec2 { stage_of(tab).to_canvas(vec2(x, y)) }
-
-pub fn point_at(tab: BrowserTab, x: F32, y: F32) {
-  pixel = pixel_of(tab, x, y)
-  tab.point_at(css("canvas"), pixel.x, pixel.y)
-}
-
-pub fn drag(tab: BrowserTab, from: Vec2, to: Vec2) {
-  point_at(tab, from.x, from.y)
-  tab.pointer_down()
-  point_at(tab, to.x, to.y)
-  tab.pointer_up()
-}
+pub fn pixel_of(tab: BrowserTab, place: Vec2) -> Vec2 { stage_of(tab).to_canvas(place) }
 
 pub fn color_at(tab: BrowserTab, x: F32, y: F32) -> TestColor {
-  pixel = pixel_of(tab, x, y)
+  pixel = pixel_of(tab, vec2(x, y))
   tab.color_at(css("canvas"), pixel.x, pixel.y)
 }
 

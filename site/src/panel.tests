@@ -1,9 +1,8 @@
 import random
 import shading { vec2 }
 import test_tabs { BrowserTab, becomes_true, css, wait }
-import ./looking {
-  brightness_at, color_at, crop_at, drag, open_mill, open_undrawn, point_at, watch_for,
-}
+import ./gestures { drag, is_over_cone, point_at, start_pouring }
+import ./looking { brightness_at, color_at, crop_at, open_mill, open_undrawn, watch_for }
 import ./reading { Readings, cone_width, figures, readings }
 
 with test_tabs
@@ -74,12 +73,6 @@ test "the cone's slider gives the width that there's room for" {
   expect readings(tab).cone == "18 grains wide"
 }
 
-// The pointer tells where the cone is, by offering to drag it.
-fn is_over_cone(tab: BrowserTab, x: F32, y: F32) -> Bool {
-  point_at(tab, x, y)
-  tab.texts(css(".hint")) == ["Drag to move the cone."]
-}
-
 test "the cone is as wide as its slider says, whatever the walls round it" {
   set_time_limit(5m)
   tab = open_undrawn()
@@ -140,9 +133,7 @@ test "six orders wait behind an interrupted load, and no more are taken until on
   expect_waiting(tab, 6)
 
   tab.click("Steady")
-  point_at(tab, 0, -10)
-  tab.pointer_down()
-  wait(600ms)
+  start_pouring(tab, 600ms)
   expect_waiting(tab, 6)
   tab.pointer_up()
   wait(1s)

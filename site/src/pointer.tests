@@ -2,14 +2,13 @@ import random
 import shading { Vec2, vec2 }
 import test_tabs { BrowserTab, css, role, wait }
 import ./design { Design }
+import ./gestures {
+  Tool, drag, is_over_cone, is_over_wall, lift, move_to, point_at, put_down, start_pouring,
+}
 import ./lattice { Side, cell_count, center_of, neighbor, row_start }
-import ./looking {
-  color_at, colors_along, crop_at, drag, open_mill, open_undrawn, pixel_of, point_at, watch_for,
-}
+import ./looking { color_at, colors_along, crop_at, open_mill, open_undrawn, pixel_of, watch_for }
 import ./mill { Mill }
-import ./reading {
-  Figures, Figures, Figures, Readings, figures, kept_figures, news, readings, wait_for_count,
-}
+import ./reading { Figures, Readings, figures, kept_figures, news, readings, wait_for_count }
 
 with test_tabs
 
@@ -34,8 +33,7 @@ test "the cone goes where it's dragged" {
   tab = open_mill()
   tab.click("Start again, empty")
   tab.type("Cone", "10")
-  point_at(tab, 0, 100)
-  expect tab.texts(css(".hint")) == ["Drag to move the cone."]
+  expect is_over_cone(tab, 0, 100)
   drag(tab, vec2(0, 100), vec2(-20, 60))
   watch_for(tab, 1s)
   expect color_at(tab, -20, 62).r > 130 and color_at(tab, -20, 67).r < 60
@@ -72,22 +70,12 @@ test "the lens enlarges what's under it, and the grain there is named" {
   expect crop_at(tab, -26, 55) == :purple_rye and tab.has_text(css(".hint"), "Drag a wall")
 }
 
-fn touch(tab: BrowserTab, at: Vec2, finger: Int) {
-  pixel = pixel_of(tab, at.x, at.y)
-  tab.finger_down(css("canvas"), pixel.x, pixel.y, finger: finger)
-}
-
-fn slide(tab: BrowserTab, to: Vec2, finger: Int) {
-  pixel = pixel_of(tab, to.x, to.y)
-  tab.finger_move(css("canvas"), pixel.x, pixel.y, finger: finger)
-}
-
 test "a finger on the grain doesn't draw a wall when another is resting on one" {
   set_time_limit(5m)
   tab = open_undrawn()
-  touch(tab, vec2(0, 40), 1)
-  touch(tab, vec2(50, 100), 2)
-  slide(tab, vec2(3, 43), 1)
+  put_down(tab, :finger, pixel_of(tab, vec2(0, 40)))
+  put_down(tab, :second_finger, pixel_of(tab, vec2(50, 100)))
+  move_to(tab, :finger, pixel_of(tab, vec2(3, 43)))
   expect readings(tab).hopper == "35°"
 }
 
@@ -101,16 +89,16 @@ fn outcome_of_drag(grip: Vec2, other: Vec2?) -> Outcome {
   tab = open_undrawn()
   tab.click("Start again, empty")
   tab.type("Cone", "10")
-  touch(tab, grip, 1)
+  put_down(tab, :finger, pixel_of(tab, grip))
   if other is some(at) {
-    touch(tab, at, 2)
-    slide(tab, at + vec2(-25, 10), 2)
-    tab.finger_up(finger: 2)
+    put_down(tab, :second_finger, pixel_of(tab, at))
+    move_to(tab, :second_finger, pixel_of(tab, at + vec2(-25, 10)))
+    lift(tab, :second_finger)
   }
 
-  slide(tab, grip + vec2(-20, -15), 1)
+  move_to(tab, :finger, pixel_of(tab, grip + vec2(-20, -15)))
   wait(1s)
-  tab.finger_up()
+  lift(tab, :finger)
   var seen = Outcome {
     readings: readings(tab),
     figures: figures(tab),
@@ -171,26 +159,6 @@ test "grain can be read all across the bin, whatever else could be pressed there
 
 // ## Presses that slip
 
-type Tool = mouse | finger
-
-// These go by the canvas's pixels.
-fn put_down(tab: BrowserTab, tool: Tool, pixel: Vec2) {
-  if tool == :finger { return tab.finger_down(css("canvas"), pixel.x, pixel.y) }
-  tab.point_at(css("canvas"), pixel.x, pixel.y)
-  tab.pointer_down()
-}
-
-fn move_to(tab: BrowserTab, tool: Tool, pixel: Vec2) {
-  match tool {
-    :mouse => tab.point_at(css("canvas"), pixel.x, pixel.y)
-    :finger => tab.finger_move(css("canvas"), pixel.x, pixel.y)
-  }
-}
-
-fn lift(tab: BrowserTab, tool: Tool) {
-  if tool == :finger { tab.finger_up() } else { tab.pointer_up() }
-}
-
 // The first bin is on trial, in a pause. With no GPU at all, a notice would cover some of its
 // grain.
 fn open_trial(width: Int) -> BrowserTab {
@@ -206,7 +174,7 @@ fn open_trial(width: Int) -> BrowserTab {
 test "a press on the grain beside a wall reads it, and a slip of 9 pixels disturbs no trial" {
   set_time_limit(12m)
   (tab, tool) = (open_trial(each(1130, 390)), each(Tool.finger, Tool.mouse))
-  pixel = pixel_of(tab, -46.49, 67)
+  pixel = pixel_of(tab, vec2(-46.49, 67))
   put_down(tab, tool, pixel)
   wait(400ms)
   expect tab.texts(css(".hint")) == ["Grain 6,762 came in delivery No. 4, green spelt."]
@@ -221,20 +189,15 @@ test "a press on the grain beside a wall reads it, and a slip of 9 pixels distur
 test "a press beside a wall draws once it has moved 11 pixels, and one from the middle never does" {
   set_time_limit(12m)
   (tab, tool) = (open_trial(1130), each(Tool.finger, Tool.mouse))
-  put_down(tab, tool, pixel_of(tab, 0, 67))
-  move_to(tab, tool, pixel_of(tab, -48, 67))
+  put_down(tab, tool, pixel_of(tab, vec2(0, 67)))
+  move_to(tab, tool, pixel_of(tab, vec2(-48, 67)))
   lift(tab, tool)
   expect readings(tab).hopper == "35°" and news(tab) == "Trial: 0 of 24 sacks"
 
-  pixel = pixel_of(tab, -46.5, 67)
+  pixel = pixel_of(tab, vec2(-46.5, 67))
   put_down(tab, tool, pixel)
   move_to(tab, tool, pixel + vec2(11, 0))
   expect readings(tab).hopper == "drawn by hand" and news(tab) == "Trial called off."
-}
-
-fn is_over_wall(tab: BrowserTab, x: F32, y: F32) -> Bool {
-  point_at(tab, x, y)
-  tab.texts(css(".hint")) == ["Drag up or down to draw new walls."]
 }
 
 // On a phone, 10 pixels are 6.7 of the world's units. A wall is caught from 3 units inside it.
@@ -243,7 +206,7 @@ test "a stroke starts where it went down, and draws on when it comes back there"
   (tab, tool) = (open_trial(390), each(Tool.finger, Tool.mouse))
   tab.click("Start again, empty")
   wait(400ms)
-  pixel = pixel_of(tab, 45.5, 60)
+  pixel = pixel_of(tab, vec2(45.5, 60))
   put_down(tab, tool, pixel)
   for down in [F32(8), 14] { move_to(tab, tool, pixel + vec2(0, down)) }
   lift(tab, tool)
@@ -292,7 +255,7 @@ test "a press on any grain reads as pointing does, however it wobbles, and the t
   grains = outermost_grains(design)
   for _ in 0..16 {
     place = grains[rng.below(grains.size)] + offset_within(edit rng, 0.5)
-    start = pixel_of(tab, place.x, place.y)
+    start = pixel_of(tab, place)
     if label_at(tab, start) is none { continue }
     path = List.filled_by(3, _ => start + offset_within(edit rng, 9.9))
     label = label_at(tab, path[2])
@@ -313,16 +276,10 @@ test "a press on any grain reads as pointing does, however it wobbles, and the t
 
 // ## Pours that a button ends
 
-fn start_pouring(tab: BrowserTab) {
-  point_at(tab, 0, -10)
-  tab.pointer_down()
-  wait(1s)
-}
-
 test "a pour that a trial ends stays ended as the mouse moves" {
   set_time_limit(12m)
   tab = open_undrawn()
-  start_pouring(tab)
+  start_pouring(tab, 1s)
   tab.press_in("Try this bin", "enter")
   for x in [F32(1), -20, 30] {
     point_at(tab, x, -10)
@@ -336,20 +293,20 @@ test "a pour that a trial ends stays ended as the mouse moves" {
   // A new press pours again, which a new trial shows.
   tab.pointer_up()
   tab.click("Try this bin")
-  start_pouring(tab)
+  start_pouring(tab, 1s)
   expect news(tab) == "Trial called off."
 }
 
 test "nor does moving pour into a bin that was emptied during a pour" {
   set_time_limit(5m)
   tab = open_undrawn()
-  start_pouring(tab)
+  start_pouring(tab, 1s)
   tab.press_in("Start again, empty", "enter")
   point_at(tab, 1, -10)
   wait(3s)
   expect figures(tab).poured == 0
   tab.pointer_up()
-  start_pouring(tab)
+  start_pouring(tab, 1s)
   expect figures(tab).poured != 0 and tab.texts(css(".follow")) == ["No. 1, red wheat"]
 }
 
@@ -361,7 +318,7 @@ test "the hand pours from a press until it's lifted or a button ends it, and at 
   var moves_after_an_end = 0
   tab.click("Start again, empty")
   for _ in 0..30 {
-    pixel = pixel_of(tab, F32(rng.between(-40, 40)), -10)
+    pixel = pixel_of(tab, vec2(F32(rng.between(-40, 40)), -10))
     match (rng.below(4), is_down) {
       (0, _) => {
         tab.press_in("Try this bin", "enter")

@@ -1,8 +1,9 @@
 // "Tie off the sack", as it's pressed and read on the page.
 import shading { vec2 }
 import test_tabs { BrowserTab, becomes_true, css, wait }
+import ./gestures { point_at }
 import ./looking {
-  brightness_at, color_at, colors_along, crop_at, open_mill, open_undrawn, point_at, watch_for,
+  brightness_at, color_at, colors_along, crop_at, open_mill, open_undrawn, watch_for,
 }
 import ./reading { figures, news, wait_for_sack }
 

@@ -2,20 +2,14 @@ import json
 import shading { vec2 }
 import test_tabs { BrowserTab, becomes_true, css, role, wait }
 import ./book { Book }
+import ./gestures { drag, point_at, pour_by_hand, start_pouring }
 import ./helpers { Touch, design_after }
-import ./looking { color_at, drag, open_mill, open_undrawn, point_at, watch_for }
+import ./looking { color_at, open_mill, open_undrawn, watch_for }
 import ./reading {
   Readings, figures, kept_book, kept_figures, news, readings, wait_for_count, wait_for_sack,
 }
 
 with test_tabs
-
-fn pour_by_hand(tab: BrowserTab, time: Duration) {
-  point_at(tab, 0, -10)
-  tab.pointer_down()
-  wait(time)
-  tab.pointer_up()
-}
 
 test "a bin gets one entry and the same figures, whatever the speed and whatever came before" {
   set_time_limit(20m)
@@ -141,9 +135,7 @@ test "trying a bin during a trial, or during a pour, begins afresh" {
   expect news(tab) == "Trial: 0 of 24 sacks"
   wait_for_count(tab, 1)
 
-  point_at(tab, 0, -10)
-  tab.pointer_down()
-  wait(500ms)
+  start_pouring(tab, 500ms)
   tab.press_in("Try this bin", "enter")
   wait_for_count(tab, 24)
   expect kept_figures(tab) == [(11_754, 1129, 50)]
