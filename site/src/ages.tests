@@ -1,5 +1,5 @@
 import ./design { Design }
-import ./helpers { count_old_plainly, run_until_sacked }
+import ./helpers { Few, count_old_plainly, run_until_sacked }
 import ./mill { Mill }
 
 fn let_out(edit ages: Ages, delivery: Delivery, grains: Int) {
@@ -20,13 +20,14 @@ test "a delivery turns old at the 1,600th grain of later ones, taken together" {
   expect ages.total == 3 and ages.was_old.find(true) == 5601
 }
 
-type Few = Int where 0 <= it <= 6
-type Runs = List<(Few, Few)> where it.size <= 10
+type Leavings = List<(Few, Few)> where it.size <= 10
 
-test "grains that leave in any order are judged as a plain count would judge them" (runs: Runs) {
+test "grains that leave in any order are judged as a plain count would judge them" (
+  leavings: Leavings,
+) {
   lengths = [1, 2, 399, 800, 1599, 1600, 1601]
   var ages = Ages(), order = List<Int>()
-  for (delivery, length) in runs {
+  for (delivery, length) in leavings {
     let_out(edit ages, delivery, lengths[length])
     order.grow_by(lengths[length], delivery)
     for asked in 0..=7 {

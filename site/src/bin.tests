@@ -1,3 +1,4 @@
+import ./helpers { Few }
 import ./lattice { row_start }
 
 const middle = row_start(90) + 50
@@ -71,10 +72,11 @@ test "an empty sack can't be tied off, whether it's the first or follows a full 
   expect not bin.tie_off() and bin.open_sack() == 2
 }
 
-type Few = Int where 0 <= it <= 6
-type Runs = List<Few> where it.size <= 6
+type RunsBetweenTies = List<Few> where it.size <= 6
 
-test "wherever sacks are tied off, they hold what plain lists of grains would" (runs: Runs) {
+test "wherever sacks are tied off, they hold what plain lists of grains would" (
+  runs: RunsBetweenTies,
+) {
   var bin = Bin(), closed = List<List<Int>>(), open = List<Int>()
   bin.set_open(true)
   for run in runs {

@@ -1,6 +1,6 @@
 import ./helpers { Touch, design_after }
 
-fn entry_for(slope: Int, old_grains: Int = 0, held: Int = 9000) -> Entry {
+fn made_up_entry(slope: Int, old_grains: Int = 0, held: Int = 9000) -> Entry {
   Entry { design: Design(F32(slope), 0.5), slope, held, old_grains, stagnant_percent: 7 }
 }
 
@@ -13,23 +13,27 @@ fn book_of(entries: [Entry]) -> Book {
 fn slopes_in(book: Book) -> List<Int> { book.ranking().map(place => book.entries[place].slope) }
 
 test "fewest old grains comes first, then the bin that held more, and then the earlier entry" {
-  var book =
-    book_of([entry_for(10, 5, 9999), entry_for(40), entry_for(20), entry_for(30, held: 9001)])
+  var book = book_of([
+    made_up_entry(10, 5, 9999),
+    made_up_entry(40),
+    made_up_entry(20),
+    made_up_entry(30, held: 9001),
+  ])
   expect slopes_in(book) == [30, 40, 20, 10]
 
   // A bin that's tried again keeps its place, unless it was struck out first.
-  book.enter(entry_for(40))
+  book.enter(made_up_entry(40))
   expect slopes_in(book) == [30, 40, 20, 10]
   book.strike_out(Design(40, 0.5))
   expect slopes_in(book) == [30, 20, 10]
-  book.enter(entry_for(40))
+  book.enter(made_up_entry(40))
   expect slopes_in(book) == [30, 20, 40, 10]
 }
 
 test "a full book drops nothing, and has a place only for the bins that are in it" {
-  var book = book_of(List.filled_by(8, k => entry_for(10 + k, old_grains: 100)))
+  var book = book_of(List.filled_by(8, k => made_up_entry(10 + k, old_grains: 100)))
   expect book.has_place_for(Design(17, 0.5)) and not book.has_place_for(Design(60, 0.5))
-  book.enter(entry_for(60))
+  book.enter(made_up_entry(60))
   expect slopes_in(book) == [10, 11, 12, 13, 14, 15, 16, 17]
   book.strike_out(Design(12, 0.5))
   expect book.has_place_for(Design(60, 0.5))
@@ -41,19 +45,19 @@ test "any bin that the controls make is read back exactly" (
 ) {
   book = book_of(bins.map(touches => {
     (design, slope) = design_after(touches)
-    Entry { ..entry_for(slope), design, stagnant_percent: if is_empty { none } else { 100 } }
+    Entry { ..made_up_entry(slope), design, stagnant_percent: if is_empty { none } else { 100 } }
   }))
 
   expect read_book(json.encode(book))?.entries == book.entries
 }
 
 test "a book that's cut short anywhere can't be read" {
-  text = json.encode(book_of([entry_for(35), entry_for(70)]))
+  text = json.encode(book_of([made_up_entry(35), made_up_entry(70)]))
   for size in 0..text.size { expect read_book(text.first_bytes(size)) is none }
 }
 
 test "a book can't be read if any entry is one that no trial could have made" {
-  text = json.encode(book_of([entry_for(70), entry_for(35)]))
+  text = json.encode(book_of([made_up_entry(70), made_up_entry(35)]))
   changes = [
     ("48.2]", "48.3]"),
     ("48.2]", "48.2,48.2]"),
@@ -78,7 +82,8 @@ test "a book can't be read if any entry is one that no trial could have made" {
 fn kept(entries: List<Entry>) -> Text { "\{\"entries\":{json.encode(entries)}}" }
 
 test "a book can't be read if it has nine entries, or a bin twice" {
-  expect read_book(kept(List.filled_by(8, k => entry_for(10 + k)))) is not none
-  expect read_book(kept(List.filled_by(9, k => entry_for(10 + k)))) is none
-  expect read_book(kept([entry_for(35), entry_for(36), entry_for(35, old_grains: 1)])) is none
+  expect read_book(kept(List.filled_by(8, k => made_up_entry(10 + k)))) is not none
+  expect read_book(kept(List.filled_by(9, k => made_up_entry(10 + k)))) is none
+  expect read_book(kept([made_up_entry(35), made_up_entry(36), made_up_entry(35, old_grains: 1)]))
+    is none
 }

@@ -41,7 +41,7 @@ test "a cone over a waist never narrows as its slider goes up, and comes back as
   expect widths_at(tab, [22, 10]) == [44, 20]
 }
 
-test "nor does a cone at the top of a steep bin" {
+test "a cone at the top of a steep bin never narrows as its slider goes up" {
   set_time_limit(5m)
   tab = open_with_cone_at_top(70)
   expect widths_at(tab, [25, 26, 27, 28, 29, 30, 26, 25]) == [50, 52, 52, 52, 52, 52, 52, 50]
@@ -61,7 +61,7 @@ test "a cone that was kept from growing is dragged from where it is, and grows o
   expect widths_at(tab, [22, 30]) == [44, 60]
 }
 
-test "such a cone is entered in the book, and Use puts its slider back" {
+test "a cone that was kept from growing is entered in the book, and Use puts its slider back" {
   set_time_limit(12m)
   tab = open_with_cone_at_top(70)
   tab.type("Cone", "30")

@@ -1,4 +1,4 @@
-import ./helpers { Radius, Touch, design_after }
+import ./helpers { Across, Down, Radius, Touch, design_after }
 
 fn is_near(a: F32, b: F32) -> Bool { (a - b).abs() < 0.01 }
 
@@ -54,9 +54,6 @@ test "a cone that's asked to grow into a waist above it stops short, and doesn't
   design.set_cone(vec2(0, 104.5), 24)
   expect 23 <= design.fitted_cone().radius < 24
 }
-
-type Across = Int where -60 <= it <= 60
-type Down = Int where -10 <= it <= 150
 
 test "asking for a wider cone never gives a narrower one, or more than was asked for" (
   dents: List<(Across, Down)>,

@@ -1,5 +1,5 @@
 import shading { vec2 }
-import ./helpers { delivery_at, striped_bin }
+import ./helpers { Across, Down, Radius, delivery_at, striped_bin }
 import ./lattice { cell_at }
 
 fn follows(bin: Bin, design: Design) -> Bool {
@@ -31,10 +31,6 @@ test "walls that leave too little room for the grain aren't finished" {
   expect not fit(edit bin, blueprint(Design(70, 0)))
   expect bin.contents.count(content => content is :grain(_)) == bin.labels.size
 }
-
-type Across = Int where -60 <= it <= 60
-type Down = Int where -10 <= it <= 150
-type Radius = Int where 0 <= it <= 30
 
 // How many open cells can be reached from the outlet.
 fn count_reachable(is_wall: [Bool]) -> Int {

@@ -49,7 +49,7 @@ test "a steep, polished hopper lowers its layers together, and they leave in ord
   expect bin.sacked.all(serial => bin.labels[serial] < 5)
 }
 
-test "the same hopper with rough walls holds grain along them" {
+test "a steep hopper with rough walls holds grain along them" {
   set_time_limit(60s)
   bin = after_sacks(Design(64, 1), 6)
   expect stagnant_percent(bin) > 25

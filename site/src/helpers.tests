@@ -57,6 +57,11 @@ pub fn count_old_plainly(order: [Int]) -> List<Bool> {
 pub type Slope = Int where 5 <= it <= 70
 pub type Percent = Int where 0 <= it <= 100
 pub type Radius = Int where 0 <= it <= 30
+pub type Few = Int where 0 <= it <= 6
+
+// A place in or around the bin.
+pub type Across = Int where -60 <= it <= 60
+pub type Down = Int where -10 <= it <= 150
 
 // One use of a slider or the pointer.
 pub type Touch =

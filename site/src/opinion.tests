@@ -23,14 +23,14 @@ test "the miller is pleased only when he has seen nearly all of it move" {
   expect Opinion.of(survey_with(0), Settings { ..settings, is_open: false }).mood == :watching
 }
 
-test "a single stagnant grain over 2% is too many, though it's rounded to 2%" {
+test "one stagnant grain over 2% is too many for the miller, though it's rounded to 2%" {
   settings = Settings { design: Design(35, 0.5) }
   expect Opinion.of(Survey { ..survey_with(200), in_bin: 10_000 }, settings).mood == :pleased
   expect Opinion.of(Survey { ..survey_with(201), in_bin: 10_000 }, settings)
     == watching("Most of it's moving, but 2% still clings on.")
 }
 
-test "he gives no figure for a bin that's empty, cramped, shut or barely tried" {
+test "the miller gives no figure for a bin that's empty, cramped, shut or barely tried" {
   (survey, settings) = (survey_with(10), Settings { design: Design(35, 0.5) })
   expect Opinion.of(survey, settings).words == "Most of it's moving, but 10% still clings on."
   expect Opinion.of(Survey { has_run_enough: true }, settings).words
@@ -43,12 +43,12 @@ test "he gives no figure for a bin that's empty, cramped, shut or barely tried" 
     == "Now, let's see which grain comes out first."
 }
 
-test "he names the oldest delivery that's stuck, and blames rough walls first" {
+test "the miller names the oldest delivery that's stuck, and blames rough walls first" {
   expect Opinion.of(survey_with(50), Settings { design: Design(35, 0.9) }).words
     == "There's maize from delivery 2 stuck in there! Are my walls too rough?"
 }
 
-test "he isn't pleased with the first bin just because it's been emptied and filled again" {
+test "the miller isn't pleased with the first bin just because it's been emptied and refilled" {
   set_time_limit(2m)
   settings = Settings { design: Design(35, 0.5) }
   var mill = Mill.empty(settings.design)
@@ -65,7 +65,7 @@ test "he isn't pleased with the first bin just because it's been emptied and fil
   expect Opinion.of(Survey.of(mill), settings).mood == :puzzled
 }
 
-test "he holds back good news while over half of the grain is new, but not bad news" {
+test "the miller holds back good news while over half of the grain is new, but not bad news" {
   settings = Settings { design: Design(35, 0.5) }
   expect Opinion.of(Survey { ..survey_with(0), too_new: 50 }, settings).mood == :pleased
   for stagnant in [0, 20] {
@@ -76,7 +76,7 @@ test "he holds back good news while over half of the grain is new, but not bad n
   expect Opinion.of(Survey { ..survey_with(21), too_new: 51 }, settings).mood == :puzzled
 }
 
-test "he stays pleased with a steep, polished bin while the carts keep it topped up" {
+test "the miller stays pleased with a steep, polished bin while the carts keep it topped up" {
   set_time_limit(2m)
   settings = Settings { design: Design(64, 0), wants_carts: true }
   var mill = Mill.stocked(settings.design)
@@ -89,7 +89,7 @@ test "he stays pleased with a steep, polished bin while the carts keep it topped
   expect mill.crops.size >= 8
 }
 
-test "he suggests a wider cone only if there's room for one" {
+test "the miller suggests a wider cone only if there's room for one" {
   var design = Design(60, 0.5)
   design.set_cone(vec2(0, 104.5), 10)
   expect idea(design) == "A wider cone, or steeper walls?"
@@ -134,7 +134,7 @@ fn run_until_nearly_dry(edit mill: Mill, settings: Settings) {
   }
 }
 
-test "he says that a flat floor has run dry after 180 ticks, until it's shut or more grain comes" {
+test "the miller calls a flat floor dry after 180 ticks, until it's shut or more grain comes" {
   set_time_limit(2m)
   open = Settings { design: Design(5, 0.5) }
   shut = Settings { ..open, is_open: false }
@@ -162,7 +162,7 @@ test "he says that a flat floor has run dry after 180 ticks, until it's shut or 
   expect words_on(mill, open) == "Now, let's see which grain comes out first."
 }
 
-test "a crust on split logs is stagnant, and he calls it dry only when the last sack has stopped" {
+test "a crust on split logs is stagnant, and is called dry only when the last sack has stopped" {
   set_time_limit(3m)
   settings = Settings { design: Design(35, 1) }
   var mill = Mill.stocked(settings.design)
@@ -173,7 +173,7 @@ test "a crust on split logs is stagnant, and he calls it dry only when the last 
     == "The outlet's run dry, with 128 grains left behind. Are my walls too rough?"
 }
 
-fn meddle(edit settings: Settings, edit rng: random.Rng) {
+fn change_at_random(edit settings: Settings, edit rng: random.Rng) {
   near_floor = vec2(F32(rng.between(0, 48)), F32(rng.between(110, 130)))
   (settings.is_open, settings.hand) = (true, none)
   match rng.below(7) {
@@ -187,7 +187,7 @@ fn meddle(edit settings: Settings, edit rng: random.Rng) {
 }
 
 // Some changes disturb the grain and others miss it, and some last for just one tick.
-test "whatever is done to the mill, he says that the outlet has run dry just when it has" {
+test "whatever is done to the mill, the miller says that the outlet has run dry just when it has" {
   set_time_limit(3m)
   var rng = random.new(each(0..4)), settings = Settings { design: Design(5, 0.5) }
   var mill = Mill.empty(settings.design), still_ticks = 0, dry_ticks = 0
@@ -201,7 +201,7 @@ test "whatever is done to the mill, he says that the outlet has run dry just whe
       dry_ticks += Int(is_dry)
     }
 
-    meddle(edit settings, edit rng)
+    change_at_random(edit settings, edit rng)
   }
 
   expect dry_ticks > 0

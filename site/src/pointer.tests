@@ -297,7 +297,7 @@ test "a pour that a trial ends stays ended as the mouse moves" {
   expect news(tab) == "Trial called off."
 }
 
-test "nor does moving pour into a bin that was emptied during a pour" {
+test "a pour that emptying the bin ends stays ended as the mouse moves" {
   set_time_limit(5m)
   tab = open_undrawn()
   start_pouring(tab, 1s)

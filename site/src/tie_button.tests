@@ -82,7 +82,7 @@ test "a sack is tied off within a pause, and starting again forgets it" {
   expect words.starts_with("Sack 16 has 400 grains") and words.ends_with(" 80 are old.")
 }
 
-test "the button is disabled just while the sack that's being filled is empty" {
+test "the tie-off button is disabled just while the sack that's being filled is empty" {
   set_time_limit(5m)
   tab = open_undrawn()
   for control in ["Pause", "Start again, full"] { tab.click(control) }
@@ -98,7 +98,7 @@ test "the button is disabled just while the sack that's being filled is empty" {
   expect tab.is_disabled(tie)
 }
 
-test "the button keeps the keyboard as a sack fills, and as Enter ties off the next two" {
+test "the tie-off button keeps the keyboard as a sack fills, and as Enter ties off the next two" {
   set_time_limit(5m)
   tab = open_undrawn()
   tab.click("Start again, full")
@@ -116,7 +116,7 @@ test "the button keeps the keyboard as a sack fills, and as Enter ties off the n
   expect figures(tab).in_sacks < 600
 }
 
-test "while the sack is empty, Enter closes nothing and a trial runs on" {
+test "while the sack is empty, Enter on the tie-off button closes nothing and a trial runs on" {
   set_time_limit(5m)
   tab = open_undrawn()
   tab.click("Try this bin")

@@ -3,7 +3,7 @@ import ./helpers { Touch, count_old_plainly, design_after, run_until_sacked }
 import ./survey { share_text }
 
 // Runs until the trial is over, and returns any entry.
-fn run_out(edit trial: Trial, edit mill: Mill) -> Entry? {
+fn finish_trial(edit trial: Trial, edit mill: Mill) -> Entry? {
   for _ in 0..20_000 {
     mill.step(trial.settings)
     entry = trial.watch(mill, copy trial.settings)
@@ -14,10 +14,10 @@ fn run_out(edit trial: Trial, edit mill: Mill) -> Entry? {
   panic("the trial should be over by now")
 }
 
-fn entry_for(touches: [Touch]) -> Entry {
+fn try_bin(touches: [Touch]) -> Entry {
   (design, slope) = design_after(touches)
   var trial = Trial(design, slope), mill = Mill.stocked(design)
-  entry = run_out(edit trial, edit mill) else panic("nothing disturbed it")
+  entry = finish_trial(edit trial, edit mill) else panic("nothing disturbed it")
   was_old = count_old_plainly(mill.bin.sacked.map(serial => mill.bin.labels[serial]))
   expect was_old.size == 9600 and entry.old_grains == was_old.count(is_old => is_old)
 
@@ -29,7 +29,7 @@ fn entry_for(touches: [Touch]) -> Entry {
   entry
 }
 
-test "eight bins get the ticket's figures, and are listed in its order" {
+test "eight bins get their known figures, and the book ranks them by old grain and then by size" {
   set_time_limit(10m)
   bins: List<List<Touch>> = [
     [:slope(45), :roughness(0)], [], [:cone(30)], [:slope(64)], [:slope(55), :roughness(0)],
@@ -37,7 +37,7 @@ test "eight bins get the ticket's figures, and are listed in its order" {
   ]
 
   var book = Book()
-  for touches in bins { book.enter(entry_for(touches)) }
+  for touches in bins { book.enter(try_bin(touches)) }
   rows = book.ranking().map(place => {
     entry = book.entries[place]
     bin = "{entry.slope} {entry.design.roughness_percent()} {entry.design.cone_radius()}"
@@ -64,7 +64,7 @@ test "a bin gets the same figures however it was asked for" {
   ]
 
   (these, those) = pairs[each(0..2)]
-  (one, other) = (entry_for(these), entry_for(those))
+  (one, other) = (try_bin(these), try_bin(those))
   expect one.design != other.design and one == Entry { ..other, design: one.design }
 }
 
@@ -92,7 +92,7 @@ test "a short sack calls a trial off, even if it's the 24th" {
   run_until_sacked(edit mill, each(1, 9590))
   expect trial.watch(mill, copy trial.settings) is none and trial.progress == :running
   mill.tie_off()
-  expect run_out(edit trial, edit mill) is none and trial.progress == :called_off
+  expect finish_trial(edit trial, edit mill) is none and trial.progress == :called_off
 }
 
 // No bin is known that runs dry while carts come, so this one is quietly kept from having any.

@@ -16,7 +16,7 @@ fn labels_in(mill: Mill, number: Size) -> List<Int> {
 }
 
 // Runs with no carts, until all that was poured or ordered has left.
-fn run_out(edit mill: Mill) {
+fn run_until_empty(edit mill: Mill) {
   while mill.bin.grain_count() > 0 or not mill.waiting.is_empty() or mill.cart.load is not none {
     mill.step(Settings { design: mill.design })
   }
@@ -32,7 +32,7 @@ fn first_bin_after(grains: Int) -> Mill {
 test "the last sack of a bin is tied off, and the next harvest has sacks of its own" {
   set_time_limit(3m)
   var mill = Mill.stocked(Design(55, 0))
-  run_out(edit mill)
+  run_until_empty(edit mill)
   mill.tie_off()
   words = "Sack 25 has 366 grains from 5 deliveries, with 253 of No. 6, oats. 112 are old."
   blend = Survey.of(mill).last_blend else panic("sacks have been closed")
@@ -41,7 +41,7 @@ test "the last sack of a bin is tied off, and the next harvest has sacks of its 
 
   grains = copy mill.bin.sack(24)
   mill.order(:durum)
-  run_out(edit mill)
+  run_until_empty(edit mill)
   expect read_sack(mill, 25) == words and mill.bin.sack(24) == grains
   for number in 26..=29 {
     expect labels_in(mill, number) == List.filled(400, 6) and mill.bin.old_in_sack(number - 1) == 0
@@ -51,12 +51,12 @@ test "the last sack of a bin is tied off, and the next harvest has sacks of its 
   expect read_sack(mill, 30) == "Sack 30 is empty." and not mill.bin.can_tie_off()
 }
 
-test "if it isn't tied off, the next harvest goes in on top" {
+test "if the last sack of a bin isn't tied off, the next harvest goes in on top" {
   set_time_limit(3m)
   var mill = Mill.stocked(Design(55, 0))
-  run_out(edit mill)
+  run_until_empty(edit mill)
   mill.order(:durum)
-  run_out(edit mill)
+  run_until_empty(edit mill)
   expect labels_in(mill, 25).size == 400 and labels_in(mill, 25).count(label => label == 6) == 34
 }
 
