@@ -1,13 +1,7 @@
-import ./helpers { Touch, design_after }
+import ./helpers { Touch, book_of, design_after }
 
 fn made_up_entry(slope: Int, old_grains: Int = 0, held: Int = 9000) -> Entry {
   Entry { design: Design(F32(slope), 0.5), slope, held, old_grains, stagnant_percent: 7 }
-}
-
-fn book_of(entries: [Entry]) -> Book {
-  var book = Book()
-  for entry in entries { book.enter(entry) }
-  book
 }
 
 fn slopes_in(book: Book) -> List<Int> { book.ranking().map(place => book.entries[place].slope) }

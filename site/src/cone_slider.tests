@@ -1,9 +1,9 @@
 // The Cone slider, as it's moved and read on the page.
 import shading { vec2 }
 import test_tabs { BrowserTab, css }
-import ./gestures { drag, point_at }
-import ./looking { open_undrawn }
-import ./reading { cone_width, wait_for_count }
+import ./gestures { drag, is_over_cone, point_at }
+import ./looking { open_undrawn, open_with_book }
+import ./reading { cone_width, readings, wait_for_count }
 
 with test_tabs
 
@@ -31,6 +31,37 @@ fn draw_waist(tab: BrowserTab) {
   tab.pointer_down()
   for y in [F32(60), 64.5] { point_at(tab, 0, y) }
   tab.pointer_up()
+}
+
+test "the cone's slider gives the width that there's room for" {
+  set_time_limit(5m)
+  tab = open_undrawn()
+  tab.type("Cone", "30")
+  tab.type("Hopper", "70")
+  expect readings(tab).cone == "18 grains wide"
+}
+
+test "the cone is as wide as its slider says, whatever the walls round it" {
+  set_time_limit(5m)
+  tab = open_undrawn()
+  tab.click("Start again, empty")
+  for radius in [5, 14, 30] {
+    tab.type("Cone", "{radius}")
+    for slope in [5, 45, 60, 70] {
+      tab.type("Hopper", "{slope}")
+      width = cone_width(tab)
+      expect is_over_cone(tab, F32(width) / 2 - 1, 104)
+      expect not is_over_cone(tab, F32(width) / 2 + 1, 104)
+    }
+  }
+
+  // One that's off to the side is squeezed out altogether.
+  tab.type("Hopper", "35")
+  tab.type("Cone", "10")
+  drag(tab, vec2(0, 100), vec2(25, 100))
+  expect is_over_cone(tab, 25, 104)
+  tab.type("Hopper", "55")
+  expect not is_over_cone(tab, 25, 104) and readings(tab).cone == "no room"
 }
 
 test "a cone over a waist never narrows as its slider goes up, and comes back as it was" {
@@ -78,9 +109,7 @@ const old_book = `{"entries":[{"design":{"half_widths":[5.2,5.2,6.8378654,8.4757
 
 test "an older book keeps its cone, and Use gives that very one" {
   set_time_limit(5m)
-  tab = open_undrawn()
-  tab.store(:local, "book", old_book)
-  tab.reload()
+  tab = open_with_book(old_book)
   name = "70°, roughness 50, cone 49 wide"
   expect tab.texts(css(".book td"))[1..5] == [name, "5,465", "222 (2.3%)", "0%"]
   expect widths_at(tab, [5]) == [10]

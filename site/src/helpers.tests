@@ -1,5 +1,7 @@
+import json
 import shading { Vec2, vec2 }
 import ./bin { Bin }
+import ./book { Book, Entry }
 import ./design { Design }
 import ./fitter
 import ./lattice { cell_at, cell_count, row_of }
@@ -95,3 +97,18 @@ pub fn design_after(touches: [Touch]) -> (Design, Int) {
 
   (design, slope)
 }
+
+// An entry for that design, with whatever figures a test needs.
+pub fn entry_of(touches: [Touch], held: Int, old_grains: Int, stagnant_percent: Int) -> Entry {
+  (design, slope) = design_after(touches)
+  Entry { design, slope, held, old_grains, stagnant_percent }
+}
+
+pub fn book_of(entries: [Entry]) -> Book {
+  var book = Book()
+  for entry in entries { book.enter(entry) }
+  book
+}
+
+// The book as the page would have saved it.
+pub fn saved_book(entries: [Entry]) -> Text { json.encode(book_of(entries)) }

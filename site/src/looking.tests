@@ -22,6 +22,14 @@ pub fn open_undrawn() -> BrowserTab {
   tab
 }
 
+// Opens the page on a book that was saved earlier.
+pub fn open_with_book(kept: Str) -> BrowserTab {
+  tab = open_undrawn()
+  tab.store(:local, "book", kept)
+  tab.reload()
+  tab
+}
+
 // Lets time pass without drawing, which is slow in a test, and then draws a frame.
 pub fn watch_for(tab: BrowserTab, time: Duration) {
   tab.set_gpu_drawing(false)

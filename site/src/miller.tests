@@ -1,4 +1,5 @@
 import test_tabs { css, wait }
+import ./gestures { point_at }
 import ./looking { color_at, open_mill, open_undrawn, watch_for }
 import ./reading { figures }
 
@@ -57,5 +58,26 @@ test "the miller says that the outlet is dry two seconds after it's opened, with
     expect tab.texts(css(".remark")) == [
       "The outlet's run dry, with {in_bin} grains left behind. Would steeper walls shift it, or a cone?",
     ]
+  }
+}
+
+test "walls that have room are built at one step of the slider, and the miller doesn't blame them" {
+  set_time_limit(5m)
+  tab = open_undrawn()
+  tab.click("Shut the outlet")
+  point_at(tab, 48, 25)
+  tab.pointer_down()
+  for y in [F32(25), 0] { point_at(tab, 0, y) }
+  tab.pointer_up()
+  tab.click("Start again, full")
+  wait(500ms)
+  for (slope, words) in [
+    (45, "Nothing will move until I open the outlet."),
+    (70, "It's too full for those walls. They'll follow as it drains."),
+  ] {
+    tab.type("Hopper", "{slope}")
+    wait(5s)
+    expect tab.texts(css(".remark")) == [words]
+    expect figures(tab).counts() == (11_747, 11_747, 0)
   }
 }

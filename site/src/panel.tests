@@ -1,9 +1,9 @@
 import random
-import shading { vec2 }
-import test_tabs { BrowserTab, becomes_true, css, wait }
-import ./gestures { drag, is_over_cone, point_at, start_pouring }
+import test_tabs { BrowserTab, becomes_true, css, role, wait }
+import ./gestures { start_pouring }
+import ./helpers { entry_of, saved_book }
 import ./looking { brightness_at, color_at, crop_at, open_mill, open_undrawn, watch_for }
-import ./reading { Readings, cone_width, figures, readings }
+import ./reading { Readings, readings }
 
 with test_tabs
 
@@ -65,58 +65,6 @@ test "the hatching can be turned off, and nothing moves while the mill is paused
   expect crop_at(tab, 42, 24) is none
 }
 
-test "the cone's slider gives the width that there's room for" {
-  set_time_limit(5m)
-  tab = open_undrawn()
-  tab.type("Cone", "30")
-  tab.type("Hopper", "70")
-  expect readings(tab).cone == "18 grains wide"
-}
-
-test "the cone is as wide as its slider says, whatever the walls round it" {
-  set_time_limit(5m)
-  tab = open_undrawn()
-  tab.click("Start again, empty")
-  for radius in [5, 14, 30] {
-    tab.type("Cone", "{radius}")
-    for slope in [5, 45, 60, 70] {
-      tab.type("Hopper", "{slope}")
-      width = cone_width(tab)
-      expect is_over_cone(tab, F32(width) / 2 - 1, 104)
-      expect not is_over_cone(tab, F32(width) / 2 + 1, 104)
-    }
-  }
-
-  // One that's off to the side is squeezed out altogether.
-  tab.type("Hopper", "35")
-  tab.type("Cone", "10")
-  drag(tab, vec2(0, 100), vec2(25, 100))
-  expect is_over_cone(tab, 25, 104)
-  tab.type("Hopper", "55")
-  expect not is_over_cone(tab, 25, 104) and readings(tab).cone == "no room"
-}
-
-test "walls that have room are built at one step of the slider, and the miller doesn't blame them" {
-  set_time_limit(5m)
-  tab = open_undrawn()
-  tab.click("Shut the outlet")
-  point_at(tab, 48, 25)
-  tab.pointer_down()
-  for y in [F32(25), 0] { point_at(tab, 0, y) }
-  tab.pointer_up()
-  tab.click("Start again, full")
-  wait(500ms)
-  for (slope, words) in [
-    (45, "Nothing will move until I open the outlet."),
-    (70, "It's too full for those walls. They'll follow as it drains."),
-  ] {
-    tab.type("Hopper", "{slope}")
-    wait(5s)
-    expect tab.texts(css(".remark")) == [words]
-    expect figures(tab).counts() == (11_747, 11_747, 0)
-  }
-}
-
 fn expect_waiting(tab: BrowserTab, count: Int) {
   expect tab.count(css(`.crops button[aria-disabled="true"]`)) == (if count == 6 { 10 } else { 0 })
   expect tab.texts(css(".waiting")).join("") == (if count == 0 { "" } else { "{count} waiting" })
@@ -173,4 +121,31 @@ test "each order that a button takes is counted at once, and waits until the mil
   }
 
   expect most_taken == 6
+}
+
+// Each kind of button that can be disabled is, while it has the focus.
+test "no button loses the keyboard by being disabled, and Enter on one then does nothing" {
+  set_time_limit(5m)
+  tab = open_undrawn()
+  wait(500ms)
+  tab.click("Pause")
+  button = ["Tie off the sack", "Deliver oats", "Try this bin"][each(0..3)]
+  tab.focus(role(:button, button))
+  if button == "Try this bin" {
+    tab.store(
+      :local,
+      "book",
+      saved_book(List.filled_by(8, k => entry_of([:slope(5 + k)], 1, 0, 0))),
+    )
+  } else {
+    for _ in 0..(if button == "Deliver oats" { 6 } else { 1 }) { tab.press("enter") }
+  }
+
+  wait(1s)
+  expect tab.is_disabled(role(:button, button)) and tab.is_focused(role(:button, button))
+  expect tab.count(css(":disabled")) == 0
+  shown = tab.texts(css("aside"))
+  tab.press("enter")
+  wait(1s)
+  expect tab.texts(css("aside")) == shown and tab.is_focused(role(:button, button))
 }

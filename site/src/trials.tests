@@ -1,10 +1,8 @@
-import json
 import shading { vec2 }
-import test_tabs { BrowserTab, becomes_true, css, role, wait }
-import ./book { Book }
+import test_tabs { BrowserTab, becomes_true, css, wait }
 import ./gestures { drag, point_at, pour_by_hand, start_pouring }
-import ./helpers { Touch, design_after }
-import ./looking { color_at, open_mill, open_undrawn, watch_for }
+import ./helpers { entry_of, saved_book }
+import ./looking { color_at, open_mill, open_undrawn, open_with_book, watch_for }
 import ./reading {
   Readings, figures, kept_book, kept_figures, news, readings, wait_for_count, wait_for_sack,
 }
@@ -143,11 +141,6 @@ test "trying a bin during a trial, or during a pour, begins afresh" {
 
 // ## The book
 
-fn entry_of(touches: [Touch], held: Int, old_grains: Int, stagnant_percent: Int) -> Entry {
-  (design, slope) = design_after(touches)
-  Entry { design, slope, held, old_grains, stagnant_percent }
-}
-
 // In the order that they're tried. trial.tests gets these figures by running them.
 fn eight_entries() -> List<Entry> {
   [
@@ -160,19 +153,6 @@ fn eight_entries() -> List<Entry> {
     entry_of([:slope(70)], 6803, 0, 0),
     entry_of([:slope(64), :roughness(0)], 8428, 0, 0),
   ]
-}
-
-fn text_of(entries: [Entry]) -> Text {
-  var book = Book()
-  for entry in entries { book.enter(entry) }
-  json.encode(book)
-}
-
-fn open_with(kept: Str) -> BrowserTab {
-  tab = open_undrawn()
-  tab.store(:local, "book", kept)
-  tab.reload()
-  tab
 }
 
 // Each entry's name and three figures.
@@ -192,7 +172,7 @@ const full_notice = "The book is full. Strike out a trial first."
 
 test "the eighth trial fills the book, and then only its own bins can be tried" {
   set_time_limit(12m)
-  tab = open_with(text_of(eight_entries()[..7]))
+  tab = open_with_book(saved_book(eight_entries()[..7]))
   tab.type("Hopper", "64")
   tab.type("Roughness", "0")
   for control in ["Fast", "Try this bin"] { tab.click(control) }
@@ -226,32 +206,9 @@ test "the eighth trial fills the book, and then only its own bins can be tried" 
   expect rows(tab).size == 7 and not rows(tab).any(row => row.starts_with("45°"))
 }
 
-// Each kind of button that can be disabled is, while it has the focus.
-test "no button loses the keyboard by being disabled, and Enter on one then does nothing" {
-  set_time_limit(5m)
-  tab = open_undrawn()
-  wait(500ms)
-  tab.click("Pause")
-  button = ["Tie off the sack", "Deliver oats", "Try this bin"][each(0..3)]
-  tab.focus(role(:button, button))
-  if button == "Try this bin" {
-    tab.store(:local, "book", text_of(List.filled_by(8, k => entry_of([:slope(5 + k)], 1, 0, 0))))
-  } else {
-    for _ in 0..(if button == "Deliver oats" { 6 } else { 1 }) { tab.press("enter") }
-  }
-
-  wait(1s)
-  expect tab.is_disabled(role(:button, button)) and tab.is_focused(role(:button, button))
-  expect tab.count(css(":disabled")) == 0
-  shown = tab.texts(css("aside"))
-  tab.press("enter")
-  wait(1s)
-  expect tab.texts(css("aside")) == shown and tab.is_focused(role(:button, button))
-}
-
 test "using another entry calls a trial off, and using the trial's own doesn't" {
   set_time_limit(12m)
-  tab = open_with(text_of(eight_entries()[..2]))
+  tab = open_with_book(saved_book(eight_entries()[..2]))
   before = rows(tab)
 
   // It's the same bin, wherever its cone was before that was taken out.
@@ -274,7 +231,7 @@ test "using another entry calls a trial off, and using the trial's own doesn't" 
 
 test "using the trial's own entry doesn't call it off, whichever notch gave that cone" {
   set_time_limit(5m)
-  tab = open_with(text_of([entry_of([:slope(70), :cone(30)], 6600, 0, 0)]))
+  tab = open_with_book(saved_book([entry_of([:slope(70), :cone(30)], 6600, 0, 0)]))
   name = "70°, roughness 50, cone 18 wide"
   tab.type("Hopper", "70")
   tab.type("Cone", "20")
@@ -328,7 +285,7 @@ test "a bin that's drawn by hand outlasts a reload, and is asked for again exact
 test "an entry that's used in a full bin gets its steel at once, and its walls wait" {
   set_time_limit(12m)
   tab = open_mill()
-  tab.store(:local, "book", text_of([eight_entries()[5]]))
+  tab.store(:local, "book", saved_book([eight_entries()[5]]))
   for control in ["Carts keep coming", "Shut the outlet", "Start again, full"] {
     tab.click(control)
   }
@@ -348,9 +305,9 @@ test "an entry that's used in a full bin gets its steel at once, and its walls w
 
 test "a book that's cut short or has too wide a wall starts empty, and then takes a new trial" {
   set_time_limit(12m)
-  good = text_of(eight_entries()[..2])
+  good = saved_book(eight_entries()[..2])
   damaged = [copy good.first_bytes(good.size - 9), good.replace("48.2]", "48.3]")]
-  tab = open_with(damaged[each(0..2)])
+  tab = open_with_book(damaged[each(0..2)])
   expect rows(tab).is_empty() and tab.is_visible("Try a bin for 24 sacks, and it's entered here.")
   tab.type("Hopper", "70")
   for control in ["Fast", "Try this bin"] { tab.click(control) }
@@ -366,7 +323,7 @@ test "a trial leaves alone what another tab entered meanwhile, even if that fill
   for control in ["Fast", "Try this bin"] { tab.click(control) }
   wait_for_count(tab, 23)
   others = eight_entries()[..each(7, 8)]
-  tab.store(:local, "book", text_of(others))
+  tab.store(:local, "book", saved_book(others))
   wait_for_count(tab, 24)
   expect rows(tab).size == 8 and kept_book(tab).entries.starts_with(others)
   expect tab.is_visible(full_notice) == (others.size == 8)
@@ -386,7 +343,7 @@ test "if the browser won't keep the book, the mill runs on and the entry is stil
 test "on a phone the book begins on the first screen, and nothing in it is cut off" {
   set_time_limit(5m)
   widest = entry_of([:stroke(40, 20, 90, 150), :roughness(100), :cone(12)], 14_000, 9599, 100)
-  tab = open_with(text_of([widest] + eight_entries()))
+  tab = open_with_book(saved_book([widest] + eight_entries()))
   tab.resize(each(320, 390), 800)
   wait(200ms)
   heading = tab.bounding_box(css(".book summary"))
