@@ -3,7 +3,7 @@ import shading { vec2 }
 import test_tabs { BrowserTab, css }
 import ./gestures { drag, is_over_cone, point_at }
 import ./looking { open_undrawn, open_with_book }
-import ./reading { cone_width, readings, wait_for_count }
+import ./reading { cone_width, kept_figures, readings, wait_for_count }
 
 with test_tabs
 
@@ -92,16 +92,50 @@ test "a cone that was kept from growing is dragged from where it is, and grows o
   expect widths_at(tab, [22, 30]) == [44, 60]
 }
 
+test "a cone that walls have squeezed out comes back only at a higher notch" {
+  set_time_limit(5m)
+  tab = open_undrawn()
+  tab.click("Start again, empty")
+  tab.type("Cone", "20")
+  drag(tab, vec2(0, 100), vec2(18, 100))
+  tab.type("Hopper", "70")
+  for (notch, reading) in [
+    (20, "no room"),
+    (10, "no room"),
+    (0, "none"),
+    (10, "no room"),
+    (21, "18 grains wide"),
+    (10, "no room"),
+    (30, "18 grains wide"),
+  ] {
+    tab.type("Cone", "{notch}")
+    expect readings(tab).cone == reading
+  }
+}
+
+// What the page saves for a trial at 70°, with the cone at the top and its slider at 30.
+const spare_notch_book = `{"entries":[{"design":{"half_widths":[5.2,5.2,6.8378654,8.475731,10.113596,11.751461,13.389327,15.027192,16.665058,18.302923,19.940788,21.578655,23.216518,24.854385,26.492249,28.130116,29.767982,31.405846,33.043713,34.681576,36.319443,37.95731,39.595173,41.23304,42.870907,44.50877,46.146637,47.7845,48.2,48.2,48.2],"roughness":0.5,"cone":{"base":{"x":0,"y":57.9},"radius":27},"spare_notches":3},"slope":70,"held":5387,"old_grains":255,"stagnant_percent":0}]}`
+
 test "a cone that was kept from growing is entered in the book, and Use puts its slider back" {
   set_time_limit(12m)
   tab = open_with_cone_at_top(70)
   tab.type("Cone", "30")
   for control in ["Fast", "Try this bin"] { tab.click(control) }
   wait_for_count(tab, 24)
+  expect kept_figures(tab) == [(5387, 255, 0)] and tab.stored(:local, "book") == spare_notch_book
   tab.reload()
   tab.click("Use 70°, roughness 50, cone 52 wide")
   expect tab.value("Cone") == "30" and cone_width(tab) == 52
   expect widths_at(tab, [28, 20, 30]) == [52, 40, 52]
+}
+
+test "a saved book keeps a cone whose slider stands above it" {
+  set_time_limit(5m)
+  tab = open_with_book(spare_notch_book)
+  name = "70°, roughness 50, cone 52 wide"
+  expect tab.texts(css(".book td"))[1..5] == [name, "5,387", "255 (2.7%)", "0%"]
+  tab.click("Use {name}")
+  expect tab.value("Cone") == "30" and readings(tab).cone == "52 grains wide"
 }
 
 // This was saved when the slider pushed that cone down, until there was room for just 49 grains.

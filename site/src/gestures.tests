@@ -36,6 +36,8 @@ pub fn lift(tab: BrowserTab, tool: Tool) {
 
 pub fn point_at(tab: BrowserTab, x: F32, y: F32) { move_to(tab, :mouse, pixel_of(tab, vec2(x, y))) }
 
+pub fn click_at(tab: BrowserTab, x: F32, y: F32) { drag(tab, vec2(x, y), vec2(x, y)) }
+
 pub fn drag(tab: BrowserTab, from: Vec2, to: Vec2) {
   put_down(tab, :mouse, pixel_of(tab, from))
   move_to(tab, :mouse, pixel_of(tab, to))

@@ -1,7 +1,7 @@
 import test_tabs { BrowserTab, css, wait }
 import ./gestures { pour_by_hand }
 import ./looking { brightness_at, crop_at, open_mill, open_undrawn, watch_for }
-import ./reading { figures, wait_for_sack }
+import ./reading { figures, picked_out, wait_for_sack }
 
 with test_tabs
 
@@ -125,8 +125,6 @@ test "picking out a delivery dims the others, until it's put back" {
   watch_for(tab, 0s)
   expect brightness_at(tab, -40, 67) == spelt
 }
-
-fn picked_out(tab: BrowserTab) -> List<Text> { tab.texts(css(`.follow[aria-pressed="true"]`)) }
 
 test "deliveries that have all left keep their rows, and can be picked out in the sacks" {
   set_time_limit(12m)

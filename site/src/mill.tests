@@ -92,6 +92,24 @@ test "a full bin with a narrow neck takes any walls that have room, behind a shu
   expect mill.bin.grain_count() == 11_747
 }
 
+// Asks for a design until it's built, and returns the tick and how many grains have left by then.
+fn time_building(standing: Design, settings: Settings) -> (Int, Int) {
+  var mill = Mill.stocked(standing)
+  while mill.design != settings.design { mill.step(settings) }
+  (mill.flow.tick, mill.bin.sacked.size)
+}
+
+test "new walls round a full bin are finished at a known tick, when enough grain has left" {
+  set_time_limit(2m)
+  first = Design(35, 0.5)
+  var coned = Design(55, 0), necked = copy first
+  coned.set_cone(coned.cone.base, 20)
+  necked.draw_wall(vec2(0, 0), vec2(0, 25))
+  expect time_building(first, Settings { design: Design(70, 0.5) }) == (1731, 2770)
+  expect time_building(first, Settings { design: coned }) == (372, 598)
+  expect time_building(necked, Settings { design: Design(45, 0.5), is_open: false }) == (52, 0)
+}
+
 test "steel is built and the cone is taken out, while the walls wait behind a shut outlet" {
   set_time_limit(60s)
   var design = Design(35, 0.5)

@@ -1,7 +1,7 @@
-import test_tabs { css, wait }
+import test_tabs { becomes_true, css, wait }
 import ./gestures { point_at }
 import ./looking { color_at, open_mill, open_undrawn, watch_for }
-import ./reading { figures }
+import ./reading { figures, readings }
 
 with test_tabs
 
@@ -79,5 +79,20 @@ test "walls that have room are built at one step of the slider, and the miller d
     wait(5s)
     expect tab.texts(css(".remark")) == [words]
     expect figures(tab).counts() == (11_747, 11_747, 0)
+  }
+}
+
+test "the miller blames the walls while only the cone waits, until it's taken out" {
+  set_time_limit(5m)
+  tab = open_undrawn()
+  for control in ["Shut the outlet", "Start again, full", "Deliver oats"] { tab.click(control) }
+  expect becomes_true(20s, () => figures(tab).in_bin == 13_354)
+  for (notch, reading, words) in [
+    (30, "60 grains wide", "It's too full for those walls. They'll follow as it drains."),
+    (0, "none", "Nothing will move until I open the outlet."),
+  ] {
+    tab.type("Cone", "{notch}")
+    wait(3s)
+    expect readings(tab).cone == reading and tab.texts(css(".remark")) == [words]
   }
 }

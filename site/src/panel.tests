@@ -3,7 +3,7 @@ import test_tabs { BrowserTab, becomes_true, css, role, wait }
 import ./gestures { start_pouring }
 import ./helpers { entry_of, saved_book }
 import ./looking { brightness_at, color_at, crop_at, open_mill, open_undrawn, watch_for }
-import ./reading { Readings, readings }
+import ./reading { Readings, picked_out, readings }
 
 with test_tabs
 
@@ -121,6 +121,26 @@ test "each order that a button takes is counted at once, and waits until the mil
   }
 
   expect most_taken == 6
+}
+
+test "each way of starting again forgets the orders, the sack and what's picked out, at once" {
+  set_time_limit(5m)
+  tab = open_undrawn()
+  wait(1s)
+  for control in ["Pause", "No. 2, maize"] { tab.click(control) }
+  for _ in 0..3 { tab.click("Deliver oats") }
+  expect_waiting(tab, 3)
+  expect picked_out(tab) == ["No. 2, maize"] and not tab.is_disabled("Tie off the sack")
+  expect tab.is_visible("No sack is full yet.")
+
+  button = ["Try this bin", "Start again, full", "Start again, empty"][each(0..3)]
+  tab.click(button)
+  expect_waiting(tab, 0)
+  expect picked_out(tab).is_empty() and tab.is_disabled("Tie off the sack")
+  expect tab.attribute("Pause", "aria-pressed") == "true"
+  is_running = button != "Start again, empty"
+  expect tab.is_visible("Shut the outlet") == is_running
+  expect tab.is_checked("Carts keep coming") == is_running
 }
 
 // Each kind of button that can be disabled is, while it has the focus.

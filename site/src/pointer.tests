@@ -3,7 +3,8 @@ import shading { Vec2, vec2 }
 import test_tabs { BrowserTab, css, role, wait }
 import ./design { Design }
 import ./gestures {
-  Tool, drag, is_over_cone, is_over_wall, lift, move_to, point_at, put_down, start_pouring,
+  Tool, click_at, drag, is_over_cone, is_over_wall, lift, move_to, point_at, put_down,
+  start_pouring,
 }
 import ./lattice { Side, cell_count, center_of, neighbor, row_start }
 import ./looking { color_at, colors_along, crop_at, open_mill, open_undrawn, pixel_of, watch_for }
@@ -53,7 +54,7 @@ test "holding above the bin pours there until it's let go, and a click on the ga
   watch_for(tab, 3s)
   expect crop_at(tab, -30, 124) == :red_wheat and crop_at(tab, 30, 124) is none
   expect crop_at(tab, -30, 20) is none and color_at(tab, 75, -8).r > 100
-  drag(tab, vec2(0, 138), vec2(0, 138))
+  click_at(tab, 0, 138)
   expect tab.is_visible("Shut the outlet")
 }
 
@@ -200,6 +201,22 @@ test "a press beside a wall draws once it has moved 11 pixels, and one from the 
   expect readings(tab).hopper == "drawn by hand" and news(tab) == "Trial called off."
 }
 
+test "a press beside a wall is measured from where it went down, in a straight line" {
+  set_time_limit(12m)
+  tab = open_trial(1130)
+  pixel = pixel_of(tab, vec2(-46.4, 67))
+  for _ in 0..3 {
+    put_down(tab, :finger, pixel)
+    for slip in [vec2(9, 0), vec2(-9, 0), vec2(0, 9)] { move_to(tab, :finger, pixel + slip) }
+    lift(tab, :finger)
+  }
+
+  expect readings(tab).hopper == "35°" and news(tab) == "Trial: 0 of 24 sacks"
+  put_down(tab, :finger, pixel)
+  move_to(tab, :finger, pixel + vec2(8, 8))
+  expect readings(tab).hopper == "drawn by hand" and news(tab) == "Trial called off."
+}
+
 // On a phone, 10 pixels are 6.7 of the world's units. A wall is caught from 3 units inside it.
 test "a stroke starts where it went down, and draws on when it comes back there" {
   set_time_limit(12m)
@@ -272,6 +289,20 @@ test "a press on any grain reads as pointing does, however it wobbles, and the t
   }
 
   expect labels_read >= 4
+}
+
+// ## The two strips of the bin that are also controls
+
+test "a click in the spout's last rows or the bin's top rows calls a trial off" {
+  set_time_limit(12m)
+  tab = open_trial(1130)
+  for (beside, within, is_left_open) in [(134.0, 135.5, false), (7.0, 5.0, true)] {
+    click_at(tab, 0, F32(beside))
+    expect news(tab) == "Trial: 0 of 24 sacks"
+    click_at(tab, 0, F32(within))
+    expect news(tab) == "Trial called off." and tab.is_visible("Shut the outlet") == is_left_open
+    tab.click("Try this bin")
+  }
 }
 
 // ## Pours that a button ends

@@ -40,6 +40,8 @@ pub fn Figures.counts(self) -> (Int, Int, Int) { (@poured, @in_bin, @in_sacks) }
 
 pub fn Figures.shares(self) -> (Text, Text) { (@stagnant, @old_in_sacks) }
 
+pub fn picked_out(tab: BrowserTab) -> List<Text> { tab.texts(css(`.follow[aria-pressed="true"]`)) }
+
 pub fn wait_for_sack(tab: BrowserTab, number: Int) {
   expect becomes_true(
     30s,

@@ -1,6 +1,6 @@
 import shading { vec2 }
 import test_tabs { BrowserTab, becomes_true, css, wait }
-import ./gestures { drag, point_at, pour_by_hand, start_pouring }
+import ./gestures { click_at, drag, is_over_cone, point_at, pour_by_hand, start_pouring }
 import ./helpers { entry_of, saved_book }
 import ./looking { color_at, open_mill, open_undrawn, open_with_book, watch_for }
 import ./reading {
@@ -59,7 +59,7 @@ type Meddling =
 fn meddle(tab: BrowserTab, meddling: Meddling) {
   match meddling {
     :outlet => for control in ["Shut the outlet", "Open the outlet"] { tab.click(control) }
-    :gate => for _ in 0..2 { drag(tab, vec2(0, 138), vec2(0, 138)) }
+    :gate => for _ in 0..2 { click_at(tab, 0, 138) }
     :carts => for _ in 0..2 { tab.click("Carts keep coming") }
     :roughness => for amount in ["51", "50"] { tab.type("Roughness", amount) }
     :hopper => for amount in ["36", "35"] { tab.type("Hopper", amount) }
@@ -241,6 +241,23 @@ test "using the trial's own entry doesn't call it off, whichever notch gave that
   // With no trial to disturb, it puts the slider back.
   for control in ["Start again, full", "Use {name}"] { tab.click(control) }
   expect tab.value("Cone") == "30"
+}
+
+test "a cone that was taken out keeps its place, unless another bin's entry is used" {
+  set_time_limit(5m)
+  tab = open_with_book(saved_book([
+    entry_of([], 11_754, 1129, 50),
+    entry_of([:slope(45)], 1, 0, 0),
+  ]))
+  tab.click("Start again, empty")
+  tab.type("Cone", "10")
+  drag(tab, vec2(0, 100), vec2(-20, 90))
+  for (slope, is_kept) in [(35, true), (45, false)] {
+    tab.type("Cone", "0")
+    tab.click("Use {slope}°, roughness 50, no cone")
+    tab.type("Cone", "10")
+    expect is_over_cone(tab, -20, 90) == is_kept and is_over_cone(tab, 0, 100) != is_kept
+  }
 }
 
 test "a bin that's drawn by hand outlasts a reload, and is asked for again exactly" {
