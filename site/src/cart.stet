@@ -1,7 +1,8 @@
 // The cart that runs on a rail over the bin, and pours the deliveries in.
 import shading { clamp, random, vec2 }
 import ./bin { Bin, Delivery, have_same_walls, keeps_records }
-import ./design { Design, approach }
+import ./design { Design }
+import ./easing { approach }
 import ./lattice { cell_at, row_height }
 
 pub const cartload = 1600

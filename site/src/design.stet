@@ -4,7 +4,10 @@ import json { Json }
 import math { pi }
 import shading { Vec2, clamp, mix, saturate, vec2 }
 import ./bin { outlet_row }
+import ./easing { approach }
 import ./lattice { row_height }
+
+part cone, saved_design
 
 pub const outlet_y: F32 = F32(outlet_row) * row_height
 pub const outlet_half_width: F32 = 5.2
@@ -23,22 +26,6 @@ const narrowest_drawn: F32 = outlet_half_width + 2
 pub const flattest_slope = 5
 pub const steepest_slope = 70
 pub const largest_cone_radius = 30
-
-// A cone is this many times as tall as its radius, and always leaves a passage beside it.
-pub const cone_steepness: F32 = 1.7
-const cone_clearance: F32 = 6
-
-// Grain that has passed the cone can be relied on to roll this far inward for each unit it drops.
-const rolling_run: F32 = 2
-
-// `base` is the middle of its underside. With a radius of 0 there's no cone.
-pub data Cone { base: Vec2, radius: F32 }
-
-pub fn Cone.apex(self) -> Vec2 { @base - vec2(0, @radius * cone_steepness) }
-
-pub fn Cone.covers(self, point: Vec2) -> Bool {
-  point.y <= @base.y and (point.x - @base.x).abs() * cone_steepness < point.y - @apex().y
-}
 
 // `roughness` runs from 0 for polished steel to 1 for split logs. `cone` is the one that's asked
 // for, and `fitted_cone` says how much of it there's room for. The cone's slider stands
@@ -82,26 +69,6 @@ pub fn Design.slope_at(self, y: F32) -> F32 {
   knot_spacing.atan2(@half_widths[knot + 1] - @half_widths[knot]) * 180 / F32(pi)
 }
 
-// The cone, shrunk if need be so that it can't plug the bin.
-pub fn Design.fitted_cone(self) -> Cone {
-  margin = @cone.base.x.abs() + cone_clearance
-  var largest = @half_width_at(@cone.base.y) - margin
-
-  // It has to fit within each stretch of wall above its base, or else stop short of it.
-  for knot in knot_below(@cone.base.y) + 1..knot_count {
-    stopping_short = (@cone.base.y - knot_y(knot - 1)) / cone_steepness
-    largest = min(largest, max(@half_widths[knot] - margin, stopping_short))
-  }
-
-  // Over a ledge or a flat hopper, the passage has to go on downhill under the cone.
-  for knot in 0..=knot_below(@cone.base.y) {
-    room = @half_widths[knot] + (knot_y(knot) - @cone.base.y) * rolling_run
-    largest = min(largest, room - margin)
-  }
-
-  Cone { ..@cone, radius: clamp(largest, 0, @cone.radius) }
-}
-
 // The fitted width of a cone that's dragged along a wall wavers by rounding, which doesn't count.
 pub fn Design.has_wider_cone_than(self, other: Design) -> Bool {
   @fitted_cone().radius > other.fitted_cone().radius + 0.001
@@ -118,36 +85,12 @@ pub fn Design.cone_radius(self) -> Int {
   (@cone.radius + F32(@spare_notches)).round().to_int_clamped()
 }
 
-pub fn Design.cone_width(self) -> Int { (2 * @fitted_cone().radius).round().to_int_clamped() }
-
-// ## Telling bins apart
-
 // The grain meets only the cone that there's room for, and a cone that isn't there has no place.
 pub fn Design.is_same_bin_as(self, other: Design) -> Bool {
   (cone, other_cone) = (@fitted_cone(), other.fitted_cone())
   @half_widths == other.half_widths
     and @roughness == other.roughness
     and (cone == other_cone or (cone.radius == 0 and other_cone.radius == 0))
-}
-
-// Whether the controls can ask for this, with the hopper's slider last set to `slope`.
-pub fn Design.could_be_made(self, slope: Int) -> Bool {
-  if not (flattest_slope <= slope <= steepest_slope) { return false }
-  for knot, undrawn in hopper(F32(slope)) {
-    is_drawn = knot >= spout_knots and narrowest_drawn <= @half_widths[knot] <= widest
-    if not is_drawn and @half_widths[knot] != undrawn { return false }
-  }
-
-  // The walls may have been at their widest when the cone was placed, give or take rounding.
-  @roughness == F32(@roughness_percent()) / 100
-    and 0 <= @spare_notches <= @cone_radius() <= largest_cone_radius
-    and @cone.radius == F32(@cone_radius() - @spare_notches)
-    and @cone.base.y == cone_height_near(@cone.base.y, @cone.radius)
-    and @cone.base.x.abs() <= widest - cone_clearance - @cone.radius + 0.001
-}
-
-fn cone_height_near(y: F32, radius: F32) -> F32 {
-  clamp(y, 12 + radius * cone_steepness, outlet_y - 14)
 }
 
 // ## Changes
@@ -174,13 +117,6 @@ pub fn Design.draw_wall(edit self, from: Vec2, to: Vec2) {
 pub fn Design.set_cone(edit self, base: Vec2, radius: F32) {
   @cone = @cone_near(base, radius)
   @grow_cone(@spare_notches)
-}
-
-// A cone that's as near as it can go, below the rim and above the spout.
-fn Design.cone_near(self, base: Vec2, radius: F32) -> Cone {
-  y = cone_height_near(base.y, radius)
-  reach = max(@half_width_at(y) - cone_clearance - radius, 0)
-  Cone { base: vec2(clamp(base.x, -reach, reach), y), radius }
 }
 
 // Moves the cone's slider to a notch. It goes by the design as it was at the `start`, before the
@@ -238,5 +174,3 @@ pub fn Design.with_walls_of(self, other: Design) -> Design {
 pub fn Design.with_cone_no_wider_than(self, other: Design) -> Design {
   Design { ..self, cone: Cone { ..@cone, radius: min(@cone.radius, other.fitted_cone().radius) } }
 }
-
-pub fn approach(from: F32, goal: F32, step: F32) -> F32 { clamp(goal, from - step, from + step) }

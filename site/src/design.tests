@@ -1,4 +1,4 @@
-import ./helpers { Across, Down, Radius, Touch, design_after }
+import ./helpers { Radius, Touch, design_after }
 
 fn is_near(a: F32, b: F32) -> Bool { (a - b).abs() < 0.01 }
 
@@ -29,14 +29,6 @@ test "no stroke closes the bin, leaves the lattice or moves the spout" (
   expect design.half_width_at(outlet_y - 2) == outlet_half_width
 }
 
-test "a cone shrinks to leave a passage, and keeps its size where there's room" {
-  var design = Design(45, 0)
-  design.set_cone(vec2(30, outlet_y - 24.5), 30)
-  expect design.cone.base.x == 0 and is_near(design.fitted_cone().radius, 19.2)
-  design.set_cone(vec2(30, 70), 20)
-  expect is_near(design.cone.base.x, 22.2) and is_near(design.fitted_cone().radius, 20)
-}
-
 test "a design gets to its goal by small steps" {
   var goal = Design(70, 1)
   goal.set_cone(vec2(3, 60), 10)
@@ -44,33 +36,6 @@ test "a design gets to its goal by small steps" {
   expect is_near(design.half_width_at(70), 47.2)
   for _ in 0..50 { design = design.toward(goal, 1) }
   expect design == goal
-}
-
-test "a cone that's asked to grow into a waist above it stops short, and doesn't collapse" {
-  var design = Design(35, 0.5)
-  design.draw_wall(vec2(8, 60), vec2(8, 50))
-  design.set_cone(vec2(0, 104.5), 23)
-  expect design.fitted_cone().radius == 23
-  design.set_cone(vec2(0, 104.5), 24)
-  expect 23 <= design.fitted_cone().radius < 24
-}
-
-test "asking for a wider cone never gives a narrower one, or more than was asked for" (
-  dents: List<(Across, Down)>,
-  x: Across,
-  y: Down,
-) {
-  var design = Design(35, 0.5), widest_yet: F32 = 0
-  for (across, down) in dents {
-    at = vec2(F32(across), F32(down))
-    design.draw_wall(at, at)
-  }
-
-  for radius in 0..=30 {
-    design.cone = Cone { base: vec2(F32(x), F32(y)), radius: F32(radius) }
-    expect widest_yet <= design.fitted_cone().radius <= F32(radius)
-    widest_yet = design.fitted_cone().radius
-  }
 }
 
 // The slider is moved at will, and then through every notch.
@@ -109,46 +74,6 @@ test "a higher notch gives no less than a cone of that size would get, if it wer
   put_there.set_cone(copy put_there.cone.base, F32(notch))
   expect design_after(placing + [:cone(notch)]).0.fitted_cone().radius
     >= put_there.fitted_cone().radius
-}
-
-test "whatever the controls ask for could be made" (touches: List<Touch>) {
-  for count in 0..=touches.size {
-    (design, slope) = design_after(touches[..count])
-    expect design.could_be_made(slope) and design.is_same_bin_as(design)
-  }
-}
-
-test "every place on each slider could be made, with the cone in any corner" {
-  for slope in 5..=70 { expect Design(F32(slope), 0).could_be_made(slope) }
-  for percent in 0..=100 { expect Design(35, F32(percent) / 100).could_be_made(35) }
-  for radius in 0..=30 {
-    for y in 0..=255 {
-      (design, slope) = design_after([:slope(5), :cone(radius), :drag_cone(255, u8(y)), :slope(70)])
-      expect design.could_be_made(slope)
-    }
-  }
-}
-
-fn with_knot(knot: Int, half_width: F32) -> Design {
-  var design = Design(35, 0.5)
-  design.half_widths[knot] = half_width
-  design
-}
-
-fn with_cone(x: F32, y: F32, radius: F32) -> Design {
-  Design { ..Design(35, 0.5), cone: Cone { base: vec2(x, y), radius } }
-}
-
-test "walls, a roughness or a cone that no control gives couldn't be made" {
-  expect with_knot(30, 7.2).could_be_made(35) and with_cone(32, 29, 10).could_be_made(35)
-  designs = [
-    with_knot(30, 48.3), with_knot(30, 7.1), with_knot(1, 8), with_knot(9, -20),
-    Design(35, 1.01), Design(35, -0.01), Design(35, 0.505), Design(70, 0.5),
-    with_cone(0, 100, 31), with_cone(0, 100, -1), with_cone(0, 100, 2.5),
-    with_cone(0, 123, 10), with_cone(0, 28, 10), with_cone(-33, 60, 10),
-  ]
-  for design in designs { expect not design.could_be_made(35) }
-  expect not Design(4, 0).could_be_made(4) and not Design(71, 0).could_be_made(71)
 }
 
 fn are_same_bin(these: [Touch], those: [Touch]) -> Bool {

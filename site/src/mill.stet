@@ -4,7 +4,8 @@ import ./belt { Belt, changing_ticks, hoisting_ticks }
 import ./bin { Bin, Delivery, Serial, have_same_grain, keeps_records, patience }
 import ./cart { Cart, Load, cartload }
 import ./crops { Crop }
-import ./design { Design, approach, outlet_y }
+import ./design { Design, outlet_y }
+import ./easing { approach }
 import ./fitter
 import ./flow { Flow }
 import ./lattice { Cell, cell_count, center_of, row_of }

@@ -1,6 +1,6 @@
 // The miller, who works the outlet's lever and shows what he thinks. He faces left, toward the bin.
 import shading { Vec2, rgb, sin, vec2 }
-import ./design { approach }
+import ./easing { approach }
 import ./machinery
 import ./opinion { Mood }
 import ./props { Piece, disc, limb, matte }
