@@ -44,14 +44,17 @@ pub fn Design.fitted_cone(self) -> Cone {
   Cone { ..@cone, radius: clamp(largest, 0, @cone.radius) }
 }
 
+// In grains, as the slider and the book give it.
 pub fn Design.cone_width(self) -> Int { (2 * @fitted_cone().radius).round().to_int_clamped() }
 
-// A cone that's as near as it can go, below the rim and above the spout.
-fn Design.cone_near(self, base: Vec2, radius: F32) -> Cone {
+// Puts in a cone of just this radius, as near to `base` as it can stand.
+pub fn Design.set_cone(edit self, base: Vec2, radius: F32) {
   y = cone_height_near(base.y, radius)
   reach = max(@half_width_at(y) - cone_clearance - radius, 0)
-  Cone { base: vec2(clamp(base.x, -reach, reach), y), radius }
+  @cone = Cone { base: vec2(clamp(base.x, -reach, reach), y), radius }
 }
+
+pub fn Design.move_cone(edit self, base: Vec2) { @set_cone(base, @cone.radius) }
 
 fn cone_height_near(y: F32, radius: F32) -> F32 {
   clamp(y, tip_clearance + radius * cone_steepness, outlet_y - outlet_clearance)

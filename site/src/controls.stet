@@ -4,7 +4,7 @@ import storage
 import ./bin { Delivery }
 import ./book { Book, Entry, read_book }
 import ./crops { Crop }
-import ./design { Design }
+import ./design { ConeSlider, Design }
 import ./mill { Mill, Settings, most_waiting }
 import ./trial { Trial }
 
@@ -30,8 +30,7 @@ pub var followed: Delivery? = none
 // The hopper's slope in degrees, as it was last set.
 pub var slope = first_slope
 
-// The design as it was before the cone's slider was moved, until something else reshapes it.
-var slid_from: Design? = none
+var cone_slider = ConeSlider()
 
 var orders: List<Order> = []
 
@@ -51,7 +50,7 @@ pub live can_try = @book.has_place_for(@settings.design)
 pub live can_deliver = @waiting < most_waiting
 pub live is_hand_drawn = @settings.design.is_hand_drawn(@slope)
 pub live roughness_percent = @settings.design.roughness_percent()
-pub live cone_radius = @settings.design.cone_radius()
+pub live cone_notch = @settings.design.cone_notch()
 pub live fitted_cone_width = @settings.design.cone_width()
 
 pub fn set_speed(chosen: Speed) { @speed = chosen }
@@ -78,11 +77,8 @@ fn place(order: Order) {
   @orders.push(order)
 }
 
-// Changes the walls, or puts the cone somewhere. The cone's slider goes on from there.
-fn reshape(change: fn(edit Design)) {
-  @slid_from = none
-  adjust(it => change(edit it.design))
-}
+// Changes the walls, or moves the cone.
+fn reshape(change: fn(edit Design)) { adjust(it => @cone_slider.reshape(edit it.design, change)) }
 
 pub fn toggle_outlet() { adjust(it => it.is_open = not it.is_open) }
 
@@ -95,16 +91,9 @@ pub fn set_slope(degrees: Int) {
 
 pub fn set_roughness(percent: Int) { adjust(it => it.design.roughness = F32(percent) / 100) }
 
-pub fn set_cone_radius(radius: Int) {
-  start = copy (@slid_from else @settings.design)
-  adjust(it => it.design.slide_cone(start, radius))
-  @slid_from = start
-}
+pub fn slide_cone(notch: Int) { adjust(it => @cone_slider.slide(edit it.design, notch)) }
 
-pub fn move_cone(base: Vec2) {
-  radius = @settings.design.cone.radius
-  reshape(it => it.set_cone(base, radius))
-}
+pub fn move_cone(base: Vec2) { reshape(it => it.move_cone(base)) }
 
 pub fn draw_wall(from: Vec2, to: Vec2) { reshape(it => it.draw_wall(from, to)) }
 
@@ -171,7 +160,8 @@ pub fn use_entry(entry: Entry) {
   has_no_cone = entry.design.cone.radius == 0 and @settings.design.cone.radius == 0
   is_on_trial = @trial?.progress == :running
   if (is_on_trial or has_no_cone) and entry.design.is_same_bin_as(@settings.design) { return }
-  reshape(it => it = copy entry.design)
+  @cone_slider = ConeSlider()
+  adjust(it => it.design = copy entry.design)
 }
 
 pub fn strike_out(entry: Entry) { @kept.change(it => it.strike_out(entry.design)) }

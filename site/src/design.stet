@@ -7,7 +7,7 @@ import ./bin { outlet_row }
 import ./easing { approach }
 import ./lattice { row_height }
 
-part cone, saved_design
+part cone, cone_slider, saved_design
 
 pub const outlet_y: F32 = F32(outlet_row) * row_height
 pub const outlet_half_width: F32 = 5.2
@@ -22,14 +22,13 @@ const spout_knots = 2
 // A stroke of the pen can bring a wall no nearer to the middle than this.
 const narrowest_drawn: F32 = outlet_half_width + 2
 
-// The ends of the sliders. Slopes are in degrees.
+// The ends of the hopper's slider, in degrees.
 pub const flattest_slope = 5
 pub const steepest_slope = 70
-pub const largest_cone_radius = 30
 
-// `roughness` runs from 0 for polished steel to 1 for split logs. `cone` is the one that's asked
-// for, and `fitted_cone` says how much of it there's room for. The cone's slider stands
-// `spare_notches` above its radius, if growing by those would have made it narrower.
+// - `roughness` runs from 0 for polished steel to 1 for split logs.
+// - `cone` is the cone as it was placed. What's built is `fitted_cone()`, which may be narrower.
+// - `spare_notches` is how far the cone's slider stands above that cone, as cone_slider.stet tells.
 pub type Design {
   pub readonly half_widths: List<F32>,
   pub roughness: F32,
@@ -81,10 +80,6 @@ pub fn Design.is_hand_drawn(self, slope: Int) -> Bool { @half_widths != hopper(F
 
 pub fn Design.roughness_percent(self) -> Int { (@roughness * 100).round().to_int_clamped(0, 100) }
 
-pub fn Design.cone_radius(self) -> Int {
-  (@cone.radius + F32(@spare_notches)).round().to_int_clamped()
-}
-
 // The grain meets only the cone that there's room for, and a cone that isn't there has no place.
 pub fn Design.is_same_bin_as(self, other: Design) -> Bool {
   (cone, other_cone) = (@fitted_cone(), other.fitted_cone())
@@ -95,10 +90,7 @@ pub fn Design.is_same_bin_as(self, other: Design) -> Bool {
 
 // ## Changes
 
-pub fn Design.set_slope(edit self, slope: F32) {
-  @half_widths = hopper(slope)
-  @grow_cone(@spare_notches)
-}
+pub fn Design.set_slope(edit self, slope: F32) { @half_widths = hopper(slope) }
 
 // Redraws the walls along a stroke of the pen, on whichever side that is.
 pub fn Design.draw_wall(edit self, from: Vec2, to: Vec2) {
@@ -109,31 +101,6 @@ pub fn Design.draw_wall(edit self, from: Vec2, to: Vec2) {
       along = if bottom - top < 0.01 { 1 } else { saturate((y - from.y) / (to.y - from.y)) }
       @half_widths[knot] = clamp(mix(from.x, to.x, along).abs(), narrowest_drawn, widest)
     }
-  }
-
-  @grow_cone(@spare_notches)
-}
-
-pub fn Design.set_cone(edit self, base: Vec2, radius: F32) {
-  @cone = @cone_near(base, radius)
-  @grow_cone(@spare_notches)
-}
-
-// Moves the cone's slider to a notch. It goes by the design as it was at the `start`, before the
-// slider was first moved, so each notch gives the same cone whenever it's come back to.
-pub fn Design.slide_cone(edit self, start: Design, notch: Int) {
-  @cone = Cone { ..start.cone, radius: min(start.cone.radius, F32(notch)) }
-  @spare_notches = notch - @cone.radius.to_int_clamped()
-  @grow_cone(notch - start.cone_radius())
-}
-
-// Tries to grow the cone into its last few spare notches. That may push it down from the rim to
-// where there's less room, so it takes whichever leaves it widest, and the rest stay spare.
-fn Design.grow_cone(edit self, notches: Int) {
-  (base, last) = (copy @cone.base, @cone_radius())
-  for notch in last - notches + 1..=last {
-    grown = Design { ..self, cone: @cone_near(base, F32(notch)), spare_notches: last - notch }
-    if grown.fitted_cone().radius >= @fitted_cone().radius { self = grown }
   }
 }
 

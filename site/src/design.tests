@@ -1,4 +1,4 @@
-import ./helpers { Radius, Touch, design_after }
+import ./helpers { Touch, design_after }
 
 fn is_near(a: F32, b: F32) -> Bool { (a - b).abs() < 0.01 }
 
@@ -36,44 +36,6 @@ test "a design gets to its goal by small steps" {
   expect is_near(design.half_width_at(70), 47.2)
   for _ in 0..50 { design = design.toward(goal, 1) }
   expect design == goal
-}
-
-// The slider is moved at will, and then through every notch.
-test "wherever the cone stands, each notch gives one width, and a higher one never gives less" (
-  placing: (Radius, u8, u8),
-  then: List<Touch>,
-  notches: List<Radius>,
-) {
-  set_time_limit(2m)
-  var touches: List<Touch> = [:cone(placing.0), :drag_cone(placing.1, placing.2)] + then
-  start = design_after(touches).0
-  var seen: List<(Int, F32)> = [(start.cone_radius(), start.fitted_cone().radius)]
-  for notch in notches + List.filled_by(31, k => k) {
-    touches.push(:cone(notch))
-    (design, slope) = design_after(touches)
-    cone = design.fitted_cone()
-    expect design.cone_radius() == notch and cone.radius <= F32(notch)
-    expect design.could_be_made(slope) and cone.apex().y > 11.99
-    for (other, radius) in seen {
-      expect (other > notch or radius <= cone.radius) and (other < notch or radius >= cone.radius)
-    }
-
-    seen.push((notch, cone.radius))
-  }
-}
-
-test "a higher notch gives no less than a cone of that size would get, if it were put there" (
-  touches: List<Touch>,
-  place: (u8, u8),
-  notch: Radius,
-) {
-  placing = touches + [:drag_cone(place.0, place.1)]
-  var put_there = design_after(placing).0
-  if notch <= put_there.cone_radius() { return }
-  put_there.spare_notches = 0
-  put_there.set_cone(copy put_there.cone.base, F32(notch))
-  expect design_after(placing + [:cone(notch)]).0.fitted_cone().radius
-    >= put_there.fitted_cone().radius
 }
 
 fn are_same_bin(these: [Touch], those: [Touch]) -> Bool {

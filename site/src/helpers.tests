@@ -2,7 +2,7 @@ import json
 import shading { Vec2, vec2 }
 import ./bin { Bin }
 import ./book { Book, Entry }
-import ./design { Design }
+import ./design { ConeSlider, Design }
 import ./fitter
 import ./lattice { cell_at, cell_count, row_of }
 import ./mill { Mill, Settings }
@@ -59,6 +59,7 @@ pub fn count_old_plainly(order: [Int]) -> List<Bool> {
 pub type Slope = Int where 5 <= it <= 70
 pub type Percent = Int where 0 <= it <= 100
 pub type Radius = Int where 0 <= it <= 30
+pub type Notch = Int where 0 <= it <= 30
 pub type Few = Int where 0 <= it <= 6
 
 // A place in or around the bin.
@@ -69,7 +70,7 @@ pub type Down = Int where -10 <= it <= 150
 pub type Touch =
   | slope(Slope)
   | roughness(Percent)
-  | cone(Radius)
+  | cone(Notch)
   | drag_cone(u8, u8)
   | stroke(u8, u8, u8, u8)
 
@@ -78,21 +79,20 @@ fn place_at(across: u8, down: u8) -> Vec2 { vec2(F32(across) * 0.47 - 60, F32(do
 
 // The design that these touches leave, and where they leave the hopper's slider.
 pub fn design_after(touches: [Touch]) -> (Design, Int) {
-  var design = Design(35, 0.5), slope = 35, slid_from = design
+  var design = Design(35, 0.5), slope = 35, slider = ConeSlider()
   for touch in touches {
-    cone = copy design.cone
     match touch {
       :slope(degrees) => {
         slope = degrees
-        design.set_slope(F32(degrees))
+        slider.reshape(edit design, it => it.set_slope(F32(degrees)))
       }
       :roughness(percent) => design.roughness = F32(percent) / 100
-      :cone(radius) => design.slide_cone(slid_from, radius)
-      :drag_cone(x, y) => design.set_cone(place_at(x, y), cone.radius)
-      :stroke(x, y, to_x, to_y) => design.draw_wall(place_at(x, y), place_at(to_x, to_y))
+      :cone(notch) => slider.slide(edit design, notch)
+      :drag_cone(x, y) => slider.reshape(edit design, it => it.move_cone(place_at(x, y)))
+      :stroke(x, y, to_x, to_y) => {
+        slider.reshape(edit design, it => it.draw_wall(place_at(x, y), place_at(to_x, to_y)))
+      }
     }
-
-    if touch is not :cone(_) | :roughness(_) { slid_from = design }
   }
 
   (design, slope)

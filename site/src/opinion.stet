@@ -73,7 +73,7 @@ fn idea(design: Design) -> Str {
   if design.roughness > 0.55 { return "Are my walls too rough?" }
   if design.cone.radius == 0 {
     "Would steeper walls shift it, or a cone?"
-  } else if design.fitted_cone().radius < F32(design.cone_radius()) - 0.5 {
+  } else if design.fitted_cone().radius < F32(design.cone_notch()) - 0.5 {
     "There's no room for a wider cone. Should I move it?"
   } else {
     "A wider cone, or steeper walls?"

@@ -3,7 +3,7 @@ import icons { Icon }
 import widgets/tooltips { Tooltips }
 import ./controls { Speed }
 import ./crops { Crop }
-import ./design { flattest_slope, largest_cone_radius, steepest_slope }
+import ./design { flattest_slope, highest_cone_notch, steepest_slope }
 import ./ledger { Ledger }
 import ./survey { Survey }
 import ./swatch { Swatch }
@@ -16,8 +16,8 @@ table wall_name(roughness_percent: Int) -> Str {
   else    => "split logs"
 }
 
-fn cone_reading(wanted_radius: Int, width: Int) -> Text {
-  if wanted_radius == 0 { return "none" }
+fn cone_reading(notch: Int, width: Int) -> Text {
+  if notch == 0 { return "none" }
   if width == 0 { "no room" } else { "{width.with_noun("grain", "grains")} wide" }
 }
 
@@ -94,11 +94,11 @@ view Building() {
     />
     <Slider
       label="Cone"
-      reading={cone_reading(controls.cone_radius, controls.fitted_cone_width)}
-      amount={controls.cone_radius}
+      reading={cone_reading(controls.cone_notch, controls.fitted_cone_width)}
+      amount={controls.cone_notch}
       least={0}
-      most={largest_cone_radius}
-      on.slide={controls.set_cone_radius(value)}
+      most={highest_cone_notch}
+      on.slide={controls.slide_cone(value)}
     />
   </section>
 }

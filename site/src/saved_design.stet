@@ -11,8 +11,8 @@ pub fn Design.could_be_made(self, slope: Int) -> Bool {
 
   // The walls may have been at their widest when the cone was placed, give or take rounding.
   @roughness == F32(@roughness_percent()) / 100
-    and 0 <= @spare_notches <= @cone_radius() <= largest_cone_radius
-    and @cone.radius == F32(@cone_radius() - @spare_notches)
+    and 0 <= @spare_notches <= @cone_notch() <= highest_cone_notch
+    and @cone.radius == F32(@cone_notch() - @spare_notches)
     and @cone.base.y == cone_height_near(@cone.base.y, @cone.radius)
     and @cone.base.x.abs() <= widest - cone_clearance - @cone.radius + 0.001
 }

@@ -40,7 +40,7 @@ test "eight bins get their known figures, and the book ranks them by old grain a
   for touches in bins { book.enter(try_bin(touches)) }
   rows = book.ranking().map(place => {
     entry = book.entries[place]
-    bin = "{entry.slope} {entry.design.roughness_percent()} {entry.design.cone_radius()}"
+    bin = "{entry.slope} {entry.design.roughness_percent()} {entry.design.cone_notch()}"
     "{bin}: {entry.held}, {entry.old_grains} {share_text(entry.old_grains, 9600)}, {entry.stagnant_percent else -1}"
   })
 
