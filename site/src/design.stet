@@ -4,7 +4,6 @@ import json { Json }
 import math { pi }
 import shading { Vec2, clamp, mix, saturate, vec2 }
 import ./bin { outlet_row }
-import ./easing { approach }
 import ./lattice { row_height }
 
 part cone, cone_slider, saved_design
@@ -68,11 +67,6 @@ pub fn Design.slope_at(self, y: F32) -> F32 {
   knot_spacing.atan2(@half_widths[knot + 1] - @half_widths[knot]) * 180 / F32(pi)
 }
 
-// The fitted width of a cone that's dragged along a wall wavers by rounding, which doesn't count.
-pub fn Design.has_wider_cone_than(self, other: Design) -> Bool {
-  @fitted_cone().radius > other.fitted_cone().radius + 0.001
-}
-
 // ## What the sliders read
 
 // `slope` is where the hopper's slider was last set.
@@ -104,40 +98,7 @@ pub fn Design.draw_wall(edit self, from: Vec2, to: Vec2) {
   }
 }
 
-// This design, with no part moved more than `step` toward another.
-pub fn Design.toward(self, goal: Design, step: F32) -> Design {
-  Design {
-    half_widths: List.filled_by(
-      knot_count,
-      k => approach(@half_widths[k], goal.half_widths[k], step),
-    ),
-    roughness: goal.roughness,
-    cone: Cone {
-      base: vec2(
-        approach(@cone.base.x, goal.cone.base.x, step),
-        approach(@cone.base.y, goal.cone.base.y, step),
-      ),
-      radius: approach(@cone.radius, goal.cone.radius, step / 2),
-    },
-    spare_notches: goal.spare_notches,
-  }
-}
-
-// A step of `toward` that first makes room: walls move out and the cone shrinks, before anything
-// closes in, grows or moves. Until then it loses no room. From then on it has as much as the goal,
-// but for the few cells more that a cone may cover in another place.
-pub fn Design.roomily_toward(self, goal: Design, step: F32) -> Design {
-  (start, end) = (@with_cone_no_wider_than(self), goal.with_cone_no_wider_than(goal))
-  half_widths = List.filled_by(knot_count, k => max(@half_widths[k], goal.half_widths[k]))
-  cone = start.with_cone_no_wider_than(end).cone
-  has_made_room = half_widths == start.half_widths and cone == start.cone
-  start.toward(if has_made_room { end } else { Design { ..end, half_widths, cone } }, step)
-}
-
-pub fn Design.with_walls_of(self, other: Design) -> Design {
-  Design { ..self, half_widths: other.half_widths }
-}
-
-pub fn Design.with_cone_no_wider_than(self, other: Design) -> Design {
-  Design { ..self, cone: Cone { ..@cone, radius: min(@cone.radius, other.fitted_cone().radius) } }
+// This design with any other walls and cone, such as those that stand partway through rebuilding.
+pub fn Design.with_shape(self, take half_widths: List<F32>, cone: Cone) -> Design {
+  Design { ..self, half_widths, cone }
 }

@@ -29,15 +29,6 @@ test "no stroke closes the bin, leaves the lattice or moves the spout" (
   expect design.half_width_at(outlet_y - 2) == outlet_half_width
 }
 
-test "a design gets to its goal by small steps" {
-  var goal = Design(70, 1)
-  goal.set_cone(vec2(3, 60), 10)
-  var design = Design(20, 0).toward(goal, 1)
-  expect is_near(design.half_width_at(70), 47.2)
-  for _ in 0..50 { design = design.toward(goal, 1) }
-  expect design == goal
-}
-
 fn are_same_bin(these: [Touch], those: [Touch]) -> Bool {
   design_after(these).0.is_same_bin_as(design_after(those).0)
 }

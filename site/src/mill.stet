@@ -4,25 +4,23 @@ import ./belt { Belt, changing_ticks, hoisting_ticks }
 import ./bin { Bin, Delivery, Serial, have_same_grain, keeps_records, patience }
 import ./cart { Cart, Load, cartload }
 import ./crops { Crop }
-import ./design { Design, outlet_y }
+import ./design { Cone, Design, knot_count, outlet_y }
 import ./easing { approach }
 import ./fitter
 import ./flow { Flow }
 import ./lattice { Cell, cell_count, center_of, row_of }
 
+part rebuilding
+
 // A new bin is stocked with this many deliveries, up to this height.
 const first_deliveries = 6
 const stocked_height: F32 = 110
 
-// How far a wall or the cone can move in a tick, and how much of its way the gate can.
-const building_speed: F32 = 0.8
+// How much of its way the gate can move in a tick.
 const gate_speed: F32 = 0.09
 
-// Walls won't close in on grain that would fill more than this percentage of the bin.
-const tightest_fit = 88
-
-// A cart is sent for when its load would leave the bin no fuller than this.
-const usual_fill: F32 = 0.82
+// A cart is sent for when its load would leave the bin no fuller than this percentage.
+const usual_fill = 82
 
 // An open outlet has run dry once no grain has stirred for this many ticks.
 const drying_ticks = 180
@@ -108,10 +106,10 @@ spec fn total_of(mill: Mill, delivery: Delivery) -> Int {
 
 pub fn Mill.empty(design: Design) -> Mill {
   var bin = Bin()
-  _ = fitter.fit(edit bin, fitter.blueprint(design))
+  plan = Plan(design)
+  _ = fitter.fit(edit bin, plan.blueprint)
   flow = Flow(bin, design)
-  room = bin.contents.count(content => content is :gap)
-  Mill { bin, flow, design, room }
+  Mill { bin, flow, design, room: plan.room }
 }
 
 // A mill whose bin holds equal deliveries in layers, with the oldest at the bottom.
@@ -246,7 +244,7 @@ fn Mill.load_cart(edit self, settings: Settings) {
   }
 
   if not @cart.is_docked() { return }
-  has_room = not @is_cramped and F32(@bin.grain_count() + cartload) <= F32(@room) * usual_fill
+  has_room = not @is_cramped and fills_at_most(usual_fill, @bin.grain_count() + cartload, @room)
   if @waiting.is_empty() and not (settings.wants_carts and has_room) { return }
   crop = if @waiting.is_empty() { @scarcest_crop() } else { @waiting.remove(0) }
   @start_delivery(crop)
@@ -312,71 +310,3 @@ fn Mill.fill_sack(edit self, is_wanted: Bool) {
   @flow.drain(edit @bin)
   if @bin.open_sack() != sack { @sack_filled_at = @flow.tick }
 }
-
-// If the bin is too full for a whole step but the goal has room, it goes there by a roomier way.
-// Otherwise the walls wait. Failing that, so does the cone's growth, and then its move. The
-// roughness takes no room, and never waits.
-fn Mill.rebuild_toward(edit self, goal: Design) {
-  claim identical(@cart, old @cart) and @crops == old @crops and @waiting == old @waiting
-  claim have_same_grain(old @bin, @bin) and @still_ticks == old @still_ticks
-  claim @design.roughness == goal.roughness or identical(@design.roughness, goal.roughness)
-  claim if old @design == goal { @sacked_when_built == old @sacked_when_built }
-  claim if 100 * old @bin.grain_count() <= 88 * room_within(fitter.blueprint(goal)) {
-    not @is_cramped
-  }
-
-  @is_cramped = false
-  if @design == goal { return }
-  whole = @design.toward(goal, building_speed)
-  if @build_if_room(whole) { return }
-
-  if @fits_in(room_within(fitter.blueprint(goal)), tightest_fit) {
-    roomier = @design.roomily_toward(goal, building_speed)
-    @build(roomier, fitter.blueprint(roomier))
-    return
-  }
-
-  @is_cramped = true
-  cone_only = whole.with_walls_of(@design)
-  if cone_only != whole and @build_if_room(cone_only) { return }
-  if @build_if_room(cone_only.with_cone_no_wider_than(@design)) { return }
-
-  var roughness_only = copy @design
-  roughness_only.roughness = goal.roughness
-  if roughness_only != @design { @build(roughness_only, fitter.blueprint(roughness_only)) }
-}
-
-// Returns false if the bin is too full for it.
-fn Mill.build_if_room(edit self, next: Design) -> Bool {
-  if next == @design { return true }
-  blueprint = fitter.blueprint(next)
-  room = room_within(blueprint)
-
-  // A cone covers a few cells more or fewer as it moves, so by itself it's judged by its width.
-  takes_room = if next.half_widths == @design.half_widths {
-    next.has_wider_cone_than(@design)
-  } else {
-    room < @room
-  }
-
-  if not @fits_in(room, if takes_room { tightest_fit } else { 100 }) { return false }
-  @build(next, blueprint)
-  true
-}
-
-fn Mill.fits_in(self, room: Size, percent: Int) -> Bool {
-  100 * @bin.grain_count() <= percent * room
-}
-
-fn Mill.build(edit self, next: Design, blueprint: [Bool]) {
-  proved require blueprint == fitter.blueprint(next)
-
-  if not fitter.fit(edit @bin, blueprint) {
-    panic("a bin has no sealed pockets, and this has room")
-  }
-
-  (@design, @room, @sacked_when_built) = (next, room_within(blueprint), @bin.sacked.size)
-  @flow.follow(@bin, next)
-}
-
-fn room_within(blueprint: [Bool]) -> Size { blueprint.count(is_wall => not is_wall) }

@@ -420,3 +420,12 @@ test "whatever the bin's shape, a running mill gets the whole of each load that'
   while mill.flow.tick < 4000 and mill.bin.labels.size < 1600 { mill.step(Settings { design }) }
   expect grains_of(mill, 0) == 1600
 }
+
+test "a design gets to its goal by small steps" {
+  var goal = Design(70, 1)
+  goal.set_cone(vec2(3, 60), 10)
+  var design = step_toward(Design(20, 0), goal)
+  expect (design.half_width_at(70) - 47.4).abs() < 0.01
+  for _ in 0..62 { design = step_toward(design, goal) }
+  expect design == goal
+}
