@@ -4,11 +4,12 @@ import gpu
 import graphics
 import ./bin { Bin }
 import ./book { Book }
-import ./controls { Order }
+import ./controls
 import ./inspection
 import ./mill { Mill }
 import ./miller { Pose }
 import ./opinion { Opinion }
+import ./orders { Order }
 import ./panel { Panel }
 import ./pointer
 import ./scene { Scene }
@@ -63,7 +64,7 @@ task play {
     now = await Window.next_frame()
     seconds = min((now - last_frame) / 1000.0, longest_frame)
     last_frame = now
-    for order in controls.take_orders() { carry_out(edit mill, order) }
+    for order in orders.take_pending() { carry_out(edit mill, order) }
     unspent += seconds * controls.speed.ticks_a_second
     while unspent >= 1.0 {
       mill.step(controls.settings)
@@ -71,8 +72,7 @@ task play {
       unspent -= 1.0
     }
 
-    controls.set_waiting(mill.waiting.size)
-    controls.set_can_tie_off(mill.bin.can_tie_off())
+    orders.echo(mill)
 
     // The miller mustn't call the outlet dry while grain is seen to fall, so that news can't wait.
     if now - last_survey >= survey_interval or mill.has_run_dry() != @latest.has_run_dry {

@@ -1,11 +1,12 @@
-// What the person has chosen. The mill reads this on each frame.
+// What the person has chosen, and the trials that they've made. The mill reads this on each frame.
 import shading { Vec2 }
 import storage
 import ./bin { Delivery }
 import ./book { Book, Entry, read_book }
 import ./crops { Crop }
 import ./design { ConeSlider, Design }
-import ./mill { Mill, Settings, most_waiting }
+import ./mill { Mill, Settings }
+import ./orders { Order }
 import ./trial { Trial }
 
 const first_slope = 35
@@ -16,9 +17,6 @@ pub table Speed | label: Str | ticks_a_second: F64 {
   steady        | "Steady"   | 90.0
   fast          | "Fast"     | 270.0
 }
-
-// Something for the mill to do once.
-pub type Order = deliver(Crop) | tie_off | start_stocked | start_empty
 
 pub var settings = Settings { design: Design(first_slope, 0.5), wants_carts: true }
 pub var speed = Speed.steady
@@ -32,14 +30,6 @@ pub var slope = first_slope
 
 var cone_slider = ConeSlider()
 
-var orders: List<Order> = []
-
-// How many deliveries wait for the cart, with any that the mill hasn't been handed yet.
-pub var waiting = 0
-
-// Whether the sack that's being filled has any grain, and will once the mill has had its orders.
-pub var can_tie_off = false
-
 // The latest trial, even if it's over.
 pub var trial: Trial? = none
 
@@ -47,7 +37,6 @@ live kept = storage.slot("book", Book(), from_text: read_book)
 pub live book = @kept.value
 
 pub live can_try = @book.has_place_for(@settings.design)
-pub live can_deliver = @waiting < most_waiting
 pub live is_hand_drawn = @settings.design.is_hand_drawn(@slope)
 pub live roughness_percent = @settings.design.roughness_percent()
 pub live cone_notch = @settings.design.cone_notch()
@@ -74,7 +63,7 @@ fn adjust(change: fn(edit Settings)) {
 // Likewise for orders, any of which disturbs a trial.
 fn place(order: Order) {
   if edit @trial is some(latest) { latest.call_off() }
-  @orders.push(order)
+  orders.add(order)
 }
 
 // Changes the walls, or moves the cone.
@@ -105,35 +94,25 @@ pub fn move_hand(x: F32) {
 }
 
 pub fn deliver(crop: Crop) {
-  if not @can_deliver { return }
-  place(:deliver(crop))
-  @waiting += 1
+  if orders.can_deliver { place(:deliver(crop)) }
 }
-
-pub fn set_waiting(count: Int) { @waiting = count }
 
 pub fn tie_off() {
-  if not @can_tie_off { return }
-  @can_tie_off = false
-  place(:tie_off)
+  if orders.can_tie_off { place(:tie_off) }
 }
 
-pub fn set_can_tie_off(has_grain: Bool) { @can_tie_off = has_grain }
-
-pub fn start_stocked() {
-  @followed = none
-  @waiting = 0
-  @can_tie_off = false
-  place(:start_stocked)
+// The deliveries go with the old bin, so none stays picked out.
+fn start_again(order: Order) {
+  stop_following()
+  place(order)
 }
+
+pub fn start_stocked() { start_again(:start_stocked) }
 
 // An empty bin is for filling by hand, so its outlet starts shut and no carts come.
 pub fn start_empty() {
   adjust(it => it = Settings { design: it.design, is_open: false })
-  @followed = none
-  @waiting = 0
-  @can_tie_off = false
-  place(:start_empty)
+  start_again(:start_empty)
 }
 
 // The mill takes its orders before it steps, so the trial's first tick is that of the new bin.
@@ -142,6 +121,8 @@ pub fn start_trial() {
   fresh = Trial(@settings.design, @slope)
   adjust(it => it = copy fresh.settings)
   start_stocked()
+
+  // This has to come last, since starting again calls off any trial that's running.
   @trial = fresh
 }
 
@@ -154,18 +135,16 @@ pub fn watch_trial(mill: Mill) {
 
 pub fn use_entry(entry: Entry) {
   @slope = entry.slope
+  is_same_bin = entry.design.is_same_bin_as(@settings.design)
 
-  // Asking for this very bin in another way would call off its trial, or move a cone that isn't
-  // there.
-  has_no_cone = entry.design.cone.radius == 0 and @settings.design.cone.radius == 0
-  is_on_trial = @trial?.progress == :running
-  if (is_on_trial or has_no_cone) and entry.design.is_same_bin_as(@settings.design) { return }
+  // The entry may ask for this bin by another notch, and even that change would call its trial off.
+  if is_same_bin and @trial?.progress == :running { return }
+
+  // A cone that has been taken out of this bin keeps its place, for when it's put back.
+  if is_same_bin and entry.design.cone.radius == 0 and @settings.design.cone.radius == 0 { return }
+
   @cone_slider = ConeSlider()
   adjust(it => it.design = copy entry.design)
 }
 
 pub fn strike_out(entry: Entry) { @kept.change(it => it.strike_out(entry.design)) }
-
-pub fn take_orders() -> List<Order> {
-  if @orders.is_empty() { [] } else { replace(edit @orders, []) }
-}

@@ -5,6 +5,7 @@ import ./controls { Speed }
 import ./crops { Crop }
 import ./design { flattest_slope, highest_cone_notch, steepest_slope }
 import ./ledger { Ledger }
+import ./orders
 import ./survey { Survey }
 import ./swatch { Swatch }
 import ./trials { Trials }
@@ -60,7 +61,7 @@ view Running() {
       </button>
     </div>
     <div class="tying">
-      <button aria-disabled={not controls.can_tie_off} on.click={controls.tie_off()}>
+      <button aria-disabled={not orders.can_tie_off} on.click={controls.tie_off()}>
         "Tie off the sack"
       </button>
       <div class="segmented" role="group" aria-label="Speed">
@@ -128,14 +129,14 @@ view Delivering() {
           class="plain"
           aria-label="Deliver {crop.label}"
           data-tip="Deliver {crop.label}"
-          aria-disabled={not controls.can_deliver}
+          aria-disabled={not orders.can_deliver}
           on.click={controls.deliver(crop)}
         >
           <Swatch crop={crop}/>
         </button>
       }
       <span class="muted waiting" role="status">
-        if controls.waiting > 0 { "{controls.waiting} waiting" }
+        if orders.waiting > 0 { "{orders.waiting} waiting" }
       </span>
     </div>
     <div class="switches">
