@@ -16,27 +16,40 @@ pub var at: Vec2? = none
 
 var is_finger = false
 
-// What has been taken hold of, and by which pointer. Any others are ignored until it lets go.
-data Grip { target: Target, pointer_id: Int }
+// What a press has hold of.
+// - `wall` hasn't begun to draw. It has where it went down, in the world and on the screen.
+// - `pen` is drawing the walls, and has got as far as `tip`.
+// - `cone` has the way from the pointer to the cone's base, as it was when that was picked up.
+// - `fixed` is on something that a drag doesn't move.
+type Grip =
+  | wall(start: Vec2, start_pixel: Vec2)
+  | pen(tip: Vec2)
+  | cone(to_base: Vec2)
+  | cart
+  | fixed(Target)
 
-var holding: Grip? = none
+fn Grip.target(self) -> Target {
+  match self {
+    :wall(_, _) | :pen(_) => :wall
+    :cone(_) => :cone
+    :cart => :cart
+    :fixed(target) => target
+  }
+}
 
-// Where a press caught a wall, in the world and on the screen, until it begins to draw.
-data Landing { place: Vec2, pixel: Vec2 }
+// One pointer is followed until it lets go, and any others are ignored.
+data Press { pointer_id: Int, grip: Grip }
 
-var landing: Landing? = none
+var held: Press? = none
 
-// From the pointer to the cone's base, as it was when the cone was picked up.
-var to_cone: Vec2 = Vec2.zero()
-
-pub live target: Target =
-  @holding?.target else (@at.map(place => target_at(controls.settings.design, place)) else :nothing)
+pub live target: Target = @held?.grip.target()
+  else (@at.map(place => target_at(controls.settings.design, place)) else :nothing)
 
 // Grain can be looked at wherever it can lie, even where a press would take hold of something else.
 pub fn lens_over(bin: Bin) -> Lens? {
   place = try @at
   is_in_bin = cell_at(place) is some(cell) and not bin.has_wall(cell)
-  is_only_looking = @holding is none or @landing is not none
+  is_only_looking = @held is none or @held?.grip is some(:wall(_, _))
   if @target == :grain or (is_in_bin and is_only_looking) {
     Lens.over(place, @is_finger)
   } else {
@@ -50,49 +63,56 @@ fn place_of(event: PointerEvent) -> Vec2 {
 
 fn screen_pixel_of(event: PointerEvent) -> Vec2 { vec2(F32(event.client_x), F32(event.client_y)) }
 
-fn is_ignored(event: PointerEvent) -> Bool {
-  @holding is some(held) and held.pointer_id != event.id
-}
+fn is_ignored(event: PointerEvent) -> Bool { @held is some(held) and held.pointer_id != event.id }
 
 pub fn press(event: PointerEvent) {
   if event.button != 0 or is_ignored(event) { return }
   place = place_of(event)
-  pressed = target_at(controls.settings.design, place)
   (@at, @is_finger) = (place, event.touch)
-  @holding = Grip { target: pressed, pointer_id: event.id }
-  @landing = if pressed == :wall { Landing { place, pixel: screen_pixel_of(event) } } else { none }
-  match pressed {
-    :cone => @to_cone = controls.settings.design.cone.base - place
-    :cart => controls.set_hand(place.x)
-    :gate => controls.toggle_outlet()
-    else => {}
+  grip = take_hold(place, screen_pixel_of(event))
+  @held = Press { pointer_id: event.id, grip }
+}
+
+fn take_hold(place: Vec2, pixel: Vec2) -> Grip {
+  match target_at(controls.settings.design, place) {
+    :wall => :wall(place, pixel)
+    :cone => :cone(controls.settings.design.cone.base - place)
+    :cart => {
+      controls.set_hand(place.x)
+      :cart
+    }
+    :gate => {
+      controls.toggle_outlet()
+      :fixed(:gate)
+    }
+    :grain => :fixed(:grain)
+    :nothing => :fixed(:nothing)
   }
 }
 
 pub fn move(event: PointerEvent) {
   if is_ignored(event) { return }
   place = place_of(event)
-  if @holding is some(held) {
-    match held.target {
-      :wall => draw_to(place, screen_pixel_of(event))
-      :cone => controls.move_cone(place + @to_cone)
-      :cart => controls.move_hand(place.x)
-      else => {}
-    }
-  }
-
   (@at, @is_finger) = (place, event.touch)
+  match copy (@held?.grip else return) {
+    :wall(start, start_pixel) => {
+      if (screen_pixel_of(event) - start_pixel).length() >= drawing_distance { draw(start, place) }
+    }
+    :pen(tip) => draw(tip, place)
+    :cone(to_base) => controls.move_cone(place + to_base)
+    :cart => controls.move_hand(place.x)
+    :fixed(_) => {}
+  }
 }
 
-fn draw_to(place: Vec2, pixel: Vec2) {
-  if @landing is some(start) and (pixel - start.pixel).length() < drawing_distance { return }
-  controls.draw_wall(@landing?.place else (@at else place), place)
-  @landing = none
+fn draw(from: Vec2, to: Vec2) {
+  controls.draw_wall(from, to)
+  if edit @held is some(held) { held.grip = :pen(to) }
 }
 
 pub fn release(event: PointerEvent) {
   if is_ignored(event) { return }
-  (@holding, @landing) = (none, none)
+  @held = none
   controls.set_hand(none)
 }
 

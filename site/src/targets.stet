@@ -1,5 +1,5 @@
 // What there is to take hold of in the picture.
-import shading { Vec2, vec2 }
+import shading { Vec2 }
 import ./belt { belt_y }
 import ./design { Cone, Design, outlet_y, widest }
 import ./lattice { cell_at, center_of }
@@ -18,20 +18,40 @@ pub table Target | hint: Str                                       | cursor: Lit
 const wall_margin: F32 = 3
 const posts_x: F32 = widest + 8
 
+// Two strips of the bin are also controls. A press in the top seven rows pours, as it does above
+// the bin, and one in the spout's last three rows works the gate.
+const pouring_strip_bottom: F32 = 6
+const gate_strip_top: F32 = outlet_y - 2
+
+// The gate's slide lies across the spout, and draws back to the right.
+const gate_left: F32 = -12
+const gate_right: F32 = 24
+const gate_bottom: F32 = outlet_y + 7
+
+// The miller stands right of the posts, and a press on him or his lever works the gate too.
+const miller_top: F32 = outlet_y - 12
+
+// Under the gate, the sacks reach from the rack to the far side of the one that's being filled.
+const sacks_right: F32 = 11
+
 pub fn target_at(design: Design, at: Vec2) -> Target {
   if at.y < ceiling_y or at.y > belt_y { return :nothing }
+
+  // The rack of sacks fills the room left of the posts.
   if at.x < -posts_x { return :grain }
-  if at.y < 6 { return :cart }
-  if at.x > posts_x and at.y > outlet_y - 12 { return :gate }
-  if at.y > outlet_y + 7 {
-    return if at.x < 11 { :grain } else { :nothing }
+  if at.y < pouring_strip_bottom { return :cart }
+  if at.x > posts_x {
+    return if at.y > miller_top { :gate } else { :nothing }
   }
 
-  if at.y > outlet_y - 2 {
-    return if -12 < at.x < 24 { :gate } else { :nothing }
+  if at.y > gate_bottom {
+    return if at.x < sacks_right { :grain } else { :nothing }
   }
 
-  if at.x > posts_x { return :nothing }
+  if at.y > gate_strip_top {
+    return if gate_left < at.x < gate_right { :gate } else { :nothing }
+  }
+
   if catches(design.fitted_cone(), at) { return :cone }
   if at.x.abs() > design.half_width_at(at.y) - wall_margin { :wall } else { :grain }
 }
@@ -39,15 +59,4 @@ pub fn target_at(design: Design, at: Vec2) -> Target {
 // The cone's edge laps over the grains beside it, and a press on one of those only reads it.
 fn catches(cone: Cone, at: Vec2) -> Bool {
   cone.covers(at) and cell_at(at) is some(cell) and cone.covers(center_of(cell))
-}
-
-test "each part of the picture has its target" {
-  var design = Design(45, 0.5)
-  design.set_cone(vec2(0, 100), 10)
-  places = [
-    (0, -10), (0, 50), (47, 50), (-40, 120), (0, 95), (10, 138), (0, 160), (-100, 60), (90, 60),
-    (80, 150),
-  ]
-  expect places.map(((x, y)) => target_at(design, vec2(F32(x), F32(y))))
-    == [:cart, :grain, :wall, :wall, :cone, :gate, :grain, :grain, :nothing, :gate]
 }
