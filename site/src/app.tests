@@ -62,7 +62,7 @@ test "a sack that holds old grain wears a tag, and the sacks before it don't" {
 
   // Sack 6 has 2 old grains and sack 7 has 21, so only the second has paper where a second digit
   // is.
-  belt = Belt { open_sack: 8, ticks_since_filled: 200 }
+  belt = Belt { open_sack: 8, ticks_into_change: 200 }
   for (x, first_with_paper) in [(4.5, 5), (8.0, 6)] {
     for sack in 0..7 {
       middle = belt.place_of(sack) + vec2(F32(x), -23.5)

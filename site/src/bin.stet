@@ -7,7 +7,7 @@ import ./lattice { Cell, Side, are_adjacent, cell_count, is_border, neighbor, ro
 pub const sack_size = 400
 
 // A grain is stagnant once it has lain still while this many others left by the outlet.
-pub const patience = 3 * sack_size
+pub const grains_until_stagnant = 1200
 
 // Grain can only leave from the lowest row that isn't border.
 pub const outlet_row = row_count - 2
@@ -275,23 +275,23 @@ pub fn Bin.old_in_sack(self, number: Size) -> Size {
 pub fn Bin.is_stagnant(self, cell: Cell) -> Bool {
   claim result == (@contents[cell] is :grain(_) and @sacked.size >= @still_since[cell] + 1200)
 
-  // The same grain lay in this cell each of the last `patience` times that the outlet let one out.
+  // The same grain lay in this cell each of the last 1,200 times that the outlet let one out.
   claim if result {
     @has_grain(cell)
-      and @history.size >= patience
-      and every time in @history.size - patience..@history.size {
+      and @history.size >= grains_until_stagnant
+      and every time in @history.size - grains_until_stagnant..@history.size {
         @history[time][cell] == @contents[cell]
       }
   }
 
-  @has_grain(cell) and @sacked.size - @still_since[cell] >= patience
+  @has_grain(cell) and @sacked.size - @still_since[cell] >= grains_until_stagnant
 }
 
 // A new grain hasn't been in the bin for long enough to be stagnant, however still it has lain.
 pub fn Bin.has_new_grain(self, cell: Cell) -> Bool {
   claim result == (@contents[cell] is :grain(_) and @sacked.size < @arrived_at[cell] + 1200)
 
-  @has_grain(cell) and @sacked.size - @arrived_at[cell] < patience
+  @has_grain(cell) and @sacked.size - @arrived_at[cell] < grains_until_stagnant
 }
 
 pub fn Bin.set_open(edit self, is_open: Bool) { @is_open = is_open }

@@ -95,7 +95,7 @@ test "wherever sacks are tied off, they hold what plain lists of grains would" (
   for number, grains in closed { expect bin.sack(number) == grains }
 }
 
-test "a grain is stagnant after three sacks have filled without it moving, until it moves" {
+test "a grain is stagnant once 1,200 others have left without it moving, until it moves" {
   var bin = Bin()
   bin.set_open(true)
   run_through(edit bin, 500)
@@ -111,7 +111,7 @@ test "a grain is stagnant after three sacks have filled without it moving, until
   expect not bin.is_stagnant(middle)
 }
 
-test "a grain is new until three sacks have filled since it was poured, wherever it goes" {
+test "a grain is new until 1,200 others have left since it was poured, wherever it goes" {
   var bin = Bin()
   bin.set_open(true)
   run_through(edit bin, 500)

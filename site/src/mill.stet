@@ -1,7 +1,7 @@
 // The whole working mill, with nothing in it about how it's drawn or controlled.
 import shading { noise, vec2 }
 import ./belt { Belt, changing_ticks, hoisting_ticks }
-import ./bin { Bin, Delivery, Serial, have_same_grain, keeps_records, patience }
+import ./bin { Bin, Delivery, Serial, grains_until_stagnant, have_same_grain, keeps_records }
 import ./cart { Cart, Load, cartload }
 import ./crops { Crop }
 import ./design { Cone, Design, knot_count, outlet_y }
@@ -43,6 +43,8 @@ pub data Settings {
 // - `started_with` is how many grains the bin was stocked with.
 // - `room` is how many grains would fill the bin.
 // - `sacked_when_built` is how many grains had left when `design` last changed.
+// - `sack_change_starts_at` is the tick at which the latest change of sacks starts. That's when a
+//   sack was filled or tied off, or a tick that's still to come if it has to wait its turn.
 // - `still_ticks` is how long the outlet has been set open with no grain stirring.
 pub type Mill {
   pub readonly bin: Bin,
@@ -56,7 +58,7 @@ pub type Mill {
   pub readonly started_with: Size = 0,
   room: Size,
   sacked_when_built: Size = 0,
-  sack_filled_at: Int = -1000,
+  sack_change_starts_at: Int = -1000,
   still_ticks: Size = 0,
 }
   // Every grain and every load has a crop, and a pour by hand is newer than what it interrupts.
@@ -211,13 +213,18 @@ pub fn Mill.tie_off(edit self) {
   claim @bin.sack(sack) == old @bin.sack(sack) and @bin.sack(@bin.open_sack()).is_empty()
 
   // It leaves the grain, the outlet, the cart and the orders alone.
-  claim identical(self, Mill { ..old self, bin: @bin, sack_filled_at: @sack_filled_at })
+  claim identical(self, Mill {
+    ..old self,
+    bin: @bin,
+    sack_change_starts_at: @sack_change_starts_at,
+  })
+
   claim @bin.contents == old @bin.contents
     and @bin.sacked == old @bin.sacked
     and @bin.is_open == old @bin.is_open
 
   if @bin.tie_off() {
-    @sack_filled_at = max(@flow.tick, @sack_filled_at + hoisting_ticks)
+    @sack_change_starts_at = max(@flow.tick, @sack_change_starts_at + hoisting_ticks)
   }
 }
 
@@ -266,12 +273,12 @@ pub fn Mill.crop_of(self, serial: Serial) -> Crop { @crops[@bin.labels[serial]] 
 pub fn Mill.has_run_enough(self) -> Bool {
   claim result == (@bin.sacked.size >= @sacked_when_built + 1200)
 
-  // At least three sacks have been closed since.
+  // It follows that at least three sacks have been closed since.
   claim if result {
     @bin.open_sack() >= 3 and @bin.sack_starts[@bin.open_sack() - 2] > @sacked_when_built
   }
 
-  @bin.sacked.size - @sacked_when_built >= patience
+  @bin.sacked.size - @sacked_when_built >= grains_until_stagnant
 }
 
 pub fn Mill.has_run_dry(self) -> Bool {
@@ -282,7 +289,7 @@ pub fn Mill.has_run_dry(self) -> Bool {
 
 // `now` is the flow's tick, with a fraction for the time since.
 pub fn Mill.belt(self, now: F64) -> Belt {
-  Belt { open_sack: @bin.open_sack(), ticks_since_filled: F32(now - F64(@sack_filled_at)) }
+  Belt { open_sack: @bin.open_sack(), ticks_into_change: F32(now - F64(@sack_change_starts_at)) }
 }
 
 // The grains in the sacks that can be seen, with the one that's being filled.
@@ -297,16 +304,16 @@ fn Mill.fill_sack(edit self, is_wanted: Bool) {
     bin: @bin,
     flow: @flow,
     gate: @gate,
-    sack_filled_at: @sack_filled_at,
+    sack_change_starts_at: @sack_change_starts_at,
   })
 
   claim @bin.labels == old @bin.labels and (is_wanted or @bin.sacked == old @bin.sacked)
   claim @bin.sacked.size <= old @bin.sack_starts[@bin.open_sack()] + 400
 
   sack = @bin.open_sack()
-  is_running = is_wanted and @flow.tick - @sack_filled_at >= changing_ticks
+  is_running = is_wanted and @flow.tick - @sack_change_starts_at >= changing_ticks
   @gate = approach(@gate, if is_running { 1 } else { 0 }, gate_speed)
   @bin.set_open(is_running and @gate > 0.5)
   @flow.drain(edit @bin)
-  if @bin.open_sack() != sack { @sack_filled_at = @flow.tick }
+  if @bin.open_sack() != sack { @sack_change_starts_at = @flow.tick }
 }

@@ -9,13 +9,13 @@ pub data Opinion { mood: Mood, words: Text }
 
 pub fn Opinion.of(survey: Survey, settings: Settings) -> Opinion {
   // He says that the outlet has run dry just when it has, whatever else he might have said.
-  spec is_on_trial = survey.in_bin != 0 and not survey.is_cramped and settings.is_open
-  spec is_dry = is_on_trial and survey.has_run_dry
+  spec should_flow = survey.in_bin != 0 and not survey.is_cramped and settings.is_open
+  spec is_dry = should_flow and survey.has_run_dry
   claim result.words.starts_with("The outlet's run dry") == is_dry
   claim if is_dry { result.mood == :puzzled }
 
   // He passes no other verdict on a bin that he hasn't seen running.
-  spec can_judge = is_on_trial and survey.has_run_enough and not is_dry
+  spec can_judge = should_flow and survey.has_run_enough and not is_dry
   claim is_dry or can_judge or result.mood == :watching
 
   // New grain can't be stagnant yet, so filling a bad bin mustn't be a way to please him.

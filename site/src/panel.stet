@@ -8,7 +8,7 @@ import ./ledger { Ledger }
 import ./orders
 import ./survey { Survey }
 import ./swatch { Swatch }
-import ./trials { Trials }
+import ./trial_panel { TrialPanel }
 
 table wall_name(roughness_percent: Int) -> Str {
   0..=19  => "steel"
@@ -32,7 +32,7 @@ pub view Panel(survey: Survey) {
     </hgroup>
     <Running/>
     <Building/>
-    <Trials/>
+    <TrialPanel/>
     <Delivering/>
     <Ledger survey={survey}/>
     <Tooltips/>

@@ -65,7 +65,7 @@ test "the survey is right when loads are interrupted, pour nothing or have all l
 }
 
 // Runs until 1,200 more grains have left, and expects a figure just from then on.
-fn expect_figure_after_three_sacks(edit mill: Mill, design: Design) {
+fn expect_figure_after_1200_grains(edit mill: Mill, design: Design) {
   var changed_at = mill.bin.sacked.size
   for _ in 0..1500 {
     if mill.design != design { changed_at = mill.bin.sacked.size }
@@ -75,19 +75,19 @@ fn expect_figure_after_three_sacks(edit mill: Mill, design: Design) {
     if is_due { return }
   }
 
-  panic("three sacks should have filled by now")
+  panic("1,200 grains should have left by now")
 }
 
-test "each change to a running bin holds back the figure until three more sacks have filled" {
+test "each change to a running bin holds back the figure until 1,200 more grains have left" {
   set_time_limit(2m)
   var design = Design(35, 0.5), mill = Mill.stocked(design)
-  expect_figure_after_three_sacks(edit mill, design)
+  expect_figure_after_1200_grains(edit mill, design)
   design.roughness = 0.2
-  expect_figure_after_three_sacks(edit mill, design)
+  expect_figure_after_1200_grains(edit mill, design)
   design.set_cone(vec2(0, 100), 10)
-  expect_figure_after_three_sacks(edit mill, design)
+  expect_figure_after_1200_grains(edit mill, design)
   design.set_slope(45)
-  expect_figure_after_three_sacks(edit mill, design)
+  expect_figure_after_1200_grains(edit mill, design)
 }
 
 test "the stagnant share is rounded, and isn't given for an empty bin" {

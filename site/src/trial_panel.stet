@@ -6,7 +6,7 @@ import ./controls
 import ./outline { Outline }
 import ./survey { share_text }
 
-pub view Trials() {
+pub view TrialPanel() {
   <section aria-label="Trials">
     <div class="trying">
       <button aria-disabled={not controls.can_try} on.click={controls.start_trial()}>
