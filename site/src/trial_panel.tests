@@ -170,6 +170,22 @@ fn notches(tab: BrowserTab) -> List<Text> {
 
 const full_notice = "The book is full. Strike out a trial first."
 
+// README.md walks a newcomer through these steps.
+test "the first bin is tried without a cone and then with one, and the book ranks the cone first" {
+  set_time_limit(12m)
+  tab = open_undrawn()
+  for control in ["Fast", "Try this bin"] { tab.click(control) }
+  wait_for_count(tab, 24)
+  tab.type("Cone", "30")
+  expect readings(tab).cone == "60 grains wide"
+  tab.click("Try this bin")
+  wait_for_count(tab, 24)
+  expect rows(tab) == [
+    "35°, roughness 50, cone 60 wide | 9,704 | 643 (6.7%) | 5%",
+    "35°, roughness 50, no cone | 11,754 | 1,129 (11.8%) | 50%",
+  ]
+}
+
 test "the eighth trial fills the book, and then only its own bins can be tried" {
   set_time_limit(12m)
   tab = open_with_book(saved_book(eight_entries()[..7]))
