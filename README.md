@@ -103,7 +103,7 @@ These are proved.
 - It can be tied off from its first grain, and nothing else closes it short. That closes it with just
   the grains that it has, and leaves the grain, the outlet, the cart and the orders alone. The next sack
   has the next number, and starts empty.
-- A grain never comes out of its sack, and a closed sack never takes another.
+- No sack is closed empty. A grain never comes out of its sack, and a closed one never takes another.
 
 These are only tested.
 - **Tie off the sack** works at once, even in a pause or with the outlet shut, and changes no other

@@ -74,6 +74,8 @@ pub fn Design.is_hand_drawn(self, slope: Int) -> Bool { @half_widths != hopper(F
 
 pub fn Design.roughness_percent(self) -> Int { (@roughness * 100).round().to_int_clamped(0, 100) }
 
+// ## Telling bins apart
+
 // The grain meets only the cone that there's room for, and a cone that isn't there has no place.
 pub fn Design.is_same_bin_as(self, other: Design) -> Bool {
   (cone, other_cone) = (@fitted_cone(), other.fitted_cone())
